@@ -1,0 +1,109 @@
+// Priority queues that share one fixed set of nodes, so that many of them need no more memory than
+// one. They're pairing heaps: `insert` and `first` take constant time, and `remove` takes
+// logarithmic time, amortized.
+//
+// An item is a number below the count given to `new`, and is in at most one of the forest's queues.
+// The item with the smallest key is first, and ties go to the one that was inserted earliest.
+
+const nobody: u32 = 0xffff_ffff
+
+// A node's children are a list that's linked both ways. The first child's `previous` is its parent.
+// A root's `previous` and `next` mean nothing.
+type Node { key: u64, arrival: Int, child: u32, previous: u32, next: u32 }
+
+pub type Forest { nodes: List<Node>, arrivals: Int }
+
+pub type Queue { root: u32 }
+
+pub fn Queue.new() -> Queue { Queue { root: nobody } }
+
+pub fn Queue.first(self) -> u32? {
+  if @root == nobody { none } else { @root }
+}
+
+pub fn Forest.new(item_count: Size) -> Forest {
+  require item_count <= nobody
+
+  unused = Node { key: 0, arrival: 0, child: nobody, previous: nobody, next: nobody }
+  Forest { nodes: List.filled(item_count, unused), arrivals: 0 }
+}
+
+pub fn Forest.key(self, item: u32) -> u64 { @nodes[item].key }
+
+pub fn Forest.insert(edit self, edit queue: Queue, item: u32, key: u64) {
+  @nodes[item].arrival = @arrivals
+  @arrivals += 1
+  @attach(edit queue, item, key)
+}
+
+// The item has to be in this queue.
+pub fn Forest.remove(edit self, edit queue: Queue, item: u32) {
+  Node { child, previous, next, .. } = @nodes[item]
+  if item == queue.root {
+    queue.root = @merge_siblings(child)
+    return
+  }
+
+  if @nodes[previous].child == item {
+    @nodes[previous].child = next
+  } else {
+    @nodes[previous].next = next
+  }
+
+  if next != nobody { @nodes[next].previous = previous }
+  if child != nobody { queue.root = @merge(queue.root, @merge_siblings(child)) }
+}
+
+// The item has to be in this queue. Among equal keys, it still goes by when it was inserted.
+pub fn Forest.change_key(edit self, edit queue: Queue, item: u32, key: u64) {
+  @remove(edit queue, item)
+  @attach(edit queue, item, key)
+}
+
+fn Forest.attach(edit self, edit queue: Queue, item: u32, key: u64) {
+  @nodes[item].key = key
+  @nodes[item].child = nobody
+  queue.root = if queue.root == nobody { item } else { @merge(queue.root, item) }
+}
+
+fn Node.comes_before(self, other: Node) -> Bool {
+  @key < other.key or (@key == other.key and @arrival < other.arrival)
+}
+
+// Makes one of two roots the other's first child, and returns the one that's still a root.
+fn Forest.merge(edit self, a: u32, b: u32) -> u32 {
+  (parent, child) = if @nodes[a].comes_before(@nodes[b]) { (a, b) } else { (b, a) }
+  sibling = @nodes[parent].child
+  @nodes[child].previous = parent
+  @nodes[child].next = sibling
+  if sibling != nobody { @nodes[sibling].previous = child }
+  @nodes[parent].child = child
+  parent
+}
+
+// Merges a list of siblings into one tree. The logarithmic bound depends on doing it in two passes:
+// in pairs from the left, and then all the pairs from the right.
+fn Forest.merge_siblings(edit self, first: u32) -> u32 {
+  var pairs = nobody, rest = first
+  while rest != nobody {
+    var pair = rest
+    partner = @nodes[pair].next
+    rest = nobody
+    if partner != nobody {
+      rest = @nodes[partner].next
+      pair = @merge(pair, partner)
+    }
+
+    @nodes[pair].next = pairs
+    pairs = pair
+  }
+
+  var root = nobody
+  while pairs != nobody {
+    pair = pairs
+    pairs = @nodes[pair].next
+    root = if root == nobody { pair } else { @merge(root, pair) }
+  }
+
+  root
+}
