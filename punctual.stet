@@ -5,8 +5,10 @@
 
 pub module
 
+part locks
+
 import ./queues/pairing { Forest, Queue }
-import ./queues/priority_set
+import ./queues/priority_set { priority_count }
 import ./queues/ready { ReadyLists }
 
 // From 0 to 4095. A larger number is more urgent.
@@ -21,29 +23,38 @@ pub type TaskId { pub readonly index: u32 }
 
 TaskId is Equal
 
+// How long a task is willing to wait. With `:after(0)` it tries once, and doesn't wait.
+pub type Timeout = forever | after(Ticks)
+
 // What a task does next. Only `work` uses the processor's time.
 pub type Action =
-  | work(Ticks)         // Computes for this long. It can be preempted at any tick.
-  | sleep(Ticks)        // Waits for this long.
-  | sleep_until(Ticks)  // Waits for this time, unless it has already come.
-  | give_way            // Goes behind the other ready tasks of its priority.
-  | finish              // Ends the task for good.
+  | work(Ticks)            // Computes for this long. It can be preempted at any tick.
+  | sleep(Ticks)           // Waits for this long.
+  | sleep_until(Ticks)     // Waits for this time, unless it has already come.
+  | give_way               // Goes behind the other ready tasks of its priority.
+  | lock(LockId, Timeout)  // Takes a lock, waiting for it if another task owns it.
+  | unlock(LockId)         // Releases a lock that the task owns.
+  | finish                 // Ends the task for good. It mustn't own any locks.
 
 // How a task's last action went.
 pub type Outcome =
-  | started  // This is the task's first turn.
-  | done     // It has worked, slept or given way.
-  | failed   // Its last turn made `run` fail, and no action was taken.
+  | started    // This is the task's first turn.
+  | done       // It has worked, slept, given way or unlocked.
+  | locked     // It owns the lock.
+  | timed_out  // It didn't get the lock in time.
+  | deadlock   // It didn't get the lock, because waiting would have closed a cycle.
+  | failed     // Its last turn made `run` fail, and no action was taken.
 
 // What a task is told when it's resumed.
 pub data Turn { task: TaskId, now: Ticks, outcome: Outcome }
 
 // What a task is doing. The running task is one of the ready ones.
-pub type Status = ready | sleeping | finished
+pub type Status = ready | sleeping | locking(LockId) | finished
 
 // How things stand at the end of a run.
 pub type Progress =
   | ongoing   // Some task is ready, or will be when its time comes.
+  | stuck     // The tasks that are left are all waiting, with no timeout.
   | finished  // Every task has finished.
 
 // All that's kept for one task.
@@ -51,6 +62,8 @@ type Block<Task: Owned> {
   priority: Priority,
   status: Status = :ready,
   work_left: Ticks = 0,
+  has_timer: Bool = false,
+  held: Queue = Queue.new(),
   outcome: Outcome = :started,
   state: Task,
   name: Text,
@@ -58,9 +71,9 @@ type Block<Task: Owned> {
 
 // Collects what a scheduler will need. `Task` is your own type for what a task remembers between
 // its turns.
-pub type Setup<Task: Owned> { blocks: List<Block<Task>> }
+pub type Setup<Task: Owned> { blocks: List<Block<Task>>, locks: List<Lock> }
 
-pub fn Setup.new() -> Setup<Task> { Setup { blocks: [] } }
+pub fn Setup.new() -> Setup<Task> { Setup { blocks: [], locks: [] } }
 
 // Every task is ready at tick 0. Those of equal priority first run in the order they were added.
 pub fn Setup.add_task(edit self, take name: Text, priority: Priority, take state: Task) -> TaskId {
@@ -74,33 +87,48 @@ pub fn Setup.start(take self) -> Scheduler<Task> {
   task_count = @blocks.size
   var ready = ReadyLists.new(task_count)
   for task, block in @blocks { ready.push_back(u32(task), block.priority) }
-  Scheduler { blocks: take @blocks, ready, timers: Forest.new(task_count), unfinished: task_count }
+  Scheduler {
+    unfinished: task_count,
+    ready,
+    timers: Forest.new(task_count),
+    waits: Forest.new(task_count),
+    holdings: Forest.new(@locks.size),
+    blocks: take @blocks,
+    locks: take @locks,
+  }
 }
 
 pub type Scheduler<Task: Owned> {
   pub readonly now: Ticks = 0,
   blocks: List<Block<Task>>,
+  locks: List<Lock>,
   unfinished: Size,
   // The running task stays at the front of its list, so it keeps its place if it's preempted.
   ready: ReadyLists,
   // Tasks by when they wake, which is always after now. A key holds the sum of any two Ticks.
   timers: Forest,
   timer_queue: Queue = Queue.new(),
+  // Tasks by rank, in the queues of the things that they're waiting for.
+  waits: Forest,
+  // Locks, in their owners' `held` queues.
+  holdings: Forest,
 }
 
 // Runs the tasks until the clock reads `until` and no turn is left to take at that tick. A turn
 // takes no time, so this never returns if tasks keep taking turns and none works or waits.
 //
-// If `resume` fails, so does the run. It can be run again, and that task is then told `:failed`.
+// The run fails if `resume` does, or if a task misuses a lock. It can be run again, and that task
+// is then told `:failed`.
 pub fn Scheduler.run<Task: Owned, E>(
   edit self,
   until: Ticks,
   resume: fn(edit Task, take Turn) -> Action fails E,
-) -> Progress fails E {
+) -> Progress fails E | Misuse {
   require until >= @now
 
   while @step(until, resume) {}
-  if @unfinished == 0 { :finished } else { :ongoing }
+  if @unfinished == 0 { return :finished }
+  if @ready.first() is none and @timer_queue.first() is none { :stuck } else { :ongoing }
 }
 
 // Like `run`, but stops after one turn. Returns false if the clock got to `until` without one.
@@ -108,14 +136,14 @@ pub fn Scheduler.step<Task: Owned, E>(
   edit self,
   until: Ticks,
   resume: fn(edit Task, take Turn) -> Action fails E,
-) -> Bool fails E {
+) -> Bool fails E | Misuse {
   require until >= @now
 
   task = @advance_to_next_turn(until) else return false
   edit block = @blocks[task]
   outcome = replace(edit block.outcome, :failed)
   action = resume(edit block.state, Turn { task: TaskId { index: task }, now: @now, outcome })
-  @perform(task, action)
+  @blocks[task].outcome = @perform(task, action)
   true
 }
 
@@ -150,44 +178,66 @@ fn Scheduler.advance_to_next_turn(edit self, until: Ticks) -> u32? {
     }
 
     @now += elapsed
-    while @timer_queue.first() is some(task) and @timers.key(task) == u64(@now) {
-      @wake(task, :done)
-    }
+    while @timer_queue.first() is some(task) and @timers.key(task) == u64(@now) { @time_out(task) }
   }
 }
 
-fn Scheduler.perform(edit self, task: u32, action: Action) {
-  @blocks[task].outcome = :done
+// If the task has to wait, this returns what it will be told if its time runs out. Whatever ends
+// the wait sooner replaces that.
+fn Scheduler.perform(edit self, task: u32, action: Action) -> Outcome fails Misuse {
   match action {
     :work(ticks) => @blocks[task].work_left = ticks
-    :sleep(ticks) => @sleep(task, ticks)
-    :sleep_until(time) => if time > @now { @sleep(task, time - @now) }
+    :sleep(ticks) => if ticks > 0 { @suspend(task, :sleeping, :after(ticks)) }
+    :sleep_until(time) => if time > @now { @suspend(task, :sleeping, :after(time - @now)) }
     :give_way => {
       @ready.remove(task, @blocks[task].priority)
       @ready.push_back(task, @blocks[task].priority)
     }
-    :finish => {
-      @suspend(task, :finished)
-      @unfinished -= 1
-    }
+    :lock(lock, timeout) => return @lock(task, lock.index, timeout)
+    :unlock(lock) => @unlock(task, lock.index)
+    :finish => @finish(task)
+  }
+
+  :done
+}
+
+fn Scheduler.finish(edit self, task: u32) fails Misuse {
+  // Releasing the lock for it would hand on whatever the lock guards, perhaps half changed.
+  if @blocks[task].held.first() is some(lock) {
+    fail Misuse.finished_while_owning(TaskId { index: task }, LockId { index: lock })
+  }
+
+  @suspend(task, :finished, :forever)
+  @unfinished -= 1
+}
+
+fn Scheduler.suspend(edit self, task: u32, status: Status, timeout: Timeout) {
+  edit block = @blocks[task]
+  @ready.remove(task, block.priority)
+  block.status = status
+  if timeout is :after(ticks) {
+    block.has_timer = true
+    @timers.insert(edit @timer_queue, task, u64(@now) + u64(ticks))
   }
 }
 
-fn Scheduler.sleep(edit self, task: u32, ticks: Ticks) {
-  if ticks == 0 { return }
-  @suspend(task, :sleeping)
-  @timers.insert(edit @timer_queue, task, u64(@now) + u64(ticks))
-}
-
-fn Scheduler.suspend(edit self, task: u32, status: Status) {
-  @ready.remove(task, @blocks[task].priority)
-  @blocks[task].status = status
-}
-
-fn Scheduler.wake(edit self, task: u32, outcome: Outcome) {
-  @timers.remove(edit @timer_queue, task)
+fn Scheduler.wake(edit self, task: u32) {
   edit block = @blocks[task]
+  if block.has_timer { @timers.remove(edit @timer_queue, task) }
+  block.has_timer = false
   block.status = :ready
-  block.outcome = outcome
   @ready.push_back(task, block.priority)
 }
+
+fn Scheduler.time_out(edit self, task: u32) {
+  match @blocks[task].status {
+    :sleeping => {}
+    :locking(lock) => @stop_waiting_for_lock(task, lock.index)
+    :ready | :finished => panic("only a task that's waiting has a timer")
+  }
+
+  @wake(task)
+}
+
+// The key that puts the most urgent first in a Queue.
+fn rank(priority: Priority) -> u64 { u64(priority_count - 1 - priority) }
