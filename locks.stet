@@ -49,6 +49,7 @@ fn Scheduler.lock(edit self, task: u32, lock: u32, timeout: Timeout) -> Outcome 
 
   @suspend(task, :locking(LockId { index: lock }), timeout)
   @waits.insert(edit @locks[lock].waiters, task, rank(@blocks[task].priority))
+  @update_chain(lock)
   :timed_out  // `unlock` replaces this if the lock comes in time.
 }
 
@@ -59,11 +60,12 @@ fn Scheduler.unlock(edit self, task: u32, lock: u32) fails Misuse {
 
   @holdings.remove(edit @blocks[task].held, lock)
   @locks[lock].owner = none
+  @update_priority(task)
   if @locks[lock].waiters.first() is some(heir) {
     @waits.remove(edit @locks[lock].waiters, heir)
     @wake(heir)
     @blocks[heir].outcome = :locked
-    @grant(lock, heir)
+    @grant(lock, heir)  // No other waiter is more urgent than the heir, so its priority stands.
   }
 }
 
@@ -71,11 +73,12 @@ fn Scheduler.grant(edit self, lock: u32, task: u32) {
   require @locks[lock].owner is none
 
   @locks[lock].owner = task
-  @holdings.insert(edit @blocks[task].held, lock, 0)
+  @holdings.insert(edit @blocks[task].held, lock, @donation(lock))
 }
 
 fn Scheduler.stop_waiting_for_lock(edit self, task: u32, lock: u32) {
   @waits.remove(edit @locks[lock].waiters, task)
+  @update_chain(lock)
 }
 
 // Whether the chain of owners that starts at this lock leads back to the task.

@@ -5,7 +5,7 @@
 
 pub module
 
-part locks
+part locks, inheritance
 
 import ./queues/pairing { Forest, Queue }
 import ./queues/priority_set { priority_count }
@@ -59,7 +59,8 @@ pub type Progress =
 
 // All that's kept for one task.
 type Block<Task: Owned> {
-  priority: Priority,
+  own_priority: Priority,
+  priority: Priority,  // This includes what it inherits.
   status: Status = :ready,
   work_left: Ticks = 0,
   has_timer: Bool = false,
@@ -78,16 +79,18 @@ pub fn Setup.new() -> Setup<Task> { Setup { blocks: [], locks: [] } }
 // Every task is ready at tick 0. Those of equal priority first run in the order they were added.
 pub fn Setup.add_task(edit self, take name: Text, priority: Priority, take state: Task) -> TaskId {
   id = TaskId { index: u32(@blocks.size) }
-  @blocks.push(Block { priority, state, name })
+  @blocks.push(Block { own_priority: priority, priority, state, name })
   id
 }
 
-// Sets aside all the memory that the scheduler will use.
-pub fn Setup.start(take self) -> Scheduler<Task> {
+// Sets aside all the memory that the scheduler will use. Turn off `inheritance` to see what goes
+// wrong without it.
+pub fn Setup.start(take self, inheritance: Bool = true) -> Scheduler<Task> {
   task_count = @blocks.size
   var ready = ReadyLists.new(task_count)
   for task, block in @blocks { ready.push_back(u32(task), block.priority) }
   Scheduler {
+    inheritance,
     unfinished: task_count,
     ready,
     timers: Forest.new(task_count),
@@ -100,6 +103,7 @@ pub fn Setup.start(take self) -> Scheduler<Task> {
 
 pub type Scheduler<Task: Owned> {
   pub readonly now: Ticks = 0,
+  inheritance: Bool,
   blocks: List<Block<Task>>,
   locks: List<Lock>,
   unfinished: Size,
@@ -110,7 +114,7 @@ pub type Scheduler<Task: Owned> {
   timer_queue: Queue = Queue.new(),
   // Tasks by rank, in the queues of the things that they're waiting for.
   waits: Forest,
-  // Locks, in their owners' `held` queues.
+  // Locks by the rank that they pass on, in their owners' `held` queues.
   holdings: Forest,
 }
 
@@ -154,6 +158,7 @@ pub fn Scheduler.name(self, task: TaskId) -> Str { @blocks[task.index].name }
 
 pub fn Scheduler.status(self, task: TaskId) -> Status { @blocks[task.index].status }
 
+// Returns the priority that the task has now, including what it inherits.
 pub fn Scheduler.priority(self, task: TaskId) -> Priority { @blocks[task.index].priority }
 
 // Returns what the task remembers between its turns, which you can change in place.
@@ -241,3 +246,5 @@ fn Scheduler.time_out(edit self, task: u32) {
 
 // The key that puts the most urgent first in a Queue.
 fn rank(priority: Priority) -> u64 { u64(priority_count - 1 - priority) }
+
+fn priority_of(key: u64) -> Priority { priority_count - 1 - Int(key) }
