@@ -33,6 +33,7 @@ fn Scheduler.update_priority(edit self, task: u32) {
   priority = max(block.own_priority, inherited)
   if priority == block.priority { return }
 
+  key = rank(priority)
   match block.status {
     // It goes to the front. If it rose, it stands in for the task that has just begun to wait, and
     // if it fell, it's like a task that was preempted.
@@ -40,7 +41,9 @@ fn Scheduler.update_priority(edit self, task: u32) {
       @ready.remove(task, block.priority)
       @ready.push_front(task, priority)
     }
-    :locking(lock) => @waits.change_key(edit @locks[lock.index].waiters, task, rank(priority))
+    :locking(lock) => @waits.change_key(edit @locks[lock.index].waiters, task, key)
+    :sending(mailbox) => @waits.change_key(edit @mailboxes[mailbox.index].senders, task, key)
+    :receiving(mailbox) => @waits.change_key(edit @mailboxes[mailbox.index].receivers, task, key)
     :sleeping | :finished => {}
   }
 

@@ -38,7 +38,7 @@ pub fn Scheduler.owner(self, lock: LockId) -> TaskId? {
   TaskId { index: try @locks[lock.index].owner }
 }
 
-fn Scheduler.lock(edit self, task: u32, lock: u32, timeout: Timeout) -> Outcome {
+fn Scheduler.lock(edit self, task: u32, lock: u32, timeout: Timeout) -> Outcome<Message> {
   if @locks[lock].owner is none {
     @grant(lock, task)
     return :locked

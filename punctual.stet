@@ -5,11 +5,12 @@
 
 pub module
 
-part locks, inheritance
+part locks, inheritance, mailboxes
 
 import ./queues/pairing { Forest, Queue }
 import ./queues/priority_set { priority_count }
 import ./queues/ready { ReadyLists }
+import ./queues/ring { Ring }
 
 // From 0 to 4095. A larger number is more urgent.
 pub type Priority = priority_set.Priority
@@ -27,54 +28,69 @@ TaskId is Equal
 pub type Timeout = forever | after(Ticks)
 
 // What a task does next. Only `work` uses the processor's time.
-pub type Action =
-  | work(Ticks)            // Computes for this long. It can be preempted at any tick.
-  | sleep(Ticks)           // Waits for this long.
-  | sleep_until(Ticks)     // Waits for this time, unless it has already come.
-  | give_way               // Goes behind the other ready tasks of its priority.
-  | lock(LockId, Timeout)  // Takes a lock, waiting for it if another task owns it.
-  | unlock(LockId)         // Releases a lock that the task owns.
-  | finish                 // Ends the task for good. It mustn't own any locks.
+pub type Action<Message: Owned> =
+  | work(Ticks)                        // Computes for this long. It can be preempted at any tick.
+  | sleep(Ticks)                       // Waits for this long.
+  | sleep_until(Ticks)                 // Waits for this time, unless it has already come.
+  | give_way                           // Goes behind the other ready tasks of its priority.
+  | lock(LockId, Timeout)              // Takes a lock, waiting for it if another task owns it.
+  | unlock(LockId)                     // Releases a lock that the task owns.
+  | send(MailboxId, Message, Timeout)  // Sends a message, waiting for room if need be.
+  | receive(MailboxId, Timeout)        // Takes the oldest message, waiting for one if need be.
+  | finish                             // Ends the task for good. It mustn't own any locks.
 
 // How a task's last action went.
-pub type Outcome =
-  | started    // This is the task's first turn.
-  | done       // It has worked, slept, given way or unlocked.
-  | locked     // It owns the lock.
-  | timed_out  // It didn't get the lock in time.
-  | deadlock   // It didn't get the lock, because waiting would have closed a cycle.
-  | failed     // Its last turn made `run` fail, and no action was taken.
+pub type Outcome<Message: Owned> =
+  | started            // This is the task's first turn.
+  | done               // It has worked, slept, given way or unlocked.
+  | locked             // It owns the lock.
+  | timed_out          // It didn't get the lock, or a message, in time.
+  | deadlock           // It didn't get the lock, because waiting would have closed a cycle.
+  | sent               // The mailbox accepted its message.
+  | unsent(Message)    // The mailbox had no room in time, so here's the message back.
+  | received(Message)  // It has taken this message.
+  | failed             // Its last turn made `run` fail, and no action was taken.
 
 // What a task is told when it's resumed.
-pub data Turn { task: TaskId, now: Ticks, outcome: Outcome }
+pub data Turn<Message: Owned> { task: TaskId, now: Ticks, outcome: Outcome<Message> }
 
 // What a task is doing. The running task is one of the ready ones.
-pub type Status = ready | sleeping | locking(LockId) | finished
+pub type Status =
+  | ready
+  | sleeping
+  | locking(LockId)
+  | sending(MailboxId)
+  | receiving(MailboxId)
+  | finished
 
 // How things stand at the end of a run.
 pub type Progress =
   | ongoing   // Some task is ready, or will be when its time comes.
-  | stuck     // The tasks that are left are all waiting, with no timeout.
+  | stuck     // The tasks that are left are all waiting, with no timeout. Only `post` can help.
   | finished  // Every task has finished.
 
 // All that's kept for one task.
-type Block<Task: Owned> {
+type Block<Task: Owned, Message: Owned> {
   own_priority: Priority,
   priority: Priority,  // This includes what it inherits.
   status: Status = :ready,
   work_left: Ticks = 0,
   has_timer: Bool = false,
   held: Queue = Queue.new(),
-  outcome: Outcome = :started,
+  outcome: Outcome<Message> = :started,
   state: Task,
   name: Text,
 }
 
 // Collects what a scheduler will need. `Task` is your own type for what a task remembers between
-// its turns.
-pub type Setup<Task: Owned> { blocks: List<Block<Task>>, locks: List<Lock> }
+// its turns, and `Message` is your own type for what mailboxes carry.
+pub type Setup<Task: Owned, Message: Owned> {
+  blocks: List<Block<Task, Message>>,
+  locks: List<Lock>,
+  mailboxes: List<Mailbox<Message>>,
+}
 
-pub fn Setup.new() -> Setup<Task> { Setup { blocks: [], locks: [] } }
+pub fn Setup.new() -> Setup<Task, Message> { Setup { blocks: [], locks: [], mailboxes: [] } }
 
 // Every task is ready at tick 0. Those of equal priority first run in the order they were added.
 pub fn Setup.add_task(edit self, take name: Text, priority: Priority, take state: Task) -> TaskId {
@@ -85,7 +101,7 @@ pub fn Setup.add_task(edit self, take name: Text, priority: Priority, take state
 
 // Sets aside all the memory that the scheduler will use. Turn off `inheritance` to see what goes
 // wrong without it.
-pub fn Setup.start(take self, inheritance: Bool = true) -> Scheduler<Task> {
+pub fn Setup.start(take self, inheritance: Bool = true) -> Scheduler<Task, Message> {
   task_count = @blocks.size
   var ready = ReadyLists.new(task_count)
   for task, block in @blocks { ready.push_back(u32(task), block.priority) }
@@ -98,14 +114,16 @@ pub fn Setup.start(take self, inheritance: Bool = true) -> Scheduler<Task> {
     holdings: Forest.new(@locks.size),
     blocks: take @blocks,
     locks: take @locks,
+    mailboxes: take @mailboxes,
   }
 }
 
-pub type Scheduler<Task: Owned> {
+pub type Scheduler<Task: Owned, Message: Owned> {
   pub readonly now: Ticks = 0,
   inheritance: Bool,
-  blocks: List<Block<Task>>,
+  blocks: List<Block<Task, Message>>,
   locks: List<Lock>,
+  mailboxes: List<Mailbox<Message>>,
   unfinished: Size,
   // The running task stays at the front of its list, so it keeps its place if it's preempted.
   ready: ReadyLists,
@@ -123,10 +141,10 @@ pub type Scheduler<Task: Owned> {
 //
 // The run fails if `resume` does, or if a task misuses a lock. It can be run again, and that task
 // is then told `:failed`.
-pub fn Scheduler.run<Task: Owned, E>(
+pub fn Scheduler.run<Task: Owned, Message: Owned, E>(
   edit self,
   until: Ticks,
-  resume: fn(edit Task, take Turn) -> Action fails E,
+  resume: fn(edit Task, take Turn<Message>) -> Action<Message> fails E,
 ) -> Progress fails E | Misuse {
   require until >= @now
 
@@ -136,10 +154,10 @@ pub fn Scheduler.run<Task: Owned, E>(
 }
 
 // Like `run`, but stops after one turn. Returns false if the clock got to `until` without one.
-pub fn Scheduler.step<Task: Owned, E>(
+pub fn Scheduler.step<Task: Owned, Message: Owned, E>(
   edit self,
   until: Ticks,
-  resume: fn(edit Task, take Turn) -> Action fails E,
+  resume: fn(edit Task, take Turn<Message>) -> Action<Message> fails E,
 ) -> Bool fails E | Misuse {
   require until >= @now
 
@@ -189,8 +207,9 @@ fn Scheduler.advance_to_next_turn(edit self, until: Ticks) -> u32? {
 
 // If the task has to wait, this returns what it will be told if its time runs out. Whatever ends
 // the wait sooner replaces that.
-fn Scheduler.perform(edit self, task: u32, action: Action) -> Outcome fails Misuse {
-  match action {
+fn Scheduler.perform(edit self, task: u32, take action: Action<Message>) -> Outcome<Message>
+    fails Misuse {
+  match take action {
     :work(ticks) => @blocks[task].work_left = ticks
     :sleep(ticks) => if ticks > 0 { @suspend(task, :sleeping, :after(ticks)) }
     :sleep_until(time) => if time > @now { @suspend(task, :sleeping, :after(time - @now)) }
@@ -200,6 +219,8 @@ fn Scheduler.perform(edit self, task: u32, action: Action) -> Outcome fails Misu
     }
     :lock(lock, timeout) => return @lock(task, lock.index, timeout)
     :unlock(lock) => @unlock(task, lock.index)
+    :send(mailbox, message, timeout) => return @send(task, mailbox.index, message, timeout)
+    :receive(mailbox, timeout) => return @receive(task, mailbox.index, timeout)
     :finish => @finish(task)
   }
 
@@ -238,6 +259,8 @@ fn Scheduler.time_out(edit self, task: u32) {
   match @blocks[task].status {
     :sleeping => {}
     :locking(lock) => @stop_waiting_for_lock(task, lock.index)
+    :sending(mailbox) => @waits.remove(edit @mailboxes[mailbox.index].senders, task)
+    :receiving(mailbox) => @waits.remove(edit @mailboxes[mailbox.index].receivers, task)
     :ready | :finished => panic("only a task that's waiting has a timer")
   }
 

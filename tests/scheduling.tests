@@ -71,7 +71,7 @@ test "the clock can run to its last tick, and a sleep that goes past it never en
 data Abort {}
 
 test "a run that a task made fail can be taken up again" {
-  var setup = Setup<List<Outcome>>.new()
+  var setup = Setup<List<Outcome<Int>>, Int>.new()
   task = setup.add_task("a", 1, [])
   var scheduler = setup.start()
   expect scheduler.run(5, (edit _, take _) => fail Abort {}) fails Abort {}

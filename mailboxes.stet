@@ -1,0 +1,99 @@
+// Bounded mailboxes. A message is accepted when it enters the mailbox or reaches a receiver.
+part of punctual
+
+pub type MailboxId { pub readonly index: u32 }
+
+MailboxId is Equal
+
+// Senders only wait while it's full, and receivers only while it's empty. So there's never room for
+// a newcomer to get ahead of a task that's waiting.
+type Mailbox<Message: Owned> {
+  messages: Ring<Message>,
+  senders: Queue = Queue.new(),
+  receivers: Queue = Queue.new(),
+  name: Text,
+}
+
+pub data MailboxFull { mailbox: MailboxId }
+
+MailboxFull is Shown {
+  fn text(self) -> Text { "mailbox {@mailbox.index} is full" }
+}
+
+// With a capacity of 0, a message only passes when a sender and a receiver meet.
+pub fn Setup.add_mailbox(edit self, take name: Text, capacity: Size) -> MailboxId {
+  id = MailboxId { index: u32(@mailboxes.size) }
+  @mailboxes.push(Mailbox { messages: Ring<Message>.new(capacity), name })
+  id
+}
+
+pub fn Scheduler.mailbox_name(self, mailbox: MailboxId) -> Str { @mailboxes[mailbox.index].name }
+
+// Returns how many messages are in the mailbox, waiting for a receiver.
+pub fn Scheduler.message_count(self, mailbox: MailboxId) -> Size {
+  @mailboxes[mailbox.index].messages.size
+}
+
+// Sends a message from outside the tasks, between runs, as an interrupt would. It can't wait.
+pub fn Scheduler.post(edit self, mailbox: MailboxId, take message: Message) fails MailboxFull {
+  if @offer(mailbox.index, message) is not none { fail MailboxFull { mailbox } }
+}
+
+// Gives the message to a waiting receiver, or else stores it. Returns it if there's no room.
+fn Scheduler.offer(edit self, index: u32, take message: Message) -> Message? {
+  edit mailbox = @mailboxes[index]
+  if mailbox.receivers.first() is some(receiver) {
+    @waits.remove(edit mailbox.receivers, receiver)
+    @wake(receiver)
+    @blocks[receiver].outcome = :received(message)
+    return none
+  }
+
+  if mailbox.messages.is_full() { return message }
+  mailbox.messages.push(message)
+  none
+}
+
+// While a sender waits, its message is kept in its `:unsent` outcome.
+fn Scheduler.send(
+  edit self,
+  task: u32,
+  index: u32,
+  take message: Message,
+  timeout: Timeout,
+) -> Outcome<Message> {
+  refused = @offer(index, message) else return :sent
+  if timeout is not :after(0) {
+    @suspend(task, :sending(MailboxId { index }), timeout)
+    @waits.insert(edit @mailboxes[index].senders, task, rank(@blocks[task].priority))
+  }
+
+  :unsent(refused)
+}
+
+fn Scheduler.receive(edit self, task: u32, index: u32, timeout: Timeout) -> Outcome<Message> {
+  if @mailboxes[index].messages.pop() is some(oldest) {
+    if @accept_from_sender(index) is some(newest) { @mailboxes[index].messages.push(newest) }
+    return :received(oldest)
+  }
+
+  // A sender only waits at an empty mailbox if its capacity is 0.
+  if @accept_from_sender(index) is some(message) { return :received(message) }
+  if timeout is not :after(0) {
+    @suspend(task, :receiving(MailboxId { index }), timeout)
+    @waits.insert(edit @mailboxes[index].receivers, task, rank(@blocks[task].priority))
+  }
+
+  :timed_out  // `offer` replaces this if a message comes in time.
+}
+
+// Wakes the most urgent waiting sender, if there is one, and returns its message.
+fn Scheduler.accept_from_sender(edit self, index: u32) -> Message? {
+  sender = try @mailboxes[index].senders.first()
+  @waits.remove(edit @mailboxes[index].senders, sender)
+  @wake(sender)
+  match replace(edit @blocks[sender].outcome, :sent) {
+    :unsent(message) => message
+    else => panic("a waiting sender has its message")
+  }
+}
