@@ -45,7 +45,10 @@ fn Scheduler.lock(edit self, task: u32, lock: u32, timeout: Timeout) -> Outcome<
   }
 
   if timeout is :after(0) { return :timed_out }
-  if @would_deadlock(task, lock) { return :deadlock }
+  if @would_deadlock(task, lock) {
+    @record_deadlock(task, lock)
+    return :deadlock
+  }
 
   @suspend(task, :locking(LockId { index: lock }), timeout)
   @waits.insert(edit @locks[lock].waiters, task, rank(@blocks[task].priority))
@@ -79,13 +82,6 @@ fn Scheduler.grant(edit self, lock: u32, task: u32) {
 fn Scheduler.stop_waiting_for_lock(edit self, task: u32, lock: u32) {
   @waits.remove(edit @locks[lock].waiters, task)
   @update_chain(lock)
-}
-
-// Whether the chain of owners that starts at this lock leads back to the task.
-fn Scheduler.would_deadlock(self, task: u32, lock: u32) -> Bool {
-  var owner = @owner_of_taken(lock)
-  while @blocks[owner].status is :locking(next) { owner = @owner_of_taken(next.index) }
-  owner == task
 }
 
 fn Scheduler.owner_of_taken(self, lock: u32) -> u32 {

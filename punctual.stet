@@ -5,7 +5,7 @@
 
 pub module
 
-part locks, inheritance, mailboxes
+part locks, inheritance, deadlocks, mailboxes
 
 import ./queues/pairing { Forest, Queue }
 import ./queues/priority_set { priority_count }
@@ -112,6 +112,7 @@ pub fn Setup.start(take self, inheritance: Bool = true) -> Scheduler<Task, Messa
     timers: Forest.new(task_count),
     waits: Forest.new(task_count),
     holdings: Forest.new(@locks.size),
+    deadlocks: DeadlockLog.new(task_count, @locks.size),
     blocks: take @blocks,
     locks: take @locks,
     mailboxes: take @mailboxes,
@@ -134,6 +135,7 @@ pub type Scheduler<Task: Owned, Message: Owned> {
   waits: Forest,
   // Locks by the rank that they pass on, in their owners' `held` queues.
   holdings: Forest,
+  deadlocks: DeadlockLog,
 }
 
 // Runs the tasks until the clock reads `until` and no turn is left to take at that tick. A turn

@@ -1,0 +1,75 @@
+// Finding deadlocks, and saying why tasks aren't getting anywhere.
+part of punctual
+
+// One link in a cycle: the task wanted the lock, which the next link's task owned.
+pub data Wait { task: TaskId, lock: LockId }
+
+// The first wait is the one that was refused, and its task owned the last wait's lock.
+pub data Deadlock { at: Ticks, cycle: [Wait] }
+
+// The latest cycle is the first `size` of `waits`. It has to be copied here, because it's gone as
+// soon as the refused task backs off.
+type DeadlockLog { count: Size = 0, at: Ticks = 0, waits: List<Wait>, size: Size = 0 }
+
+// No cycle has a task or a lock twice.
+fn DeadlockLog.new(task_count: Size, lock_count: Size) -> DeadlockLog {
+  unused = Wait { task: TaskId { index: 0 }, lock: LockId { index: 0 } }
+  DeadlockLog { waits: List.filled(min(task_count, lock_count), unused) }
+}
+
+// Returns how many requests for a lock have been refused with `:deadlock`.
+pub fn Scheduler.deadlock_count(self) -> Size { @deadlocks.count }
+
+pub fn Scheduler.last_deadlock(self) -> Deadlock? {
+  if @deadlocks.count == 0 { return none }
+  Deadlock { at: @deadlocks.at, cycle: @deadlocks.waits[..@deadlocks.size] }
+}
+
+// Describes the last deadlock, and then each task that's waiting for a lock or a mailbox, a line at
+// a time. It's for people to read, and is the only method of a Scheduler that allocates.
+pub fn Scheduler.report(self) -> Text {
+  var text = ""
+  if @last_deadlock() is some(deadlock) {
+    text.add("Deadlock {@deadlocks.count} was refused at tick {deadlock.at}:\n")
+    for position, wait in deadlock.cycle {
+      owner = deadlock.cycle[(position + 1) % deadlock.cycle.size].task
+      text.add("  {@name(wait.task)} wanted {@lock_name(wait.lock)}, held by {@name(owner)}\n")
+    }
+  }
+
+  for block in @blocks {
+    match block.status {
+      :locking(lock) => {
+        owner = @blocks[@owner_of_taken(lock.index)].name
+        text.add("{block.name} is waiting for {@lock_name(lock)}, held by {owner}\n")
+      }
+      :sending(mailbox) => text.add("{block.name} is waiting to send to {@mailbox_name(mailbox)}\n")
+      :receiving(mailbox) =>
+        text.add("{block.name} is waiting to receive from {@mailbox_name(mailbox)}\n")
+      :ready | :sleeping | :finished => {}
+    }
+  }
+
+  text
+}
+
+// Whether the chain of owners that starts at this lock leads back to the running task.
+fn Scheduler.would_deadlock(self, task: u32, lock: u32) -> Bool {
+  var owner = @owner_of_taken(lock)
+  while @blocks[owner].status is :locking(next) { owner = @owner_of_taken(next.index) }
+  owner == task
+}
+
+fn Scheduler.record_deadlock(edit self, refused: u32, wanted: u32) {
+  @deadlocks.count += 1
+  @deadlocks.at = @now
+  @deadlocks.size = 0
+  var task = refused, lock = LockId { index: wanted }
+  loop {
+    @deadlocks.waits[@deadlocks.size] = Wait { task: TaskId { index: task }, lock }
+    @deadlocks.size += 1
+    task = @owner_of_taken(lock.index)
+    :locking(next) = @blocks[task].status else return
+    lock = next
+  }
+}
