@@ -1,0 +1,165 @@
+// A slow, plain scheduler to compare the real one with. It moves one tick at a time, searches lists
+// from the start, and works out every priority from scratch. It shares only types with the real
+// one.
+import punctual { Action, Outcome, Status, Timeout }
+
+pub data PlainTask {
+  own_priority: Int,
+  priority: Int,
+  status: Status = :ready,
+  work_left: Int = 0,
+  deadline: Int? = none,
+  unsent: Int? = none,
+  outcome: Outcome<Int> = :started,
+}
+
+pub data PlainMailbox { capacity: Int, messages: List<Int> = [] }
+
+// Every task is in `line`, which settles all ties. One that starts or stops waiting goes
+// to the back.
+pub data Model {
+  inheritance: Bool,
+  now: Int = 0,
+  tasks: List<PlainTask> = [],
+  line: List<Int> = [],
+  owners: List<Int?> = [],
+  mailboxes: List<PlainMailbox> = [],
+}
+
+pub fn Model.running(self) -> Int? { @most_urgent(:ready) }
+
+// Returns the task whose turn it is, or none if the clock got to `until` first.
+pub fn Model.advance(edit self, until: Int) -> Int? {
+  loop {
+    running = @running()
+    if running is some(task) and @tasks[task].work_left == 0 { return task }
+    if @now == until { return none }
+    if running is some(task) { @tasks[task].work_left -= 1 }
+    @now += 1
+    for task in @line.filter(task => @tasks[task].deadline == @now) {
+      @give_up(task)
+      @recalculate()
+    }
+  }
+}
+
+// Returns false for a misuse.
+pub fn Model.perform(edit self, task: Int, action: Action<Int>) -> Bool {
+  is_misuse = match action {
+    :unlock(lock) => @owners[lock.index] != task
+    :finish => @owners.has(task)
+    else => false
+  }
+
+  @tasks[task].outcome = if is_misuse { :failed } else { :done }
+  if is_misuse { return false }
+
+  match action {
+    :work(ticks) => @tasks[task].work_left = ticks
+    :sleep(ticks) => @wait(task, :sleeping, :after(ticks))
+    :sleep_until(time) => @wait(task, :sleeping, :after(max(time - @now, 0)))
+    :give_way => @send_to_back(task)
+    :finish => @wait(task, :finished, :forever)
+    :lock(lock, timeout) => if @owners[lock.index] is none {
+      @owners[lock.index] = task
+      @tasks[task].outcome = :locked
+    } else if timeout != :after(0) and @leads_to(lock.index, task) {
+      @tasks[task].outcome = :deadlock
+    } else {
+      @wait(task, :locking(lock), timeout)
+    }
+    :unlock(lock) => {
+      @owners[lock.index] = @most_urgent(:locking(lock))
+      if @owners[lock.index] is some(heir) { @resume(heir, :locked) }
+    }
+    :send(box, message, timeout) => {
+      @tasks[task].outcome = :sent
+      if @most_urgent(:receiving(box)) is some(receiver) {
+        @resume(receiver, :received(message))
+      } else if @mailboxes[box.index].messages.size < @mailboxes[box.index].capacity {
+        @mailboxes[box.index].messages.push(message)
+      } else {
+        @tasks[task].unsent = message
+        @wait(task, :sending(box), timeout)
+      }
+    }
+    :receive(box, timeout) => {
+      if @most_urgent(:sending(box)) is some(sender) {
+        @mailboxes[box.index].messages.push(@tasks[sender].unsent else panic("no message"))
+        @resume(sender, :sent)
+      }
+
+      if @mailboxes[box.index].messages.is_empty() {
+        @wait(task, :receiving(box), timeout)
+      } else {
+        @tasks[task].outcome = :received(@mailboxes[box.index].messages.remove(0))
+      }
+    }
+  }
+
+  @recalculate()
+  true
+}
+
+fn Model.most_urgent(self, status: Status) -> Int? {
+  candidates = @line.filter(task => @tasks[task].status == status)
+  try candidates.sorted_by(task => -@tasks[task].priority).first()
+}
+
+// Whether the task owns this lock, or one further down the chain.
+fn Model.leads_to(self, lock: Int, task: Int) -> Bool {
+  owner = @owners[lock] else return false
+  owner == task or (@tasks[owner].status is :locking(next) and @leads_to(next.index, task))
+}
+
+fn Model.recalculate(edit self) {
+  if not @inheritance { return }
+  for task in 0..@tasks.size {
+    var priority = @tasks[task].own_priority
+    for other in @tasks {
+      if other.status is :locking(lock) and @leads_to(lock.index, task) {
+        priority = max(priority, other.own_priority)
+      }
+    }
+
+    if priority != @tasks[task].priority and @tasks[task].status == :ready {
+      @line.retain(other => other != task)
+      @line.insert(0, task)
+    }
+
+    @tasks[task].priority = priority
+  }
+}
+
+fn Model.wait(edit self, task: Int, status: Status, timeout: Timeout) {
+  if timeout == :after(0) {
+    @tasks[task].outcome = @outcome_of_giving_up(task, status)
+    return
+  }
+
+  @tasks[task].status = status
+  if timeout is :after(ticks) { @tasks[task].deadline = @now + ticks }
+  @send_to_back(task)
+}
+
+fn Model.give_up(edit self, task: Int) {
+  @resume(task, @outcome_of_giving_up(task, @tasks[task].status))
+}
+
+fn Model.outcome_of_giving_up(self, task: Int, status: Status) -> Outcome<Int> {
+  match status {
+    :sleeping => :done
+    :sending(_) => :unsent(@tasks[task].unsent else panic("no message"))
+    else => :timed_out
+  }
+}
+
+fn Model.resume(edit self, task: Int, outcome: Outcome<Int>) {
+  @tasks[task] = PlainTask { ..@tasks[task], status: :ready, deadline: none, outcome }
+  @send_to_back(task)
+}
+
+fn Model.send_to_back(edit self, task: Int) {
+  @line.retain(other => other != task)
+  @line.push(task)
+}

@@ -1,0 +1,50 @@
+// Random systems of tasks, for tests.
+import punctual { Action, LockId, MailboxId, Scheduler, Setup, TaskId, Timeout }
+import random { Rng }
+
+// A task's state is the locks that it has been told it owns.
+pub data Workload {
+  scheduler: Scheduler<List<LockId>, Int>,
+  tasks: List<TaskId>,
+  priorities: List<Int>,
+  locks: List<LockId>,
+  mailboxes: List<MailboxId>,
+}
+
+// Mailbox n has a capacity of n. Priorities come from a few levels, or from many.
+pub fn new_workload(
+  edit rng: Rng,
+  task_count: Int,
+  lock_count: Int,
+  inheritance: Bool,
+) -> Workload {
+  levels = [1, 3, 8, 4096][rng.below(4)]
+  priorities = List.filled_by(task_count, _ => rng.below(levels) * (4096 / levels))
+  var setup = Setup<List<LockId>, Int>.new()
+  tasks = priorities.map(priority => setup.add_task("task", priority, []))
+  locks = List.filled_by(lock_count, _ => setup.add_lock("lock"))
+  mailboxes = List.filled_by(3, capacity => setup.add_mailbox("mailbox", capacity))
+  Workload { scheduler: setup.start(inheritance), tasks, priorities, locks, mailboxes }
+}
+
+// Returns an action that isn't a misuse. Its waits are up to `patience` ticks long, or endless.
+pub fn Workload.random_action(
+  self,
+  edit rng: Rng,
+  held: [LockId],
+  message: Int,
+  patience: Int,
+) -> Action<Int> {
+  timeout: Timeout = if rng.below(30) == 0 { :forever } else { :after(rng.below(patience)) }
+  mailbox = @mailboxes[rng.below(@mailboxes.size)]
+  match rng.below(20) {
+    0..=1 => :work(rng.below(4))
+    2..=3 => :sleep(rng.below(patience))
+    4 => :sleep_until(max(@scheduler.now + rng.between(-2, 5), 0))
+    5 => if held.is_empty() and rng.below(20) == 0 { :finish } else { :give_way }
+    6..=7 => :send(mailbox, message, timeout)
+    8..=9 => :receive(mailbox, timeout)
+    10..=14 if not held.is_empty() => :unlock(held[rng.below(held.size)])
+    else => :lock(@locks[rng.below(@locks.size)], timeout)
+  }
+}
