@@ -1,7 +1,7 @@
 import punctual { Action, Misuse }
 import random
 import ./model { Model, PlainMailbox, PlainTask }
-import ./workload { Workload, new_workload }
+import ./workload { Menu, Workload, new_workload }
 
 fn model_of(workload: Workload, inheritance: Bool) -> Model {
   Model {
@@ -38,6 +38,7 @@ test "every turn agrees with the plain scheduler" (seed: u32) {
   lock_count = rng.between(1, 8)
   var workload = new_workload(edit rng, task_count, lock_count, inheritance)
   var model = model_of(workload, inheritance)
+  menu = Menu { locks: workload.locks, mailboxes: workload.mailboxes, patience: 16 }
   for message in 0..500 {
     until = model.now + rng.below(8)
     task = model.advance(until)
@@ -46,7 +47,7 @@ test "every turn agrees with the plain scheduler" (seed: u32) {
       action: Action<Int> = match rng.below(100) {
         0 => :unlock(workload.locks[rng.below(lock_count)])
         1 if not held.is_empty() => :finish
-        else => workload.random_action(edit rng, held, message, 16)
+        else => menu.random_action(edit rng, held, model.now, message)
       }
 
       outcome = model.tasks[index].outcome

@@ -27,20 +27,23 @@ pub fn new_workload(
   Workload { scheduler: setup.start(inheritance), tasks, priorities, locks, mailboxes }
 }
 
-// Returns an action that isn't a misuse. Its waits are up to `patience` ticks long, or endless.
-pub fn Workload.random_action(
+// What random actions are made from. A wait is shorter than `patience`, or else endless.
+pub data Menu { locks: List<LockId>, mailboxes: List<MailboxId>, patience: Int }
+
+// Returns an action that isn't a misuse.
+pub fn Menu.random_action(
   self,
   edit rng: Rng,
   held: [LockId],
+  now: Int,
   message: Int,
-  patience: Int,
 ) -> Action<Int> {
-  timeout: Timeout = if rng.below(30) == 0 { :forever } else { :after(rng.below(patience)) }
+  timeout: Timeout = if rng.below(30) == 0 { :forever } else { :after(rng.below(@patience)) }
   mailbox = @mailboxes[rng.below(@mailboxes.size)]
   match rng.below(20) {
     0..=1 => :work(rng.below(4))
-    2..=3 => :sleep(rng.below(patience))
-    4 => :sleep_until(max(@scheduler.now + rng.between(-2, 5), 0))
+    2..=3 => :sleep(rng.below(@patience))
+    4 => :sleep_until(max(now + rng.between(-2, 5), 0))
     5 => if held.is_empty() and rng.below(20) == 0 { :finish } else { :give_way }
     6..=7 => :send(mailbox, message, timeout)
     8..=9 => :receive(mailbox, timeout)
