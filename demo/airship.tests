@@ -1,0 +1,22 @@
+test "with inheritance, no trim is late, whatever the radio traffic" (seed: u32) {
+  flight = fly(2000, seed, true)
+  expect flight.delays.size == 2000 / ballast_period
+  expect flight.delays.all(delay => delay <= ballast_deadline)
+}
+
+test "without inheritance, the radio and the engines hold up ballast control" {
+  flight = fly(6000, each(1..=5), false)
+  expect flight.delays.any(delay => delay > 2 * ballast_deadline)
+  expect flight.ticks.any(
+    tick => tick[Int(Job.ballast)] == :blocked and tick[Int(Job.radio)] == :running
+  )
+}
+
+test "the logbook inherits from ballast control, through the chart display" {
+  expect fly(6000, 1, true).ticks.any(tick => {
+    tick[Int(Job.ballast)] == :blocked
+      and tick[Int(Job.chart)] == :blocked
+      and tick[Int(Job.radio)] == :preempted
+      and tick[Int(Job.logbook)] == :running_boosted
+  })
+}
