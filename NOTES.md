@@ -11,3 +11,15 @@
 4. A message that was accepted is never lost, duplicated or reordered.
 5. Tasks never hang in a cycle of locks, and a wait never outlasts its timeout.
 6. Nothing is allocated after startup.
+
+## Other rules
+- Equal priorities aren't time-sliced. A task that wakes or gives way goes behind its equals, and one that's preempted keeps its place.
+- A ready task whose priority rises or falls goes in front of its new equals.
+- Locks and mailboxes serve their most urgent waiter, counting what it inherits. Among equals, they serve the one that has waited longest.
+- A released lock belongs to that waiter at once, even before it runs.
+- Sleeps and timeouts that end at a tick do so before any turn at that tick, in the order they began. So a lock or a message that comes exactly at a timeout is too late.
+- `:sleep(0)`, and `:sleep_until` a tick that has come, don't give way.
+- Locks aren't recursive, so asking for one that you own is a deadlock. A request with `:after(0)` never waits, so it's told `:timed_out`, and never `:deadlock`.
+- Only locks pass on priority. Waiting on a mailbox raises nobody's.
+- A mailbox with a capacity of 0 passes a message only when a sender and a receiver meet.
+- `run` always leaves the clock at `until`, even if the tasks finished or got stuck earlier, unless it fails.

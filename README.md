@@ -1,2 +1,112 @@
 # punctual
-A fixed-priority preemptive scheduler on a virtual clock, for trying out control software.
+A fixed-priority preemptive scheduler on a virtual clock, for trying out control software. Tasks sleep, pass messages through bounded mailboxes and take locks with timeouts. A lock's owner inherits the priority of its most urgent waiter, through whole chains of locks. The same tasks always give the same run.
+
+## Using it
+Add it to a Stet project with `stet add PATH-TO-THIS-FOLDER local/punctual`.
+
+```stet
+import local/punctual { Setup }
+
+type Job = sensor | display
+
+fn main() {
+  // A task's state is a Job here, and a message is an Int.
+  var setup = Setup<Job, Int>.new()
+  readings = setup.add_mailbox("readings", 4)
+  _ = setup.add_task("sensor", 2, :sensor)
+  _ = setup.add_task("display", 1, :display)
+  var scheduler = setup.start()
+
+  // On each turn, a task hears how its last action went, and returns its next one.
+  progress = scheduler.run(35, (edit job, take turn) => match (job, turn.outcome) {
+    (:sensor, :done) => :send(readings, 900 + turn.now, :forever)
+    (:sensor, _) => :sleep(10)
+    (:display, :received(height)) => {
+      Console.print("tick {turn.now}: {height} m")
+      :work(12)
+    }
+    (:display, _) => :receive(readings, :forever)
+  })
+
+  if progress == :stuck { Console.print(scheduler.report()) }
+}
+```
+```text
+tick 10: 910 m
+tick 22: 920 m
+tick 34: 930 m
+```
+
+Add every task, lock and mailbox to a `Setup`, and `start` it. A task is a name, a priority from 0 to 4095 (larger is more urgent) and a value of your own type, which it can change on each turn to remember where it was. A turn takes no time. Only `:work` does, and it can be preempted at any tick.
+
+| A task returns | On its next turn it's told |
+|-|-|
+| `:work(ticks)`, `:sleep(ticks)`, `:sleep_until(tick)`, `:give_way` | `:done` |
+| `:lock(lock, timeout)` | `:locked`, `:timed_out` or `:deadlock` |
+| `:unlock(lock)` | `:done` |
+| `:send(mailbox, message, timeout)` | `:sent`, or `:unsent(message)` if there was no room in time |
+| `:receive(mailbox, timeout)` | `:received(message)` or `:timed_out` |
+| `:finish` | It has no more turns |
+
+Its first turn says `:started`. A timeout is `:forever` or `:after(ticks)`, and `:after(0)` doesn't wait.
+
+| Call | What it does |
+|-|-|
+| `run(until, resume)` | Runs to that tick, and returns `:ongoing`, `:stuck` or `:finished`. It never returns if tasks take turns endlessly without working or waiting. |
+| `step(until, resume)` | Takes at most one turn. |
+| `post(mailbox, message)` | Sends from outside, as an interrupt would. It fails if there's no room. |
+| `now`, `running()`, `status(task)`, `priority(task)`, `state(task)`, `owner(lock)`, `message_count(mailbox)` | Say how things stand. |
+| `deadlock_count()`, `last_deadlock()`, `report()` | Say what went wrong. |
+
+`run` fails if your function does, or with a `Misuse` if a task unlocks what it doesn't own or finishes while it owns a lock. You can run it again, and that task is told `:failed`.
+
+## Deadlocks
+A task whose wait would close a cycle of locks is told `:deadlock` at once, so it can let go of something and try again. The cycle is kept for `last_deadlock()`. Tasks that hang on a mailbox can't be refused, since anyone might yet send to it, but `run` returns `:stuck` once no task can move. `report()` puts both in words:
+
+```text
+Deadlock 1 was refused at tick 2:
+  b wanted x, held by a
+  a wanted y, held by b
+a is waiting for y, held by b
+```
+
+## The airship
+Ballast control needs the air data, which the slow chart display holds while it draws. The chart display in turn needs the map store, which the logbook holds. The engines and the radio are more urgent than both. The demo flies the same hour with and without inheritance, and draws each flight's worst moment.
+
+    stet build demo/main.stet -o tmp/airship && tmp/airship
+
+```text
+Priority inheritance             off            on
+Mean delay                    0.43 s        0.22 s
+Worst delay                   6.80 s        1.10 s
+Later than 1.30 s         92 of 1440     0 of 1440
+Worst drift in height          4.0 m         2.9 m
+```
+
+demo/airship.stet is also the place to see tasks that have several stages and take locks.
+
+## Speed
+Picking the next task takes constant time. Starting or ending a wait takes logarithmic time (amortized), and on a lock it also follows the chain of owners.
+
+    stet build bench/main.stet -o tmp/bench && tmp/bench
+
+Ten million turns among 300 tasks took 0.4 to 0.9 s, depending on the load, in under 1 MB. The worst case is one chain through all 300 tasks, where a turn that raises and lowers every one of them takes about 10 µs.
+
+## What's proved, and what's tested
+Proved:
+- `run`, `step` and `post` allocate nothing, apart from what your own function does. That's checked for Int and Text messages (proved.stet). `report()` does allocate its text.
+- The bitmap of priorities returns the highest one that was added and not removed. Keeping it in step with the ready lists is only tested.
+- A mailbox's buffer gives back just what was put in, in order. That's proved for Int and Text. Handing messages to and from waiting tasks is only tested.
+
+Only tested:
+- The running task is always a most urgent ready one.
+- Priorities match a recalculation from scratch.
+- No lock has two owners. This is also checked at run time, each time a lock is granted.
+- Accepted messages are never lost, duplicated or reordered.
+- Tasks never wait in a cycle of locks, and no wait outlasts its timeout.
+
+Random systems of tasks are compared, turn by turn, with a plain scheduler (tests/agreement.tests). Others, of up to 300 tasks, are watched for those rules directly (tests/harm.tests).
+
+Checked at run time, with a panic: a priority or a number of ticks that's out of range, and an `until` that has already passed. An id from another scheduler is only caught if this one has no such index.
+
+NOTES.md has the finer rules, such as how ties are settled.
