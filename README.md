@@ -90,7 +90,7 @@ Picking the next task takes constant time. Starting or ending a wait takes logar
 
     stet build bench/main.stet -o tmp/bench && tmp/bench
 
-Ten million turns among 300 tasks took 0.4 to 0.9 s, depending on the load, in under 1 MB. The worst case is one chain through all 300 tasks, where a turn that raises and lowers every one of them takes about 10 µs.
+Ten million turns among 300 tasks took 0.4 to 1.2 s, depending on the load and the run, in under 1 MB. The worst case is one chain through all 300 tasks, where a turn that raises and lowers every one of them takes 10 to 20 µs.
 
 ## What's proved, and what's tested
 Proved:
