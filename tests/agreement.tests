@@ -1,5 +1,5 @@
-import punctual { Action, Misuse }
-import random
+import punctual { Action, Misuse, Timeout, Turn }
+import random { Rng }
 import ./model { Model, PlainMailbox, PlainTask }
 import ./workload { Menu, Workload, new_workload }
 
@@ -31,39 +31,111 @@ fn expect_same_state(workload: Workload, model: Model) {
   }
 }
 
-test "every turn agrees with the plain scheduler" (seed: u32) {
-  var rng = random.new(seed)
+// Multiplies the action's ticks, so that timers lie far ahead and often still tie.
+fn stretched(action: Action<Int>, now: Int, scale: Int) -> Action<Int> {
+  match action {
+    :work(ticks) => :work(ticks * scale)
+    :sleep(ticks) => :sleep(ticks * scale)
+    :sleep_until(time) if time > now => :sleep_until(now + (time - now) * scale)
+    :lock(lock, :after(ticks)) => :lock(lock, :after(ticks * scale))
+    :send(box, message, :after(ticks)) => :send(box, message, :after(ticks * scale))
+    :receive(box, :after(ticks)) => :receive(box, :after(ticks * scale))
+    else => action
+  }
+}
+
+// The tasks' side of a comparison. It picks each action, and gives it to the model too.
+data Referee {
+  model: Model,
+  menu: Menu,
+  rng: Rng,
+  // Each length of time is multiplied by one of these.
+  scales: List<Int>,
+  turns: Int = 0,
+  // What the last turn should make the run fail with.
+  misuse: Misuse? = none,
+}
+
+fn Referee.scale(edit self) -> Int { @scales[@rng.below(@scales.size)] }
+
+fn Referee.resume(edit self, until: Int, turn: Turn<Int>) -> Action<Int> {
+  task = Int(turn.task.index)
+  expect @misuse is none and @model.advance(until) == task
+  expect turn.now == @model.now and turn.outcome == @model.tasks[task].outcome
+  @turns += 1
+  held = @menu.locks.filter(lock => @model.owners[lock.index] == task)
+  action: Action<Int> = match @rng.below(100) {
+    0 => :unlock(@menu.locks[@rng.below(@menu.locks.size)])
+    1..=3 if not held.is_empty() => :finish
+    else => stretched(@menu.random_action(edit @rng, held, turn.now, @turns), turn.now, @scale())
+  }
+
+  if not @model.perform(task, action) {
+    @misuse = if action is :unlock(lock) {
+      :unlocked_without_owning(turn.task, lock)
+    } else {
+      lock = @model.lock_to_blame(task, @menu.locks) else panic("it owns a lock")
+      :finished_while_owning(turn.task, lock)
+    }
+  }
+
+  action
+}
+
+// Takes a step, makes a whole run or posts a message.
+fn Referee.compare_call(edit self, edit workload: Workload) {
+  until = @model.now + @rng.below(8) * @scale()
+  {
+    match @rng.below(16) {
+      0 => {
+        box = workload.mailboxes[@rng.below(workload.mailboxes.size)]
+        var was_accepted = true
+        workload.scheduler.post(box, -@turns) catch _ { was_accepted = false }
+        expect was_accepted == @model.post(box, -@turns)
+      }
+      1 | 2 => {
+        progress = workload.scheduler.run(until, (edit _, take turn) => @resume(until, turn))
+        expect @model.advance(until) is none and progress == @model.progress()
+      }
+      else => {
+        turns = @turns
+        had_turn = workload.scheduler.step(until, (edit _, take turn) => @resume(until, turn))
+        expect @turns == turns + Int(had_turn)
+        if not had_turn { expect @model.advance(until) is none }
+      }
+    }
+  } catch Misuse(misuse) {
+    expect @misuse.take() == misuse
+  }
+
+  expect @misuse is none
+  expect_same_state(workload, @model)
+}
+
+fn compare(edit rng: Rng, task_count: Int, take scales: List<Int>) {
   inheritance = rng.below(5) > 0
-  task_count = rng.between(2, 12)
   lock_count = rng.between(1, 8)
   var workload = new_workload(edit rng, task_count, lock_count, inheritance)
-  var model = model_of(workload, inheritance)
   menu = Menu { locks: workload.locks, mailboxes: workload.mailboxes, patience: 16 }
-  for message in 0..500 {
-    until = model.now + rng.below(8)
-    task = model.advance(until)
-    if task is some(index) {
-      held = workload.locks.filter(lock => model.owners[lock.index] == index)
-      action: Action<Int> = match rng.below(100) {
-        0 => :unlock(workload.locks[rng.below(lock_count)])
-        1 if not held.is_empty() => :finish
-        else => menu.random_action(edit rng, held, model.now, message)
-      }
+  var referee = Referee { model: model_of(workload, inheritance), menu, rng, scales }
+  for _ in 0..500 { referee.compare_call(edit workload) }
+}
 
-      outcome = model.tasks[index].outcome
-      is_allowed = model.perform(index, action)
-      was_allowed = workload.scheduler.step(until, (edit _, take turn) => {
-        expect turn.task.index == index and turn.now == model.now and turn.outcome == outcome
-        action
-      }) catch Misuse(_) {
-        false
-      }
+test "every turn agrees with the plain scheduler" (seed: u32) {
+  var rng = random.new(seed)
+  task_count = rng.between(2, 12)
+  compare(edit rng, task_count, [1])
+}
 
-      expect was_allowed == is_allowed
-    } else {
-      expect not workload.scheduler.step(until, (edit _, take _) => panic("no turn was due"))
-    }
+test "every turn agrees when times are of very different sizes" (seed: u32) {
+  var rng = random.new(seed)
+  task_count = rng.between(2, 12)
+  shift = rng.below(44)
+  scales = List.filled_by(3, _ => (1 << max(shift - rng.below(14), 0)) + rng.below(2))
+  compare(edit rng, task_count, scales)
+}
 
-    expect_same_state(workload, model)
-  }
+test "every turn agrees among a hundred tasks" {
+  var rng = random.new(each(1..=6))
+  compare(edit rng, 100, [1, 50])
 }

@@ -1,14 +1,14 @@
-// A slow, plain scheduler to compare the real one with. It moves one tick at a time, searches lists
-// from the start, and works out every priority from scratch. It shares only types with the real
-// one.
-import punctual { Action, Outcome, Status, Timeout }
+// A slow, plain scheduler to compare the real one with. It looks at every task to find the next
+// event, searches lists from the start, and works out every priority from scratch. It shares only
+// types with the real one.
+import punctual { Action, LockId, MailboxId, Outcome, Progress, Status, Timeout }
 
 pub data PlainTask {
   own_priority: Int,
   priority: Int,
   status: Status = :ready,
   work_left: Int = 0,
-  deadline: Int? = none,
+  deadline: i128? = none,
   unsent: Int? = none,
   outcome: Outcome<Int> = :started,
 }
@@ -23,6 +23,8 @@ pub data Model {
   tasks: List<PlainTask> = [],
   line: List<Int> = [],
   owners: List<Int?> = [],
+  // The locks that have owners, in the order that they got them.
+  taken: List<Int> = [],
   mailboxes: List<PlainMailbox> = [],
 }
 
@@ -34,9 +36,15 @@ pub fn Model.advance(edit self, until: Int) -> Int? {
     running = @running()
     if running is some(task) and @tasks[task].work_left == 0 { return task }
     if @now == until { return none }
-    if running is some(task) { @tasks[task].work_left -= 1 }
-    @now += 1
-    for task in @line.filter(task => @tasks[task].deadline == @now) {
+    var next = i128(until)
+    for task in @tasks { next = min(next, task.deadline else next) }
+    if running is some(task) {
+      next = min(next, i128(@now) + @tasks[task].work_left)
+      @tasks[task].work_left -= Int(next - @now)
+    }
+
+    @now = Int(next)
+    for task in @line.filter(task => @tasks[task].deadline == next) {
       @give_up(task)
       @recalculate()
     }
@@ -62,6 +70,7 @@ pub fn Model.perform(edit self, task: Int, action: Action<Int>) -> Bool {
     :finish => @wait(task, :finished, :forever)
     :lock(lock, timeout) => if @owners[lock.index] is none {
       @owners[lock.index] = task
+      @taken.push(lock.index)
       @tasks[task].outcome = :locked
     } else if timeout != :after(0) and @leads_to(lock.index, task) {
       @tasks[task].outcome = :deadlock
@@ -70,15 +79,15 @@ pub fn Model.perform(edit self, task: Int, action: Action<Int>) -> Bool {
     }
     :unlock(lock) => {
       @owners[lock.index] = @most_urgent(:locking(lock))
-      if @owners[lock.index] is some(heir) { @resume(heir, :locked) }
+      @taken.retain(other => other != lock.index)
+      if @owners[lock.index] is some(heir) {
+        @taken.push(lock.index)
+        @resume(heir, :locked)
+      }
     }
     :send(box, message, timeout) => {
       @tasks[task].outcome = :sent
-      if @most_urgent(:receiving(box)) is some(receiver) {
-        @resume(receiver, :received(message))
-      } else if @mailboxes[box.index].messages.size < @mailboxes[box.index].capacity {
-        @mailboxes[box.index].messages.push(message)
-      } else {
+      if not @post(box, message) {
         @tasks[task].unsent = message
         @wait(task, :sending(box), timeout)
       }
@@ -99,6 +108,43 @@ pub fn Model.perform(edit self, task: Int, action: Action<Int>) -> Bool {
 
   @recalculate()
   true
+}
+
+// Returns false if there's no room.
+pub fn Model.post(edit self, box: MailboxId, message: Int) -> Bool {
+  if @most_urgent(:receiving(box)) is some(receiver) {
+    @resume(receiver, :received(message))
+  } else if @mailboxes[box.index].messages.size < @mailboxes[box.index].capacity {
+    @mailboxes[box.index].messages.push(message)
+  } else {
+    return false
+  }
+
+  true
+}
+
+pub fn Model.progress(self) -> Progress {
+  if @tasks.all(task => task.status == :finished) { return :finished }
+  if @tasks.any(task => task.status == :ready or task.deadline is not none) {
+    :ongoing
+  } else {
+    :stuck
+  }
+}
+
+// The lock that's named if the task tries to finish: the one that passes it the highest priority,
+// and among those the one that it has owned longest.
+pub fn Model.lock_to_blame(self, task: Int, locks: [LockId]) -> LockId? {
+  held = @taken.filter(lock => @owners[lock] == task).map(lock => locks[lock])
+  try held.sorted_by(lock => -@passed_on_by(lock)).first()
+}
+
+fn Model.passed_on_by(self, lock: LockId) -> Int {
+  if @inheritance and @most_urgent(:locking(lock)) is some(waiter) {
+    @tasks[waiter].priority
+  } else {
+    0
+  }
 }
 
 fn Model.most_urgent(self, status: Status) -> Int? {
@@ -138,7 +184,7 @@ fn Model.wait(edit self, task: Int, status: Status, timeout: Timeout) {
   }
 
   @tasks[task].status = status
-  if timeout is :after(ticks) { @tasks[task].deadline = @now + ticks }
+  if timeout is :after(ticks) { @tasks[task].deadline = i128(@now) + ticks }
   @send_to_back(task)
 }
 
