@@ -11,6 +11,7 @@ import ./queues/pairing { Forest, Queue }
 import ./queues/priority_set { priority_count }
 import ./queues/ready { ReadyLists }
 import ./queues/ring { Ring }
+import ./queues/wheel { Wheel }
 
 // From 0 to 4095. A larger number is more urgent.
 pub type Priority = priority_set.Priority
@@ -109,7 +110,7 @@ pub fn Setup.start(take self, inheritance: Bool = true) -> Scheduler<Task, Messa
     inheritance,
     unfinished: task_count,
     ready,
-    timers: Forest.new(task_count),
+    timers: Wheel.new(task_count),
     waits: Forest.new(task_count),
     holdings: Forest.new(@locks.size),
     deadlocks: DeadlockLog.new(task_count, @locks.size),
@@ -128,9 +129,8 @@ pub type Scheduler<Task: Owned, Message: Owned> {
   unfinished: Size,
   // The running task stays at the front of its list, so it keeps its place if it's preempted.
   ready: ReadyLists,
-  // Tasks by when they wake, which is always after now. A key holds the sum of any two Ticks.
-  timers: Forest,
-  timer_queue: Queue = Queue.new(),
+  // Tasks by when they wake, which is always after now. A deadline holds the sum of any two Ticks.
+  timers: Wheel,
   // Tasks by rank, in the queues of the things that they're waiting for.
   waits: Forest,
   // Locks by the rank that they pass on, in their owners' `held` queues.
@@ -152,7 +152,7 @@ pub fn Scheduler.run<Task: Owned, Message: Owned, E>(
 
   while @step(until, resume) {}
   if @unfinished == 0 { return :finished }
-  if @ready.first() is none and @timer_queue.first() is none { :stuck } else { :ongoing }
+  if @ready.first() is none and @timers.is_empty() { :stuck } else { :ongoing }
 }
 
 // Like `run`, but stops after one turn. Returns false if the clock got to `until` without one.
@@ -192,18 +192,16 @@ fn Scheduler.advance_to_next_turn(edit self, until: Ticks) -> u32? {
     if running is some(task) and @blocks[task].work_left == 0 { return task }
     if @now == until { return none }
 
-    var elapsed = until - @now
-    if @timer_queue.first() is some(task) {
-      elapsed = Int(min(u64(elapsed), @timers.key(task) - u64(@now)))
-    }
-
+    var elapsed = Int(min(u64(until), @timers.next_check)) - @now
     if running is some(task) {
       elapsed = min(elapsed, @blocks[task].work_left)
       @blocks[task].work_left -= elapsed
     }
 
     @now += elapsed
-    while @timer_queue.first() is some(task) and @timers.key(task) == u64(@now) { @time_out(task) }
+    while @timers.next_check == u64(@now) {
+      if @timers.check() is some(task) { @time_out(task) }
+    }
   }
 }
 
@@ -245,19 +243,20 @@ fn Scheduler.suspend(edit self, task: u32, status: Status, timeout: Timeout) {
   block.status = status
   if timeout is :after(ticks) {
     block.has_timer = true
-    @timers.insert(edit @timer_queue, task, u64(@now) + u64(ticks))
+    @timers.start(task, u64(@now) + u64(ticks))
   }
 }
 
 fn Scheduler.wake(edit self, task: u32) {
   edit block = @blocks[task]
-  if block.has_timer { @timers.remove(edit @timer_queue, task) }
+  if block.has_timer { @timers.cancel(task) }
   block.has_timer = false
   block.status = :ready
   @ready.push_back(task, block.priority)
 }
 
 fn Scheduler.time_out(edit self, task: u32) {
+  @blocks[task].has_timer = false
   match @blocks[task].status {
     :sleeping => {}
     :locking(lock) => @stop_waiting_for_lock(task, lock.index)
