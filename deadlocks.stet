@@ -37,15 +37,15 @@ pub fn Scheduler.report(self) -> Text {
     }
   }
 
-  for block in @blocks {
-    match block.status {
+  for task, name in @task_names {
+    match @blocks[task].status {
       :locking(lock) => {
-        owner = @blocks[@owner_of_taken(lock.index)].name
-        text.add("{block.name} is waiting for {@lock_name(lock)}, held by {owner}\n")
+        owner = @task_names[@owner_of_taken(lock.index)]
+        text.add("{name} is waiting for {@lock_name(lock)}, held by {owner}\n")
       }
-      :sending(mailbox) => text.add("{block.name} is waiting to send to {@mailbox_name(mailbox)}\n")
+      :sending(mailbox) => text.add("{name} is waiting to send to {@mailbox_name(mailbox)}\n")
       :receiving(mailbox) =>
-        text.add("{block.name} is waiting to receive from {@mailbox_name(mailbox)}\n")
+        text.add("{name} is waiting to receive from {@mailbox_name(mailbox)}\n")
       :ready | :sleeping | :finished => {}
     }
   }

@@ -4,10 +4,10 @@
 // priority depends only on its own and on the first lock in that queue, however many it holds.
 part of punctual
 
-// The rank that a lock passes to its owner. Inheriting the lowest priority changes nothing.
+// The rank that a lock passes to its owner. Inheriting a priority of 0 changes nothing.
 fn Scheduler.donation(self, lock: u32) -> u64 {
   if @inheritance and @locks[lock].waiters.first() is some(waiter) { return @waits.key(waiter) }
-  rank(0)
+  u64(@priority_of_rank.size - Int(@priority_of_rank.last() == 0))
 }
 
 // Call this when a lock's waiters have changed. It follows the chain of owners for as long as their
@@ -29,23 +29,22 @@ fn Scheduler.update_chain(edit self, first_lock: u32) {
 // list or queue it's in.
 fn Scheduler.update_priority(edit self, task: u32) {
   edit block = @blocks[task]
-  inherited = if block.held.first() is some(lock) { priority_of(@holdings.key(lock)) } else { 0 }
-  priority = max(block.own_priority, inherited)
-  if priority == block.priority { return }
+  var rank = block.own_rank
+  if block.held.first() is some(lock) { rank = min(rank, u32(@holdings.key(lock))) }
+  if rank == block.rank { return }
 
-  key = rank(priority)
   match block.status {
     // It goes to the front. If it rose, it stands in for the task that has just begun to wait, and
     // if it fell, it's like a task that was preempted.
     :ready => {
-      @ready.remove(task, block.priority)
-      @ready.push_front(task, priority)
+      @ready.remove(task, block.rank)
+      @ready.push_front(task, rank)
     }
-    :locking(lock) => @waits.change_key(edit @locks[lock.index].waiters, task, key)
-    :sending(mailbox) => @waits.change_key(edit @mailboxes[mailbox.index].senders, task, key)
-    :receiving(mailbox) => @waits.change_key(edit @mailboxes[mailbox.index].receivers, task, key)
+    :locking(lock) => @waits.change_key(edit @locks[lock.index].waiters, task, rank)
+    :sending(mailbox) => @waits.change_key(edit @mailboxes[mailbox.index].senders, task, rank)
+    :receiving(mailbox) => @waits.change_key(edit @mailboxes[mailbox.index].receivers, task, rank)
     :sleeping | :finished => {}
   }
 
-  block.priority = priority
+  block.rank = rank
 }

@@ -51,7 +51,7 @@ fn Scheduler.lock(edit self, task: u32, lock: u32, timeout: Timeout) -> Outcome<
   }
 
   @suspend(task, :locking(LockId { index: lock }), timeout)
-  @waits.insert(edit @locks[lock].waiters, task, rank(@blocks[task].priority))
+  @waits.insert(edit @locks[lock].waiters, task, @blocks[task].rank)
   @update_chain(lock)
   :timed_out  // `unlock` replaces this if the lock comes in time.
 }
@@ -67,7 +67,7 @@ fn Scheduler.unlock(edit self, task: u32, lock: u32) fails Misuse {
   if @locks[lock].waiters.first() is some(heir) {
     @waits.remove(edit @locks[lock].waiters, heir)
     @wake(heir)
-    @blocks[heir].outcome = :locked
+    @contexts[heir].outcome = :locked
     @grant(lock, heir)  // No other waiter is more urgent than the heir, so its priority stands.
   }
 }

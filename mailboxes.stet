@@ -45,7 +45,7 @@ fn Scheduler.offer(edit self, index: u32, take message: Message) -> Message? {
   if mailbox.receivers.first() is some(receiver) {
     @waits.remove(edit mailbox.receivers, receiver)
     @wake(receiver)
-    @blocks[receiver].outcome = :received(message)
+    @contexts[receiver].outcome = :received(message)
     return none
   }
 
@@ -65,7 +65,7 @@ fn Scheduler.send(
   refused = @offer(index, message) else return :sent
   if timeout is not :after(0) {
     @suspend(task, :sending(MailboxId { index }), timeout)
-    @waits.insert(edit @mailboxes[index].senders, task, rank(@blocks[task].priority))
+    @waits.insert(edit @mailboxes[index].senders, task, @blocks[task].rank)
   }
 
   :unsent(refused)
@@ -81,7 +81,7 @@ fn Scheduler.receive(edit self, task: u32, index: u32, timeout: Timeout) -> Outc
   if @accept_from_sender(index) is some(message) { return :received(message) }
   if timeout is not :after(0) {
     @suspend(task, :receiving(MailboxId { index }), timeout)
-    @waits.insert(edit @mailboxes[index].receivers, task, rank(@blocks[task].priority))
+    @waits.insert(edit @mailboxes[index].receivers, task, @blocks[task].rank)
   }
 
   :timed_out  // `offer` replaces this if a message comes in time.
@@ -92,7 +92,7 @@ fn Scheduler.accept_from_sender(edit self, index: u32) -> Message? {
   sender = try @mailboxes[index].senders.first()
   @waits.remove(edit @mailboxes[index].senders, sender)
   @wake(sender)
-  match replace(edit @blocks[sender].outcome, :sent) {
+  match replace(edit @contexts[sender].outcome, :sent) {
     :unsent(message) => message
     else => panic("a waiting sender has its message")
   }

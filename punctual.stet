@@ -8,13 +8,13 @@ pub module
 part locks, inheritance, deadlocks, mailboxes
 
 import ./queues/pairing { Forest, Queue }
-import ./queues/priority_set { priority_count }
+import ./queues/rank_set { Rank, rank_count }
 import ./queues/ready { ReadyLists }
 import ./queues/ring { Ring }
 import ./queues/wheel { Wheel }
 
 // From 0 to 4095. A larger number is more urgent.
-pub type Priority = priority_set.Priority
+pub type Priority = Int where 0 <= it < rank_count
 
 // A time on the virtual clock, which starts at 0, or a length of time.
 pub type Ticks = Int where it >= 0
@@ -70,42 +70,57 @@ pub type Progress =
   | stuck     // The tasks that are left are all waiting, with no timeout. Only `post` can help.
   | finished  // Every task has finished.
 
-// All that's kept for one task.
-type Block<Task: Owned, Message: Owned> {
-  own_priority: Priority,
-  priority: Priority,  // This includes what it inherits.
+// What the scheduler keeps for one task.
+type Block {
+  // The idle task starts with more than the clock can ever count, so it never gets a turn.
+  work_left: u64 = 0,
+  own_rank: Rank,
+  rank: Rank,  // This includes what it inherits.
   status: Status = :ready,
-  work_left: Ticks = 0,
-  has_timer: Bool = false,
   held: Queue = Queue.new(),
-  outcome: Outcome<Message> = :started,
-  state: Task,
-  name: Text,
+  has_timer: Bool = false,
 }
+
+// What a task is resumed with.
+type Context<Task: Owned, Message: Owned> { state: Task, outcome: Outcome<Message> = :started }
 
 // Collects what a scheduler will need. `Task` is your own type for what a task remembers between
 // its turns, and `Message` is your own type for what mailboxes carry.
 pub type Setup<Task: Owned, Message: Owned> {
-  blocks: List<Block<Task, Message>>,
+  contexts: List<Context<Task, Message>>,
+  priorities: List<Priority>,
+  task_names: List<Text>,
   locks: List<Lock>,
   mailboxes: List<Mailbox<Message>>,
 }
 
-pub fn Setup.new() -> Setup<Task, Message> { Setup { blocks: [], locks: [], mailboxes: [] } }
+pub fn Setup.new() -> Setup<Task, Message> {
+  Setup { contexts: [], priorities: [], task_names: [], locks: [], mailboxes: [] }
+}
 
 // Every task is ready at tick 0. Those of equal priority first run in the order they were added.
 pub fn Setup.add_task(edit self, take name: Text, priority: Priority, take state: Task) -> TaskId {
-  id = TaskId { index: u32(@blocks.size) }
-  @blocks.push(Block { own_priority: priority, priority, state, name })
+  id = TaskId { index: u32(@contexts.size) }
+  @contexts.push(Context { state })
+  @priorities.push(priority)
+  @task_names.push(name)
   id
 }
 
 // Sets aside all the memory that the scheduler will use. Turn off `inheritance` to see what goes
 // wrong without it.
 pub fn Setup.start(take self, inheritance: Bool = true) -> Scheduler<Task, Message> {
-  task_count = @blocks.size
-  var ready = ReadyLists.new(task_count)
-  for task, block in @blocks { ready.push_back(u32(task), block.priority) }
+  task_count = @contexts.size
+  var ranked = @priorities.sorted_by(priority => -priority)
+  ranked.dedup()
+  var ready = ReadyLists.new(task_count, ranked.size)
+  var blocks = List.filled(task_count + 1, Block { work_left: 1 << 63, own_rank: 0, rank: 0 })
+  for task, priority in @priorities {
+    rank = u32(ranked.partition_point(other => other > priority))
+    blocks[task] = Block { own_rank: rank, rank }
+    ready.push_back(u32(task), rank)
+  }
+
   Scheduler {
     inheritance,
     unfinished: task_count,
@@ -114,7 +129,10 @@ pub fn Setup.start(take self, inheritance: Bool = true) -> Scheduler<Task, Messa
     waits: Forest.new(task_count),
     holdings: Forest.new(@locks.size),
     deadlocks: DeadlockLog.new(task_count, @locks.size),
-    blocks: take @blocks,
+    blocks,
+    priority_of_rank: copy ranked[..],
+    contexts: take @contexts,
+    task_names: take @task_names,
     locks: take @locks,
     mailboxes: take @mailboxes,
   }
@@ -123,7 +141,11 @@ pub fn Setup.start(take self, inheritance: Bool = true) -> Scheduler<Task, Messa
 pub type Scheduler<Task: Owned, Message: Owned> {
   pub readonly now: Ticks = 0,
   inheritance: Bool,
-  blocks: List<Block<Task, Message>>,
+  blocks: List<Block>,  // The last one is the idle task's.
+  contexts: List<Context<Task, Message>>,
+  task_names: List<Text>,
+  // A task only ever inherits another's own priority, so these are all that can occur.
+  priority_of_rank: List<Priority>,
   locks: List<Lock>,
   mailboxes: List<Mailbox<Message>>,
   unfinished: Size,
@@ -152,7 +174,7 @@ pub fn Scheduler.run<Task: Owned, Message: Owned, E>(
 
   while @step(until, resume) {}
   if @unfinished == 0 { return :finished }
-  if @ready.first() is none and @timers.is_empty() { :stuck } else { :ongoing }
+  if @running() is none and @timers.is_empty() { :stuck } else { :ongoing }
 }
 
 // Like `run`, but stops after one turn. Returns false if the clock got to `until` without one.
@@ -164,44 +186,54 @@ pub fn Scheduler.step<Task: Owned, Message: Owned, E>(
   require until >= @now
 
   task = @advance_to_next_turn(until) else return false
-  edit block = @blocks[task]
-  outcome = replace(edit block.outcome, :failed)
-  action = resume(edit block.state, Turn { task: TaskId { index: task }, now: @now, outcome })
-  @blocks[task].outcome = @perform(task, action)
+  edit context = @contexts[task]
+  outcome = replace(edit context.outcome, :failed)
+  action = resume(edit context.state, Turn { task: TaskId { index: task }, now: @now, outcome })
+  @contexts[task].outcome = @perform(task, action)
   true
 }
 
 // Returns the task that has the processor, or none if it's idle.
-pub fn Scheduler.running(self) -> TaskId? { TaskId { index: try @ready.first() } }
+pub fn Scheduler.running(self) -> TaskId? {
+  if @ready.first == @ready.idle_task { none } else { TaskId { index: @ready.first } }
+}
 
-pub fn Scheduler.name(self, task: TaskId) -> Str { @blocks[task.index].name }
+pub fn Scheduler.name(self, task: TaskId) -> Str { @task_names[task.index] }
 
-pub fn Scheduler.status(self, task: TaskId) -> Status { @blocks[task.index].status }
+pub fn Scheduler.status(self, task: TaskId) -> Status { @block(task).status }
 
 // Returns the priority that the task has now, including what it inherits.
-pub fn Scheduler.priority(self, task: TaskId) -> Priority { @blocks[task.index].priority }
+pub fn Scheduler.priority(self, task: TaskId) -> Priority { @priority_of_rank[@block(task).rank] }
 
 // Returns what the task remembers between its turns, which you can change in place.
-pub fn Scheduler.state(self, task: TaskId) -> edit Task { @blocks[task.index].state }
+pub fn Scheduler.state(self, task: TaskId) -> edit Task { @contexts[task.index].state }
+
+// No id may reach the idle task's block, even one from another scheduler.
+fn Scheduler.block(self, task: TaskId) -> read Block { @blocks[..@ready.idle_task][task.index] }
 
 // Moves the clock on until the running task has no work left, and returns that task. The clock
 // jumps from one event to the next, since nothing can be preempted in between.
-fn Scheduler.advance_to_next_turn(edit self, until: Ticks) -> u32? {
+inline fn Scheduler.advance_to_next_turn(edit self, until: Ticks) -> u32? {
   loop {
-    running = @ready.first()
-    if running is some(task) and @blocks[task].work_left == 0 { return task }
-    if @now == until { return none }
-
-    var elapsed = Int(min(u64(until), @timers.next_check)) - @now
-    if running is some(task) {
-      elapsed = min(elapsed, @blocks[task].work_left)
-      @blocks[task].work_left -= elapsed
+    task = @ready.first
+    edit block = @blocks[task]
+    work_ends = u64(@now) + block.work_left
+    stop = min(@timers.next_check, u64(until) + 1)
+    if work_ends < stop {
+      block.work_left = 0
+      @now = Int(work_ends)
+      return task
     }
 
-    @now += elapsed
-    while @timers.next_check == u64(@now) {
-      if @timers.check() is some(task) { @time_out(task) }
+    if stop > u64(until) {
+      block.work_left = work_ends - u64(until)
+      @now = until
+      return none
     }
+
+    block.work_left = work_ends - stop
+    @now = Int(stop)
+    if @timers.check() is some(due) { @time_out(due) }
   }
 }
 
@@ -210,12 +242,12 @@ fn Scheduler.advance_to_next_turn(edit self, until: Ticks) -> u32? {
 fn Scheduler.perform(edit self, task: u32, take action: Action<Message>) -> Outcome<Message>
     fails Misuse {
   match take action {
-    :work(ticks) => @blocks[task].work_left = ticks
+    :work(ticks) => @blocks[task].work_left = u64(ticks)
     :sleep(ticks) => if ticks > 0 { @suspend(task, :sleeping, :after(ticks)) }
     :sleep_until(time) => if time > @now { @suspend(task, :sleeping, :after(time - @now)) }
     :give_way => {
-      @ready.remove(task, @blocks[task].priority)
-      @ready.push_back(task, @blocks[task].priority)
+      @ready.remove(task, @blocks[task].rank)
+      @ready.push_back(task, @blocks[task].rank)
     }
     :lock(lock, timeout) => return @lock(task, lock.index, timeout)
     :unlock(lock) => @unlock(task, lock.index)
@@ -239,7 +271,7 @@ fn Scheduler.finish(edit self, task: u32) fails Misuse {
 
 fn Scheduler.suspend(edit self, task: u32, status: Status, timeout: Timeout) {
   edit block = @blocks[task]
-  @ready.remove(task, block.priority)
+  @ready.remove(task, block.rank)
   block.status = status
   if timeout is :after(ticks) {
     block.has_timer = true
@@ -252,7 +284,7 @@ fn Scheduler.wake(edit self, task: u32) {
   if block.has_timer { @timers.cancel(task) }
   block.has_timer = false
   block.status = :ready
-  @ready.push_back(task, block.priority)
+  @ready.push_back(task, block.rank)
 }
 
 fn Scheduler.time_out(edit self, task: u32) {
@@ -267,8 +299,3 @@ fn Scheduler.time_out(edit self, task: u32) {
 
   @wake(task)
 }
-
-// The key that puts the most urgent first in a Queue.
-fn rank(priority: Priority) -> u64 { u64(priority_count - 1 - priority) }
-
-fn priority_of(key: u64) -> Priority { priority_count - 1 - Int(key) }

@@ -1,0 +1,86 @@
+// A set of ranks that finds its lowest member in constant time, by counting trailing zeros in a
+// two-level bitmap.
+
+// Two levels of 64 bits can tell this many ranks apart.
+pub const rank_count = 64 * 64
+
+// A priority's place among those that are in use. The most urgent has a rank of 0.
+pub type Rank = u32 where it < rank_count
+
+// Bit g of the summary says whether groups[g] has any bit set.
+pub type RankSet { summary: u64 = 0, groups: [u64; 64] = [0; 64] }
+  claim every group in 0..64 { has_bit(@summary, group) == (@groups[group] != 0) }
+
+pub fn RankSet.new() -> RankSet {
+  claim every rank: Rank { not result.has(rank) }
+
+  RankSet {}
+}
+
+pub inline fn RankSet.add(edit self, rank: Rank) {
+  claim every other: Rank { @has(other) == (other == rank or (old self).has(other)) }
+
+  group = rank / 64
+  word = @groups[group]
+  @groups[group] = with_bit(word, rank % 64)
+  if word == 0 { @summary = with_bit(@summary, group) }
+}
+
+// It takes the condition so that it needn't branch on it.
+pub inline fn RankSet.remove_if(edit self, condition: Bool, rank: Rank) {
+  claim every other: Rank {
+    @has(other) == ((old self).has(other) and not (condition and other == rank))
+  }
+
+  group = rank / 64
+  word = without_bit_if(condition, @groups[group], rank % 64)
+  @groups[group] = word
+  if word == 0 { @summary = without_bit_if(true, @summary, group) }
+}
+
+pub inline fn RankSet.lowest(self) -> Rank? {
+  claim if result is some(lowest) { @has(lowest) }
+  claim every other: Rank {
+    if @has(other) { result is some(lowest) and lowest <= other }
+  }
+
+  // Few systems use more than 64 priorities.
+  if @groups[0] != 0 { return u32(lowest_bit(@groups[0])) }
+  if @summary == 0 { return none }
+  group = lowest_bit(@summary)
+  u32(group * 64 + lowest_bit(@groups[group]))
+}
+
+type BitIndex = Int where 0 <= it < 64
+
+fn with_bit(word: u64, index: BitIndex) -> u64 {
+  claim result != 0 by bits
+  claim every other: BitIndex {
+    has_bit(result, other) == (other == index or has_bit(word, other))
+  } by bits
+
+  word | (u64(1) << index)
+}
+
+fn without_bit_if(condition: Bool, word: u64, index: BitIndex) -> u64 {
+  claim if word == 0 { result == 0 } by bits
+  claim every other: BitIndex {
+    has_bit(result, other) == (has_bit(word, other) and not (condition and other == index))
+  } by bits
+
+  word & ~(u64(Int(condition)) << index)
+}
+
+fn lowest_bit(word: u64) -> BitIndex {
+  require word != 0
+  claim has_bit(word, result) by bits
+  claim every other: BitIndex {
+    if has_bit(word, other) { result <= other }
+  } by bits
+
+  word.trailing_zeros()
+}
+
+pub spec fn RankSet.has(self, rank: Rank) -> Bool { has_bit(@groups[rank / 64], rank % 64) }
+
+spec fn has_bit(word: u64, index: BitIndex) -> Bool { (word >> index) & 1 == 1 }
