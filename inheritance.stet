@@ -1,37 +1,43 @@
 // Priority inheritance, kept up to date as waiters come and go.
 //
-// A lock's key in its owner's `held` queue is the rank of its most urgent waiter. So a task's
-// priority depends only on its own and on the first lock in that queue, however many it holds.
+// A lock is a donor while its most urgent waiter outranks its owner's own priority. It's then in
+// its owner's `donors` queue, under that waiter's rank. So a task's rank depends only on the first
+// lock in that queue, however many it holds, and a lock that nobody waits for costs nothing here.
 part of punctual
 
-// The rank that a lock passes to its owner. Inheriting a priority of 0 changes nothing.
-fn Scheduler.donation(self, lock: u32) -> u64 {
-  if @inheritance and @locks[lock].waiters.first() is some(waiter) { return @waits.key(waiter) }
-  u64(@priority_of_rank.size - Int(@priority_of_rank.last() == 0))
+// The rank that a lock should pass to its owner, if any.
+inline fn Scheduler.donation(self, lock: u32, owner: u32) -> Rank? {
+  if not @inheritance { return none }
+  rank = @waits.key(try @locks[lock].waiters.first())
+  if rank < @blocks[owner].own_rank { rank } else { none }
+}
+
+inline fn Scheduler.set_donation(edit self, lock: u32, owner: u32, donation: Rank?) {
+  edit donors = @blocks[owner].donors
+  if @locks[lock].is_donor { @donations.remove(edit donors, lock) }
+  if donation is some(rank) { @donations.insert(edit donors, lock, rank) }
+  @locks[lock].is_donor = donation is not none
 }
 
 // Call this when a lock's waiters have changed. It follows the chain of owners for as long as their
-// priorities change.
+// ranks change.
 fn Scheduler.update_chain(edit self, first_lock: u32) {
   var lock = first_lock
   loop {
-    donation = @donation(lock)
-    if donation == @holdings.key(lock) { return }
     owner = @owner_of_taken(lock)
-    @holdings.change_key(edit @blocks[owner].held, lock, donation)
-    @update_priority(owner)
+    @set_donation(lock, owner, @donation(lock, owner))
+    if not @update_rank(owner) { return }
     :locking(next) = @blocks[owner].status else return
     lock = next.index
   }
 }
 
-// Call this when a task's `held` queue has changed. It moves the task to its new place in whichever
-// list or queue it's in.
-fn Scheduler.update_priority(edit self, task: u32) {
+// Call this when a task's donors have changed. It moves the task to its new place in whichever list
+// or queue it's in, and returns whether its rank changed.
+inline fn Scheduler.update_rank(edit self, task: u32) -> Bool {
   edit block = @blocks[task]
-  var rank = block.own_rank
-  if block.held.first() is some(lock) { rank = min(rank, u32(@holdings.key(lock))) }
-  if rank == block.rank { return }
+  rank = if block.donors.first() is some(lock) { @donations.key(lock) } else { block.own_rank }
+  if rank == block.rank { return false }
 
   match block.status {
     // It goes to the front. If it rose, it stands in for the task that has just begun to wait, and
@@ -47,4 +53,5 @@ fn Scheduler.update_priority(edit self, task: u32) {
   }
 
   block.rank = rank
+  true
 }

@@ -9,7 +9,16 @@ pub type LockId { pub readonly index: u32 }
 LockId is Equal
 
 // A lock that has waiters always has an owner.
-type Lock { owner: u32? = none, waiters: Queue = Queue.new(), name: Text }
+type Lock {
+  owner: u32 = nobody,
+  waiters: Queue = Queue.new(),
+  // How many locks had been granted before this one last was.
+  grant_number: Int = 0,
+  // Whether it's in its owner's `donors` queue.
+  is_donor: Bool = false,
+}
+
+const nobody: u32 = 0xffff_ffff
 
 // A mistake in a task, which makes `run` fail. The action isn't taken.
 pub type Misuse = unlocked_without_owning(TaskId, LockId) | finished_while_owning(TaskId, LockId)
@@ -27,19 +36,20 @@ Misuse is Shown {
 }
 
 pub fn Setup.add_lock(edit self, take name: Text) -> LockId {
-  id = LockId { index: u32(@locks.size) }
-  @locks.push(Lock { name })
+  id = LockId { index: u32(@lock_names.size) }
+  @lock_names.push(name)
   id
 }
 
-pub fn Scheduler.lock_name(self, lock: LockId) -> Str { @locks[lock.index].name }
+pub fn Scheduler.lock_name(self, lock: LockId) -> Str { @lock_names[lock.index] }
 
 pub fn Scheduler.owner(self, lock: LockId) -> TaskId? {
-  TaskId { index: try @locks[lock.index].owner }
+  owner = @locks[lock.index].owner
+  if owner == nobody { none } else { TaskId { index: owner } }
 }
 
 fn Scheduler.lock(edit self, task: u32, lock: u32, timeout: Timeout) -> Outcome<Message> {
-  if @locks[lock].owner is none {
+  if @locks[lock].owner == nobody {
     @grant(lock, task)
     return :locked
   }
@@ -61,22 +71,45 @@ fn Scheduler.unlock(edit self, task: u32, lock: u32) fails Misuse {
     fail Misuse.unlocked_without_owning(TaskId { index: task }, LockId { index: lock })
   }
 
-  @holdings.remove(edit @blocks[task].held, lock)
-  @locks[lock].owner = none
-  @update_priority(task)
-  if @locks[lock].waiters.first() is some(heir) {
-    @waits.remove(edit @locks[lock].waiters, heir)
-    @wake(heir)
-    @contexts[heir].outcome = :locked
-    @grant(lock, heir)  // No other waiter is more urgent than the heir, so its priority stands.
-  }
+  @locks[lock].owner = nobody
+  @blocks[task].held_count -= 1
+  if @locks[lock].waiters.first() is some(heir) { @hand_over(lock, task, heir) }
 }
 
-fn Scheduler.grant(edit self, lock: u32, task: u32) {
-  require @locks[lock].owner is none
+fn Scheduler.hand_over(edit self, lock: u32, task: u32, heir: u32) {
+  if @locks[lock].is_donor {
+    @set_donation(lock, task, none)
+    _ = @update_rank(task)
+  }
+
+  @waits.remove(edit @locks[lock].waiters, heir)
+  @wake(heir)
+  @contexts[heir].outcome = :locked
+  @grant(lock, heir)
+
+  // No other waiter is more urgent than the heir, so its rank stands.
+  @set_donation(lock, heir, @donation(lock, heir))
+}
+
+inline fn Scheduler.grant(edit self, lock: u32, task: u32) {
+  require @locks[lock].owner == nobody
 
   @locks[lock].owner = task
-  @holdings.insert(edit @blocks[task].held, lock, @donation(lock))
+  @locks[lock].grant_number = @grant_count
+  @grant_count += 1
+  @blocks[task].held_count += 1
+}
+
+// Of the locks that a task owns, returns the one with the most urgent waiter to inherit from, or
+// among equals the oldest. It's only for reporting a misuse, so it can afford to search them all.
+fn Scheduler.foremost_lock(self, task: u32) -> LockId {
+  index = @locks.find_min_by(lock => {
+    waiter = if @inheritance { lock.waiters.first() } else { none }
+    priority = waiter.map(index => @priority(TaskId { index })) else 0
+    (lock.owner != task, -priority, lock.grant_number)
+  })
+
+  LockId { index: u32(index else panic("the task owns a lock")) }
 }
 
 fn Scheduler.stop_waiting_for_lock(edit self, task: u32, lock: u32) {
@@ -85,5 +118,7 @@ fn Scheduler.stop_waiting_for_lock(edit self, task: u32, lock: u32) {
 }
 
 fn Scheduler.owner_of_taken(self, lock: u32) -> u32 {
-  @locks[lock].owner else panic("a lock that's waited for has an owner")
+  owner = @locks[lock].owner
+  if owner == nobody { panic("a lock that's waited for has an owner") }
+  owner
 }

@@ -77,7 +77,8 @@ type Block {
   own_rank: Rank,
   rank: Rank,  // This includes what it inherits.
   status: Status = :ready,
-  held: Queue = Queue.new(),
+  held_count: u32 = 0,
+  donors: Queue = Queue.new(),
   has_timer: Bool = false,
 }
 
@@ -90,12 +91,12 @@ pub type Setup<Task: Owned, Message: Owned> {
   contexts: List<Context<Task, Message>>,
   priorities: List<Priority>,
   task_names: List<Text>,
-  locks: List<Lock>,
+  lock_names: List<Text>,
   mailboxes: List<Mailbox<Message>>,
 }
 
 pub fn Setup.new() -> Setup<Task, Message> {
-  Setup { contexts: [], priorities: [], task_names: [], locks: [], mailboxes: [] }
+  Setup { contexts: [], priorities: [], task_names: [], lock_names: [], mailboxes: [] }
 }
 
 // Every task is ready at tick 0. Those of equal priority first run in the order they were added.
@@ -111,6 +112,7 @@ pub fn Setup.add_task(edit self, take name: Text, priority: Priority, take state
 // wrong without it.
 pub fn Setup.start(take self, inheritance: Bool = true) -> Scheduler<Task, Message> {
   task_count = @contexts.size
+  lock_count = @lock_names.size
   var ranked = @priorities.sorted_by(priority => -priority)
   ranked.dedup()
   var ready = ReadyLists.new(task_count, ranked.size)
@@ -127,13 +129,14 @@ pub fn Setup.start(take self, inheritance: Bool = true) -> Scheduler<Task, Messa
     ready,
     timers: Wheel.new(task_count),
     waits: Forest.new(task_count),
-    holdings: Forest.new(@locks.size),
-    deadlocks: DeadlockLog.new(task_count, @locks.size),
+    donations: Forest.new(lock_count),
+    deadlocks: DeadlockLog.new(task_count, lock_count),
     blocks,
     priority_of_rank: copy ranked[..],
     contexts: take @contexts,
     task_names: take @task_names,
-    locks: take @locks,
+    locks: List.filled(lock_count, Lock {}),
+    lock_names: take @lock_names,
     mailboxes: take @mailboxes,
   }
 }
@@ -147,6 +150,8 @@ pub type Scheduler<Task: Owned, Message: Owned> {
   // A task only ever inherits another's own priority, so these are all that can occur.
   priority_of_rank: List<Priority>,
   locks: List<Lock>,
+  lock_names: List<Text>,
+  grant_count: Int = 0,
   mailboxes: List<Mailbox<Message>>,
   unfinished: Size,
   // The running task stays at the front of its list, so it keeps its place if it's preempted.
@@ -155,8 +160,8 @@ pub type Scheduler<Task: Owned, Message: Owned> {
   timers: Wheel,
   // Tasks by rank, in the queues of the things that they're waiting for.
   waits: Forest,
-  // Locks by the rank that they pass on, in their owners' `held` queues.
-  holdings: Forest,
+  // Locks by the rank that they pass on, in their owners' `donors` queues.
+  donations: Forest,
   deadlocks: DeadlockLog,
 }
 
@@ -261,8 +266,8 @@ fn Scheduler.perform(edit self, task: u32, take action: Action<Message>) -> Outc
 
 fn Scheduler.finish(edit self, task: u32) fails Misuse {
   // Releasing the lock for it would hand on whatever the lock guards, perhaps half changed.
-  if @blocks[task].held.first() is some(lock) {
-    fail Misuse.finished_while_owning(TaskId { index: task }, LockId { index: lock })
+  if @blocks[task].held_count > 0 {
+    fail Misuse.finished_while_owning(TaskId { index: task }, @foremost_lock(task))
   }
 
   @suspend(task, :finished, :forever)

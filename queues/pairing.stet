@@ -4,12 +4,13 @@
 //
 // An item is a number below the count given to `new`, and is in at most one of the forest's queues.
 // The item with the smallest key is first, and ties go to the one that was inserted earliest.
+import ./rank_set { Rank }
 
 const nobody: u32 = 0xffff_ffff
 
 // A node's children are a list that's linked both ways. The first child's `previous` is its parent.
 // A root's `previous` and `next` mean nothing.
-type Node { key: u64, arrival: Int, child: u32, previous: u32, next: u32 }
+type Node { key: Rank, arrival: Int, child: u32, previous: u32, next: u32 }
 
 pub type Forest { nodes: List<Node>, arrivals: Int }
 
@@ -28,9 +29,9 @@ pub fn Forest.new(item_count: Size) -> Forest {
   Forest { nodes: List.filled(item_count, unused), arrivals: 0 }
 }
 
-pub fn Forest.key(self, item: u32) -> u64 { @nodes[item].key }
+pub fn Forest.key(self, item: u32) -> Rank { @nodes[item].key }
 
-pub fn Forest.insert(edit self, edit queue: Queue, item: u32, key: u64) {
+pub fn Forest.insert(edit self, edit queue: Queue, item: u32, key: Rank) {
   @nodes[item].arrival = @arrivals
   @arrivals += 1
   @attach(edit queue, item, key)
@@ -55,12 +56,12 @@ pub fn Forest.remove(edit self, edit queue: Queue, item: u32) {
 }
 
 // The item has to be in this queue. Among equal keys, it still goes by when it was inserted.
-pub fn Forest.change_key(edit self, edit queue: Queue, item: u32, key: u64) {
+pub fn Forest.change_key(edit self, edit queue: Queue, item: u32, key: Rank) {
   @remove(edit queue, item)
   @attach(edit queue, item, key)
 }
 
-fn Forest.attach(edit self, edit queue: Queue, item: u32, key: u64) {
+fn Forest.attach(edit self, edit queue: Queue, item: u32, key: Rank) {
   @nodes[item].key = key
   @nodes[item].child = nobody
   queue.root = if queue.root == nobody { item } else { @merge(queue.root, item) }

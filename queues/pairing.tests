@@ -1,6 +1,6 @@
 import random
 
-data Entry { item: u32, key: u64 }
+data Entry { item: u32, key: Rank }
 
 // The model lists its entries in the order they were inserted, and the sort keeps ties that way.
 fn first_of(model: [Entry]) -> u32? { model.sorted_by(entry => entry.key).first()?.item }
@@ -22,7 +22,7 @@ test "two queues in one forest agree with two plain lists" (seed: u32) {
     // A third of the steps pick a queue's first item, since removing it is what builds deep trees.
     first = if rng.below(3) == 0 { queues[rng.below(2)].first() } else { none }
     item = first else u32(rng.below(40))
-    key = u64(rng.below(8))
+    key = u32(rng.below(8))
     side = models.find_where(model => model.any(entry => entry.item == item)) else rng.below(2)
     match models[side].find_where(entry => entry.item == item) {
       none => {
