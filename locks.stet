@@ -48,7 +48,7 @@ pub fn Scheduler.owner(self, lock: LockId) -> TaskId? {
   if owner == nobody { none } else { TaskId { index: owner } }
 }
 
-fn Scheduler.lock(edit self, task: u32, lock: u32, timeout: Timeout) -> Outcome<Message> {
+inline fn Scheduler.lock(edit self, task: u32, lock: u32, timeout: Timeout) -> Outcome<Message> {
   if @locks[lock].owner == nobody {
     @grant(lock, task)
     return :locked
@@ -66,7 +66,7 @@ fn Scheduler.lock(edit self, task: u32, lock: u32, timeout: Timeout) -> Outcome<
   :timed_out  // `unlock` replaces this if the lock comes in time.
 }
 
-fn Scheduler.unlock(edit self, task: u32, lock: u32) fails Misuse {
+inline fn Scheduler.unlock(edit self, task: u32, lock: u32) fails Misuse {
   if @locks[lock].owner != task {
     fail Misuse.unlocked_without_owning(TaskId { index: task }, LockId { index: lock })
   }

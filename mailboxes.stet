@@ -40,7 +40,7 @@ pub fn Scheduler.post(edit self, mailbox: MailboxId, take message: Message) fail
 }
 
 // Gives the message to a waiting receiver, or else stores it. Returns it if there's no room.
-fn Scheduler.offer(edit self, index: u32, take message: Message) -> Message? {
+inline fn Scheduler.offer(edit self, index: u32, take message: Message) -> Message? {
   edit mailbox = @mailboxes[index]
   if mailbox.receivers.first() is some(receiver) {
     @waits.remove(edit mailbox.receivers, receiver)
@@ -55,7 +55,7 @@ fn Scheduler.offer(edit self, index: u32, take message: Message) -> Message? {
 }
 
 // While a sender waits, its message is kept in its `:unsent` outcome.
-fn Scheduler.send(
+inline fn Scheduler.send(
   edit self,
   task: u32,
   index: u32,
@@ -71,7 +71,12 @@ fn Scheduler.send(
   :unsent(refused)
 }
 
-fn Scheduler.receive(edit self, task: u32, index: u32, timeout: Timeout) -> Outcome<Message> {
+inline fn Scheduler.receive(
+  edit self,
+  task: u32,
+  index: u32,
+  timeout: Timeout,
+) -> Outcome<Message> {
   if @mailboxes[index].messages.pop() is some(oldest) {
     if @accept_from_sender(index) is some(newest) { @mailboxes[index].messages.push(newest) }
     return :received(oldest)
@@ -88,7 +93,7 @@ fn Scheduler.receive(edit self, task: u32, index: u32, timeout: Timeout) -> Outc
 }
 
 // Wakes the most urgent waiting sender, if there is one, and returns its message.
-fn Scheduler.accept_from_sender(edit self, index: u32) -> Message? {
+inline fn Scheduler.accept_from_sender(edit self, index: u32) -> Message? {
   sender = try @mailboxes[index].senders.first()
   @waits.remove(edit @mailboxes[index].senders, sender)
   @wake(sender)

@@ -183,7 +183,7 @@ pub fn Scheduler.run<Task: Owned, Message: Owned, E>(
 }
 
 // Like `run`, but stops after one turn. Returns false if the clock got to `until` without one.
-pub fn Scheduler.step<Task: Owned, Message: Owned, E>(
+pub inline fn Scheduler.step<Task: Owned, Message: Owned, E>(
   edit self,
   until: Ticks,
   resume: fn(edit Task, take Turn<Message>) -> Action<Message> fails E,
@@ -244,7 +244,7 @@ inline fn Scheduler.advance_to_next_turn(edit self, until: Ticks) -> u32? {
 
 // If the task has to wait, this returns what it will be told if its time runs out. Whatever ends
 // the wait sooner replaces that.
-fn Scheduler.perform(edit self, task: u32, take action: Action<Message>) -> Outcome<Message>
+inline fn Scheduler.perform(edit self, task: u32, take action: Action<Message>) -> Outcome<Message>
     fails Misuse {
   match take action {
     :work(ticks) => @blocks[task].work_left = u64(ticks)
@@ -274,7 +274,7 @@ fn Scheduler.finish(edit self, task: u32) fails Misuse {
   @unfinished -= 1
 }
 
-fn Scheduler.suspend(edit self, task: u32, status: Status, timeout: Timeout) {
+inline fn Scheduler.suspend(edit self, task: u32, status: Status, timeout: Timeout) {
   edit block = @blocks[task]
   @ready.remove(task, block.rank)
   block.status = status
@@ -284,7 +284,7 @@ fn Scheduler.suspend(edit self, task: u32, status: Status, timeout: Timeout) {
   }
 }
 
-fn Scheduler.wake(edit self, task: u32) {
+inline fn Scheduler.wake(edit self, task: u32) {
   edit block = @blocks[task]
   if block.has_timer { @timers.cancel(task) }
   block.has_timer = false
@@ -292,7 +292,7 @@ fn Scheduler.wake(edit self, task: u32) {
   @ready.push_back(task, block.rank)
 }
 
-fn Scheduler.time_out(edit self, task: u32) {
+inline fn Scheduler.time_out(edit self, task: u32) {
   @blocks[task].has_timer = false
   match @blocks[task].status {
     :sleeping => {}

@@ -31,7 +31,7 @@ pub fn Forest.new(item_count: Size) -> Forest {
 
 pub fn Forest.key(self, item: u32) -> Rank { @nodes[item].key }
 
-pub fn Forest.insert(edit self, edit queue: Queue, item: u32, key: Rank) {
+pub inline fn Forest.insert(edit self, edit queue: Queue, item: u32, key: Rank) {
   @nodes[item].arrival = @arrivals
   @arrivals += 1
   @attach(edit queue, item, key)
@@ -61,7 +61,7 @@ pub fn Forest.change_key(edit self, edit queue: Queue, item: u32, key: Rank) {
   @attach(edit queue, item, key)
 }
 
-fn Forest.attach(edit self, edit queue: Queue, item: u32, key: Rank) {
+inline fn Forest.attach(edit self, edit queue: Queue, item: u32, key: Rank) {
   @nodes[item].key = key
   @nodes[item].child = nobody
   queue.root = if queue.root == nobody { item } else { @merge(queue.root, item) }
@@ -72,7 +72,7 @@ fn Node.comes_before(self, other: Node) -> Bool {
 }
 
 // Makes one of two roots the other's first child, and returns the one that's still a root.
-fn Forest.merge(edit self, a: u32, b: u32) -> u32 {
+inline fn Forest.merge(edit self, a: u32, b: u32) -> u32 {
   (parent, child) = if @nodes[a].comes_before(@nodes[b]) { (a, b) } else { (b, a) }
   sibling = @nodes[parent].child
   @nodes[child].previous = parent

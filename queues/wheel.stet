@@ -7,6 +7,7 @@
 //
 // A timer is a number below the count given to `new`.
 import arrays
+import hint
 import ./circles { Circles }
 
 const low_bits = 10
@@ -113,6 +114,7 @@ inline fn Wheel.place(edit self, timer: u32, deadline: u64) {
 // Makes `now` the base. No timer is due before now, so the slots before its own are empty, and
 // those after it are still right.
 fn Wheel.move_down(edit self, now: u64) {
+  hint.no_inline()
   slot = @slot_for(now)
   @base = now
   var node = @lists.next(slot)
@@ -127,6 +129,7 @@ fn Wheel.move_down(edit self, now: u64) {
 
 // Returns when to check next, given that the words of the bitmap before this one are empty.
 fn Wheel.search_from(self, first_word: Size) -> u64 {
+  hint.no_inline()
   for word in first_word..word_count {
     if @occupied[word] == 0 { continue }
     slot = u32(word * 64 + @occupied[word].trailing_zeros())
