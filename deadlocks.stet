@@ -38,7 +38,7 @@ pub fn Scheduler.report(self) -> Text {
   }
 
   for task, name in @task_names {
-    match @blocks[task].status {
+    match @status(TaskId { index: u32(task) }) {
       :locking(lock) => {
         owner = @task_names[@owner_of_taken(lock.index)]
         text.add("{name} is waiting for {@lock_name(lock)}, held by {owner}\n")
@@ -56,7 +56,7 @@ pub fn Scheduler.report(self) -> Text {
 // Whether the chain of owners that starts at this lock leads back to the running task.
 fn Scheduler.would_deadlock(self, task: u32, lock: u32) -> Bool {
   var owner = @owner_of_taken(lock)
-  while @blocks[owner].status is :locking(next) { owner = @owner_of_taken(next.index) }
+  while @awaited_lock(owner) is some(next) { owner = @owner_of_taken(next) }
   owner == task
 }
 
@@ -69,7 +69,6 @@ fn Scheduler.record_deadlock(edit self, refused: u32, wanted: u32) {
     @deadlocks.waits[@deadlocks.size] = Wait { task: TaskId { index: task }, lock }
     @deadlocks.size += 1
     task = @owner_of_taken(lock.index)
-    :locking(next) = @blocks[task].status else return
-    lock = next
+    lock = LockId { index: @awaited_lock(task) else return }
   }
 }

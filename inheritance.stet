@@ -5,15 +5,18 @@
 // lock in that queue, however many it holds, and a lock that nobody waits for costs nothing here.
 part of punctual
 
+// What a task's rank is worked out from.
+type Heir { own_rank: Rank, donors: Queue = Queue.new() }
+
 // The rank that a lock should pass to its owner, if any.
 inline fn Scheduler.donation(self, lock: u32, owner: u32) -> Rank? {
   if not @inheritance { return none }
   rank = @waits.key(try @locks[lock].waiters.first())
-  if rank < @blocks[owner].own_rank { rank } else { none }
+  if rank < @heirs[owner].own_rank { rank } else { none }
 }
 
 inline fn Scheduler.set_donation(edit self, lock: u32, owner: u32, donation: Rank?) {
-  edit donors = @blocks[owner].donors
+  edit donors = @heirs[owner].donors
   if @locks[lock].is_donor { @donations.remove(edit donors, lock) }
   if donation is some(rank) { @donations.insert(edit donors, lock, rank) }
   @locks[lock].is_donor = donation is not none
@@ -27,31 +30,35 @@ fn Scheduler.update_chain(edit self, first_lock: u32) {
     owner = @owner_of_taken(lock)
     @set_donation(lock, owner, @donation(lock, owner))
     if not @update_rank(owner) { return }
-    :locking(next) = @blocks[owner].status else return
-    lock = next.index
+    lock = @awaited_lock(owner) else return
   }
 }
 
 // Call this when a task's donors have changed. It moves the task to its new place in whichever list
 // or queue it's in, and returns whether its rank changed.
 inline fn Scheduler.update_rank(edit self, task: u32) -> Bool {
-  edit block = @blocks[task]
-  rank = if block.donors.first() is some(lock) { @donations.key(lock) } else { block.own_rank }
-  if rank == block.rank { return false }
+  heir = @heirs[task]
+  rank = if heir.donors.first() is some(lock) { @donations.key(lock) } else { heir.own_rank }
+  old_rank = replace(edit @blocks[task].rank, rank)
+  if rank == old_rank { return false }
 
-  match block.status {
+  awaited = @blocks[task].awaited
+  match @blocks[task].activity {
     // It goes to the front. If it rose, it stands in for the task that has just begun to wait, and
     // if it fell, it's like a task that was preempted.
     :ready => {
-      @ready.remove(task, block.rank)
-      @ready.push_front(task, rank)
+      @ready.remove(edit @blocks, task, old_rank)
+      @ready.push_front(edit @blocks, task, rank)
     }
-    :locking(lock) => @waits.change_key(edit @locks[lock.index].waiters, task, rank)
-    :sending(mailbox) => @waits.change_key(edit @mailboxes[mailbox.index].senders, task, rank)
-    :receiving(mailbox) => @waits.change_key(edit @mailboxes[mailbox.index].receivers, task, rank)
+    :locking => @waits.change_key(edit @locks[awaited].waiters, task, rank)
+    :sending => @waits.change_key(edit @mailboxes[awaited].senders, task, rank)
+    :receiving => @waits.change_key(edit @mailboxes[awaited].receivers, task, rank)
     :sleeping | :finished => {}
   }
 
-  block.rank = rank
   true
+}
+
+inline fn Scheduler.awaited_lock(self, task: u32) -> u32? {
+  if @blocks[task].activity == :locking { @blocks[task].awaited } else { none }
 }

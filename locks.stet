@@ -18,8 +18,6 @@ type Lock {
   is_donor: Bool = false,
 }
 
-const nobody: u32 = 0xffff_ffff
-
 // A mistake in a task, which makes `run` fail. The action isn't taken.
 pub type Misuse = unlocked_without_owning(TaskId, LockId) | finished_while_owning(TaskId, LockId)
 
@@ -48,32 +46,43 @@ pub fn Scheduler.owner(self, lock: LockId) -> TaskId? {
   if owner == nobody { none } else { TaskId { index: owner } }
 }
 
-inline fn Scheduler.lock(edit self, task: u32, lock: u32, timeout: Timeout) -> Outcome<Message> {
+// Returns true if the lock was free.
+inline fn Scheduler.lock(edit self, task: u32, lock: u32, timeout: Timeout) -> Bool {
   if @locks[lock].owner == nobody {
     @grant(lock, task)
-    return :locked
+    @contexts[task].outcome = :locked
+    return true
   }
 
+  @contexts[task].outcome = @contend(task, lock, timeout)
+  false
+}
+
+fn Scheduler.contend(edit self, task: u32, lock: u32, timeout: Timeout) -> Outcome<Message> {
+  hint.no_inline()
   if timeout is :after(0) { return :timed_out }
   if @would_deadlock(task, lock) {
     @record_deadlock(task, lock)
     return :deadlock
   }
 
-  @suspend(task, :locking(LockId { index: lock }), timeout)
-  @waits.insert(edit @locks[lock].waiters, task, @blocks[task].rank)
+  @wait(task, :locking, lock, timeout)
   @update_chain(lock)
   :timed_out  // `unlock` replaces this if the lock comes in time.
 }
 
-inline fn Scheduler.unlock(edit self, task: u32, lock: u32) fails Misuse {
+// Returns true if no task was waiting for the lock.
+inline fn Scheduler.unlock(edit self, task: u32, lock: u32) -> Bool fails Misuse {
   if @locks[lock].owner != task {
     fail Misuse.unlocked_without_owning(TaskId { index: task }, LockId { index: lock })
   }
 
   @locks[lock].owner = nobody
   @blocks[task].held_count -= 1
-  if @locks[lock].waiters.first() is some(heir) { @hand_over(lock, task, heir) }
+  @contexts[task].outcome = :done
+  heir = @locks[lock].waiters.first() else return true
+  @hand_over(lock, task, heir)
+  false
 }
 
 fn Scheduler.hand_over(edit self, lock: u32, task: u32, heir: u32) {
@@ -82,7 +91,7 @@ fn Scheduler.hand_over(edit self, lock: u32, task: u32, heir: u32) {
     _ = @update_rank(task)
   }
 
-  @waits.remove(edit @locks[lock].waiters, heir)
+  @waits.pop(edit @locks[lock].waiters)
   @wake(heir)
   @contexts[heir].outcome = :locked
   @grant(lock, heir)

@@ -43,7 +43,7 @@ pub fn Scheduler.post(edit self, mailbox: MailboxId, take message: Message) fail
 inline fn Scheduler.offer(edit self, index: u32, take message: Message) -> Message? {
   edit mailbox = @mailboxes[index]
   if mailbox.receivers.first() is some(receiver) {
-    @waits.remove(edit mailbox.receivers, receiver)
+    @waits.pop(edit mailbox.receivers)
     @wake(receiver)
     @contexts[receiver].outcome = :received(message)
     return none
@@ -63,11 +63,7 @@ inline fn Scheduler.send(
   timeout: Timeout,
 ) -> Outcome<Message> {
   refused = @offer(index, message) else return :sent
-  if timeout is not :after(0) {
-    @suspend(task, :sending(MailboxId { index }), timeout)
-    @waits.insert(edit @mailboxes[index].senders, task, @blocks[task].rank)
-  }
-
+  if timeout is not :after(0) { @wait(task, :sending, index, timeout) }
   :unsent(refused)
 }
 
@@ -84,18 +80,14 @@ inline fn Scheduler.receive(
 
   // A sender only waits at an empty mailbox if its capacity is 0.
   if @accept_from_sender(index) is some(message) { return :received(message) }
-  if timeout is not :after(0) {
-    @suspend(task, :receiving(MailboxId { index }), timeout)
-    @waits.insert(edit @mailboxes[index].receivers, task, @blocks[task].rank)
-  }
-
+  if timeout is not :after(0) { @wait(task, :receiving, index, timeout) }
   :timed_out  // `offer` replaces this if a message comes in time.
 }
 
 // Wakes the most urgent waiting sender, if there is one, and returns its message.
 inline fn Scheduler.accept_from_sender(edit self, index: u32) -> Message? {
   sender = try @mailboxes[index].senders.first()
-  @waits.remove(edit @mailboxes[index].senders, sender)
+  @waits.pop(edit @mailboxes[index].senders)
   @wake(sender)
   match replace(edit @contexts[sender].outcome, :sent) {
     :unsent(message) => message

@@ -7,6 +7,8 @@ pub module
 
 part locks, inheritance, deadlocks, mailboxes
 
+import hint
+import ./queues/blocks { Activity, Block, nobody }
 import ./queues/pairing { Forest, Queue }
 import ./queues/rank_set { Rank, rank_count }
 import ./queues/ready { ReadyLists }
@@ -70,18 +72,6 @@ pub type Progress =
   | stuck     // The tasks that are left are all waiting, with no timeout. Only `post` can help.
   | finished  // Every task has finished.
 
-// What the scheduler keeps for one task.
-type Block {
-  // The idle task starts with more than the clock can ever count, so it never gets a turn.
-  work_left: u64 = 0,
-  own_rank: Rank,
-  rank: Rank,  // This includes what it inherits.
-  status: Status = :ready,
-  held_count: u32 = 0,
-  donors: Queue = Queue.new(),
-  has_timer: Bool = false,
-}
-
 // What a task is resumed with.
 type Context<Task: Owned, Message: Owned> { state: Task, outcome: Outcome<Message> = :started }
 
@@ -115,22 +105,26 @@ pub fn Setup.start(take self, inheritance: Bool = true) -> Scheduler<Task, Messa
   lock_count = @lock_names.size
   var ranked = @priorities.sorted_by(priority => -priority)
   ranked.dedup()
-  var ready = ReadyLists.new(task_count, ranked.size)
-  var blocks = List.filled(task_count + 1, Block { work_left: 1 << 63, own_rank: 0, rank: 0 })
+  var ready = ReadyLists.new(u32(task_count), ranked.size)
+
+  // The idle task starts with more work than the clock can count, so it never gets a turn.
+  var blocks = List.filled(task_count + 1, Block { ticks: 1 << 63, rank: 0 })
   for task, priority in @priorities {
     rank = u32(ranked.partition_point(other => other > priority))
-    blocks[task] = Block { own_rank: rank, rank }
-    ready.push_back(u32(task), rank)
+    blocks[task] = Block { rank }
+    ready.push_back(edit blocks, u32(task), rank)
   }
 
   Scheduler {
     inheritance,
     unfinished: task_count,
+    movable: task_count,
     ready,
-    timers: Wheel.new(task_count),
+    timers: Wheel.new(),
     waits: Forest.new(task_count),
     donations: Forest.new(lock_count),
     deadlocks: DeadlockLog.new(task_count, lock_count),
+    heirs: blocks[..task_count].map(block => Heir { own_rank: block.rank }),
     blocks,
     priority_of_rank: copy ranked[..],
     contexts: take @contexts,
@@ -145,6 +139,7 @@ pub type Scheduler<Task: Owned, Message: Owned> {
   pub readonly now: Ticks = 0,
   inheritance: Bool,
   blocks: List<Block>,  // The last one is the idle task's.
+  heirs: List<Heir>,
   contexts: List<Context<Task, Message>>,
   task_names: List<Text>,
   // A task only ever inherits another's own priority, so these are all that can occur.
@@ -154,7 +149,7 @@ pub type Scheduler<Task: Owned, Message: Owned> {
   grant_count: Int = 0,
   mailboxes: List<Mailbox<Message>>,
   unfinished: Size,
-  // The running task stays at the front of its list, so it keeps its place if it's preempted.
+  movable: Size,  // How many tasks are ready, or have a timer.
   ready: ReadyLists,
   // Tasks by when they wake, which is always after now. A deadline holds the sum of any two Ticks.
   timers: Wheel,
@@ -170,20 +165,24 @@ pub type Scheduler<Task: Owned, Message: Owned> {
 //
 // The run fails if `resume` does, or if a task misuses a lock. It can be run again, and that task
 // is then told `:failed`.
-pub fn Scheduler.run<Task: Owned, Message: Owned, E>(
+pub simd fn Scheduler.run<Task: Owned, Message: Owned, E>(
   edit self,
   until: Ticks,
   resume: fn(edit Task, take Turn<Message>) -> Action<Message> fails E,
 ) -> Progress fails E | Misuse {
   require until >= @now
 
-  while @step(until, resume) {}
+  while @advance_to_next_turn(until) is some(task) {
+    // Most actions leave the same task running, and then there's no need to look for the next one.
+    while @take_turn(task, until, resume) {}
+  }
+
   if @unfinished == 0 { return :finished }
-  if @running() is none and @timers.is_empty() { :stuck } else { :ongoing }
+  if @movable == 0 { :stuck } else { :ongoing }
 }
 
 // Like `run`, but stops after one turn. Returns false if the clock got to `until` without one.
-pub inline fn Scheduler.step<Task: Owned, Message: Owned, E>(
+pub fn Scheduler.step<Task: Owned, Message: Owned, E>(
   edit self,
   until: Ticks,
   resume: fn(edit Task, take Turn<Message>) -> Action<Message> fails E,
@@ -191,21 +190,28 @@ pub inline fn Scheduler.step<Task: Owned, Message: Owned, E>(
   require until >= @now
 
   task = @advance_to_next_turn(until) else return false
-  edit context = @contexts[task]
-  outcome = replace(edit context.outcome, :failed)
-  action = resume(edit context.state, Turn { task: TaskId { index: task }, now: @now, outcome })
-  @contexts[task].outcome = @perform(task, action)
+  _ = @take_turn(task, @now, resume)
   true
 }
 
 // Returns the task that has the processor, or none if it's idle.
 pub fn Scheduler.running(self) -> TaskId? {
-  if @ready.first == @ready.idle_task { none } else { TaskId { index: @ready.first } }
+  if @ready.running == @ready.idle_task { none } else { TaskId { index: @ready.running } }
 }
 
 pub fn Scheduler.name(self, task: TaskId) -> Str { @task_names[task.index] }
 
-pub fn Scheduler.status(self, task: TaskId) -> Status { @block(task).status }
+pub fn Scheduler.status(self, task: TaskId) -> Status {
+  block = @block(task)
+  match block.activity {
+    :ready => :ready
+    :sleeping => :sleeping
+    :locking => :locking(LockId { index: block.awaited })
+    :sending => :sending(MailboxId { index: block.awaited })
+    :receiving => :receiving(MailboxId { index: block.awaited })
+    :finished => :finished
+  }
+}
 
 // Returns the priority that the task has now, including what it inherits.
 pub fn Scheduler.priority(self, task: TaskId) -> Priority { @priority_of_rank[@block(task).rank] }
@@ -220,48 +226,72 @@ fn Scheduler.block(self, task: TaskId) -> read Block { @blocks[..@ready.idle_tas
 // jumps from one event to the next, since nothing can be preempted in between.
 inline fn Scheduler.advance_to_next_turn(edit self, until: Ticks) -> u32? {
   loop {
-    task = @ready.first
+    task = @ready.running
     edit block = @blocks[task]
-    work_ends = u64(@now) + block.work_left
+    work_ends = u64(@now) + block.ticks
     stop = min(@timers.next_check, u64(until) + 1)
     if work_ends < stop {
-      block.work_left = 0
+      block.ticks = 0
       @now = Int(work_ends)
       return task
     }
 
     if stop > u64(until) {
-      block.work_left = work_ends - u64(until)
+      block.ticks = work_ends - u64(until)
       @now = until
       return none
     }
 
-    block.work_left = work_ends - stop
+    block.ticks = work_ends - stop
     @now = Int(stop)
-    if @timers.check() is some(due) { @time_out(due) }
+    if @timers.check(edit @blocks) is some(due) { @time_out(due) }
   }
 }
 
-// If the task has to wait, this returns what it will be told if its time runs out. Whatever ends
-// the wait sooner replaces that.
-inline fn Scheduler.perform(edit self, task: u32, take action: Action<Message>) -> Outcome<Message>
-    fails Misuse {
+// Resumes the running task, and takes its action. Returns true if it's sure to have the next turn
+// too, in which case the clock may have moved on to that turn, though not past `until`.
+inline fn Scheduler.take_turn<Task: Owned, Message: Owned, E>(
+  edit self,
+  task: u32,
+  until: Ticks,
+  resume: fn(edit Task, take Turn<Message>) -> Action<Message> fails E,
+) -> Bool fails E | Misuse {
+  edit context = @contexts[task]
+  outcome = replace(edit context.outcome, :failed)
+  action = resume(edit context.state, Turn { task: TaskId { index: task }, now: @now, outcome })
   match take action {
-    :work(ticks) => @blocks[task].work_left = u64(ticks)
-    :sleep(ticks) => if ticks > 0 { @suspend(task, :sleeping, :after(ticks)) }
-    :sleep_until(time) => if time > @now { @suspend(task, :sleeping, :after(time - @now)) }
+    :work(ticks) => {
+      context.outcome = :done
+      work_ends = u64(@now) + u64(ticks)
+      if work_ends < min(@timers.next_check, u64(until) + 1) {
+        @now = Int(work_ends)
+        return true
+      }
+
+      @blocks[task].ticks = u64(ticks)
+    }
+    :sleep(ticks) => {
+      context.outcome = :done
+      if ticks > 0 { @suspend(task, :sleeping, :after(ticks)) }
+    }
+    :sleep_until(time) => {
+      context.outcome = :done
+      if time > @now { @suspend(task, :sleeping, :after(time - @now)) }
+    }
     :give_way => {
-      @ready.remove(task, @blocks[task].rank)
-      @ready.push_back(task, @blocks[task].rank)
+      context.outcome = :done
+      @ready.pop(edit @blocks)
+      @ready.push_back(edit @blocks, task, @blocks[task].rank)
     }
     :lock(lock, timeout) => return @lock(task, lock.index, timeout)
-    :unlock(lock) => @unlock(task, lock.index)
-    :send(mailbox, message, timeout) => return @send(task, mailbox.index, message, timeout)
-    :receive(mailbox, timeout) => return @receive(task, mailbox.index, timeout)
+    :unlock(lock) => return @unlock(task, lock.index)
+    :send(mailbox, message, timeout) =>
+      @contexts[task].outcome = @send(task, mailbox.index, message, timeout)
+    :receive(mailbox, timeout) => @contexts[task].outcome = @receive(task, mailbox.index, timeout)
     :finish => @finish(task)
   }
 
-  :done
+  false
 }
 
 fn Scheduler.finish(edit self, task: u32) fails Misuse {
@@ -271,36 +301,56 @@ fn Scheduler.finish(edit self, task: u32) fails Misuse {
   }
 
   @suspend(task, :finished, :forever)
+  @contexts[task].outcome = :done
   @unfinished -= 1
 }
 
-inline fn Scheduler.suspend(edit self, task: u32, status: Status, timeout: Timeout) {
-  edit block = @blocks[task]
-  @ready.remove(task, block.rank)
-  block.status = status
+// The task has to be the running one.
+inline fn Scheduler.suspend(edit self, task: u32, activity: Activity, timeout: Timeout) {
+  @ready.pop(edit @blocks)
+  @blocks[task].activity = activity
   if timeout is :after(ticks) {
-    block.has_timer = true
-    @timers.start(task, u64(@now) + u64(ticks))
+    @timers.start(edit @blocks, task, u64(@now) + u64(ticks))
+  } else {
+    @movable -= 1
+  }
+}
+
+// Makes the running task wait for a lock or a mailbox.
+inline fn Scheduler.wait(edit self, task: u32, activity: Activity, awaited: u32, timeout: Timeout) {
+  @blocks[task].awaited = awaited
+  @suspend(task, activity, timeout)
+  rank = @blocks[task].rank
+  match activity {
+    :locking => @waits.insert(edit @locks[awaited].waiters, task, rank)
+    :sending => @waits.insert(edit @mailboxes[awaited].senders, task, rank)
+    :receiving => @waits.insert(edit @mailboxes[awaited].receivers, task, rank)
+    :ready | :sleeping | :finished => panic("only locks and mailboxes have queues")
   }
 }
 
 inline fn Scheduler.wake(edit self, task: u32) {
-  edit block = @blocks[task]
-  if block.has_timer { @timers.cancel(task) }
-  block.has_timer = false
-  block.status = :ready
-  @ready.push_back(task, block.rank)
+  if @blocks[task].has_timer { @timers.cancel(edit @blocks, task) } else { @movable += 1 }
+  @make_ready(task)
+}
+
+inline fn Scheduler.make_ready(edit self, task: u32) {
+  @blocks[task].activity = :ready
+  @ready.push_back(edit @blocks, task, @blocks[task].rank)
 }
 
 inline fn Scheduler.time_out(edit self, task: u32) {
-  @blocks[task].has_timer = false
-  match @blocks[task].status {
-    :sleeping => {}
-    :locking(lock) => @stop_waiting_for_lock(task, lock.index)
-    :sending(mailbox) => @waits.remove(edit @mailboxes[mailbox.index].senders, task)
-    :receiving(mailbox) => @waits.remove(edit @mailboxes[mailbox.index].receivers, task)
-    :ready | :finished => panic("only a task that's waiting has a timer")
-  }
+  if @blocks[task].activity != :sleeping { @stop_waiting(task) }
+  @make_ready(task)
+}
 
-  @wake(task)
+fn Scheduler.stop_waiting(edit self, task: u32) {
+  hint.no_inline()
+  awaited = @blocks[task].awaited
+  match @blocks[task].activity {
+    :locking => @stop_waiting_for_lock(task, awaited)
+    :sending => @waits.remove(edit @mailboxes[awaited].senders, task)
+    :receiving => @waits.remove(edit @mailboxes[awaited].receivers, task)
+    :ready | :sleeping | :finished => panic("only a task that's waiting has a timeout")
+  }
 }

@@ -37,14 +37,23 @@ pub inline fn Forest.insert(edit self, edit queue: Queue, item: u32, key: Rank) 
   @attach(edit queue, item, key)
 }
 
-// The item has to be in this queue.
-pub fn Forest.remove(edit self, edit queue: Queue, item: u32) {
-  Node { child, previous, next, .. } = @nodes[item]
-  if item == queue.root {
-    queue.root = @merge_siblings(child)
-    return
+// Removes the first item. The queue mustn't be empty.
+pub inline fn Forest.pop(edit self, edit queue: Queue) {
+  child = @nodes[queue.root].child
+  queue.root = if child == nobody or @nodes[child].next == nobody {
+    child
+  } else {
+    @merge_siblings(child)
   }
+}
 
+// The item has to be in this queue.
+pub inline fn Forest.remove(edit self, edit queue: Queue, item: u32) {
+  if item == queue.root { @pop(edit queue) } else { @remove_below_root(edit queue, item) }
+}
+
+fn Forest.remove_below_root(edit self, edit queue: Queue, item: u32) {
+  Node { child, previous, next, .. } = @nodes[item]
   if @nodes[previous].child == item {
     @nodes[previous].child = next
   } else {

@@ -7,9 +7,12 @@ pub const rank_count = 64 * 64
 // A priority's place among those that are in use. The most urgent has a rank of 0.
 pub type Rank = u32 where it < rank_count
 
-// Bit g of the summary says whether groups[g] has any bit set.
+// Bit g of the summary says whether groups[g] has any bit set. The first group is left out of it,
+// and is looked at directly, since few systems need any other.
 pub type RankSet { summary: u64 = 0, groups: [u64; 64] = [0; 64] }
-  claim every group in 0..64 { has_bit(@summary, group) == (@groups[group] != 0) }
+  claim every group in 0..64 {
+    has_bit(@summary, group) == (group > 0 and @groups[group] != 0)
+  }
 
 pub fn RankSet.new() -> RankSet {
   claim every rank: Rank { not result.has(rank) }
@@ -20,10 +23,14 @@ pub fn RankSet.new() -> RankSet {
 pub inline fn RankSet.add(edit self, rank: Rank) {
   claim every other: Rank { @has(other) == (other == rank or (old self).has(other)) }
 
+  if rank < 64 {
+    @groups[0] = with_bit(@groups[0], rank)
+    return
+  }
+
   group = rank / 64
-  word = @groups[group]
-  @groups[group] = with_bit(word, rank % 64)
-  if word == 0 { @summary = with_bit(@summary, group) }
+  @groups[group] = with_bit(@groups[group], rank % 64)
+  @summary = with_bit(@summary, group)
 }
 
 // It takes the condition so that it needn't branch on it.
@@ -32,10 +39,15 @@ pub inline fn RankSet.remove_if(edit self, condition: Bool, rank: Rank) {
     @has(other) == ((old self).has(other) and not (condition and other == rank))
   }
 
+  if rank < 64 {
+    @groups[0] = without_bit_if(condition, @groups[0], rank)
+    return
+  }
+
   group = rank / 64
   word = without_bit_if(condition, @groups[group], rank % 64)
   @groups[group] = word
-  if word == 0 { @summary = without_bit_if(true, @summary, group) }
+  @summary = without_bit_if(word == 0, @summary, group)
 }
 
 pub inline fn RankSet.lowest(self) -> Rank? {
@@ -44,7 +56,6 @@ pub inline fn RankSet.lowest(self) -> Rank? {
     if @has(other) { result is some(lowest) and lowest <= other }
   }
 
-  // Few systems use more than 64 priorities.
   if @groups[0] != 0 { return u32(lowest_bit(@groups[0])) }
   if @summary == 0 { return none }
   group = lowest_bit(@summary)

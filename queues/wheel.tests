@@ -15,7 +15,8 @@ fn any_later(edit rng: Rng, now: u64, max_bits: Int) -> u64 {
 }
 
 test "a wheel agrees with a plain list" (seed: u32) {
-  var rng = random.new(seed), wheel = Wheel.new(20), model = List<Entry>(), now: u64 = 0
+  var rng = random.new(seed), wheel = Wheel.new(), model = List<Entry>(), now: u64 = 0
+  var blocks = List.filled(20, Block { rank: 0 })
   max_bits = rng.between(1, 63)
   for _ in 0..400 {
     timer = u32(rng.below(20))
@@ -26,7 +27,9 @@ test "a wheel agrees with a plain list" (seed: u32) {
       while wheel.next_check <= until {
         expect wheel.next_check >= now
         now = wheel.next_check
-        if wheel.check() is some(due) { expired.push(Entry { timer: due, deadline: now }) }
+        if wheel.check(edit blocks) is some(due) {
+          expired.push(Entry { timer: due, deadline: now })
+        }
       }
 
       now = until
@@ -34,14 +37,14 @@ test "a wheel agrees with a plain list" (seed: u32) {
         == model.filter(entry => entry.deadline <= now).sorted_by(entry => entry.deadline)
       model.retain(entry => entry.deadline > now)
     } else if model.find_where(entry => entry.timer == timer) is some(at) {
-      wheel.cancel(model.remove(at).timer)
+      wheel.cancel(edit blocks, model.remove(at).timer)
     } else {
       tie = if rng.below(3) == 0 { rng.choice(model)?.deadline } else { none }
       deadline = tie else any_later(edit rng, now, max_bits)
-      wheel.start(timer, deadline)
+      wheel.start(edit blocks, timer, deadline)
       model.push(Entry { timer, deadline })
     }
 
-    expect wheel.is_empty() == model.is_empty()
+    expect wheel.occupied.all(word => word == 0) == model.is_empty()
   }
 }
