@@ -11,7 +11,6 @@ type Mailbox<Message: Owned> {
   messages: Ring<Message>,
   senders: Queue = Queue.new(),
   receivers: Queue = Queue.new(),
-  name: Text,
 }
 
 pub data MailboxFull { mailbox: MailboxId }
@@ -23,11 +22,12 @@ MailboxFull is Shown {
 // With a capacity of 0, a message only passes when a sender and a receiver meet.
 pub fn Setup.add_mailbox(edit self, take name: Text, capacity: Size) -> MailboxId {
   id = MailboxId { index: u32(@mailboxes.size) }
-  @mailboxes.push(Mailbox { messages: Ring<Message>.new(capacity), name })
+  @mailboxes.push(Mailbox { messages: Ring<Message>.new(capacity) })
+  @mailbox_names.push(name)
   id
 }
 
-pub fn Scheduler.mailbox_name(self, mailbox: MailboxId) -> Str { @mailboxes[mailbox.index].name }
+pub fn Scheduler.mailbox_name(self, mailbox: MailboxId) -> Str { @mailbox_names[mailbox.index] }
 
 // Returns how many messages are in the mailbox, waiting for a receiver.
 pub fn Scheduler.message_count(self, mailbox: MailboxId) -> Size {

@@ -83,10 +83,18 @@ pub type Setup<Task: Owned, Message: Owned> {
   task_names: List<Text>,
   lock_names: List<Text>,
   mailboxes: List<Mailbox<Message>>,
+  mailbox_names: List<Text>,
 }
 
 pub fn Setup.new() -> Setup<Task, Message> {
-  Setup { contexts: [], priorities: [], task_names: [], lock_names: [], mailboxes: [] }
+  Setup {
+    contexts: [],
+    priorities: [],
+    task_names: [],
+    lock_names: [],
+    mailboxes: [],
+    mailbox_names: [],
+  }
 }
 
 // Every task is ready at tick 0. Those of equal priority first run in the order they were added.
@@ -132,6 +140,7 @@ pub fn Setup.start(take self, inheritance: Bool = true) -> Scheduler<Task, Messa
     locks: List.filled(lock_count, Lock {}),
     lock_names: take @lock_names,
     mailboxes: take @mailboxes,
+    mailbox_names: take @mailbox_names,
   }
 }
 
@@ -148,6 +157,7 @@ pub type Scheduler<Task: Owned, Message: Owned> {
   lock_names: List<Text>,
   grant_count: Int = 0,
   mailboxes: List<Mailbox<Message>>,
+  mailbox_names: List<Text>,
   unfinished: Size,
   movable: Size,  // How many tasks are ready, or have a timer.
   ready: ReadyLists,
@@ -182,7 +192,7 @@ pub simd fn Scheduler.run<Task: Owned, Message: Owned, E>(
 }
 
 // Like `run`, but stops after one turn. Returns false if the clock got to `until` without one.
-pub fn Scheduler.step<Task: Owned, Message: Owned, E>(
+pub inline fn Scheduler.step<Task: Owned, Message: Owned, E>(
   edit self,
   until: Ticks,
   resume: fn(edit Task, take Turn<Message>) -> Action<Message> fails E,

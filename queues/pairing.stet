@@ -34,7 +34,20 @@ pub fn Forest.key(self, item: u32) -> Rank { @nodes[item].key }
 pub inline fn Forest.insert(edit self, edit queue: Queue, item: u32, key: Rank) {
   @nodes[item].arrival = @arrivals
   @arrivals += 1
-  @attach(edit queue, item, key)
+  @nodes[item].key = key
+  root = queue.root
+  if root == nobody or key < @nodes[root].key {
+    @nodes[item].child = root
+    queue.root = item
+    if root != nobody {
+      @nodes[root].previous = item
+      @nodes[root].next = nobody
+    }
+  } else {
+    // It's the latest to arrive, so it loses a tie.
+    @nodes[item].child = nobody
+    @adopt(root, item)
+  }
 }
 
 // Removes the first item. The queue mustn't be empty.
@@ -67,10 +80,6 @@ fn Forest.remove_below_root(edit self, edit queue: Queue, item: u32) {
 // The item has to be in this queue. Among equal keys, it still goes by when it was inserted.
 pub fn Forest.change_key(edit self, edit queue: Queue, item: u32, key: Rank) {
   @remove(edit queue, item)
-  @attach(edit queue, item, key)
-}
-
-inline fn Forest.attach(edit self, edit queue: Queue, item: u32, key: Rank) {
   @nodes[item].key = key
   @nodes[item].child = nobody
   queue.root = if queue.root == nobody { item } else { @merge(queue.root, item) }
@@ -83,12 +92,16 @@ fn Node.comes_before(self, other: Node) -> Bool {
 // Makes one of two roots the other's first child, and returns the one that's still a root.
 inline fn Forest.merge(edit self, a: u32, b: u32) -> u32 {
   (parent, child) = if @nodes[a].comes_before(@nodes[b]) { (a, b) } else { (b, a) }
+  @adopt(parent, child)
+  parent
+}
+
+inline fn Forest.adopt(edit self, parent: u32, child: u32) {
   sibling = @nodes[parent].child
   @nodes[child].previous = parent
   @nodes[child].next = sibling
   if sibling != nobody { @nodes[sibling].previous = child }
   @nodes[parent].child = child
-  parent
 }
 
 // Merges a list of siblings into one tree. The logarithmic bound depends on doing it in two passes:

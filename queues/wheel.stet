@@ -18,10 +18,10 @@ const word_count = slot_count / 64
 type Slot = u16 where it < slot_count
 
 // Where a digit is in a time, and the slot that its value 0 stands for.
-type Digit { shift: u8 where it < 64, mask: u16, first_slot: u16 }
+type Digit { shift: u16 where it < 64, mask: u16 where it < low_slots, first_slot: Slot }
 
-// The digit that each bit of a time is in.
-const digits: [Digit; 64] = arrays.filled_by(digit_of_bit)
+// The digit that each bit of a time is in, from the highest bit down.
+const digits: [Digit; 64] = arrays.filled_by(position => digit_of_bit(63 - position))
 
 fn digit_of_bit(bit: Int) -> Digit {
   if bit < low_bits {
@@ -30,7 +30,7 @@ fn digit_of_bit(bit: Int) -> Digit {
 
   level = (bit - low_bits) / digit_bits
   Digit {
-    shift: u8(low_bits + level * digit_bits),
+    shift: u16(low_bits + level * digit_bits),
     mask: digit_slots - 1,
     first_slot: u16(low_slots + level * digit_slots),
   }
@@ -90,13 +90,11 @@ inline fn Wheel.stop(edit self, edit blocks: [Block], task: u32, slot: Slot) -> 
   @occupied[slot / 64]
 }
 
-inline fn Wheel.digit_for(self, time: u64) -> Digit {
-  digits[63 - ((time ^ @base) | 1).leading_zeros()]
-}
+inline fn Wheel.digit_for(self, time: u64) -> Digit { digits[((time ^ @base) | 1).leading_zeros()] }
 
 inline fn Wheel.slot_for(self, time: u64) -> Slot {
   digit = @digit_for(time)
-  u16(digit.first_slot + ((time >> digit.shift) & digit.mask))
+  digit.first_slot + u16((time >> digit.shift) & digit.mask)
 }
 
 inline fn Wheel.place(edit self, edit blocks: [Block], task: u32) {
