@@ -17,8 +17,13 @@ inline fn Scheduler.donation(self, lock: u32, owner: u32) -> Rank? {
 
 inline fn Scheduler.set_donation(edit self, lock: u32, owner: u32, donation: Rank?) {
   edit donors = @heirs[owner].donors
-  if @locks[lock].is_donor { @donations.remove(edit donors, lock) }
-  if donation is some(rank) { @donations.insert(edit donors, lock, rank) }
+  match (@locks[lock].is_donor, donation) {
+    (true, some(rank)) => @donations.change_key(edit donors, lock, rank)
+    (true, none) => @donations.remove(edit donors, lock)
+    (false, some(rank)) => @donations.insert(edit donors, lock, rank)
+    (false, none) => {}
+  }
+
   @locks[lock].is_donor = donation is not none
 }
 
@@ -42,7 +47,6 @@ inline fn Scheduler.update_rank(edit self, task: u32) -> Bool {
   old_rank = replace(edit @blocks[task].rank, rank)
   if rank == old_rank { return false }
 
-  awaited = @blocks[task].awaited
   match @blocks[task].activity {
     // It goes to the front. If it rose, it stands in for the task that has just begun to wait, and
     // if it fell, it's like a task that was preempted.
@@ -50,9 +54,9 @@ inline fn Scheduler.update_rank(edit self, task: u32) -> Bool {
       @ready.remove(edit @blocks, task, old_rank)
       @ready.push_front(edit @blocks, task, rank)
     }
-    :locking => @waits.change_key(edit @locks[awaited].waiters, task, rank)
-    :sending => @waits.change_key(edit @mailboxes[awaited].senders, task, rank)
-    :receiving => @waits.change_key(edit @mailboxes[awaited].receivers, task, rank)
+    :locking => @waits.change_key(edit @locks[@blocks[task].awaited].waiters, task, rank)
+    :sending => @waits.change_key(edit @mailboxes[@blocks[task].awaited].senders, task, rank)
+    :receiving => @waits.change_key(edit @mailboxes[@blocks[task].awaited].receivers, task, rank)
     :sleeping | :finished => {}
   }
 

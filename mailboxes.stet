@@ -63,8 +63,13 @@ inline fn Scheduler.send(
   timeout: Timeout,
 ) -> Outcome<Message> {
   refused = @offer(index, message) else return :sent
-  if timeout is not :after(0) { @wait(task, :sending, index, timeout) }
+  if timeout is not :after(0) { @wait_for_room(task, index, timeout) }
   :unsent(refused)
+}
+
+fn Scheduler.wait_for_room(edit self, task: u32, index: u32, timeout: Timeout) {
+  hint.no_inline()
+  @wait(task, :sending, index, timeout)
 }
 
 inline fn Scheduler.receive(
@@ -86,7 +91,11 @@ inline fn Scheduler.receive(
 
 // Wakes the most urgent waiting sender, if there is one, and returns its message.
 inline fn Scheduler.accept_from_sender(edit self, index: u32) -> Message? {
-  sender = try @mailboxes[index].senders.first()
+  @take_message_from(try @mailboxes[index].senders.first(), index)
+}
+
+fn Scheduler.take_message_from(edit self, sender: u32, index: u32) -> Message {
+  hint.no_inline()
   @waits.pop(edit @mailboxes[index].senders)
   @wake(sender)
   match replace(edit @contexts[sender].outcome, :sent) {

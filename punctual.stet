@@ -305,6 +305,8 @@ inline fn Scheduler.take_turn<Task: Owned, Message: Owned, E>(
 }
 
 fn Scheduler.finish(edit self, task: u32) fails Misuse {
+  hint.no_inline()
+
   // Releasing the lock for it would hand on whatever the lock guards, perhaps half changed.
   if @blocks[task].held_count > 0 {
     fail Misuse.finished_while_owning(TaskId { index: task }, @foremost_lock(task))
