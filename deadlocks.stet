@@ -37,10 +37,11 @@ pub fn Scheduler.report(self) -> Text {
     }
   }
 
-  for task, name in @task_names {
+  for task in 0..@task_names.count() {
+    name = @task_names.at(task)
     match @status(TaskId { index: u32(task) }) {
       :locking(lock) => {
-        owner = @task_names[@owner_of_taken(lock.index)]
+        owner = @task_names.at(@owner_of_taken(lock.index))
         text.add("{name} is waiting for {@lock_name(lock)}, held by {owner}\n")
       }
       :sending(mailbox) => text.add("{name} is waiting to send to {@mailbox_name(mailbox)}\n")

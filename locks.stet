@@ -34,12 +34,12 @@ Misuse is Shown {
 }
 
 pub fn Setup.add_lock(edit self, take name: Text) -> LockId {
-  id = LockId { index: u32(@lock_names.size) }
+  id = LockId { index: u32(@lock_names.count()) }
   @lock_names.push(name)
   id
 }
 
-pub fn Scheduler.lock_name(self, lock: LockId) -> Str { @lock_names[lock.index] }
+pub fn Scheduler.lock_name(self, lock: LockId) -> Str { @lock_names.at(lock.index) }
 
 pub fn Scheduler.owner(self, lock: LockId) -> TaskId? {
   owner = @locks[lock.index].owner

@@ -27,7 +27,7 @@ pub fn Setup.add_mailbox(edit self, take name: Text, capacity: Size) -> MailboxI
   id
 }
 
-pub fn Scheduler.mailbox_name(self, mailbox: MailboxId) -> Str { @mailbox_names[mailbox.index] }
+pub fn Scheduler.mailbox_name(self, mailbox: MailboxId) -> Str { @mailbox_names.at(mailbox.index) }
 
 // Returns how many messages are in the mailbox, waiting for a receiver.
 pub fn Scheduler.message_count(self, mailbox: MailboxId) -> Size {

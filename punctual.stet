@@ -8,6 +8,7 @@ pub module
 part locks, inheritance, deadlocks, mailboxes
 
 import hint
+import ./names { Names }
 import ./queues/blocks { Activity, Block, nobody }
 import ./queues/pairing { Forest, Queue }
 import ./queues/rank_set { Rank, rank_count }
@@ -79,21 +80,21 @@ type Context<Task: Owned, Message: Owned> { state: Task, outcome: Outcome<Messag
 // its turns, and `Message` is your own type for what mailboxes carry.
 pub type Setup<Task: Owned, Message: Owned> {
   contexts: List<Context<Task, Message>>,
-  priorities: List<Priority>,
-  task_names: List<Text>,
-  lock_names: List<Text>,
+  priorities: List<u16>,
+  task_names: Names,
+  lock_names: Names,
   mailboxes: List<Mailbox<Message>>,
-  mailbox_names: List<Text>,
+  mailbox_names: Names,
 }
 
 pub fn Setup.new() -> Setup<Task, Message> {
   Setup {
     contexts: [],
     priorities: [],
-    task_names: [],
-    lock_names: [],
+    task_names: Names.new(),
+    lock_names: Names.new(),
     mailboxes: [],
-    mailbox_names: [],
+    mailbox_names: Names.new(),
   }
 }
 
@@ -101,7 +102,7 @@ pub fn Setup.new() -> Setup<Task, Message> {
 pub fn Setup.add_task(edit self, take name: Text, priority: Priority, take state: Task) -> TaskId {
   id = TaskId { index: u32(@contexts.size) }
   @contexts.push(Context { state })
-  @priorities.push(priority)
+  @priorities.push(u16(priority))
   @task_names.push(name)
   id
 }
@@ -110,9 +111,8 @@ pub fn Setup.add_task(edit self, take name: Text, priority: Priority, take state
 // wrong without it.
 pub fn Setup.start(take self, inheritance: Bool = true) -> Scheduler<Task, Message> {
   task_count = @contexts.size
-  lock_count = @lock_names.size
-  var ranked = @priorities.sorted_by(priority => -priority)
-  ranked.dedup()
+  lock_count = @lock_names.count()
+  ranked = highest_first(@priorities)
   var ready = ReadyLists.new(u32(task_count), ranked.size)
 
   // The idle task starts with more work than the clock can count, so it never gets a turn.
@@ -134,7 +134,7 @@ pub fn Setup.start(take self, inheritance: Bool = true) -> Scheduler<Task, Messa
     deadlocks: DeadlockLog.new(task_count, lock_count),
     heirs: blocks[..task_count].map(block => Heir { own_rank: block.rank }),
     blocks,
-    priority_of_rank: copy ranked[..],
+    priority_of_rank: ranked,
     contexts: take @contexts,
     task_names: take @task_names,
     locks: List.filled(lock_count, Lock {}),
@@ -144,20 +144,31 @@ pub fn Setup.start(take self, inheritance: Bool = true) -> Scheduler<Task, Messa
   }
 }
 
+// Returns each of the priorities once. A general sort would add more code than this takes memory.
+fn highest_first(priorities: [u16]) -> List<u16> {
+  var ranked = List<u16>()
+  for priority in priorities {
+    rank = ranked.partition_point(other => other > priority)
+    if ranked.get(rank) != priority { ranked.insert(rank, priority) }
+  }
+
+  ranked
+}
+
 pub type Scheduler<Task: Owned, Message: Owned> {
   pub readonly now: Ticks = 0,
   inheritance: Bool,
   blocks: List<Block>,  // The last one is the idle task's.
   heirs: List<Heir>,
   contexts: List<Context<Task, Message>>,
-  task_names: List<Text>,
+  task_names: Names,
   // A task only ever inherits another's own priority, so these are all that can occur.
-  priority_of_rank: List<Priority>,
+  priority_of_rank: List<u16>,
   locks: List<Lock>,
-  lock_names: List<Text>,
+  lock_names: Names,
   grant_count: Int = 0,
   mailboxes: List<Mailbox<Message>>,
-  mailbox_names: List<Text>,
+  mailbox_names: Names,
   unfinished: Size,
   movable: Size,  // How many tasks are ready, or have a timer.
   ready: ReadyLists,
@@ -209,7 +220,7 @@ pub fn Scheduler.running(self) -> TaskId? {
   if @ready.running == @ready.idle_task { none } else { TaskId { index: @ready.running } }
 }
 
-pub fn Scheduler.name(self, task: TaskId) -> Str { @task_names[task.index] }
+pub fn Scheduler.name(self, task: TaskId) -> Str { @task_names.at(task.index) }
 
 pub fn Scheduler.status(self, task: TaskId) -> Status {
   block = @block(task)

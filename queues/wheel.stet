@@ -40,12 +40,12 @@ pub type Wheel {
   // No timer is due before this. It may be early, as when the first one was canceled.
   pub readonly next_check: u64 = u64.max_value(),
   base: u64 = 0,
-  slots: [Line; slot_count],
+  slots: Box<[Line; slot_count]>,
   // It has a bit for each slot, which says whether any timer is in it.
   occupied: [u64; word_count] = [0; word_count],
 }
 
-pub fn Wheel.new() -> Wheel { Wheel { slots: [Line.new(); slot_count] } }
+pub fn Wheel.new() -> Wheel { Wheel { slots: Box.of([Line.new(); slot_count]) } }
 
 // The task mustn't be in any list, and the deadline has to be later than the last check.
 pub inline fn Wheel.start(edit self, edit blocks: [Block], task: u32, deadline: u64) {
