@@ -43,6 +43,8 @@ pub type Wheel {
   slots: Box<[Line; slot_count]>,
   // It has a bit for each slot, which says whether any timer is in it.
   occupied: [u64; word_count] = [0; word_count],
+  // It has a bit for each of those words. It's set if the word isn't 0, and is only cleared lazily.
+  summary: u64 = 0,
 }
 
 pub fn Wheel.new() -> Wheel { Wheel { slots: Box.of([Line.new(); slot_count]) } }
@@ -67,7 +69,7 @@ pub inline fn Wheel.check(edit self, edit blocks: [Block]) -> u32? {
   if (now ^ @base) >= low_slots { @move_down(edit blocks, now) }
   slot: Slot = u16(now % low_slots)
   if @slots[slot].is_empty() {
-    @next_check = @search_from(blocks, slot / 64)
+    @next_check = @search(blocks)
     return none
   }
 
@@ -76,7 +78,8 @@ pub inline fn Wheel.check(edit self, edit blocks: [Block]) -> u32? {
   @next_check = if word != 0 {
     (now & ~u64(63)) | u64(word.trailing_zeros())
   } else {
-    @search_from(blocks, slot / 64 + 1)
+    @summary &= ~(u64(1) << (slot / 64))
+    @search(blocks)
   }
 
   task
@@ -102,6 +105,7 @@ inline fn Wheel.place(edit self, edit blocks: [Block], task: u32) {
   blocks[task].timer_slot = slot
   @slots[slot].push(edit blocks, task, at_front: false)
   @occupied[slot / 64] |= u64(1) << (slot % 64)
+  @summary |= u64(1) << (slot / 64)
 }
 
 // Makes `now` the base. No timer is due before now, so the slots before its own are empty, and
@@ -113,6 +117,7 @@ fn Wheel.move_down(edit self, edit blocks: [Block], now: u64) {
   line = replace(edit @slots[slot], Line.new())
   if line.is_empty() { return }
   @occupied[slot / 64] &= ~(u64(1) << (slot % 64))
+  @summary &= ~(u64(Int(@occupied[slot / 64] == 0)) << (slot / 64))
   var task = line.first
   loop {
     next = blocks[task].next
@@ -122,11 +127,16 @@ fn Wheel.move_down(edit self, edit blocks: [Block], now: u64) {
   }
 }
 
-// Returns when to check next, given that the words of the bitmap before this one are empty.
-fn Wheel.search_from(self, blocks: [Block], first_word: Size) -> u64 {
+// Returns when to check next.
+fn Wheel.search(edit self, blocks: [Block]) -> u64 {
   hint.no_inline()
-  for word in first_word..word_count {
-    if @occupied[word] == 0 { continue }
+  while @summary != 0 {
+    word = @summary.trailing_zeros()
+    if @occupied[word] == 0 {
+      @summary &= @summary - 1
+      continue
+    }
+
     slot = word * 64 + @occupied[word].trailing_zeros()
     if slot < low_slots { return @base.round_down(low_slots) + u64(slot) }
 

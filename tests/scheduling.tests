@@ -82,3 +82,22 @@ test "a run that a task made fail can be taken up again" {
 
   expect progress == :finished and scheduler.state(task) == [:failed]
 }
+
+test "every priority can be in use at once, with the processor idle in between" {
+  var setup = Setup<Int, Int>.new(), order = List<Int>()
+  for n in 0..4096 {
+    priority = n * 1001 % 4096
+    _ = setup.add_task("task", priority, priority)
+  }
+
+  var scheduler = setup.start()
+  for (until, is_last) in [(4, false), (9, true)] {
+    order.clear()
+    _ = scheduler.run(until, (edit priority, take _) => {
+      order.push(priority)
+      if is_last { :finish } else { :sleep(7) }
+    })
+
+    expect order == List.filled_by(4096, n => 4095 - n) and scheduler.running() is none
+  }
+}
