@@ -55,7 +55,7 @@ pub fn Scheduler.report(self) -> Text {
 }
 
 // Whether the chain of owners that starts at this lock leads back to the running task.
-fn Scheduler.would_deadlock(self, task: u32, lock: u32) -> Bool {
+inline fn Scheduler.would_deadlock(self, task: u32, lock: u32) -> Bool {
   var owner = @owner_of_taken(lock)
   while @awaited_lock(owner) is some(next) { owner = @owner_of_taken(next) }
   owner == task

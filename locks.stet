@@ -58,8 +58,7 @@ inline fn Scheduler.lock(edit self, task: u32, lock: u32, timeout: Timeout) -> B
   false
 }
 
-fn Scheduler.contend(edit self, task: u32, lock: u32, timeout: Timeout) -> Outcome<Message> {
-  hint.no_inline()
+inline fn Scheduler.contend(edit self, task: u32, lock: u32, timeout: Timeout) -> Outcome<Message> {
   if timeout is :after(0) { return :timed_out }
   if @would_deadlock(task, lock) {
     @record_deadlock(task, lock)
@@ -85,7 +84,7 @@ inline fn Scheduler.unlock(edit self, task: u32, lock: u32) -> Bool fails Misuse
   false
 }
 
-fn Scheduler.hand_over(edit self, lock: u32, task: u32, heir: u32) {
+inline fn Scheduler.hand_over(edit self, lock: u32, task: u32, heir: u32) {
   if @locks[lock].is_donor {
     @set_donation(lock, task, none)
     _ = @update_rank(task)

@@ -8,7 +8,7 @@ import arrays
 import hint
 import ./blocks { Block, Line }
 
-const low_bits = 10
+const low_bits = 11
 const low_slots = 1 << low_bits
 const digit_bits = 6
 const digit_slots = 1 << digit_bits
