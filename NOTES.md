@@ -20,6 +20,7 @@
 - Sleeps and timeouts that end at a tick do so before any turn at that tick, in the order they began. So a lock or a message that comes exactly at a timeout is too late.
 - `:sleep(0)`, and `:sleep_until` a tick that has come, don't give way.
 - Locks aren't recursive, so asking for one that you own is a deadlock. A request with `:after(0)` never waits, so it's told `:timed_out`, and never `:deadlock`.
+- If a task tries to finish while it owns several locks, the misuse names the one with the most urgent waiter to inherit from, or among equals the one that it has owned longest.
 - Only locks pass on priority. Waiting on a mailbox raises nobody's.
 - A mailbox with a capacity of 0 passes a message only when a sender and a receiver meet.
 - `run` always leaves the clock at `until`, even if the tasks finished or got stuck earlier, unless it fails.

@@ -86,16 +86,21 @@ Worst drift in height          4.0 m         2.9 m
 demo/airship.stet is also the place to see tasks that have several stages and take locks.
 
 ## Speed
-Picking the next task takes constant time. Starting or ending a wait takes logarithmic time (amortized), and on a lock it also follows the chain of owners.
+Picking the next task takes constant time, and so does a timer. Joining or leaving the queue for a lock or a mailbox takes logarithmic time (amortized), and on a lock it also follows the chain of owners.
 
+    stet build bench/control/main.stet -o tmp/control && tmp/control
     stet build bench/main.stet -o tmp/bench && tmp/bench
 
-Ten million turns among 300 tasks took 0.4 to 1.2 s, depending on the load and the run, in under 1 MB. The worst case is one chain through all 300 tasks, where a turn that raises and lowers every one of them takes 10 to 20 µs.
+The first is a control system of 300 tasks, 64 locks and 40 mailboxes. Its 100 million turns took 2.7 to 4 s on a shared machine, counting the tasks' own code, in about 0.35 MB.
+
+The second has harsher loads, where ten million turns among 300 tasks took 0.2 to 1.2 s. The worst case is one chain through all 300 tasks, where a turn that raises and lowers every one of them takes 6 to 12 µs.
+
+`run` is compiled once for each place that calls it, so calling it from one place makes a program smaller, and usually a little faster.
 
 ## What's proved, and what's tested
 Proved:
 - `run`, `step` and `post` allocate nothing, apart from what your own function does. That's checked for Int and Text messages (proved.stet). `report()` does allocate its text.
-- The bitmap of priorities returns the highest one that was added and not removed. Keeping it in step with the ready lists is only tested.
+- The bitmap of ready priorities returns the first rank that was added and not removed. Ranking the priorities, and keeping the bitmap in step with the ready lists and the running task, are only tested.
 - A mailbox's buffer gives back just what was put in, in order. That's proved for Int and Text. Handing messages to and from waiting tasks is only tested.
 
 Only tested:
@@ -104,8 +109,9 @@ Only tested:
 - No lock has two owners. This is also checked at run time, each time a lock is granted.
 - Accepted messages are never lost, duplicated or reordered.
 - Tasks never wait in a cycle of locks, and no wait outlasts its timeout.
+- Sleeps and timeouts end at the right tick and in the right order, however far off they are.
 
-Random systems of tasks are compared, turn by turn, with a plain scheduler (tests/agreement.tests). Others, of up to 300 tasks, are watched for those rules directly (tests/harm.tests).
+Random systems of tasks are compared, turn by turn, with a plain scheduler (tests/agreement.tests), and so is the start of the control system's run (tests/control.tests). Others, of up to 300 tasks, are watched for those rules directly (tests/harm.tests).
 
 Checked at run time, with a panic: a priority or a number of ticks that's out of range, and an `until` that has already passed. An id from another scheduler is only caught if this one has no such index.
 
