@@ -91,7 +91,7 @@ Picking the next task takes constant time, and so does a timer. Joining or leavi
     stet build bench/control/main.stet -o tmp/control && tmp/control
     stet build bench/main.stet -o tmp/bench && tmp/bench
 
-The first is a control system of 300 tasks, 64 locks and 40 mailboxes. Its 100 million turns took 2.7 to 4 s on a shared machine, counting the tasks' own code, in about 0.35 MB.
+The first is a control system of 300 tasks, 64 locks and 40 mailboxes. Its 100 million turns took 2.6 to 4 s on a shared machine, counting the tasks' own code, in about 0.35 MB.
 
 The second has harsher loads, where ten million turns among 300 tasks took 0.2 to 1.2 s. The worst case is one chain through all 300 tasks, where a turn that raises and lowers every one of them takes 6 to 12 µs.
 

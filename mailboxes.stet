@@ -67,8 +67,8 @@ inline fn Scheduler.send(
   :unsent(refused)
 }
 
+// Few sends have to wait, so this keeps the code for it out of the run loop.
 fn Scheduler.wait_for_room(edit self, task: u32, index: u32, timeout: Timeout) {
-  hint.no_inline()
   @wait(task, :sending, index, timeout)
 }
 
@@ -95,7 +95,6 @@ inline fn Scheduler.accept_from_sender(edit self, index: u32) -> Message? {
 }
 
 fn Scheduler.take_message_from(edit self, sender: u32, index: u32) -> Message {
-  hint.no_inline()
   @waits.pop(edit @mailboxes[index].senders)
   @wake(sender)
   match replace(edit @contexts[sender].outcome, :sent) {

@@ -7,7 +7,6 @@ pub module
 
 part locks, inheritance, deadlocks, mailboxes
 
-import hint
 import ./names { Names }
 import ./queues/blocks { Activity, Block, nobody }
 import ./queues/pairing { Forest, Queue }
@@ -316,8 +315,6 @@ inline fn Scheduler.take_turn<Task: Owned, Message: Owned, E>(
 }
 
 fn Scheduler.finish(edit self, task: u32) fails Misuse {
-  hint.no_inline()
-
   // Releasing the lock for it would hand on whatever the lock guards, perhaps half changed.
   if @blocks[task].held_count > 0 {
     fail Misuse.finished_while_owning(TaskId { index: task }, @foremost_lock(task))
@@ -368,7 +365,6 @@ inline fn Scheduler.time_out(edit self, task: u32) {
 }
 
 fn Scheduler.stop_waiting(edit self, task: u32) {
-  hint.no_inline()
   awaited = @blocks[task].awaited
   match @blocks[task].activity {
     :locking => @stop_waiting_for_lock(task, awaited)

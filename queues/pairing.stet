@@ -4,7 +4,6 @@
 //
 // An item is a number below the count given to `new`, and is in at most one of the forest's queues.
 // The item with the smallest key is first, and ties go to the one that was inserted earliest.
-import hint
 import ./rank_set { Rank }
 
 const nobody: u32 = 0xffff_ffff
@@ -67,7 +66,6 @@ pub inline fn Forest.remove(edit self, edit queue: Queue, item: u32) {
 }
 
 fn Forest.remove_below_root(edit self, edit queue: Queue, item: u32) {
-  hint.no_inline()
   Node { child, previous, next, .. } = @nodes[item]
   if @nodes[previous].child == item {
     @nodes[previous].child = next
@@ -90,7 +88,6 @@ pub inline fn Forest.change_key(edit self, edit queue: Queue, item: u32, key: Ra
 }
 
 fn Forest.reinsert(edit self, edit queue: Queue, item: u32, key: Rank) {
-  hint.no_inline()
   @remove(edit queue, item)
   @nodes[item].key = key
   @nodes[item].child = nobody
@@ -119,7 +116,6 @@ inline fn Forest.adopt(edit self, parent: u32, child: u32) {
 // Merges a list of siblings into one tree. The logarithmic bound depends on doing it in two passes:
 // in pairs from the left, and then all the pairs from the right.
 fn Forest.merge_siblings(edit self, first: u32) -> u32 {
-  hint.no_inline()
   var pairs = nobody, rest = first
   while rest != nobody {
     var pair = rest

@@ -4,8 +4,6 @@
 // for the highest digit in which its deadline differs from `base`. So the slots are in order of
 // time, and each of the lowest ones holds a single tick's timers, in the order that they were
 // started. When the clock gets to a higher slot, its timers move down.
-import arrays
-import hint
 import ./blocks { Block, Line }
 
 const low_bits = 11
@@ -21,7 +19,13 @@ type Slot = u16 where it < slot_count
 type Digit { shift: u16 where it < 64, mask: u16 where it < low_slots, first_slot: Slot }
 
 // The digit that each bit of a time is in, from the highest bit down.
-const digits: [Digit; 64] = arrays.filled_by(position => digit_of_bit(63 - position))
+const digits: [Digit; 64] = digit_table()
+
+fn digit_table() -> [Digit; 64] {
+  var by_bit = [digit_of_bit(0); 64]
+  for bit in 0..64 { by_bit[63 - bit] = digit_of_bit(bit) }
+  by_bit
+}
 
 fn digit_of_bit(bit: Int) -> Digit {
   if bit < low_bits {
@@ -111,7 +115,6 @@ inline fn Wheel.place(edit self, edit blocks: [Block], task: u32) {
 // Makes `now` the base. No timer is due before now, so the slots before its own are empty, and
 // those after it are still right.
 fn Wheel.move_down(edit self, edit blocks: [Block], now: u64) {
-  hint.no_inline()
   slot = @slot_for(now)
   @base = now
   line = replace(edit @slots[slot], Line.new())
@@ -129,7 +132,6 @@ fn Wheel.move_down(edit self, edit blocks: [Block], now: u64) {
 
 // Returns when to check next.
 fn Wheel.search(edit self, blocks: [Block]) -> u64 {
-  hint.no_inline()
   while @summary != 0 {
     word = @summary.trailing_zeros()
     if @occupied[word] == 0 {
