@@ -1,6 +1,6 @@
 // This file is only here for its proofs. A claim about generic code is proved for the types and the
 // closures that it's given, so these functions give the scheduler some.
-import ./punctual { Action, MailboxId, Outcome, Scheduler, Ticks }
+import ./punctual { Action, MailboxId, Outcome, Scheduler, Ticks, Turn }
 
 // The actions are arbitrary, so this covers whatever a task could ask for.
 pub fn run_without_allocating(
@@ -12,10 +12,13 @@ pub fn run_without_allocating(
   claim never allocates
   claim never frees
 
-  _ = scheduler.run(until, (edit told, take turn) => {
-    told = turn.outcome
-    actions.get(turn.task.index) else :finish
-  })
+  _ = scheduler.step(until, (edit told, take turn) => replay(actions, edit told, turn))
+  _ = scheduler.run(until, (edit told, take turn) => replay(actions, edit told, turn))
+}
+
+fn replay(actions: [Action<Int>], edit told: Outcome<Int>, take turn: Turn<Int>) -> Action<Int> {
+  told = turn.outcome
+  actions.get(turn.task.index) else :finish
 }
 
 // A message that owns memory is moved from task to task, and never copied.
@@ -27,8 +30,13 @@ pub fn relay_without_allocating(
   claim never allocates
 
   scheduler.post(mailbox, message)
-  _ = scheduler.run(scheduler.now, (edit onward, take turn) => match take turn.outcome {
+  _ = scheduler.step(scheduler.now, (edit onward, take turn) => relay(mailbox, onward, turn))
+  _ = scheduler.run(scheduler.now, (edit onward, take turn) => relay(mailbox, onward, turn))
+}
+
+fn relay(inbox: MailboxId, onward: MailboxId, take turn: Turn<Text>) -> Action<Text> {
+  match take turn.outcome {
     :received(text) | :unsent(text) => :send(onward, text, :forever)
-    else => :receive(mailbox, :forever)
-  })
+    else => :receive(inbox, :forever)
+  }
 }
