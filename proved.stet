@@ -16,7 +16,7 @@ pub fn run_without_allocating(
   _ = scheduler.run(until, (edit told, take turn) => replay(actions, edit told, turn))
 }
 
-fn replay(actions: [Action<Int>], edit told: Outcome<Int>, take turn: Turn<Int>) -> Action<Int> {
+fn replay(actions: [Action<Int>], edit told: Outcome<Int>, turn: Turn<Int>) -> Action<Int> {
   told = turn.outcome
   actions.get(turn.task.index) else :finish
 }

@@ -1,7 +1,7 @@
 import punctual { Action, Misuse, Timeout, Turn }
 import random { Rng }
 import ./model { Model, PlainMailbox, PlainTask }
-import ./workload { Menu, Workload, new_workload }
+import ./workload { Menu, Workload, new_workload, scales_of_any_size, stretched }
 
 fn model_of(workload: Workload, inheritance: Bool) -> Model {
   Model {
@@ -28,19 +28,6 @@ fn expect_same_state(workload: Workload, model: Model) {
 
   for box in workload.mailboxes {
     expect scheduler.message_count(box) == model.mailboxes[box.index].messages.size
-  }
-}
-
-// Multiplies the action's ticks, so that timers lie far ahead and often still tie.
-fn stretched(action: Action<Int>, now: Int, scale: Int) -> Action<Int> {
-  match action {
-    :work(ticks) => :work(ticks * scale)
-    :sleep(ticks) => :sleep(ticks * scale)
-    :sleep_until(time) if time > now => :sleep_until(now + (time - now) * scale)
-    :lock(lock, :after(ticks)) => :lock(lock, :after(ticks * scale))
-    :send(box, message, :after(ticks)) => :send(box, message, :after(ticks * scale))
-    :receive(box, :after(ticks)) => :receive(box, :after(ticks * scale))
-    else => action
   }
 }
 
@@ -130,8 +117,7 @@ test "every turn agrees with the plain scheduler" (seed: u32) {
 test "every turn agrees when times are of very different sizes" (seed: u32) {
   var rng = random.new(seed)
   task_count = rng.between(2, 12)
-  shift = rng.below(44)
-  scales = List.filled_by(3, _ => (1 << max(shift - rng.below(14), 0)) + rng.below(2))
+  scales = scales_of_any_size(edit rng)
   compare(edit rng, task_count, scales)
 }
 

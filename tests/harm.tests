@@ -1,10 +1,15 @@
 // Watches a busy system for what must never happen, going by what the tasks are told. Unlike the
 // model, this knows nothing of how ties are settled or how anything is handed over.
-import punctual { Action, Outcome, Timeout }
-import random
-import ./workload { Menu, Workload, new_workload }
+import punctual { Action, LockId, Outcome, Scheduler, TaskId, Timeout, Turn, Wait }
+import random { Rng }
+import ./workload { Menu, new_workload, scales_of_any_size, stretched }
 
-// Each message is the number of the turn that sent it.
+type System = Scheduler<List<LockId>, Int>
+
+// The sender of a message that was posted.
+const outside = -1
+
+// Messages are numbered in the order that they're sent.
 data Letter { sender: Int, mailbox: Int, is_accepted: Bool = false, is_received: Bool = false }
 
 data Ledger {
@@ -27,10 +32,12 @@ fn Ledger.note_action(edit self, task: Int, now: Int, action: Action<Int>) {
 fn Ledger.note_outcome(edit self, task: Int, now: Int, outcome: Outcome<Int>) {
   (since, action) = @actions.get(task) else return
   if outcome is :timed_out | :unsent(_) {
-    expect timeout_of(action) is :after(ticks) and now >= since + ticks
+    expect timeout_of(action, since) is :after(ticks) and now >= since + ticks
   }
 
   match (action, outcome) {
+    (:work(ticks), :done) | (:sleep(ticks), :done) => expect now >= since + ticks
+    (:sleep_until(time), :done) => expect now >= time
     (:lock(lock, _), :locked) => {
       expect not @locks_in_use.has(lock.index)
       @locks_in_use.add(lock.index)
@@ -56,77 +63,223 @@ fn Ledger.letter(self, message: Int) -> edit Letter {
   @letters.get(message) else panic("message {message} wasn't sent, or was handed back")
 }
 
-fn timeout_of(action: Action<Int>) -> Timeout {
+fn timeout_of(action: Action<Int>, since: Int) -> Timeout {
   match action {
     :lock(_, timeout) | :send(_, _, timeout) | :receive(_, timeout) => timeout
     :sleep(ticks) => :after(ticks)
-    else => :forever
+    :sleep_until(time) => :after(max(time - since, 0))
+    :work(_) | :give_way | :unlock(_) => :after(0)
+    :finish => :forever
   }
 }
 
-fn expect_sound(workload: Workload, ledger: Ledger) {
-  scheduler = workload.scheduler
-  var priorities = copy workload.priorities
-  for task in workload.tasks {
+// The tasks' side of a watch. It picks each action, and keeps the ledger.
+data Watcher {
+  tasks: List<TaskId>,
+  priorities: List<Int>,
+  inheritance: Bool,
+  menu: Menu,
+  rng: Rng,
+  // Each length of time is multiplied by one of these.
+  scales: List<Int>,
+  turns_left: Int,
+  next_message: Int = 0,
+  ledger: Ledger = Ledger {},
+  // The deadlocks that tasks have been told of, and those that the scheduler has counted.
+  deadlocks_told: Int = 0,
+  deadlocks_counted: Int = 0,
+  last_deadlock: (Int, List<Wait>)? = none,
+}
+
+fn Watcher.scale(edit self) -> Int { @scales[@rng.below(@scales.size)] }
+
+// In the end the tasks let go of their locks and finish, so each hears how its last action went.
+fn Watcher.resume(edit self, edit held: List<LockId>, turn: Turn<Int>) -> Action<Int> {
+  task = turn.task.index
+  @ledger.note_outcome(task, turn.now, turn.outcome)
+  if turn.outcome is :deadlock { @deadlocks_told += 1 }
+  if turn.outcome is :locked and @ledger.actions.get(task) is some((_, :lock(lock, _))) {
+    held.push(lock)
+  }
+
+  if held.is_empty() or not @inheritance { @expect_nobody_passed_over(task, turn.now) }
+  @turns_left -= 1
+  @next_message += 1
+  action: Action<Int> = if @turns_left > 0 {
+    stretched(@menu.random_action(edit @rng, held, turn.now, @next_message), turn.now, @scale())
+  } else if held.first() is some(lock) {
+    :unlock(lock)
+  } else {
+    :finish
+  }
+
+  if action is :unlock(lock) { held.retain(other => other != lock) }
+  @ledger.note_action(task, turn.now, action)
+  action
+}
+
+// A task that inherits nothing has the turn, so each more urgent one has to be in a wait that
+// hasn't run out. This asks the scheduler nothing, so it works in the middle of a run.
+fn Watcher.expect_nobody_passed_over(self, task: Int, now: Int) {
+  for other, priority in @priorities {
+    if priority <= @priorities[task] { continue }
+    (since, action) = @ledger.actions.get(other) else panic("task {other} never had a turn")
+    if timeout_of(action, since) is :after(ticks) { expect now < since + ticks }
+  }
+}
+
+fn Watcher.expect_sound(self, scheduler: System) {
+  var priorities = copy @priorities
+  for task in @tasks {
     var holder = task, length = 0
     while scheduler.status(holder) is :locking(lock) {
       holder = scheduler.owner(lock) else panic("a task is waiting for a free lock")
-      priorities[holder.index] = max(priorities[holder.index], workload.priorities[task.index])
+      if @inheritance {
+        priorities[holder.index] = max(priorities[holder.index], @priorities[task.index])
+      }
+
       length += 1
-      expect length < workload.tasks.size
+      expect length < @tasks.size
     }
   }
 
-  expect workload.tasks.all(task => scheduler.priority(task) == priorities[task.index])
-  for task in workload.tasks {
+  expect @tasks.all(task => scheduler.priority(task) == priorities[task.index])
+  for task in @tasks {
     if scheduler.status(task) == :ready {
       expect scheduler.running() is some(running)
         and scheduler.status(running) == :ready
         and priorities[running.index] >= priorities[task.index]
-    } else if ledger.actions.get(task.index) is some((since, action)) {
-      if timeout_of(action) is :after(ticks) { expect scheduler.now < since + ticks }
+    } else if @ledger.actions.get(task.index) is some((since, action)) {
+      if timeout_of(action, since) is :after(ticks) { expect scheduler.now < since + ticks }
     }
   }
 }
 
-fn watch(seed: Int, task_count: Int, lock_count: Int, turns: Int) {
-  var rng = random.new(seed), ledger = Ledger {}, number = 0
-  var workload = new_workload(edit rng, task_count, lock_count, true)
-  menu = Menu { locks: workload.locks, mailboxes: workload.mailboxes, patience: task_count * 2 }
-
-  // In the end the tasks let go of their locks and finish, so each hears how its last action went.
-  while workload.scheduler.step(workload.scheduler.now + task_count * 8, (edit held, take turn) => {
-    task = turn.task.index
-    ledger.note_outcome(task, turn.now, turn.outcome)
-    if turn.outcome is :locked and ledger.actions.get(task) is some((_, :lock(lock, _))) {
-      held.push(lock)
-    }
-
-    action: Action<Int> = if number < turns {
-      menu.random_action(edit rng, held, turn.now, number)
-    } else if held.first() is some(lock) {
-      :unlock(lock)
-    } else {
-      :finish
-    }
-
-    if action is :unlock(lock) { held.retain(other => other != lock) }
-    ledger.note_action(task, turn.now, action)
-    action
-  }) {
-    expect_sound(workload, ledger)
-    number += 1
+// Call this right after a task's turn. A new record has to be the very cycle that its request would
+// have closed, and an old one has to stay as it was.
+fn Watcher.expect_true_record(edit self, scheduler: System, task: TaskId) {
+  record = scheduler.last_deadlock().map(deadlock => (deadlock.at, copy deadlock.cycle))
+  if scheduler.deadlock_count() == @deadlocks_counted {
+    expect record == @last_deadlock
+    return
   }
 
+  @deadlocks_counted += 1
+  @last_deadlock = copy record
+  expect scheduler.deadlock_count() == @deadlocks_counted
+  (at, cycle) = record else panic("a deadlock was counted, but not recorded")
+  expect at == scheduler.now and cycle[0].task == task
+  expect @ledger.actions.get(task.index) is some((_, :lock(wanted, _))) and wanted == cycle[0].lock
+  for position, wait in cycle {
+    expect scheduler.owner(wait.lock) == cycle[(position + 1) % cycle.size].task
+    expect scheduler.status(wait.task) == if position == 0 { :ready } else { :locking(wait.lock) }
+    expect cycle.count(other => other.task == wait.task) == 1
+  }
+}
+
+fn Watcher.watch_step(edit self, edit scheduler: System, until: Int) -> Bool {
+  var resumed: TaskId? = none
+  had_turn = scheduler.step(until, (edit held, take turn) => {
+    resumed = turn.task
+    @resume(edit held, turn)
+  })
+
+  if resumed is some(task) { @expect_true_record(scheduler, task) }
+  @expect_sound(scheduler)
+  had_turn
+}
+
+// A scheduler can't be looked at while it runs, so a copy is stepped beside it and watched instead.
+fn Watcher.watch_run(edit self, edit scheduler: System, until: Int) {
+  var twin = copy scheduler
+  _ = scheduler.run(until, (edit held, take turn) => {
+    action = @resume(edit held, turn)
+    expect twin.step(until, (edit _, take same) => {
+      expect same == turn
+      action
+    })
+
+    @expect_true_record(twin, turn.task)
+    @expect_sound(twin)
+    action
+  })
+
+  expect not twin.step(until, (edit _, take _) => panic("the run left a turn out"))
+  expect scheduler.now == until and scheduler.report() == twin.report()
+  @expect_sound(scheduler)
+}
+
+fn Watcher.watch_post(edit self, edit scheduler: System) {
+  box = @menu.mailboxes[@rng.below(@menu.mailboxes.size)]
+  @next_message += 1
+  scheduler.post(box, @next_message) catch _ {
+    expect scheduler.message_count(box) == box.index  // That's its capacity.
+    return
+  }
+
+  @ledger.letters[@next_message] = Letter { sender: outside, mailbox: box.index, is_accepted: true }
+  @expect_sound(scheduler)
+}
+
+// Returns how many deadlocks there were.
+fn watch(
+  take rng: Rng,
+  task_count: Int,
+  lock_count: Int,
+  turns: Int,
+  take scales: List<Int>,
+) -> Int {
+  inheritance = rng.below(4) > 0
+  workload = new_workload(edit rng, task_count, lock_count, inheritance)
+  menu = Menu { locks: workload.locks, mailboxes: workload.mailboxes, patience: task_count * 2 }
+  longest_wait = task_count * 8 * (scales.max() else 1)
+  var scheduler = copy workload.scheduler
+  var watcher = Watcher {
+    tasks: workload.tasks,
+    priorities: workload.priorities,
+    inheritance,
+    menu,
+    rng,
+    scales,
+    turns_left: turns,
+  }
+
+  for _ in 0..turns {
+    if watcher.turns_left <= 0 { break }
+    until = scheduler.now + watcher.rng.below(8) * watcher.scale()
+    match watcher.rng.below(8) {
+      0 => watcher.watch_post(edit scheduler)
+      1 | 2 => watcher.watch_run(edit scheduler, until)
+      else => _ = watcher.watch_step(edit scheduler, until)
+    }
+  }
+
+  watcher.turns_left = 0
+  while watcher.watch_step(edit scheduler, scheduler.now + longest_wait * 4) {}
+
   for box in workload.mailboxes {
-    undelivered = ledger.letters.count((_, letter) => {
+    undelivered = watcher.ledger.letters.count((_, letter) => {
       letter.mailbox == box.index and letter.is_accepted and not letter.is_received
     })
 
-    expect undelivered == workload.scheduler.message_count(box)
+    expect undelivered == scheduler.message_count(box)
   }
+
+  expect scheduler.running() is none and watcher.deadlocks_told == scheduler.deadlock_count()
+  watcher.deadlocks_told
 }
 
-test "no rule is broken among a few tasks" (seed: u32) { watch(seed, 10, 5, 500) }
+test "no rule is broken among a few tasks" (seed: u32) {
+  _ = watch(random.new(seed), 10, 5, 500, [1])
+}
 
-test "no rule is broken among a few hundred tasks" { watch(each(1..=4), 300, 60, 5000) }
+test "no rule is broken when times are of very different sizes" (seed: u32) {
+  var rng = random.new(seed)
+  scales = scales_of_any_size(edit rng)
+  _ = watch(rng, 10, 5, 500, scales)
+}
+
+test "no rule is broken among a few hundred tasks" {
+  set_time_limit(120s)
+  expect watch(random.new(each(1..=5)), 300, 60, 5000, [1, 1, 1, 50]) > 0
+}

@@ -51,3 +51,22 @@ pub fn Menu.random_action(
     else => :lock(@locks[rng.below(@locks.size)], timeout)
   }
 }
+
+// Multiplies the action's ticks, so that timers lie far ahead and often still tie.
+pub fn stretched(action: Action<Int>, now: Int, scale: Int) -> Action<Int> {
+  match action {
+    :work(ticks) => :work(ticks * scale)
+    :sleep(ticks) => :sleep(ticks * scale)
+    :sleep_until(time) if time > now => :sleep_until(now + (time - now) * scale)
+    :lock(lock, :after(ticks)) => :lock(lock, :after(ticks * scale))
+    :send(box, message, :after(ticks)) => :send(box, message, :after(ticks * scale))
+    :receive(box, :after(ticks)) => :receive(box, :after(ticks * scale))
+    else => action
+  }
+}
+
+// Returns a few numbers to stretch actions by, of up to 44 bits.
+pub fn scales_of_any_size(edit rng: Rng) -> List<Int> {
+  shift = rng.below(44)
+  List.filled_by(3, _ => (1 << max(shift - rng.below(14), 0)) + rng.below(2))
+}
