@@ -1,26 +1,25 @@
 // Priority inheritance, kept up to date as waiters come and go.
 //
 // A lock is a donor while its most urgent waiter outranks its owner's own priority. It's then in
-// its owner's `donors` queue, under that waiter's rank. So a task's rank depends only on the first
+// its owner's queue of donors, under that waiter's rank. So a task's rank depends only on the first
 // lock in that queue, however many it holds, and a lock that nobody waits for costs nothing here.
 part of punctual
 
 // What a task's rank is worked out from.
-type Heir { own_rank: Rank, donors: Queue = Queue.new() }
+type Heir { own_rank: Rank }
 
 // The rank that a lock should pass to its owner, if any.
 inline fn Scheduler.donation(self, lock: u32, owner: u32) -> Rank? {
   if not @inheritance { return none }
-  rank = @waits.key(try @locks[lock].waiters.first())
+  rank = @waits.key(try @waits.first(lock))
   if rank < @heirs[owner].own_rank { rank } else { none }
 }
 
 inline fn Scheduler.set_donation(edit self, lock: u32, owner: u32, donation: Rank?) {
-  edit donors = @heirs[owner].donors
   match (@locks[lock].is_donor, donation) {
-    (true, some(rank)) => @donations.change_key(edit donors, lock, rank)
-    (true, none) => @donations.remove(edit donors, lock)
-    (false, some(rank)) => @donations.insert(edit donors, lock, rank)
+    (true, some(rank)) => @donations.change_key(owner, lock, rank)
+    (true, none) => @donations.remove(owner, lock)
+    (false, some(rank)) => @donations.insert(owner, lock, rank)
     (false, none) => {}
   }
 
@@ -43,7 +42,7 @@ fn Scheduler.update_chain(edit self, first_lock: u32) {
 // or queue it's in, and returns whether its rank changed.
 inline fn Scheduler.update_rank(edit self, task: u32) -> Bool {
   heir = @heirs[task]
-  rank = if heir.donors.first() is some(lock) { @donations.key(lock) } else { heir.own_rank }
+  rank = if @donations.first(task) is some(lock) { @donations.key(lock) } else { heir.own_rank }
   old_rank = replace(edit @blocks[task].rank, rank)
   if rank == old_rank { return false }
 
@@ -54,9 +53,8 @@ inline fn Scheduler.update_rank(edit self, task: u32) -> Bool {
       @ready.remove(edit @blocks, task, old_rank)
       @ready.push_front(edit @blocks, task, rank)
     }
-    :locking => @waits.change_key(edit @locks[@blocks[task].awaited].waiters, task, rank)
-    :sending => @waits.change_key(edit @mailboxes[@blocks[task].awaited].senders, task, rank)
-    :receiving => @waits.change_key(edit @mailboxes[@blocks[task].awaited].receivers, task, rank)
+    :locking | :sending | :receiving =>
+      @waits.change_key(@wait_queue(@blocks[task].activity, @blocks[task].awaited), task, rank)
     :sleeping | :finished => {}
   }
 

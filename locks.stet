@@ -11,10 +11,9 @@ LockId is Equal
 // A lock that has waiters always has an owner.
 type Lock {
   owner: u32 = nobody,
-  waiters: Queue = Queue.new(),
   // How many locks had been granted before this one last was.
   grant_number: Int = 0,
-  // Whether it's in its owner's `donors` queue.
+  // Whether it's in its owner's queue of donors.
   is_donor: Bool = false,
 }
 
@@ -79,7 +78,7 @@ inline fn Scheduler.unlock(edit self, task: u32, lock: u32) -> Bool fails Misuse
   @locks[lock].owner = nobody
   @blocks[task].held_count -= 1
   @contexts[task].outcome = :done
-  heir = @locks[lock].waiters.first() else return true
+  heir = @waits.first(lock) else return true
   @hand_over(lock, task, heir)
   false
 }
@@ -90,7 +89,7 @@ inline fn Scheduler.hand_over(edit self, lock: u32, task: u32, heir: u32) {
     _ = @update_rank(task)
   }
 
-  @waits.pop(edit @locks[lock].waiters)
+  @waits.pop(lock)
   @wake(heir)
   @contexts[heir].outcome = :locked
   @grant(lock, heir)
@@ -111,18 +110,18 @@ inline fn Scheduler.grant(edit self, lock: u32, task: u32) {
 // Of the locks that a task owns, returns the one with the most urgent waiter to inherit from, or
 // among equals the oldest. It's only for reporting a misuse, so it can afford to search them all.
 fn Scheduler.foremost_lock(self, task: u32) -> LockId {
-  index = @locks.find_min_by(lock => {
-    waiter = if @inheritance { lock.waiters.first() } else { none }
-    priority = waiter.map(index => @priority(TaskId { index })) else 0
-    (lock.owner != task, -priority, lock.grant_number)
-  })
+  var foremost = 0
+  for lock in 1..@locks.size {
+    if @blame_order(task, lock) < @blame_order(task, foremost) { foremost = lock }
+  }
 
-  LockId { index: u32(index else panic("the task owns a lock")) }
+  LockId { index: u32(foremost) }
 }
 
-fn Scheduler.stop_waiting_for_lock(edit self, task: u32, lock: u32) {
-  @waits.remove(edit @locks[lock].waiters, task)
-  @update_chain(lock)
+fn Scheduler.blame_order(self, task: u32, lock: Size) -> (Bool, Int, Int) {
+  waiter = if @inheritance { @waits.first(lock) } else { none }
+  priority = waiter.map(index => @priority(TaskId { index })) else 0
+  (@locks[lock].owner != task, -priority, @locks[lock].grant_number)
 }
 
 fn Scheduler.owner_of_taken(self, lock: u32) -> u32 {

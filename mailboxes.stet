@@ -7,11 +7,7 @@ MailboxId is Equal
 
 // Senders only wait while it's full, and receivers only while it's empty. So there's never room for
 // a newcomer to get ahead of a task that's waiting.
-type Mailbox<Message: Owned> {
-  messages: Ring<Message>,
-  senders: Queue = Queue.new(),
-  receivers: Queue = Queue.new(),
-}
+type Mailbox<Message: Owned> { messages: Ring<Message> }
 
 pub data MailboxFull { mailbox: MailboxId }
 
@@ -41,9 +37,10 @@ pub fn Scheduler.post(edit self, mailbox: MailboxId, take message: Message) fail
 
 // Gives the message to a waiting receiver, or else stores it. Returns it if there's no room.
 inline fn Scheduler.offer(edit self, index: u32, take message: Message) -> Message? {
+  receivers = @wait_queue(:receiving, index)
   edit mailbox = @mailboxes[index]
-  if mailbox.receivers.first() is some(receiver) {
-    @waits.pop(edit mailbox.receivers)
+  if @waits.first(receivers) is some(receiver) {
+    @waits.pop(receivers)
     @wake(receiver)
     @contexts[receiver].outcome = :received(message)
     return none
@@ -91,11 +88,11 @@ inline fn Scheduler.receive(
 
 // Wakes the most urgent waiting sender, if there is one, and returns its message.
 inline fn Scheduler.accept_from_sender(edit self, index: u32) -> Message? {
-  @take_message_from(try @mailboxes[index].senders.first(), index)
+  @take_message_from(try @waits.first(@wait_queue(:sending, index)), index)
 }
 
 fn Scheduler.take_message_from(edit self, sender: u32, index: u32) -> Message {
-  @waits.pop(edit @mailboxes[index].senders)
+  @waits.pop(@wait_queue(:sending, index))
   @wake(sender)
   match replace(edit @contexts[sender].outcome, :sent) {
     :unsent(message) => message

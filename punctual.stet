@@ -9,7 +9,7 @@ part locks, inheritance, deadlocks, mailboxes
 
 import ./names { Names }
 import ./queues/blocks { Activity, Block, nobody }
-import ./queues/pairing { Forest, Queue }
+import ./queues/pairing { Forest }
 import ./queues/rank_set { Rank, rank_count }
 import ./queues/ready { ReadyLists }
 import ./queues/ring { Ring }
@@ -128,8 +128,8 @@ pub fn Setup.start(take self, inheritance: Bool = true) -> Scheduler<Task, Messa
     movable: task_count,
     ready,
     timers: Wheel.new(),
-    waits: Forest.new(task_count),
-    donations: Forest.new(lock_count),
+    waits: Forest.new(task_count, lock_count + 2 * @mailboxes.size),
+    donations: Forest.new(lock_count, task_count),
     deadlocks: DeadlockLog.new(task_count, lock_count),
     heirs: blocks[..task_count].map(block => Heir { own_rank: block.rank }),
     blocks,
@@ -175,7 +175,7 @@ pub type Scheduler<Task: Owned, Message: Owned> {
   timers: Wheel,
   // Tasks by rank, in the queues of the things that they're waiting for.
   waits: Forest,
-  // Locks by the rank that they pass on, in their owners' `donors` queues.
+  // Locks by the rank that they pass on, in a queue for each owner.
   donations: Forest,
   deadlocks: DeadlockLog,
 }
@@ -340,13 +340,13 @@ inline fn Scheduler.suspend(edit self, task: u32, activity: Activity, timeout: T
 inline fn Scheduler.wait(edit self, task: u32, activity: Activity, awaited: u32, timeout: Timeout) {
   @blocks[task].awaited = awaited
   @suspend(task, activity, timeout)
-  rank = @blocks[task].rank
-  match activity {
-    :locking => @waits.insert(edit @locks[awaited].waiters, task, rank)
-    :sending => @waits.insert(edit @mailboxes[awaited].senders, task, rank)
-    :receiving => @waits.insert(edit @mailboxes[awaited].receivers, task, rank)
-    :ready | :sleeping | :finished => panic("only locks and mailboxes have queues")
-  }
+  @waits.insert(@wait_queue(activity, awaited), task, @blocks[task].rank)
+}
+
+// Each lock has a queue of waiters. After those, each mailbox has its senders' and its receivers'.
+inline fn Scheduler.wait_queue(self, activity: Activity, awaited: u32) -> Size {
+  if activity == :locking { return awaited }
+  @locks.size + 2 * Int(awaited) + Int(activity == :receiving)
 }
 
 inline fn Scheduler.wake(edit self, task: u32) {
@@ -365,11 +365,7 @@ inline fn Scheduler.time_out(edit self, task: u32) {
 }
 
 fn Scheduler.stop_waiting(edit self, task: u32) {
-  awaited = @blocks[task].awaited
-  match @blocks[task].activity {
-    :locking => @stop_waiting_for_lock(task, awaited)
-    :sending => @waits.remove(edit @mailboxes[awaited].senders, task)
-    :receiving => @waits.remove(edit @mailboxes[awaited].receivers, task)
-    :ready | :sleeping | :finished => panic("only a task that's waiting has a timeout")
-  }
+  Block { activity, awaited, .. } = @blocks[task]
+  @waits.remove(@wait_queue(activity, awaited), task)
+  if activity == :locking { @update_chain(awaited) }
 }

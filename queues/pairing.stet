@@ -2,7 +2,7 @@
 // one. They're pairing heaps: `insert` and `first` take constant time, and `remove` takes
 // logarithmic time, amortized.
 //
-// An item is a number below the count given to `new`, and is in at most one of the forest's queues.
+// Items and queues are numbers below the counts given to `new`. An item is in at most one queue.
 // The item with the smallest key is first, and ties go to the one that was inserted earliest.
 import ./rank_set { Rank }
 
@@ -12,33 +12,33 @@ const nobody: u32 = 0xffff_ffff
 // A root's `previous` and `next` mean nothing.
 type Node { key: Rank, arrival: Int, child: u32, previous: u32, next: u32 }
 
-pub type Forest { nodes: List<Node>, arrivals: Int }
+pub type Forest { nodes: List<Node>, roots: List<u32>, arrivals: Int }
 
-pub type Queue { root: u32 }
-
-pub fn Queue.new() -> Queue { Queue { root: nobody } }
-
-pub fn Queue.first(self) -> u32? {
-  if @root == nobody { none } else { @root }
-}
-
-pub fn Forest.new(item_count: Size) -> Forest {
+pub fn Forest.new(item_count: Size, queue_count: Size) -> Forest {
   require item_count <= nobody
 
   unused = Node { key: 0, arrival: 0, child: nobody, previous: nobody, next: nobody }
-  Forest { nodes: List.filled(item_count, unused), arrivals: 0 }
+  Forest {
+    nodes: List.filled(item_count, unused),
+    roots: List.filled(queue_count, nobody),
+    arrivals: 0,
+  }
+}
+
+pub inline fn Forest.first(self, queue: Size) -> u32? {
+  if @roots[queue] == nobody { none } else { @roots[queue] }
 }
 
 pub fn Forest.key(self, item: u32) -> Rank { @nodes[item].key }
 
-pub inline fn Forest.insert(edit self, edit queue: Queue, item: u32, key: Rank) {
+pub inline fn Forest.insert(edit self, queue: Size, item: u32, key: Rank) {
   @nodes[item].arrival = @arrivals
   @arrivals += 1
   @nodes[item].key = key
-  root = queue.root
+  root = @roots[queue]
   if root == nobody or key < @nodes[root].key {
     @nodes[item].child = root
-    queue.root = item
+    @roots[queue] = item
     if root != nobody {
       @nodes[root].previous = item
       @nodes[root].next = nobody
@@ -51,9 +51,9 @@ pub inline fn Forest.insert(edit self, edit queue: Queue, item: u32, key: Rank) 
 }
 
 // Removes the first item. The queue mustn't be empty.
-pub inline fn Forest.pop(edit self, edit queue: Queue) {
-  child = @nodes[queue.root].child
-  queue.root = if child == nobody or @nodes[child].next == nobody {
+pub inline fn Forest.pop(edit self, queue: Size) {
+  child = @nodes[@roots[queue]].child
+  @roots[queue] = if child == nobody or @nodes[child].next == nobody {
     child
   } else {
     @merge_siblings(child)
@@ -61,11 +61,11 @@ pub inline fn Forest.pop(edit self, edit queue: Queue) {
 }
 
 // The item has to be in this queue.
-pub inline fn Forest.remove(edit self, edit queue: Queue, item: u32) {
-  if item == queue.root { @pop(edit queue) } else { @remove_below_root(edit queue, item) }
+pub inline fn Forest.remove(edit self, queue: Size, item: u32) {
+  if item == @roots[queue] { @pop(queue) } else { @remove_below_root(queue, item) }
 }
 
-fn Forest.remove_below_root(edit self, edit queue: Queue, item: u32) {
+fn Forest.remove_below_root(edit self, queue: Size, item: u32) {
   Node { child, previous, next, .. } = @nodes[item]
   if @nodes[previous].child == item {
     @nodes[previous].child = next
@@ -74,24 +74,26 @@ fn Forest.remove_below_root(edit self, edit queue: Queue, item: u32) {
   }
 
   if next != nobody { @nodes[next].previous = previous }
-  if child != nobody { queue.root = @merge(queue.root, @merge_siblings(child)) }
+  if child != nobody {
+    @roots[queue] = @merge(@roots[queue], @merge_siblings(child))
+  }
 }
 
 // The item has to be in this queue. Among equal keys, it still goes by when it was inserted.
-pub inline fn Forest.change_key(edit self, edit queue: Queue, item: u32, key: Rank) {
-  if item == queue.root and (key <= @nodes[item].key or @nodes[item].child == nobody) {
+pub inline fn Forest.change_key(edit self, queue: Size, item: u32, key: Rank) {
+  if item == @roots[queue] and (key <= @nodes[item].key or @nodes[item].child == nobody) {
     @nodes[item].key = key
     return
   }
 
-  @reinsert(edit queue, item, key)
+  @reinsert(queue, item, key)
 }
 
-fn Forest.reinsert(edit self, edit queue: Queue, item: u32, key: Rank) {
-  @remove(edit queue, item)
+fn Forest.reinsert(edit self, queue: Size, item: u32, key: Rank) {
+  @remove(queue, item)
   @nodes[item].key = key
   @nodes[item].child = nobody
-  queue.root = if queue.root == nobody { item } else { @merge(queue.root, item) }
+  @roots[queue] = if @roots[queue] == nobody { item } else { @merge(@roots[queue], item) }
 }
 
 fn Node.comes_before(self, other: Node) -> Bool {
