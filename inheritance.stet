@@ -5,8 +5,8 @@
 // lock in that queue, however many it holds, and a lock that nobody waits for costs nothing here.
 part of punctual
 
-// What a task's rank is worked out from.
-type Heir { own_rank: Rank }
+// What a task has of its own.
+type Heir { own_rank: Rank, held_count: u32 = 0 }
 
 // The rank that a lock should pass to its owner, if any.
 inline fn Scheduler.donation(self, lock: u32, owner: u32) -> Rank? {
@@ -43,24 +43,17 @@ fn Scheduler.update_chain(edit self, first_lock: u32) {
 inline fn Scheduler.update_rank(edit self, task: u32) -> Bool {
   heir = @heirs[task]
   rank = if @donations.first(task) is some(lock) { @donations.key(lock) } else { heir.own_rank }
-  old_rank = replace(edit @blocks[task].rank, rank)
+  Block { rank: old_rank, activity, awaited, .. } = @processor.blocks[task]
   if rank == old_rank { return false }
 
-  match @blocks[task].activity {
-    // It goes to the front. If it rose, it stands in for the task that has just begun to wait, and
-    // if it fell, it's like a task that was preempted.
-    :ready => {
-      @ready.remove(edit @blocks, task, old_rank)
-      @ready.push_front(edit @blocks, task, rank)
-    }
-    :locking | :sending | :receiving =>
-      @waits.change_key(@wait_queue(@blocks[task].activity, @blocks[task].awaited), task, rank)
-    :sleeping | :finished => {}
+  @processor.change_rank(task, rank)
+  if activity is :locking | :sending | :receiving {
+    @waits.change_key(@wait_queue(activity, awaited), task, rank)
   }
 
   true
 }
 
 inline fn Scheduler.awaited_lock(self, task: u32) -> u32? {
-  if @blocks[task].activity == :locking { @blocks[task].awaited } else { none }
+  if @processor.blocks[task].activity == :locking { @processor.blocks[task].awaited } else { none }
 }

@@ -76,7 +76,7 @@ inline fn Scheduler.unlock(edit self, task: u32, lock: u32) -> Bool fails Misuse
   }
 
   @locks[lock].owner = nobody
-  @blocks[task].held_count -= 1
+  @heirs[task].held_count -= 1
   @contexts[task].outcome = :done
   heir = @waits.first(lock) else return true
   @hand_over(lock, task, heir)
@@ -90,7 +90,7 @@ inline fn Scheduler.hand_over(edit self, lock: u32, task: u32, heir: u32) {
   }
 
   @waits.pop(lock)
-  @wake(heir)
+  @processor.wake(heir)
   @contexts[heir].outcome = :locked
   @grant(lock, heir)
 
@@ -104,7 +104,7 @@ inline fn Scheduler.grant(edit self, lock: u32, task: u32) {
   @locks[lock].owner = task
   @locks[lock].grant_number = @grant_count
   @grant_count += 1
-  @blocks[task].held_count += 1
+  @heirs[task].held_count += 1
 }
 
 // Of the locks that a task owns, returns the one with the most urgent waiter to inherit from, or

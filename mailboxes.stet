@@ -41,7 +41,7 @@ inline fn Scheduler.offer(edit self, index: u32, take message: Message) -> Messa
   edit mailbox = @mailboxes[index]
   if @waits.first(receivers) is some(receiver) {
     @waits.pop(receivers)
-    @wake(receiver)
+    @processor.wake(receiver)
     @contexts[receiver].outcome = :received(message)
     return none
   }
@@ -93,7 +93,7 @@ inline fn Scheduler.accept_from_sender(edit self, index: u32) -> Message? {
 
 fn Scheduler.take_message_from(edit self, sender: u32, index: u32) -> Message {
   @waits.pop(@wait_queue(:sending, index))
-  @wake(sender)
+  @processor.wake(sender)
   match replace(edit @contexts[sender].outcome, :sent) {
     :unsent(message) => message
     else => panic("a waiting sender has its message")

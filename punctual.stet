@@ -7,19 +7,18 @@ pub module
 
 part locks, inheritance, deadlocks, mailboxes
 
+import ./kernel/processor { Processor }
 import ./names { Names }
 import ./queues/blocks { Activity, Block, nobody }
 import ./queues/pairing { Forest }
 import ./queues/rank_set { Rank, rank_count }
-import ./queues/ready { ReadyLists }
 import ./queues/ring { Ring }
-import ./queues/wheel { Wheel }
 
 // From 0 to 4095. A larger number is more urgent.
 pub type Priority = Int where 0 <= it < rank_count
 
 // A time on the virtual clock, which starts at 0, or a length of time.
-pub type Ticks = Int where it >= 0
+pub type Ticks = processor.Ticks
 
 // An id is only for the scheduler whose Setup returned it. Its index counts from 0, in the order
 // that things of its kind were added.
@@ -27,8 +26,8 @@ pub type TaskId { pub readonly index: u32 }
 
 TaskId is Equal
 
-// How long a task is willing to wait. With `:after(0)` it tries once, and doesn't wait.
-pub type Timeout = forever | after(Ticks)
+// How long a task is willing to wait: `:forever` or `:after(ticks)`. `:after(0)` doesn't wait.
+pub type Timeout = processor.Timeout
 
 // What a task does next. Only `work` uses the processor's time.
 pub type Action<Message: Owned> =
@@ -112,27 +111,14 @@ pub fn Setup.start(take self, inheritance: Bool = true) -> Scheduler<Task, Messa
   task_count = @contexts.size
   lock_count = @lock_names.count()
   ranked = highest_first(@priorities)
-  var ready = ReadyLists.new(u32(task_count), ranked.size)
-
-  // The idle task starts with more work than the clock can count, so it never gets a turn.
-  var blocks = List.filled(task_count + 1, Block { ticks: 1 << 63, rank: 0 })
-  for task, priority in @priorities {
-    rank = u32(ranked.partition_point(other => other > priority))
-    blocks[task] = Block { rank }
-    ready.push_back(edit blocks, u32(task), rank)
-  }
-
+  ranks = @priorities.map(priority => Rank(ranked.partition_point(other => other > priority)))
   Scheduler {
     inheritance,
-    unfinished: task_count,
-    movable: task_count,
-    ready,
-    timers: Wheel.new(),
+    processor: Processor.new(ranks, ranked.size),
     waits: Forest.new(task_count, lock_count + 2 * @mailboxes.size),
     donations: Forest.new(lock_count, task_count),
     deadlocks: DeadlockLog.new(task_count, lock_count),
-    heirs: blocks[..task_count].map(block => Heir { own_rank: block.rank }),
-    blocks,
+    heirs: ranks.map(own_rank => Heir { own_rank }),
     priority_of_rank: ranked,
     contexts: take @contexts,
     task_names: take @task_names,
@@ -157,7 +143,7 @@ fn highest_first(priorities: [u16]) -> List<u16> {
 pub type Scheduler<Task: Owned, Message: Owned> {
   pub readonly now: Ticks = 0,
   inheritance: Bool,
-  blocks: List<Block>,  // The last one is the idle task's.
+  processor: Processor,
   heirs: List<Heir>,
   contexts: List<Context<Task, Message>>,
   task_names: Names,
@@ -168,11 +154,6 @@ pub type Scheduler<Task: Owned, Message: Owned> {
   grant_count: Int = 0,
   mailboxes: List<Mailbox<Message>>,
   mailbox_names: Names,
-  unfinished: Size,
-  movable: Size,  // How many tasks are ready, or have a timer.
-  ready: ReadyLists,
-  // Tasks by when they wake, which is always after now. A deadline holds the sum of any two Ticks.
-  timers: Wheel,
   // Tasks by rank, in the queues of the things that they're waiting for.
   waits: Forest,
   // Locks by the rank that they pass on, in a queue for each owner.
@@ -197,8 +178,8 @@ pub simd fn Scheduler.run<Task: Owned, Message: Owned, E>(
     while @take_turn(task, until, resume) {}
   }
 
-  if @unfinished == 0 { return :finished }
-  if @movable == 0 { :stuck } else { :ongoing }
+  if @processor.unfinished == 0 { return :finished }
+  if @processor.movable == 0 { :stuck } else { :ongoing }
 }
 
 // Like `run`, but stops after one turn. Returns false if the clock got to `until` without one.
@@ -215,9 +196,7 @@ pub inline fn Scheduler.step<Task: Owned, Message: Owned, E>(
 }
 
 // Returns the task that has the processor, or none if it's idle.
-pub fn Scheduler.running(self) -> TaskId? {
-  if @ready.running == @ready.idle_task { none } else { TaskId { index: @ready.running } }
-}
+pub fn Scheduler.running(self) -> TaskId? { TaskId { index: try @processor.running() } }
 
 pub fn Scheduler.name(self, task: TaskId) -> Str { @task_names.at(task.index) }
 
@@ -240,31 +219,20 @@ pub fn Scheduler.priority(self, task: TaskId) -> Priority { @priority_of_rank[@b
 pub fn Scheduler.state(self, task: TaskId) -> edit Task { @contexts[task.index].state }
 
 // No id may reach the idle task's block, even one from another scheduler.
-fn Scheduler.block(self, task: TaskId) -> read Block { @blocks[..@ready.idle_task][task.index] }
+fn Scheduler.block(self, task: TaskId) -> read Block {
+  @processor.blocks[..@heirs.size][task.index]
+}
 
-// Moves the clock on until the running task has no work left, and returns that task. The clock
-// jumps from one event to the next, since nothing can be preempted in between.
+// Moves the clock on until the running task has no work left, and returns that task.
 inline fn Scheduler.advance_to_next_turn(edit self, until: Ticks) -> u32? {
   loop {
-    task = @ready.running
-    edit block = @blocks[task]
-    work_ends = u64(@now) + block.ticks
-    stop = min(@timers.next_check, u64(until) + 1)
-    if work_ends < stop {
-      block.ticks = 0
-      @now = Int(work_ends)
-      return task
+    event = @processor.next_event(until)
+    @now = @processor.now
+    match event {
+      :turn(task) => return task
+      :timeout(task, activity) => if activity != :sleeping { @stop_waiting(task, activity) }
+      :limit => return none
     }
-
-    if stop > u64(until) {
-      block.ticks = work_ends - u64(until)
-      @now = until
-      return none
-    }
-
-    block.ticks = work_ends - stop
-    @now = Int(stop)
-    if @timers.check(edit @blocks) is some(due) { @time_out(due) }
   }
 }
 
@@ -282,26 +250,23 @@ inline fn Scheduler.take_turn<Task: Owned, Message: Owned, E>(
   match take action {
     :work(ticks) => {
       context.outcome = :done
-      work_ends = u64(@now) + u64(ticks)
-      if work_ends < min(@timers.next_check, u64(until) + 1) {
-        @now = Int(work_ends)
-        return true
-      }
-
-      @blocks[task].ticks = u64(ticks)
+      is_done = @processor.work(task, ticks, until)
+      @now = @processor.now
+      return is_done
     }
     :sleep(ticks) => {
       context.outcome = :done
-      if ticks > 0 { @suspend(task, :sleeping, :after(ticks)) }
+      if ticks > 0 { @processor.suspend(task, :sleeping, nobody, :after(ticks)) }
     }
     :sleep_until(time) => {
       context.outcome = :done
-      if time > @now { @suspend(task, :sleeping, :after(time - @now)) }
+      if time > @now {
+        @processor.suspend(task, :sleeping, nobody, :after(time - @now))
+      }
     }
     :give_way => {
       context.outcome = :done
-      @ready.pop(edit @blocks)
-      @ready.push_back(edit @blocks, task, @blocks[task].rank)
+      @processor.give_way(task)
     }
     :lock(lock, timeout) => return @lock(task, lock.index, timeout)
     :unlock(lock) => return @unlock(task, lock.index)
@@ -316,31 +281,18 @@ inline fn Scheduler.take_turn<Task: Owned, Message: Owned, E>(
 
 fn Scheduler.finish(edit self, task: u32) fails Misuse {
   // Releasing the lock for it would hand on whatever the lock guards, perhaps half changed.
-  if @blocks[task].held_count > 0 {
+  if @heirs[task].held_count > 0 {
     fail Misuse.finished_while_owning(TaskId { index: task }, @foremost_lock(task))
   }
 
-  @suspend(task, :finished, :forever)
+  @processor.suspend(task, :finished, nobody, :forever)
   @contexts[task].outcome = :done
-  @unfinished -= 1
-}
-
-// The task has to be the running one.
-inline fn Scheduler.suspend(edit self, task: u32, activity: Activity, timeout: Timeout) {
-  @ready.pop(edit @blocks)
-  @blocks[task].activity = activity
-  if timeout is :after(ticks) {
-    @timers.start(edit @blocks, task, u64(@now) + u64(ticks))
-  } else {
-    @movable -= 1
-  }
 }
 
 // Makes the running task wait for a lock or a mailbox.
 inline fn Scheduler.wait(edit self, task: u32, activity: Activity, awaited: u32, timeout: Timeout) {
-  @blocks[task].awaited = awaited
-  @suspend(task, activity, timeout)
-  @waits.insert(@wait_queue(activity, awaited), task, @blocks[task].rank)
+  @processor.suspend(task, activity, awaited, timeout)
+  @waits.insert(@wait_queue(activity, awaited), task, @processor.blocks[task].rank)
 }
 
 // Each lock has a queue of waiters. After those, each mailbox has its senders' and its receivers'.
@@ -349,23 +301,8 @@ inline fn Scheduler.wait_queue(self, activity: Activity, awaited: u32) -> Size {
   @locks.size + 2 * Int(awaited) + Int(activity == :receiving)
 }
 
-inline fn Scheduler.wake(edit self, task: u32) {
-  if @blocks[task].has_timer { @timers.cancel(edit @blocks, task) } else { @movable += 1 }
-  @make_ready(task)
-}
-
-inline fn Scheduler.make_ready(edit self, task: u32) {
-  @blocks[task].activity = :ready
-  @ready.push_back(edit @blocks, task, @blocks[task].rank)
-}
-
-inline fn Scheduler.time_out(edit self, task: u32) {
-  if @blocks[task].activity != :sleeping { @stop_waiting(task) }
-  @make_ready(task)
-}
-
-fn Scheduler.stop_waiting(edit self, task: u32) {
-  Block { activity, awaited, .. } = @blocks[task]
+fn Scheduler.stop_waiting(edit self, task: u32, activity: Activity) {
+  awaited = @processor.blocks[task].awaited
   @waits.remove(@wait_queue(activity, awaited), task)
   if activity == :locking { @update_chain(awaited) }
 }

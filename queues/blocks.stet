@@ -13,8 +13,7 @@ pub data Block {
   ticks: u64 = 0,
   previous: u32 = nobody,
   next: u32 = nobody,
-  rank: Rank,  // This includes what it inherits.
-  held_count: u32 = 0,
+  rank: Rank,             // This includes what it inherits.
   awaited: u32 = nobody,  // The lock or the mailbox that its activity is about.
   timer_slot: u16 = 0,
   has_timer: Bool = false,
