@@ -41,7 +41,7 @@ pub fn Scheduler.report(self) -> Text {
     name = @task_names.at(task)
     match @status(TaskId { index: u32(task) }) {
       :locking(lock) => {
-        owner = @task_names.at(@owner_of_taken(lock.index))
+        owner = @task_names.at(@kernel.owner(lock.index))
         text.add("{name} is waiting for {@lock_name(lock)}, held by {owner}\n")
       }
       :sending(mailbox) => text.add("{name} is waiting to send to {@mailbox_name(mailbox)}\n")
@@ -54,22 +54,15 @@ pub fn Scheduler.report(self) -> Text {
   text
 }
 
-// Whether the chain of owners that starts at this lock leads back to the running task.
-inline fn Scheduler.would_deadlock(self, task: u32, lock: u32) -> Bool {
-  var owner = @owner_of_taken(lock)
-  while @awaited_lock(owner) is some(next) { owner = @owner_of_taken(next) }
-  owner == task
-}
-
-fn Scheduler.record_deadlock(edit self, refused: u32, wanted: u32) {
-  @deadlocks.count += 1
-  @deadlocks.at = @now
-  @deadlocks.size = 0
-  var task = refused, lock = LockId { index: wanted }
+fn DeadlockLog.record(edit self, kernel: Kernel, refused: u32, wanted: u32) {
+  @count += 1
+  @at = kernel.processor.now
+  @size = 0
+  var task = refused, lock = wanted
   loop {
-    @deadlocks.waits[@deadlocks.size] = Wait { task: TaskId { index: task }, lock }
-    @deadlocks.size += 1
-    task = @owner_of_taken(lock.index)
-    lock = LockId { index: @awaited_lock(task) else return }
+    @waits[@size] = Wait { task: TaskId { index: task }, lock: LockId { index: lock } }
+    @size += 1
+    task = kernel.owner(lock)
+    lock = kernel.awaited_lock(task) else return
   }
 }

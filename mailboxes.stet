@@ -1,13 +1,12 @@
 // Bounded mailboxes. A message is accepted when it enters the mailbox or reaches a receiver.
+//
+// Senders only wait while a mailbox is full, and receivers only while it's empty. So there's never
+// room for a newcomer to get ahead of a task that's waiting.
 part of punctual
 
 pub type MailboxId { pub readonly index: u32 }
 
 MailboxId is Equal
-
-// Senders only wait while it's full, and receivers only while it's empty. So there's never room for
-// a newcomer to get ahead of a task that's waiting.
-type Mailbox<Message: Owned> { messages: Ring<Message> }
 
 pub data MailboxFull { mailbox: MailboxId }
 
@@ -18,7 +17,7 @@ MailboxFull is Shown {
 // With a capacity of 0, a message only passes when a sender and a receiver meet.
 pub fn Setup.add_mailbox(edit self, take name: Text, capacity: Size) -> MailboxId {
   id = MailboxId { index: u32(@mailboxes.size) }
-  @mailboxes.push(Mailbox { messages: Ring<Message>.new(capacity) })
+  @mailboxes.push(Ring<Message>.new(capacity))
   @mailbox_names.push(name)
   id
 }
@@ -26,9 +25,7 @@ pub fn Setup.add_mailbox(edit self, take name: Text, capacity: Size) -> MailboxI
 pub fn Scheduler.mailbox_name(self, mailbox: MailboxId) -> Str { @mailbox_names.at(mailbox.index) }
 
 // Returns how many messages are in the mailbox, waiting for a receiver.
-pub fn Scheduler.message_count(self, mailbox: MailboxId) -> Size {
-  @mailboxes[mailbox.index].messages.size
-}
+pub fn Scheduler.message_count(self, mailbox: MailboxId) -> Size { @mailboxes[mailbox.index].size }
 
 // Sends a message from outside the tasks, between runs, as an interrupt would. It can't wait.
 pub fn Scheduler.post(edit self, mailbox: MailboxId, take message: Message) fails MailboxFull {
@@ -37,65 +34,62 @@ pub fn Scheduler.post(edit self, mailbox: MailboxId, take message: Message) fail
 
 // Gives the message to a waiting receiver, or else stores it. Returns it if there's no room.
 inline fn Scheduler.offer(edit self, index: u32, take message: Message) -> Message? {
-  receivers = @wait_queue(:receiving, index)
-  edit mailbox = @mailboxes[index]
-  if @waits.first(receivers) is some(receiver) {
-    @waits.pop(receivers)
-    @processor.wake(receiver)
+  if @kernel.first_waiter(:receiving, index) is some(receiver) {
+    @kernel.wake_at_mailbox(receiver, :receiving, index)
     @contexts[receiver].outcome = :received(message)
     return none
   }
 
-  if mailbox.messages.is_full() { return message }
-  mailbox.messages.push(message)
+  if @mailboxes[index].is_full() { return message }
+  @mailboxes[index].push(message)
   none
 }
 
-// While a sender waits, its message is kept in its `:unsent` outcome.
 inline fn Scheduler.send(
   edit self,
   task: u32,
   index: u32,
   take message: Message,
   timeout: Timeout,
-) -> Outcome<Message> {
-  refused = @offer(index, message) else return :sent
+) {
+  refused = @offer(index, message) else {
+    @contexts[task].outcome = :sent
+    return
+  }
+
+  // While a sender waits, its message is kept in this outcome.
+  @contexts[task].outcome = :unsent(refused)
   if timeout is not :after(0) { @wait_for_room(task, index, timeout) }
-  :unsent(refused)
 }
 
 // Few sends have to wait, so this keeps the code for it out of the run loop.
 fn Scheduler.wait_for_room(edit self, task: u32, index: u32, timeout: Timeout) {
-  @wait(task, :sending, index, timeout)
+  @kernel.wait_at_mailbox(task, :sending, index, timeout)
 }
 
-inline fn Scheduler.receive(
-  edit self,
-  task: u32,
-  index: u32,
-  timeout: Timeout,
-) -> Outcome<Message> {
-  if @mailboxes[index].messages.pop() is some(oldest) {
-    if @accept_from_sender(index) is some(newest) { @mailboxes[index].messages.push(newest) }
-    return :received(oldest)
+inline fn Scheduler.receive(edit self, task: u32, index: u32, timeout: Timeout) {
+  if @kernel.first_waiter(:sending, index) is some(sender) {
+    @receive_and_admit(task, index, sender)
+  } else if @mailboxes[index].pop() is some(oldest) {
+    @contexts[task].outcome = :received(oldest)
+  } else {
+    @contexts[task].outcome = :timed_out  // `offer` replaces this if a message comes in time.
+    if timeout is not :after(0) { @kernel.wait_at_mailbox(task, :receiving, index, timeout) }
   }
-
-  // A sender only waits at an empty mailbox if its capacity is 0.
-  if @accept_from_sender(index) is some(message) { return :received(message) }
-  if timeout is not :after(0) { @wait(task, :receiving, index, timeout) }
-  :timed_out  // `offer` replaces this if a message comes in time.
 }
 
-// Wakes the most urgent waiting sender, if there is one, and returns its message.
-inline fn Scheduler.accept_from_sender(edit self, index: u32) -> Message? {
-  @take_message_from(try @waits.first(@wait_queue(:sending, index)), index)
-}
-
-fn Scheduler.take_message_from(edit self, sender: u32, index: u32) -> Message {
-  @waits.pop(@wait_queue(:sending, index))
-  @processor.wake(sender)
-  match replace(edit @contexts[sender].outcome, :sent) {
+// Receives from a full mailbox, which makes room for the message of its first waiting sender.
+fn Scheduler.receive_and_admit(edit self, task: u32, index: u32, sender: u32) {
+  @kernel.wake_at_mailbox(sender, :sending, index)
+  newest = match replace(edit @contexts[sender].outcome, :sent) {
     :unsent(message) => message
     else => panic("a waiting sender has its message")
+  }
+
+  if @mailboxes[index].pop() is some(oldest) {
+    @mailboxes[index].push(newest)
+    @contexts[task].outcome = :received(oldest)
+  } else {
+    @contexts[task].outcome = :received(newest)  // The mailbox has a capacity of 0.
   }
 }

@@ -5,12 +5,12 @@
 
 pub module
 
-part locks, inheritance, deadlocks, mailboxes
+part locks, deadlocks, mailboxes
 
-import ./kernel/processor { Processor }
+import ./kernel/kernel { Kernel }
+import ./kernel/processor
 import ./names { Names }
-import ./queues/blocks { Activity, Block, nobody }
-import ./queues/pairing { Forest }
+import ./queues/blocks { Block, nobody }
 import ./queues/rank_set { Rank, rank_count }
 import ./queues/ring { Ring }
 
@@ -81,7 +81,7 @@ pub type Setup<Task: Owned, Message: Owned> {
   priorities: List<u16>,
   task_names: Names,
   lock_names: Names,
-  mailboxes: List<Mailbox<Message>>,
+  mailboxes: List<Ring<Message>>,
   mailbox_names: Names,
 }
 
@@ -113,16 +113,11 @@ pub fn Setup.start(take self, inheritance: Bool = true) -> Scheduler<Task, Messa
   ranked = highest_first(@priorities)
   ranks = @priorities.map(priority => Rank(ranked.partition_point(other => other > priority)))
   Scheduler {
-    inheritance,
-    processor: Processor.new(ranks, ranked.size),
-    waits: Forest.new(task_count, lock_count + 2 * @mailboxes.size),
-    donations: Forest.new(lock_count, task_count),
+    kernel: Kernel.new(ranks, ranked.size, lock_count, @mailboxes.size, inheritance),
     deadlocks: DeadlockLog.new(task_count, lock_count),
-    heirs: ranks.map(own_rank => Heir { own_rank }),
     priority_of_rank: ranked,
     contexts: take @contexts,
     task_names: take @task_names,
-    locks: List.filled(lock_count, Lock {}),
     lock_names: take @lock_names,
     mailboxes: take @mailboxes,
     mailbox_names: take @mailbox_names,
@@ -142,22 +137,14 @@ fn highest_first(priorities: [u16]) -> List<u16> {
 
 pub type Scheduler<Task: Owned, Message: Owned> {
   pub readonly now: Ticks = 0,
-  inheritance: Bool,
-  processor: Processor,
-  heirs: List<Heir>,
+  kernel: Kernel,
   contexts: List<Context<Task, Message>>,
   task_names: Names,
   // A task only ever inherits another's own priority, so these are all that can occur.
   priority_of_rank: List<u16>,
-  locks: List<Lock>,
   lock_names: Names,
-  grant_count: Int = 0,
-  mailboxes: List<Mailbox<Message>>,
+  mailboxes: List<Ring<Message>>,
   mailbox_names: Names,
-  // Tasks by rank, in the queues of the things that they're waiting for.
-  waits: Forest,
-  // Locks by the rank that they pass on, in a queue for each owner.
-  donations: Forest,
   deadlocks: DeadlockLog,
 }
 
@@ -178,8 +165,8 @@ pub simd fn Scheduler.run<Task: Owned, Message: Owned, E>(
     while @take_turn(task, until, resume) {}
   }
 
-  if @processor.unfinished == 0 { return :finished }
-  if @processor.movable == 0 { :stuck } else { :ongoing }
+  if @kernel.processor.unfinished == 0 { return :finished }
+  if @kernel.processor.movable == 0 { :stuck } else { :ongoing }
 }
 
 // Like `run`, but stops after one turn. Returns false if the clock got to `until` without one.
@@ -196,7 +183,7 @@ pub inline fn Scheduler.step<Task: Owned, Message: Owned, E>(
 }
 
 // Returns the task that has the processor, or none if it's idle.
-pub fn Scheduler.running(self) -> TaskId? { TaskId { index: try @processor.running() } }
+pub fn Scheduler.running(self) -> TaskId? { TaskId { index: try @kernel.processor.running() } }
 
 pub fn Scheduler.name(self, task: TaskId) -> Str { @task_names.at(task.index) }
 
@@ -220,20 +207,14 @@ pub fn Scheduler.state(self, task: TaskId) -> edit Task { @contexts[task.index].
 
 // No id may reach the idle task's block, even one from another scheduler.
 fn Scheduler.block(self, task: TaskId) -> read Block {
-  @processor.blocks[..@heirs.size][task.index]
+  @kernel.processor.blocks[..@contexts.size][task.index]
 }
 
 // Moves the clock on until the running task has no work left, and returns that task.
 inline fn Scheduler.advance_to_next_turn(edit self, until: Ticks) -> u32? {
-  loop {
-    event = @processor.next_event(until)
-    @now = @processor.now
-    match event {
-      :turn(task) => return task
-      :timeout(task, activity) => if activity != :sleeping { @stop_waiting(task, activity) }
-      :limit => return none
-    }
-  }
+  task = @kernel.advance_to_next_turn(until)
+  @now = @kernel.processor.now
+  task
 }
 
 // Resumes the running task, and takes its action. Returns true if it's sure to have the next turn
@@ -250,29 +231,26 @@ inline fn Scheduler.take_turn<Task: Owned, Message: Owned, E>(
   match take action {
     :work(ticks) => {
       context.outcome = :done
-      is_done = @processor.work(task, ticks, until)
-      @now = @processor.now
+      is_done = @kernel.work(task, ticks, until)
+      @now = @kernel.processor.now
       return is_done
     }
     :sleep(ticks) => {
       context.outcome = :done
-      if ticks > 0 { @processor.suspend(task, :sleeping, nobody, :after(ticks)) }
+      if ticks > 0 { @kernel.sleep(task, ticks) }
     }
     :sleep_until(time) => {
       context.outcome = :done
-      if time > @now {
-        @processor.suspend(task, :sleeping, nobody, :after(time - @now))
-      }
+      if time > @now { @kernel.sleep(task, time - @now) }
     }
     :give_way => {
       context.outcome = :done
-      @processor.give_way(task)
+      @kernel.give_way(task)
     }
     :lock(lock, timeout) => return @lock(task, lock.index, timeout)
     :unlock(lock) => return @unlock(task, lock.index)
-    :send(mailbox, message, timeout) =>
-      @contexts[task].outcome = @send(task, mailbox.index, message, timeout)
-    :receive(mailbox, timeout) => @contexts[task].outcome = @receive(task, mailbox.index, timeout)
+    :send(mailbox, message, timeout) => @send(task, mailbox.index, message, timeout)
+    :receive(mailbox, timeout) => @receive(task, mailbox.index, timeout)
     :finish => @finish(task)
   }
 
@@ -281,28 +259,10 @@ inline fn Scheduler.take_turn<Task: Owned, Message: Owned, E>(
 
 fn Scheduler.finish(edit self, task: u32) fails Misuse {
   // Releasing the lock for it would hand on whatever the lock guards, perhaps half changed.
-  if @heirs[task].held_count > 0 {
+  if @kernel.owns_a_lock(task) {
     fail Misuse.finished_while_owning(TaskId { index: task }, @foremost_lock(task))
   }
 
-  @processor.suspend(task, :finished, nobody, :forever)
+  @kernel.finish(task)
   @contexts[task].outcome = :done
-}
-
-// Makes the running task wait for a lock or a mailbox.
-inline fn Scheduler.wait(edit self, task: u32, activity: Activity, awaited: u32, timeout: Timeout) {
-  @processor.suspend(task, activity, awaited, timeout)
-  @waits.insert(@wait_queue(activity, awaited), task, @processor.blocks[task].rank)
-}
-
-// Each lock has a queue of waiters. After those, each mailbox has its senders' and its receivers'.
-inline fn Scheduler.wait_queue(self, activity: Activity, awaited: u32) -> Size {
-  if activity == :locking { return awaited }
-  @locks.size + 2 * Int(awaited) + Int(activity == :receiving)
-}
-
-fn Scheduler.stop_waiting(edit self, task: u32, activity: Activity) {
-  awaited = @processor.blocks[task].awaited
-  @waits.remove(@wait_queue(activity, awaited), task)
-  if activity == :locking { @update_chain(awaited) }
 }

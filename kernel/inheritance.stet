@@ -3,19 +3,19 @@
 // A lock is a donor while its most urgent waiter outranks its owner's own priority. It's then in
 // its owner's queue of donors, under that waiter's rank. So a task's rank depends only on the first
 // lock in that queue, however many it holds, and a lock that nobody waits for costs nothing here.
-part of punctual
+part of kernel
 
 // What a task has of its own.
 type Heir { own_rank: Rank, held_count: u32 = 0 }
 
 // The rank that a lock should pass to its owner, if any.
-inline fn Scheduler.donation(self, lock: u32, owner: u32) -> Rank? {
+inline fn Kernel.donation(self, lock: u32, owner: u32) -> Rank? {
   if not @inheritance { return none }
   rank = @waits.key(try @waits.first(lock))
   if rank < @heirs[owner].own_rank { rank } else { none }
 }
 
-inline fn Scheduler.set_donation(edit self, lock: u32, owner: u32, donation: Rank?) {
+inline fn Kernel.set_donation(edit self, lock: u32, owner: u32, donation: Rank?) {
   match (@locks[lock].is_donor, donation) {
     (true, some(rank)) => @donations.change_key(owner, lock, rank)
     (true, none) => @donations.remove(owner, lock)
@@ -28,10 +28,10 @@ inline fn Scheduler.set_donation(edit self, lock: u32, owner: u32, donation: Ran
 
 // Call this when a lock's waiters have changed. It follows the chain of owners for as long as their
 // ranks change.
-fn Scheduler.update_chain(edit self, first_lock: u32) {
+fn Kernel.update_chain(edit self, first_lock: u32) {
   var lock = first_lock
   loop {
-    owner = @owner_of_taken(lock)
+    owner = @owner(lock)
     @set_donation(lock, owner, @donation(lock, owner))
     if not @update_rank(owner) { return }
     lock = @awaited_lock(owner) else return
@@ -40,7 +40,7 @@ fn Scheduler.update_chain(edit self, first_lock: u32) {
 
 // Call this when a task's donors have changed. It moves the task to its new place in whichever list
 // or queue it's in, and returns whether its rank changed.
-inline fn Scheduler.update_rank(edit self, task: u32) -> Bool {
+inline fn Kernel.update_rank(edit self, task: u32) -> Bool {
   heir = @heirs[task]
   rank = if @donations.first(task) is some(lock) { @donations.key(lock) } else { heir.own_rank }
   Block { rank: old_rank, activity, awaited, .. } = @processor.blocks[task]
@@ -52,8 +52,4 @@ inline fn Scheduler.update_rank(edit self, task: u32) -> Bool {
   }
 
   true
-}
-
-inline fn Scheduler.awaited_lock(self, task: u32) -> u32? {
-  if @processor.blocks[task].activity == :locking { @processor.blocks[task].awaited } else { none }
 }
