@@ -113,6 +113,6 @@ Only tested:
 
 Random systems of tasks are compared, turn by turn, with a plain scheduler (tests/agreement.tests), and so is the start of the control system's run (tests/control.tests). Others, of up to 300 tasks, are watched for those rules directly (tests/harm.tests).
 
-Checked at run time, with a panic: a priority or a number of ticks that's out of range, and an `until` that has already passed. An id from another scheduler is only caught if this one has no such index.
+Checked at run time, with a panic: a priority or a number of ticks that's out of range, an `until` that has already passed, and an id from another scheduler (test/strangers.sh). An id carries a 32-bit hash of the names of its kind up to its own, so it does still work in a scheduler that was given the same names in the same order.
 
 NOTES.md has the finer rules, such as how ties are settled.

@@ -13,7 +13,7 @@ type DeadlockLog { count: Size = 0, at: Ticks = 0, waits: List<Wait>, size: Size
 
 // No cycle has a task or a lock twice.
 fn DeadlockLog.new(task_count: Size, lock_count: Size) -> DeadlockLog {
-  unused = Wait { task: TaskId { index: 0 }, lock: LockId { index: 0 } }
+  unused = Wait { task: TaskId { index: 0, seal: 0 }, lock: LockId { index: 0, seal: 0 } }
   DeadlockLog { waits: List.filled(min(task_count, lock_count), unused) }
 }
 
@@ -37,11 +37,11 @@ pub fn Scheduler.report(self) -> Text {
     }
   }
 
-  for task in 0..@task_names.count() {
-    name = @task_names.at(task)
-    match @status(TaskId { index: u32(task) }) {
+  for task in 0..@names.tasks.count() {
+    name = @names.tasks.at(task)
+    match @status(@names.task_id(u32(task))) {
       :locking(lock) => {
-        owner = @task_names.at(@kernel.owner(lock.index))
+        owner = @names.tasks.at(@kernel.owner(lock.index))
         text.add("{name} is waiting for {@lock_name(lock)}, held by {owner}\n")
       }
       :sending(mailbox) => text.add("{name} is waiting to send to {@mailbox_name(mailbox)}\n")
@@ -54,13 +54,13 @@ pub fn Scheduler.report(self) -> Text {
   text
 }
 
-fn DeadlockLog.record(edit self, kernel: Kernel, refused: u32, wanted: u32) {
+fn DeadlockLog.record(edit self, kernel: Kernel, names: Directory, refused: u32, wanted: u32) {
   @count += 1
   @at = kernel.processor.now
   @size = 0
   var task = refused, lock = wanted
   loop {
-    @waits[@size] = Wait { task: TaskId { index: task }, lock: LockId { index: lock } }
+    @waits[@size] = Wait { task: names.task_id(task), lock: names.lock_id(lock) }
     @size += 1
     task = kernel.owner(lock)
     lock = kernel.awaited_lock(task) else return

@@ -1,10 +1,6 @@
 // What a task is told when it takes or releases a lock.
 part of punctual
 
-pub type LockId { pub readonly index: u32 }
-
-LockId is Equal
-
 // A mistake in a task, which makes `run` fail. The action isn't taken.
 pub type Misuse = unlocked_without_owning(TaskId, LockId) | finished_while_owning(TaskId, LockId)
 
@@ -21,16 +17,15 @@ Misuse is Shown {
 }
 
 pub fn Setup.add_lock(edit self, take name: Text) -> LockId {
-  id = LockId { index: u32(@lock_names.count()) }
-  @lock_names.push(name)
-  id
+  index = @names.locks.push(name)
+  @names.lock_id(index)
 }
 
-pub fn Scheduler.lock_name(self, lock: LockId) -> Str { @lock_names.at(lock.index) }
+pub fn Scheduler.lock_name(self, lock: LockId) -> Str { @names.locks.at(@names.lock(lock)) }
 
 pub fn Scheduler.owner(self, lock: LockId) -> TaskId? {
-  owner = @kernel.owner(lock.index)
-  if owner == nobody { none } else { TaskId { index: owner } }
+  owner = @kernel.owner(@names.lock(lock))
+  if owner == nobody { none } else { @names.task_id(owner) }
 }
 
 // Returns true if the lock was free.
@@ -44,7 +39,7 @@ inline fn Scheduler.lock(edit self, task: u32, lock: u32, timeout: Timeout) -> B
   if timeout is :after(0) {
     @contexts[task].outcome = :timed_out
   } else if @kernel.would_deadlock(task, lock) {
-    @deadlocks.record(@kernel, task, lock)
+    @deadlocks.record(@kernel, @names, task, lock)
     @contexts[task].outcome = :deadlock
   } else {
     @kernel.wait_for_lock(task, lock, timeout)
@@ -57,7 +52,7 @@ inline fn Scheduler.lock(edit self, task: u32, lock: u32, timeout: Timeout) -> B
 // Returns true if no task was waiting for the lock.
 inline fn Scheduler.unlock(edit self, task: u32, lock: u32) -> Bool fails Misuse {
   if @kernel.owner(lock) != task {
-    fail Misuse.unlocked_without_owning(TaskId { index: task }, LockId { index: lock })
+    fail Misuse.unlocked_without_owning(@names.task_id(task), @names.lock_id(lock))
   }
 
   @contexts[task].outcome = :done
@@ -70,15 +65,15 @@ inline fn Scheduler.unlock(edit self, task: u32, lock: u32) -> Bool fails Misuse
 // among equals the oldest. It's only for reporting a misuse, so it can afford to search them all.
 fn Scheduler.foremost_lock(self, task: u32) -> LockId {
   var foremost: u32 = 0
-  for lock in 1..u32(@lock_names.count()) {
+  for lock in 1..u32(@names.locks.count()) {
     if @blame_order(task, lock) < @blame_order(task, foremost) { foremost = lock }
   }
 
-  LockId { index: foremost }
+  @names.lock_id(foremost)
 }
 
 fn Scheduler.blame_order(self, task: u32, lock: u32) -> (Bool, Int, Int) {
   waiter = if @kernel.inheritance { @kernel.first_waiter(:locking, lock) } else { none }
-  priority = waiter.map(index => @priority(TaskId { index })) else 0
+  priority = waiter.map(index => @priority_at(index)) else 0
   (@kernel.owner(lock) != task, -priority, @kernel.grant_number(lock))
 }

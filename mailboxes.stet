@@ -4,10 +4,6 @@
 // room for a newcomer to get ahead of a task that's waiting.
 part of punctual
 
-pub type MailboxId { pub readonly index: u32 }
-
-MailboxId is Equal
-
 pub data MailboxFull { mailbox: MailboxId }
 
 MailboxFull is Shown {
@@ -16,20 +12,23 @@ MailboxFull is Shown {
 
 // With a capacity of 0, a message only passes when a sender and a receiver meet.
 pub fn Setup.add_mailbox(edit self, take name: Text, capacity: Size) -> MailboxId {
-  id = MailboxId { index: u32(@mailboxes.size) }
   @mailboxes.push(Ring<Message>.new(capacity))
-  @mailbox_names.push(name)
-  id
+  index = @names.mailboxes.push(name)
+  @names.mailbox_id(index)
 }
 
-pub fn Scheduler.mailbox_name(self, mailbox: MailboxId) -> Str { @mailbox_names.at(mailbox.index) }
+pub fn Scheduler.mailbox_name(self, mailbox: MailboxId) -> Str {
+  @names.mailboxes.at(@names.mailbox(mailbox))
+}
 
 // Returns how many messages are in the mailbox, waiting for a receiver.
-pub fn Scheduler.message_count(self, mailbox: MailboxId) -> Size { @mailboxes[mailbox.index].size }
+pub fn Scheduler.message_count(self, mailbox: MailboxId) -> Size {
+  @mailboxes[@names.mailbox(mailbox)].size
+}
 
 // Sends a message from outside the tasks, between runs, as an interrupt would. It can't wait.
 pub fn Scheduler.post(edit self, mailbox: MailboxId, take message: Message) fails MailboxFull {
-  if @offer(mailbox.index, message) is not none { fail MailboxFull { mailbox } }
+  if @offer(@names.mailbox(mailbox), message) is not none { fail MailboxFull { mailbox } }
 }
 
 // Gives the message to a waiting receiver, or else stores it. Returns it if there's no room.

@@ -1,18 +1,34 @@
 // Names that are kept end to end in one text. Most are shorter than what a Text of their own would
 // need for its bookkeeping.
+//
+// Each name has a seal, which is a hash of it and the names before it. An id carries its name's
+// seal, so one that came from a different list of names can be told apart.
+import fnv
 
-pub type Names { text: Text, ends: List<Size> }
+pub type Names { text: Text, entries: List<Entry> }
 
-pub fn Names.new() -> Names { Names { text: "", ends: [] } }
+type Entry { end: Size, seal: u32 }
 
-pub fn Names.count(self) -> Size { @ends.size }
+pub fn Names.new() -> Names { Names { text: "", entries: [] } }
 
-pub fn Names.push(edit self, name: Str) {
+pub fn Names.count(self) -> Size { @entries.size }
+
+// Returns the name's index.
+pub fn Names.push(edit self, name: Str) -> u32 {
+  index = u32(@entries.size)
+  earlier = @entries.last()?.seal else 0
   @text.add(name)
-  @ends.push(@text.size)
+  @entries.push(Entry { end: @text.size, seal: (earlier *% 0x0100_0193) ^ fnv.hash_32(name) })
+  index
 }
 
 pub fn Names.at(self, index: Size) -> Str {
-  start = if index == 0 { 0 } else { @ends[index - 1] }
-  @text[start..@ends[index]]
+  start = if index == 0 { 0 } else { @entries[index - 1].end }
+  @text[start..@entries[index].end]
+}
+
+pub inline fn Names.seal(self, index: u32) -> u32 { @entries[index].seal }
+
+pub inline fn Names.has(self, index: u32, seal: u32) -> Bool {
+  index < @entries.size and @entries[index].seal == seal
 }

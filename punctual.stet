@@ -5,12 +5,12 @@
 
 pub module
 
-part locks, deadlocks, mailboxes
+part ids, locks, deadlocks, mailboxes
 
 import ./kernel/kernel { Kernel }
 import ./kernel/processor
 import ./names { Names }
-import ./queues/blocks { Block, nobody }
+import ./queues/blocks { nobody }
 import ./queues/rank_set { Rank, rank_count }
 import ./queues/ring { Ring }
 
@@ -19,12 +19,6 @@ pub type Priority = Int where 0 <= it < rank_count
 
 // A time on the virtual clock, which starts at 0, or a length of time.
 pub type Ticks = processor.Ticks
-
-// An id is only for the scheduler whose Setup returned it. Its index counts from 0, in the order
-// that things of its kind were added.
-pub type TaskId { pub readonly index: u32 }
-
-TaskId is Equal
 
 // How long a task is willing to wait: `:forever` or `:after(ticks)`. `:after(0)` doesn't wait.
 pub type Timeout = processor.Timeout
@@ -79,37 +73,32 @@ type Context<Task: Owned, Message: Owned> { state: Task, outcome: Outcome<Messag
 pub type Setup<Task: Owned, Message: Owned> {
   contexts: List<Context<Task, Message>>,
   priorities: List<u16>,
-  task_names: Names,
-  lock_names: Names,
   mailboxes: List<Ring<Message>>,
-  mailbox_names: Names,
+  names: Directory,
 }
 
 pub fn Setup.new() -> Setup<Task, Message> {
   Setup {
     contexts: [],
     priorities: [],
-    task_names: Names.new(),
-    lock_names: Names.new(),
     mailboxes: [],
-    mailbox_names: Names.new(),
+    names: Directory { tasks: Names.new(), locks: Names.new(), mailboxes: Names.new() },
   }
 }
 
 // Every task is ready at tick 0. Those of equal priority first run in the order they were added.
 pub fn Setup.add_task(edit self, take name: Text, priority: Priority, take state: Task) -> TaskId {
-  id = TaskId { index: u32(@contexts.size) }
   @contexts.push(Context { state })
   @priorities.push(u16(priority))
-  @task_names.push(name)
-  id
+  index = @names.tasks.push(name)
+  @names.task_id(index)
 }
 
 // Sets aside all the memory that the scheduler will use. Turn off `inheritance` to see what goes
 // wrong without it.
 pub fn Setup.start(take self, inheritance: Bool = true) -> Scheduler<Task, Message> {
   task_count = @contexts.size
-  lock_count = @lock_names.count()
+  lock_count = @names.locks.count()
   ranked = highest_first(@priorities)
   ranks = @priorities.map(priority => Rank(ranked.partition_point(other => other > priority)))
   Scheduler {
@@ -117,10 +106,8 @@ pub fn Setup.start(take self, inheritance: Bool = true) -> Scheduler<Task, Messa
     deadlocks: DeadlockLog.new(task_count, lock_count),
     priority_of_rank: ranked,
     contexts: take @contexts,
-    task_names: take @task_names,
-    lock_names: take @lock_names,
+    names: take @names,
     mailboxes: take @mailboxes,
-    mailbox_names: take @mailbox_names,
   }
 }
 
@@ -139,12 +126,10 @@ pub type Scheduler<Task: Owned, Message: Owned> {
   pub readonly now: Ticks = 0,
   kernel: Kernel,
   contexts: List<Context<Task, Message>>,
-  task_names: Names,
+  names: Directory,
   // A task only ever inherits another's own priority, so these are all that can occur.
   priority_of_rank: List<u16>,
-  lock_names: Names,
   mailboxes: List<Ring<Message>>,
-  mailbox_names: Names,
   deadlocks: DeadlockLog,
 }
 
@@ -183,32 +168,31 @@ pub inline fn Scheduler.step<Task: Owned, Message: Owned, E>(
 }
 
 // Returns the task that has the processor, or none if it's idle.
-pub fn Scheduler.running(self) -> TaskId? { TaskId { index: try @kernel.processor.running() } }
+pub fn Scheduler.running(self) -> TaskId? { @names.task_id(try @kernel.processor.running()) }
 
-pub fn Scheduler.name(self, task: TaskId) -> Str { @task_names.at(task.index) }
+pub fn Scheduler.name(self, task: TaskId) -> Str { @names.tasks.at(@names.task(task)) }
 
 pub fn Scheduler.status(self, task: TaskId) -> Status {
-  block = @block(task)
+  block = @kernel.processor.blocks[@names.task(task)]
   match block.activity {
     :ready => :ready
     :sleeping => :sleeping
-    :locking => :locking(LockId { index: block.awaited })
-    :sending => :sending(MailboxId { index: block.awaited })
-    :receiving => :receiving(MailboxId { index: block.awaited })
+    :locking => :locking(@names.lock_id(block.awaited))
+    :sending => :sending(@names.mailbox_id(block.awaited))
+    :receiving => :receiving(@names.mailbox_id(block.awaited))
     :finished => :finished
   }
 }
 
 // Returns the priority that the task has now, including what it inherits.
-pub fn Scheduler.priority(self, task: TaskId) -> Priority { @priority_of_rank[@block(task).rank] }
+pub fn Scheduler.priority(self, task: TaskId) -> Priority { @priority_at(@names.task(task)) }
+
+fn Scheduler.priority_at(self, task: u32) -> Priority {
+  @priority_of_rank[@kernel.processor.blocks[task].rank]
+}
 
 // Returns what the task remembers between its turns, which you can change in place.
-pub fn Scheduler.state(self, task: TaskId) -> edit Task { @contexts[task.index].state }
-
-// No id may reach the idle task's block, even one from another scheduler.
-fn Scheduler.block(self, task: TaskId) -> read Block {
-  @kernel.processor.blocks[..@contexts.size][task.index]
-}
+pub fn Scheduler.state(self, task: TaskId) -> edit Task { @contexts[@names.task(task)].state }
 
 // Moves the clock on until the running task has no work left, and returns that task.
 inline fn Scheduler.advance_to_next_turn(edit self, until: Ticks) -> u32? {
@@ -227,7 +211,7 @@ inline fn Scheduler.take_turn<Task: Owned, Message: Owned, E>(
 ) -> Bool fails E | Misuse {
   edit context = @contexts[task]
   outcome = replace(edit context.outcome, :failed)
-  action = resume(edit context.state, Turn { task: TaskId { index: task }, now: @now, outcome })
+  action = resume(edit context.state, Turn { task: @names.task_id(task), now: @now, outcome })
   match take action {
     :work(ticks) => {
       context.outcome = :done
@@ -247,10 +231,10 @@ inline fn Scheduler.take_turn<Task: Owned, Message: Owned, E>(
       context.outcome = :done
       @kernel.give_way(task)
     }
-    :lock(lock, timeout) => return @lock(task, lock.index, timeout)
-    :unlock(lock) => return @unlock(task, lock.index)
-    :send(mailbox, message, timeout) => @send(task, mailbox.index, message, timeout)
-    :receive(mailbox, timeout) => @receive(task, mailbox.index, timeout)
+    :lock(lock, timeout) => return @lock(task, @names.lock(lock), timeout)
+    :unlock(lock) => return @unlock(task, @names.lock(lock))
+    :send(mailbox, message, timeout) => @send(task, @names.mailbox(mailbox), message, timeout)
+    :receive(mailbox, timeout) => @receive(task, @names.mailbox(mailbox), timeout)
     :finish => @finish(task)
   }
 
@@ -260,7 +244,7 @@ inline fn Scheduler.take_turn<Task: Owned, Message: Owned, E>(
 fn Scheduler.finish(edit self, task: u32) fails Misuse {
   // Releasing the lock for it would hand on whatever the lock guards, perhaps half changed.
   if @kernel.owns_a_lock(task) {
-    fail Misuse.finished_while_owning(TaskId { index: task }, @foremost_lock(task))
+    fail Misuse.finished_while_owning(@names.task_id(task), @foremost_lock(task))
   }
 
   @kernel.finish(task)
