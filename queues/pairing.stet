@@ -4,140 +4,164 @@
 //
 // Items and queues are numbers below the counts given to `new`. An item is in at most one queue.
 // The item with the smallest key is first, and ties go to the one that was inserted earliest.
+import ./blocks { nobody }
 import ./rank_set { Rank }
+import ./trees { Trees, root_comes_first }
 
-const nobody: u32 = 0xffff_ffff
+must only panic explicitly
 
-// A node's children are a list that's linked both ways. The first child's `previous` is its parent.
-// A root's `previous` and `next` mean nothing.
-type Node { key: Rank, arrival: Int, child: u32, previous: u32, next: u32 }
+pub const no_queue = -1
 
-pub type Forest { nodes: List<Node>, roots: List<u32>, arrivals: Int }
+pub type Forest { trees: Trees, roots: List<u32> }
+  claim has_a_tree_for_each_queue(@trees, @roots)
 
 pub fn Forest.new(item_count: Size, queue_count: Size) -> Forest {
-  require item_count <= nobody
+  proved require item_count <= nobody
+  claim result.item_count() == item_count and result.queue_count() == queue_count
+  claim every item in 0..item_count { result.queue_of(item) == no_queue }
 
-  unused = Node { key: 0, arrival: 0, child: nobody, previous: nobody, next: nobody }
-  Forest {
-    nodes: List.filled(item_count, unused),
-    roots: List.filled(queue_count, nobody),
-    arrivals: 0,
-  }
+  Forest { trees: Trees.new(u32(item_count)), roots: List.filled(queue_count, nobody) }
 }
 
 pub inline fn Forest.first(self, queue: Size) -> u32? {
+  proved require queue < @queue_count()
+  claim if result is some(item) {
+    item == @front(queue) and item != nobody
+  } else {
+    @front(queue) == nobody
+  }
+
   if @roots[queue] == nobody { none } else { @roots[queue] }
 }
 
-pub fn Forest.key(self, item: u32) -> Rank { @nodes[item].key }
+pub inline fn Forest.key(self, item: u32) -> Rank {
+  proved require item < @item_count()
+  claim result == @key_of(item)
+
+  @trees.key(item)
+}
 
 pub inline fn Forest.insert(edit self, queue: Size, item: u32, key: Rank) {
-  @nodes[item].arrival = @arrivals
-  @arrivals += 1
-  @nodes[item].key = key
+  proved require queue < @queue_count() and item < @item_count() and @queue_of(item) == no_queue
+  claim @queue_of(item) == queue and @key_of(item) == key and @keeps_all_but(old self, item)
+
+  @trees.note_arrival(item)
+  @trees.plant(item, key, queue)
   root = @roots[queue]
-  if root == nobody or key < @nodes[root].key {
-    @nodes[item].child = root
+  if root == nobody or key < @trees.key(root) {
+    if root != nobody { @trees.adopt(item, root) }
     @roots[queue] = item
-    if root != nobody {
-      @nodes[root].previous = item
-      @nodes[root].next = nobody
-    }
   } else {
-    // It's the latest to arrive, so it loses a tie.
-    @nodes[item].child = nobody
-    @adopt(root, item)
+    @trees.adopt(root, item)  // It's the latest to arrive, so it loses a tie.
   }
 }
 
-// Removes the first item. The queue mustn't be empty.
+// Removes the first item.
 pub inline fn Forest.pop(edit self, queue: Size) {
-  child = @nodes[@roots[queue]].child
-  @roots[queue] = if child == nobody or @nodes[child].next == nobody {
-    child
-  } else {
-    @merge_siblings(child)
-  }
+  proved require queue < @queue_count() and @front(queue) != nobody
+  claim @queue_of((old self).front(queue)) == no_queue
+  claim @keeps_all_but(old self, (old self).front(queue))
+
+  root = @roots[queue]
+  @roots[queue] = @trees.uproot(root)
 }
 
-// The item has to be in this queue.
 pub inline fn Forest.remove(edit self, queue: Size, item: u32) {
+  proved require item < @item_count() and @queue_of(item) == queue
+  claim @queue_of(item) == no_queue and @keeps_all_but(old self, item)
+
   if item == @roots[queue] { @pop(queue) } else { @remove_below_root(queue, item) }
 }
 
 fn Forest.remove_below_root(edit self, queue: Size, item: u32) {
-  Node { child, previous, next, .. } = @nodes[item]
-  if @nodes[previous].child == item {
-    @nodes[previous].child = next
-  } else {
-    @nodes[previous].next = next
-  }
+  proved require item < @item_count() and @queue_of(item) == queue and item != @front(queue)
+  claim @queue_of(item) == no_queue and @keeps_all_but(old self, item)
 
-  if next != nobody { @nodes[next].previous = previous }
-  if child != nobody {
-    @roots[queue] = @merge(@roots[queue], @merge_siblings(child))
-  }
+  root = @roots[queue]
+  prove root == @front(queue) and root != nobody
+  @trees.cut(item)
+  rest = @trees.uproot(item)
+  if rest != nobody { @roots[queue] = @trees.merge(root, rest) }
 }
 
-// The item has to be in this queue. Among equal keys, it still goes by when it was inserted.
+// Among equal keys, the item still goes by when it was inserted.
 pub inline fn Forest.change_key(edit self, queue: Size, item: u32, key: Rank) {
-  if item == @roots[queue] and (key <= @nodes[item].key or @nodes[item].child == nobody) {
-    @nodes[item].key = key
-    return
-  }
+  proved require item < @item_count() and @queue_of(item) == queue
+  claim @queue_of(item) == queue and @key_of(item) == key and @keeps_all_but(old self, item)
 
-  @reinsert(queue, item, key)
+  if item == @roots[queue] and @trees.can_keep_children(item, key) {
+    @trees.set_key(item, key)
+  } else {
+    @reinsert(queue, item, key)
+  }
 }
 
 fn Forest.reinsert(edit self, queue: Size, item: u32, key: Rank) {
+  proved require item < @item_count() and @queue_of(item) == queue
+  claim @queue_of(item) == queue and @key_of(item) == key and @keeps_all_but(old self, item)
+
   @remove(queue, item)
-  @nodes[item].key = key
-  @nodes[item].child = nobody
-  @roots[queue] = if @roots[queue] == nobody { item } else { @merge(@roots[queue], item) }
+  @trees.plant(item, key, queue)
+  root = @roots[queue]
+  @roots[queue] = if root == nobody { item } else { @trees.merge(root, item) }
 }
 
-fn Node.comes_before(self, other: Node) -> Bool {
-  @key < other.key or (@key == other.key and @arrival < other.arrival)
+pub spec fn Forest.item_count(self) -> Int { @trees.size() }
+
+pub spec fn Forest.queue_count(self) -> Int { @roots.size }
+
+pub spec fn Forest.queue_of(self, item: Int) -> Int {
+  opaque
+
+  claim result == no_queue or (0 <= item < @item_count() and 0 <= result < @queue_count())
+
+  if 0 <= item < @trees.size() and @trees.role(item) != :unused {
+    @trees.queue(item)
+  } else {
+    no_queue
+  }
 }
 
-// Makes one of two roots the other's first child, and returns the one that's still a root.
-inline fn Forest.merge(edit self, a: u32, b: u32) -> u32 {
-  (parent, child) = if @nodes[a].comes_before(@nodes[b]) { (a, b) } else { (b, a) }
-  @adopt(parent, child)
-  parent
+pub spec fn Forest.key_of(self, item: Int) -> Int {
+  opaque
+
+  if 0 <= item < @trees.size() { @trees.key_of(item) } else { 0 }
 }
 
-inline fn Forest.adopt(edit self, parent: u32, child: u32) {
-  sibling = @nodes[parent].child
-  @nodes[child].previous = parent
-  @nodes[child].next = sibling
-  if sibling != nobody { @nodes[sibling].previous = child }
-  @nodes[parent].child = child
+// The first item is in its queue and has its smallest key. Only an empty queue has nobody first.
+pub spec fn Forest.front(self, queue: Int) -> u32 {
+  opaque
+
+  require 0 <= queue < @queue_count()
+  claim result == nobody or @queue_of(result) == queue
+  claim every item in 0..@item_count() {
+    if @queue_of(item) == queue { result != nobody and @key_of(result) <= @key_of(item) }
+  } by {
+    if @queue_of(item) == queue { root_comes_first(@trees, @roots[queue], item) }
+  }
+
+  @roots[queue]
 }
 
-// Merges a list of siblings into one tree. The logarithmic bound depends on doing it in two passes:
-// in pairs from the left, and then all the pairs from the right.
-fn Forest.merge_siblings(edit self, first: u32) -> u32 {
-  var pairs = nobody, rest = first
-  while rest != nobody {
-    var pair = rest
-    partner = @nodes[pair].next
-    rest = nobody
-    if partner != nobody {
-      rest = @nodes[partner].next
-      pair = @merge(pair, partner)
+pub spec fn Forest.keeps_all_but(self, before: Forest, item: Int) -> Bool {
+  @item_count() == before.item_count()
+    and @queue_count() == before.queue_count()
+    and every other in 0..@item_count() {
+      other == item
+        or (@queue_of(other) == before.queue_of(other) and @key_of(other) == before.key_of(other))
     }
+}
 
-    @nodes[pair].next = pairs
-    pairs = pair
-  }
+spec fn has_a_tree_for_each_queue(trees: Trees, roots: [u32]) -> Bool {
+  opaque
 
-  var root = nobody
-  while pairs != nobody {
-    pair = pairs
-    pairs = @nodes[pair].next
-    root = if root == nobody { pair } else { @merge(root, pair) }
-  }
-
-  root
+  (every queue, root in roots {
+    root == nobody
+      or (root < trees.size() and trees.role(root) == :root and trees.queue(root) == queue)
+  })
+    and every item in 0..trees.size() {
+      trees.role(item) == :unused
+        or (0 <= trees.queue(item) < roots.size
+          and (trees.role(item) == :linked or roots[trees.queue(item)] == item))
+    }
 }
