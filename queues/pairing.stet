@@ -8,8 +8,6 @@ import ./blocks { nobody }
 import ./rank_set { Rank }
 import ./trees { Trees, root_comes_first }
 
-must only panic explicitly
-
 pub const no_queue = -1
 
 pub type Forest { trees: Trees, roots: List<u32> }

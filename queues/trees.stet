@@ -2,8 +2,6 @@
 import ./blocks { nobody }
 import ./rank_set { Rank }
 
-must only panic explicitly
-
 // A node's children are a list that's linked both ways. The first child's `previous` is its parent.
 // A root's `previous` and `next` mean nothing.
 type Node {

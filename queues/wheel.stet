@@ -107,7 +107,7 @@ inline fn Wheel.slot_for(self, time: u64) -> Slot {
 inline fn Wheel.place(edit self, edit blocks: [Block], task: u32) {
   slot = @slot_for(blocks[task].ticks)
   blocks[task].timer_slot = slot
-  @slots[slot].push(edit blocks, task, at_front: false)
+  @slots[slot].push(edit blocks, task, at_front: false, home: proof_only(:timer(slot)))
   @occupied[slot / 64] |= u64(1) << (slot % 64)
   @summary |= u64(1) << (slot / 64)
 }
