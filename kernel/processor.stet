@@ -1,7 +1,7 @@
 // The clock, and which task has the processor. It knows that tasks wait, but not what they wait in.
-import ../queues/blocks { Activity, Block }
-import ../queues/rank_set { Rank }
-import ../queues/ready { ReadyLists }
+import ../queues/blocks { Activity, Block, are_linked, nobody }
+import ../queues/rank_set { Rank, rank_count }
+import ../queues/ready { ReadyLists, not_ready }
 import ../queues/wheel { Wheel }
 
 // A time on the virtual clock, which starts at 0, or a length of time.
@@ -24,29 +24,81 @@ pub type Processor {
   // Tasks by when they wake, which is always after now. A deadline holds the sum of any two Ticks.
   timers: Wheel,
 }
+  claim 1 <= @blocks.size <= nobody and @ready.idle_task == @blocks.size - 1
+  claim are_queued_right(@blocks, @ready, @timers, @now)
+  claim are_counted_right(@blocks, @unfinished, @movable)
 
 // Every task is ready. Those of equal rank are in the order that they're listed.
 pub fn Processor.new(ranks: [Rank], ranks_in_use: Size) -> Processor {
+  proved require ranks.size < nobody and ranks_in_use <= rank_count
+  proved require every rank in ranks { rank < ranks_in_use }
+  claim result.task_count() == ranks.size and result.rank_limit() == ranks_in_use
+  claim result.now == 0 and result.is_settled()
+  claim every task, rank in ranks {
+    result.blocks[task].rank == rank and result.blocks[task].activity == :ready
+  }
+
   var ready = ReadyLists.new(u32(ranks.size), ranks_in_use)
 
   // The idle task starts with more work than the clock can count, so it never gets a turn.
   var blocks = List.filled(ranks.size + 1, Block { ticks: 1 << 63, rank: 0 })
   for task, rank in ranks {
-    blocks[task] = Block { rank }
+    invariant ready.is_valid(blocks)
+      and ready.idle_task == ranks.size
+      and ready.idle_rank == ranks_in_use
+    invariant blocks[ranks.size].ticks == 1 << 63
+    invariant every block in blocks {
+      block.activity == :ready and not block.has_timer and block.seat.home is not :timer(_)
+    }
+
+    invariant every done in 0..task {
+      blocks[done].rank == ranks[done]
+        and blocks[done].ticks == 0
+        and ready.rank_of(blocks, done) == ranks[done]
+    }
+
+    invariant every later in task..ranks.size {
+      later != ready.running and blocks[later].seat.home == :nowhere
+    }
+
+    blocks[task].ticks = 0
+    blocks[task].rank = rank
     ready.push_back(edit blocks, u32(task), rank)
   }
 
-  Processor { blocks, unfinished: ranks.size, movable: ranks.size, ready, timers: Wheel.new() }
+  timers = Wheel.new(proof_only(blocks))
+  Processor { blocks, unfinished: ranks.size, movable: ranks.size, ready, timers }
 }
 
 // Returns the task that has the processor, or none if it's idle.
 pub fn Processor.running(self) -> u32? {
+  claim if result is some(task) {
+    task == @current() and task != nobody
+  } else {
+    @current() == nobody
+  }
+
   if @ready.running == @ready.idle_task { none } else { @ready.running }
 }
 
 // The clock jumps from one event to the next, since nothing can be preempted in between.
 pub inline fn Processor.next_event(edit self, until: Ticks) -> Event {
+  proved require until >= @now
+  claim old @now <= @now <= until
+  claim match result {
+    :turn(task) =>
+      task == @current() and task != nobody and @is_settled() and @keeps_all_but(old self, nobody)
+    :limit => @now == until and @is_settled() and @keeps_all_but(old self, nobody)
+    :timeout(task, activity) => @has_woken(old self, task)
+      and (old self).deadline(task) == @now
+      and activity == (old @blocks)[task].activity
+      and @waiting_count() < (old self).waiting_count()
+  }
+
   loop {
+    invariant old @now <= @now <= until and @keeps_all_but(old self, nobody)
+    decreases u64.max_value() - @timers.next_check
+
     task = @ready.running
     edit block = @blocks[task]
     work_ends = u64(@now) + block.ticks
@@ -54,12 +106,14 @@ pub inline fn Processor.next_event(edit self, until: Ticks) -> Event {
     if work_ends < stop {
       block.ticks = 0
       @now = Int(work_ends)
+      proof recount(old @blocks, @blocks, task)
       return :turn(task)
     }
 
     if stop > u64(until) {
       block.ticks = work_ends - u64(until)
       @now = until
+      proof recount(old @blocks, @blocks, task)
       return :limit
     }
 
@@ -68,14 +122,21 @@ pub inline fn Processor.next_event(edit self, until: Ticks) -> Event {
     if @timers.check(edit @blocks) is some(due) {
       activity = replace(edit @blocks[due].activity, :ready)
       @ready.push_back(edit @blocks, due, @blocks[due].rank)
+      proof recount(old @blocks, @blocks, due)
       return :timeout(due, activity)
     }
+
+    proof recount(old @blocks, @blocks, task)
   }
 }
 
 // Gives the running task some work. If that ends by `until` and before anything could preempt it,
 // this moves the clock to its end and returns true.
 pub inline fn Processor.work(edit self, task: u32, ticks: Ticks, until: Ticks) -> Bool {
+  proved require @is_running(task) and until >= @now
+  claim @is_running(task) and @keeps_all_but(old self, nobody)
+  claim @now == old @now + (if result { ticks } else { 0 }) and @now <= until
+
   work_ends = u64(@now) + u64(ticks)
   if work_ends < min(@timers.next_check, u64(until) + 1) {
     @now = Int(work_ends)
@@ -83,15 +144,19 @@ pub inline fn Processor.work(edit self, task: u32, ticks: Ticks, until: Ticks) -
   }
 
   @blocks[task].ticks = u64(ticks)
+  proof recount(old @blocks, @blocks, task)
   false
 }
 
 pub inline fn Processor.give_way(edit self, task: u32) {
+  proved require @is_running(task)
+  claim @is_settled() and @now == old @now and @keeps_all_but(old self, nobody)
+
   @ready.pop(edit @blocks)
   @ready.push_back(edit @blocks, task, @blocks[task].rank)
+  proof recount(old @blocks, @blocks, task)
 }
 
-// The task has to be the running one.
 pub inline fn Processor.suspend(
   edit self,
   task: u32,
@@ -99,6 +164,13 @@ pub inline fn Processor.suspend(
   awaited: u32,
   timeout: Timeout,
 ) {
+  proved require @is_running(task) and activity != :ready and timeout != :after(0)
+  proved require activity != :finished or timeout == :forever
+  claim @is_settled() and @now == old @now and @keeps_all_but(old self, task)
+  claim @blocks[task].activity == activity and @blocks[task].awaited == awaited
+  claim @blocks[task].rank == (old @blocks)[task].rank
+    and @deadline(task) == deadline_for(timeout, @now)
+
   @ready.pop(edit @blocks)
   @blocks[task].activity = activity
   @blocks[task].awaited = awaited
@@ -108,20 +180,146 @@ pub inline fn Processor.suspend(
   } else {
     @movable -= 1
   }
+
+  proof recount(old @blocks, @blocks, task)
 }
 
 pub inline fn Processor.wake(edit self, task: u32) {
+  proved require task < @task_count() and @blocks[task].activity is not :ready | :finished
+  claim @has_woken(old self, task) and @now == old @now and @is_settled() == (old self).is_settled()
+
   if @blocks[task].has_timer { @timers.cancel(edit @blocks, task) } else { @movable += 1 }
   @blocks[task].activity = :ready
   @ready.push_back(edit @blocks, task, @blocks[task].rank)
+  proof recount(old @blocks, @blocks, task)
 }
 
 // A ready task goes to the front of its new equals. If it rose, it stands in for the task that has
 // just begun to wait, and if it fell, it's like a task that was preempted.
 pub inline fn Processor.change_rank(edit self, task: u32, rank: Rank) {
+  proved require task < @task_count() and rank < @rank_limit()
+  claim @blocks[task].has_role_of(Block { ..(old @blocks)[task], rank })
+    and @keeps_all_but(old self, task)
+  claim @deadline(task) == (old self).deadline(task)
+    and @waiting_count() == (old self).waiting_count()
+  claim @now == old @now and @is_settled() == (old self).is_settled()
+
   old_rank = replace(edit @blocks[task].rank, rank)
   if @blocks[task].activity == :ready {
     @ready.remove(edit @blocks, task, old_rank)
     @ready.push_front(edit @blocks, task, rank)
   }
+
+  proof recount(old @blocks, @blocks, task)
+}
+
+pub spec fn Processor.task_count(self) -> Int { @blocks.size - 1 }
+
+pub spec fn Processor.rank_limit(self) -> Int { @ready.idle_rank }
+
+// The task that has the processor is a most urgent ready one. It's only nobody if none is ready.
+pub spec fn Processor.current(self) -> u32 {
+  opaque
+
+  claim result == nobody or (result < @task_count() and @blocks[result].activity == :ready)
+  claim every task in 0..@task_count() {
+    if @blocks[task].activity == :ready {
+      result != nobody and @blocks[result].rank <= @blocks[task].rank
+    }
+  }
+
+  if @ready.running == @ready.idle_task { nobody } else { @ready.running }
+}
+
+// Every timer that's due by now has been dealt with.
+pub spec fn Processor.is_settled(self) -> Bool { @timers.next_check > @now }
+
+pub spec fn Processor.is_running(self, task: u32) -> Bool {
+  task == @current() and task != nobody and @is_settled()
+}
+
+pub const no_deadline = -1
+
+pub spec fn Processor.deadline(self, task: Int) -> Int {
+  require 0 <= task < @blocks.size
+
+  if @blocks[task].has_timer { @blocks[task].ticks } else { no_deadline }
+}
+
+pub spec fn deadline_for(timeout: Timeout, now: Int) -> Int {
+  if timeout is :after(ticks) { now + ticks } else { no_deadline }
+}
+
+pub spec fn Processor.waiting_count(self) -> Int {
+  @blocks.count(block => block.activity != :ready)
+}
+
+pub spec fn Processor.keeps_all_but(self, before: Processor, task: Int) -> Bool {
+  @blocks.size == before.blocks.size
+    and @rank_limit() == before.rank_limit()
+    and every other in 0..@blocks.size {
+      other == task
+        or (@blocks[other].has_role_of(before.blocks[other])
+          and @deadline(other) == before.deadline(other))
+    }
+}
+
+pub spec fn Processor.has_woken(self, before: Processor, task: u32) -> Bool {
+  @keeps_all_but(before, task)
+    and task < @task_count()
+    and before.blocks[task].activity is not :ready | :finished
+    and @blocks[task].has_role_of(Block { ..before.blocks[task], activity: :ready })
+    and @deadline(task) == no_deadline
+}
+
+// A task is in the ready lists just if it's ready, and then at its rank. Only one that waits has a
+// timer.
+spec fn are_queued_right(blocks: [Block], ready: ReadyLists, timers: Wheel, now: Int) -> Bool {
+  opaque
+
+  ready.is_valid(blocks)
+    and timers.is_valid(blocks)
+    and timers.base <= now <= timers.next_check
+    and is_idle(blocks[ready.idle_task], now)
+    and every task in 0..ready.idle_task {
+      block = blocks[task]
+      block.rank < ready.idle_rank
+        and ready.rank_of(blocks, task)
+          == (if block.activity == :ready { Int(block.rank) } else { not_ready })
+        and if block.has_timer {
+          block.activity is not :ready | :finished
+        } else {
+          block.ticks <= Int.max_value()
+        }
+    }
+}
+
+spec fn is_idle(block: Block, now: Int) -> Bool {
+  block.activity == :ready and not block.has_timer and block.ticks <= 1 << 63 <= now + block.ticks
+}
+
+// The idle task is always ready, and isn't counted.
+spec fn are_counted_right(blocks: [Block], unfinished: Int, movable: Int) -> Bool {
+  unfinished + 1 == blocks.count(block => block.activity != :finished)
+    and movable + 1 == blocks.count(block => can_move(block))
+}
+
+spec fn can_move(block: Block) -> Bool { block.activity == :ready or block.has_timer }
+
+// If only one task's activity or timer has changed, each count changes by what that task adds to
+// it.
+proof fn recount(before: [Block], after: [Block], task: Int) {
+  require after.size == before.size and 0 <= task < after.size
+  require every other in 0..after.size {
+    other == task
+      or (after[other].activity == before[other].activity
+        and after[other].has_timer == before[other].has_timer)
+  }
+
+  claim after.count(block => block.activity != :finished) - Int(after[task].activity != :finished)
+    == before.count(block => block.activity != :finished) - Int(before[task].activity != :finished)
+  claim after.count(block => block.activity != :ready) - Int(after[task].activity != :ready)
+    == before.count(block => block.activity != :ready) - Int(before[task].activity != :ready)
+  claim after.count(block => can_move(block)) - Int(can_move(after[task]))
+    == before.count(block => can_move(block)) - Int(can_move(before[task]))
 }

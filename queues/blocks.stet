@@ -153,3 +153,24 @@ pub spec fn Block.is_like(self, other: Block) -> Bool {
 pub spec fn Block.has_role_of(self, other: Block) -> Bool {
   @rank == other.rank and @activity == other.activity and @awaited == other.awaited
 }
+
+pub proof fn is_alone(blocks: [Block], task: u32) {
+  require are_linked(blocks) and task < blocks.size
+  require blocks[task].seat.home != :nowhere and blocks[task].next == task
+  claim every other in 0..blocks.size {
+    other == task or blocks[other].seat.home != blocks[task].seat.home
+  }
+}
+
+pub proof fn stay_linked(before: [Block], after: [Block]) {
+  about are_linked(before), are_linked(after)
+
+  require are_linked(before) and after.size == before.size
+  require every task in 0..after.size {
+    after[task].previous == before[task].previous
+      and after[task].next == before[task].next
+      and after[task].seat == before[task].seat
+  }
+
+  claim are_linked(after)
+}

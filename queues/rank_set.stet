@@ -1,5 +1,6 @@
 // A set of ranks that finds its lowest member in constant time, by counting trailing zeros in a
 // two-level bitmap.
+import ./bits { has_bit, lowest_bit, with_bit, without_bit_if }
 
 // Two levels of 64 bits can tell this many ranks apart.
 pub const rank_count = 64 * 64
@@ -62,36 +63,4 @@ pub inline fn RankSet.lowest(self) -> Rank? {
   u32(group * 64 + lowest_bit(@groups[group]))
 }
 
-type BitIndex = Int where 0 <= it < 64
-
-fn with_bit(word: u64, index: BitIndex) -> u64 {
-  claim result != 0 by bits
-  claim every other: BitIndex {
-    has_bit(result, other) == (other == index or has_bit(word, other))
-  } by bits
-
-  word | (u64(1) << index)
-}
-
-fn without_bit_if(condition: Bool, word: u64, index: BitIndex) -> u64 {
-  claim if word == 0 { result == 0 } by bits
-  claim every other: BitIndex {
-    has_bit(result, other) == (has_bit(word, other) and not (condition and other == index))
-  } by bits
-
-  word & ~(u64(Int(condition)) << index)
-}
-
-fn lowest_bit(word: u64) -> BitIndex {
-  require word != 0
-  claim has_bit(word, result) by bits
-  claim every other: BitIndex {
-    if has_bit(word, other) { result <= other }
-  } by bits
-
-  word.trailing_zeros()
-}
-
 pub spec fn RankSet.has(self, rank: Rank) -> Bool { has_bit(@groups[rank / 64], rank % 64) }
-
-spec fn has_bit(word: u64, index: BitIndex) -> Bool { (word >> index) & 1 == 1 }

@@ -116,6 +116,20 @@ pub spec fn ReadyLists.rank_of(self, blocks: [Block], task: Int) -> Int {
 
 // No task that's in a list outranks the running one.
 pub spec fn ReadyLists.is_valid(self, blocks: [Block]) -> Bool {
+  opaque
+
+  claim if result {
+    are_linked(blocks)
+      and blocks.size == @idle_task + 1
+      and @running < blocks.size
+      and blocks[@running].seat.home == :nowhere
+      and @rank_of(blocks, @idle_task) == @idle_rank
+  }
+
+  claim every task in 0..blocks.size {
+    if result and blocks[task].seat.home is :ready(rank) { 0 <= rank and @running_rank <= rank }
+  }
+
   @are_lines_right(blocks)
     and blocks.size == @idle_task + 1
     and @running < blocks.size
@@ -168,4 +182,22 @@ pub spec fn ReadyLists.changes_only(
           after[other].seat == before[other].seat
         }
     }
+}
+
+// The lists only depend on the blocks that are in them.
+pub proof fn lists_stay_valid(ready: ReadyLists, before: [Block], after: [Block]) {
+  about ready.is_valid(before), ready.is_valid(after)
+
+  require ready.is_valid(before) and are_linked(after) and after.size == before.size
+  require after[ready.running].seat.home == :nowhere
+  require every task in 0..after.size {
+    if after[task].seat.home is :ready(_) or before[task].seat.home is :ready(_) {
+      after[task].seat == before[task].seat
+    }
+  }
+
+  claim ready.is_valid(after)
+
+  unfold ready.is_valid(before)
+  unfold ready.is_valid(after)
 }

@@ -1,49 +1,20 @@
 // Timers in a hierarchical wheel. Starting, canceling and expiring one take constant time.
 //
-// A time is read as digits: a wide lowest one, and then six bits each. A timer is kept in the slot
-// for the highest digit in which its deadline differs from `base`. So the slots are in order of
-// time, and each of the lowest ones holds a single tick's timers, in the order that they were
-// started. When the clock gets to a higher slot, its timers move down.
-import ./blocks { Block, Line }
+// Each of the lowest slots holds a single tick's timers, in the order that they were started. When
+// the clock gets to a higher slot, its timers move down.
+import ./bits { has_bit, lowest_bit, with_bit, without_bit_if }
+import ./blocks { Block, Line, are_linked, is_alone, nobody }
+import ./slots {
+  Slot, low_slots, slot_count, slot_for, slot_of, slot_start, start_of, slots_are_in_order,
+  nothing_is_before_the_start, only_one_slot_moves,
+}
 
-const low_bits = 11
-const low_slots = 1 << low_bits
-const digit_bits = 6
-const digit_slots = 1 << digit_bits
-const slot_count = low_slots + (64 - low_bits + digit_bits - 1) / digit_bits * digit_slots
 const word_count = slot_count / 64
-
-type Slot = u16 where it < slot_count
-
-// Where a digit is in a time, and the slot that its value 0 stands for.
-type Digit { shift: u16 where it < 64, mask: u16 where it < low_slots, first_slot: Slot }
-
-// The digit that each bit of a time is in, from the highest bit down.
-const digits: [Digit; 64] = digit_table()
-
-fn digit_table() -> [Digit; 64] {
-  var by_bit = [digit_of_bit(0); 64]
-  for bit in 0..64 { by_bit[63 - bit] = digit_of_bit(bit) }
-  by_bit
-}
-
-fn digit_of_bit(bit: Int) -> Digit {
-  if bit < low_bits {
-    return Digit { shift: 0, mask: low_slots - 1, first_slot: 0 }
-  }
-
-  level = (bit - low_bits) / digit_bits
-  Digit {
-    shift: u16(low_bits + level * digit_bits),
-    mask: digit_slots - 1,
-    first_slot: u16(low_slots + level * digit_slots),
-  }
-}
 
 pub type Wheel {
   // No timer is due before this. It may be early, as when the first one was canceled.
   pub readonly next_check: u64 = u64.max_value(),
-  base: u64 = 0,
+  pub readonly base: u64 = 0,
   slots: Box<[Line; slot_count]>,
   // It has a bit for each slot, which says whether any timer is in it.
   occupied: [u64; word_count] = [0; word_count],
@@ -51,26 +22,48 @@ pub type Wheel {
   summary: u64 = 0,
 }
 
-pub fn Wheel.new() -> Wheel { Wheel { slots: Box.of([Line.new(); slot_count]) } }
+pub fn Wheel.new(blocks: ProofOnly<List<Block>>) -> Wheel {
+  proved require are_linked(blocks)
+  proved require every block in blocks { not block.has_timer and block.seat.home is not :timer(_) }
+  claim result.is_valid(blocks) and result.base == 0 and result.next_check == u64.max_value()
 
-// The task mustn't be in any list, and the deadline has to be later than the last check.
-pub inline fn Wheel.start(edit self, edit blocks: [Block], task: u32, deadline: u64) {
-  @next_check = min(@next_check, deadline)
-  blocks[task].ticks = deadline
-  blocks[task].has_timer = true
-  @place(edit blocks, task)
+  Wheel { slots: Box.of([Line.new(); slot_count]) }
 }
 
-// The task has to have a timer.
+pub inline fn Wheel.start(edit self, edit blocks: [Block], task: u32, deadline: u64) {
+  proved require @is_valid(blocks) and deadline >= @base
+  proved require task < blocks.size and blocks[task].seat.home == :nowhere
+  claim @is_valid(blocks) and retimes_only(task, old blocks, blocks)
+  claim blocks[task].has_timer and blocks[task].ticks == deadline
+  claim @next_check == min(old @next_check, deadline) and @base == old @base
+
+  @next_check = min(@next_check, deadline)
+  @place(edit blocks, task, deadline)
+}
+
 pub inline fn Wheel.cancel(edit self, edit blocks: [Block], task: u32) {
+  proved require @is_valid(blocks) and task < blocks.size and blocks[task].has_timer
+  claim @is_valid(blocks) and stops_only(task, old blocks, blocks)
+  claim @next_check == old @next_check and @base == old @base
+
   _ = @stop(edit blocks, task, blocks[task].timer_slot)
 }
 
 // Call this while the clock reads `next_check`. Of the timers that are due, if there are any, it
 // stops the one that was started first, and returns its task.
 pub inline fn Wheel.check(edit self, edit blocks: [Block]) -> u32? {
+  proved require @is_valid(blocks) and @next_check < u64.max_value()
+  claim @is_valid(blocks) and @base <= old @next_check <= @next_check
+  claim if result is some(task) {
+    stops_only(task, old blocks, blocks)
+      and (old blocks)[task].has_timer
+      and (old blocks)[task].ticks == old @next_check
+  } else {
+    retimes_only(nobody, old blocks, blocks) and @next_check > old @next_check
+  }
+
   now = @next_check
-  if (now ^ @base) >= low_slots { @move_down(edit blocks, now) }
+  if now / low_slots != @base / low_slots { @move_down(edit blocks, now) }
   slot: Slot = u16(now % low_slots)
   if @slots[slot].is_empty() {
     @next_check = @search(blocks)
@@ -79,11 +72,19 @@ pub inline fn Wheel.check(edit self, edit blocks: [Block]) -> u32? {
 
   task = @slots[slot].first
   word = @stop(edit blocks, task, slot)
-  @next_check = if word != 0 {
-    (now & ~u64(63)) | u64(word.trailing_zeros())
+  prove @is_valid(blocks)
+  if word != 0 {
+    spec next = slot / 64 * 64 + lowest_bit(word)
+    prove every block in blocks {
+      if block.has_timer { slot / 64 <= block.timer_slot / 64 }
+    }
+
+    proof is_first_in_word(self, blocks, slot / 64)
+    prove now - now % 64 + lowest_bit(word) == now - now % low_slots + next
+    @next_check = now - now % 64 + u64(lowest_bit(word))
   } else {
-    @summary &= ~(u64(1) << (slot / 64))
-    @search(blocks)
+    @summary = without_bit_if(true, @summary, slot / 64)
+    @next_check = @search(blocks)
   }
 
   task
@@ -91,64 +92,260 @@ pub inline fn Wheel.check(edit self, edit blocks: [Block]) -> u32? {
 
 // Returns what's left of the bitmap's word for that slot.
 inline fn Wheel.stop(edit self, edit blocks: [Block], task: u32, slot: Slot) -> u64 {
+  proved require @are_slots_right(blocks) and task < blocks.size
+  proved require blocks[task].has_timer and blocks[task].timer_slot == slot
+  claim @are_slots_right(blocks)
+    and stops_only(task, old blocks, blocks)
+    and keeps_slots_but(task, old blocks, blocks)
+  claim result == @occupied[slot / 64]
+
+  is_emptied = @slots[slot].remove(edit blocks, task)
   blocks[task].ticks = 0
   blocks[task].has_timer = false
-  @occupied[slot / 64] ^= u64(Int(@slots[slot].remove(edit blocks, task))) << (slot % 64)
+  @occupied[slot / 64] = without_bit_if(is_emptied, @occupied[slot / 64], slot % 64)
   @occupied[slot / 64]
 }
 
-inline fn Wheel.digit_for(self, time: u64) -> Digit { digits[((time ^ @base) | 1).leading_zeros()] }
+inline fn Wheel.place(edit self, edit blocks: [Block], task: u32, deadline: u64) {
+  proved require @are_slots_right(blocks)
+    and task < blocks.size
+    and blocks[task].seat.home == :nowhere
+  claim @are_slots_right(blocks)
+    and retimes_only(task, old blocks, blocks)
+    and keeps_slots_but(task, old blocks, blocks)
+  claim blocks[task].has_timer
+    and blocks[task].ticks == deadline
+    and blocks[task].timer_slot == slot_of(@base, deadline)
 
-inline fn Wheel.slot_for(self, time: u64) -> Slot {
-  digit = @digit_for(time)
-  digit.first_slot + u16((time >> digit.shift) & digit.mask)
-}
-
-inline fn Wheel.place(edit self, edit blocks: [Block], task: u32) {
-  slot = @slot_for(blocks[task].ticks)
-  blocks[task].timer_slot = slot
+  slot = slot_for(@base, deadline)
   @slots[slot].push(edit blocks, task, at_front: false, home: proof_only(:timer(slot)))
-  @occupied[slot / 64] |= u64(1) << (slot % 64)
-  @summary |= u64(1) << (slot / 64)
+  blocks[task].ticks = deadline
+  blocks[task].has_timer = true
+  blocks[task].timer_slot = slot
+  @occupied[slot / 64] = with_bit(@occupied[slot / 64], slot % 64)
+  @summary = with_bit(@summary, slot / 64)
 }
 
 // Makes `now` the base. No timer is due before now, so the slots before its own are empty, and
 // those after it are still right.
 fn Wheel.move_down(edit self, edit blocks: [Block], now: u64) {
-  slot = @slot_for(now)
+  proved require @is_valid(blocks) and now == @next_check and now / low_slots != @base / low_slots
+  claim @is_valid(blocks) and retimes_only(nobody, old blocks, blocks) and @base == now
+
+  slot = slot_for(@base, now)
+  prove every block in blocks {
+    if block.has_timer {
+      slot_of(now, block.ticks) != slot
+        and (block.timer_slot == slot or block.timer_slot == slot_of(now, block.ticks))
+    }
+  } by {
+    only_one_slot_moves(@base, now, block.ticks)
+  }
+
   @base = now
-  line = replace(edit @slots[slot], Line.new())
-  if line.is_empty() { return }
-  @occupied[slot / 64] &= ~(u64(1) << (slot % 64))
-  @summary &= ~(u64(Int(@occupied[slot / 64] == 0)) << (slot / 64))
-  var task = line.first
-  loop {
-    next = blocks[task].next
-    @place(edit blocks, task)
-    if next == line.first { return }
-    task = next
+  while not @slots[slot].is_empty() {
+    invariant @are_slots_right(blocks) and retimes_only(nobody, old blocks, blocks)
+    invariant every block in blocks {
+      if block.has_timer {
+        slot_of(now, block.ticks) != slot
+          and (block.timer_slot == slot or block.timer_slot == slot_of(now, block.ticks))
+      }
+    }
+
+    task = @slots[slot].first
+    deadline = blocks[task].ticks
+    _ = @stop(edit blocks, task, slot)
+    @place(edit blocks, task, deadline)
   }
 }
 
-// Returns when to check next.
+// Returns when to check next. That's a deadline, unless it's past the lowest slots.
 fn Wheel.search(edit self, blocks: [Block]) -> u64 {
+  proved require @is_valid(blocks)
+  claim @is_valid(blocks)
+  claim every block in blocks {
+    if block.has_timer { result <= block.ticks }
+  }
+
+  claim result == u64.max_value()
+    or result / low_slots > @base / low_slots
+    or any block in blocks { block.has_timer and block.ticks == result }
+
   while @summary != 0 {
-    word = @summary.trailing_zeros()
+    invariant @is_valid(blocks)
+    decreases @summary
+
+    word = lowest_bit(@summary)
     if @occupied[word] == 0 {
-      @summary &= @summary - 1
+      @summary = without_bit_if(true, @summary, word)
       continue
     }
 
-    slot = word * 64 + @occupied[word].trailing_zeros()
-    if slot < low_slots { return @base.round_down(low_slots) + u64(slot) }
+    slot = word * 64 + lowest_bit(@occupied[word])
+    proof is_in_bitmaps(self, blocks)
+    prove every block in blocks {
+      if block.has_timer { word <= block.timer_slot / 64 }
+    }
+
+    proof is_first_in_word(self, blocks, word)
+    if slot < low_slots { return @base - @base % low_slots + u64(slot) }
 
     // A timer that's alone needn't move down a digit at a time.
     first = @slots[slot].first
     deadline = blocks[first].ticks
-    if blocks[first].next == first { return deadline }
-    shift = @digit_for(deadline).shift
-    return (deadline >> shift) << shift
+    if blocks[first].next == first {
+      proof is_alone(blocks, first)
+      prove every block in blocks {
+        if block.has_timer { deadline <= block.ticks }
+      } by {
+        slots_are_in_order(@base, block.ticks, deadline)
+      }
+
+      return deadline
+    }
+
+    proof nothing_is_before_the_start(@base, deadline, deadline)
+    prove every block in blocks {
+      if block.has_timer { start_of(@base, deadline) <= block.ticks }
+    } by {
+      nothing_is_before_the_start(@base, deadline, block.ticks)
+    }
+
+    return slot_start(@base, deadline)
   }
 
+  proof is_in_bitmaps(self, blocks)
   u64.max_value()
+}
+
+// Each timer is in the slot for its deadline, and none is due before the next check.
+pub spec fn Wheel.is_valid(self, blocks: [Block]) -> Bool {
+  opaque
+
+  claim if result { are_linked(blocks) }
+  claim every block in blocks {
+    if result {
+      block.has_timer == (block.seat.home is :timer(_))
+        and (not block.has_timer or block.ticks >= @next_check)
+    }
+  }
+
+  @are_slots_right(blocks) and @base <= @next_check and every block in blocks {
+    if block.has_timer {
+      block.ticks >= @next_check and block.timer_slot == slot_of(@base, block.ticks)
+    }
+  }
+}
+
+// Each slot lists the timers that name it, and the bitmaps say which slots have any.
+spec fn Wheel.are_slots_right(self, blocks: [Block]) -> Bool {
+  are_linked(blocks)
+    and (every slot in 0..slot_count { @slots[slot].holds(blocks, :timer(slot)) })
+    and (every slot in 0..slot_count {
+      has_bit(@occupied[slot / 64], slot % 64) == (@slots[slot].first != nobody)
+    })
+    and (every word in 0..64 {
+      if has_bit(@summary, word) {
+        word < word_count
+      } else {
+        word >= word_count or @occupied[word] == 0
+      }
+    })
+    and every block in blocks {
+      if block.has_timer {
+        block.timer_slot < slot_count and block.seat.home == :timer(block.timer_slot)
+      } else {
+        block.seat.home is not :timer(_)
+      }
+    }
+}
+
+// No other task's timer or work has changed, and no ready list has been touched.
+pub spec fn retimes_only(task: Int, before: [Block], after: [Block]) -> Bool {
+  after.size == before.size and every other in 0..after.size {
+    after[other].has_role_of(before[other])
+      and (other == task
+        or (after[other].ticks == before[other].ticks
+          and after[other].has_timer == before[other].has_timer))
+      and if after[other].seat.home is :ready(_) or before[other].seat.home is :ready(_) {
+        after[other].seat == before[other].seat
+      }
+  }
+}
+
+pub spec fn stops_only(task: u32, before: [Block], after: [Block]) -> Bool {
+  retimes_only(task, before, after)
+    and task < after.size
+    and not after[task].has_timer
+    and after[task].ticks == 0
+}
+
+spec fn keeps_slots_but(task: u32, before: [Block], after: [Block]) -> Bool {
+  after.size == before.size and every other in 0..after.size {
+    other == task or after[other].timer_slot == before[other].timer_slot
+  }
+}
+
+// A wheel only depends on the blocks that have timers.
+pub proof fn wheel_stays_valid(wheel: Wheel, before: [Block], after: [Block]) {
+  about wheel.is_valid(before), wheel.is_valid(after)
+
+  require wheel.is_valid(before) and are_linked(after) and after.size == before.size
+  require every task in 0..after.size {
+    after[task].has_timer == before[task].has_timer
+      and if after[task].has_timer {
+        after[task].seat == before[task].seat
+          and after[task].ticks == before[task].ticks
+          and after[task].timer_slot == before[task].timer_slot
+      } else {
+        after[task].seat.home is not :timer(_)
+      }
+  }
+
+  claim wheel.is_valid(after)
+
+  unfold wheel.is_valid(before)
+  unfold wheel.is_valid(after)
+}
+
+proof fn is_in_bitmaps(wheel: Wheel, blocks: [Block]) {
+  require wheel.is_valid(blocks)
+  claim every block in blocks {
+    if block.has_timer {
+      block.timer_slot < slot_count
+        and has_bit(wheel.occupied[block.timer_slot / 64], block.timer_slot % 64)
+        and wheel.summary != 0
+        and has_bit(wheel.summary, block.timer_slot / 64)
+    }
+  } by {
+    unfold wheel.is_valid(blocks)
+    if block.has_timer { prove wheel.slots[block.timer_slot].first != nobody }
+  }
+}
+
+// If no timer is in an earlier word of the bitmap, this word's lowest bit is for the first slot
+// that has one.
+proof fn is_first_in_word(wheel: Wheel, blocks: [Block], word: Int) {
+  require wheel.is_valid(blocks) and 0 <= word < word_count and wheel.occupied[word] != 0
+  require every block in blocks {
+    if block.has_timer { word <= block.timer_slot / 64 }
+  }
+
+  slot = word * 64 + lowest_bit(wheel.occupied[word])
+  first = wheel.slots[slot].first
+  claim first < blocks.size and blocks[first].has_timer and blocks[first].timer_slot == slot
+  claim every block in blocks {
+    if block.has_timer { slot <= block.timer_slot }
+  }
+
+  claim if slot < low_slots {
+    blocks[first].ticks == wheel.base - wheel.base % low_slots + slot and every block in blocks {
+      if block.has_timer { blocks[first].ticks <= block.ticks }
+    }
+  }
+
+  is_in_bitmaps(wheel, blocks)
+  unfold wheel.is_valid(blocks)
+  prove slot / 64 == word and slot % 64 == lowest_bit(wheel.occupied[word])
+  prove first != nobody
 }

@@ -15,8 +15,8 @@ fn any_later(edit rng: Rng, now: u64, max_bits: Int) -> u64 {
 }
 
 test "a wheel agrees with a plain list" (seed: u32) {
-  var rng = random.new(seed), wheel = Wheel.new(), model = List<Entry>(), now: u64 = 0
-  var blocks = List.filled(20, Block { rank: 0 })
+  var rng = random.new(seed), model = List<Entry>(), now: u64 = 0
+  var blocks = List.filled(20, Block { rank: 0 }), wheel = Wheel.new(proof_only(blocks))
   max_bits = rng.between(1, 63)
   for _ in 0..400 {
     timer = u32(rng.below(20))
