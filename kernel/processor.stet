@@ -215,7 +215,13 @@ pub inline fn Processor.change_rank(edit self, task: u32, rank: Rank) {
 
 pub spec fn Processor.task_count(self) -> Int { @blocks.size - 1 }
 
-pub spec fn Processor.rank_limit(self) -> Int { @ready.idle_rank }
+pub spec fn Processor.rank_limit(self) -> Int {
+  opaque
+
+  claim every task in 0..@task_count() { @blocks[task].rank < result }
+
+  @ready.idle_rank
+}
 
 // The task that has the processor is a most urgent ready one. It's only nobody if none is ready.
 pub spec fn Processor.current(self) -> u32 {
@@ -232,7 +238,17 @@ pub spec fn Processor.current(self) -> u32 {
 }
 
 // Every timer that's due by now has been dealt with.
-pub spec fn Processor.is_settled(self) -> Bool { @timers.next_check > @now }
+pub spec fn Processor.is_settled(self) -> Bool {
+  opaque
+
+  claim every task in 0..@task_count() {
+    if result and @deadline(task) != no_deadline {
+      @deadline(task) > @now and @blocks[task].activity != :ready
+    }
+  }
+
+  @timers.next_check > @now
+}
 
 pub spec fn Processor.is_running(self, task: u32) -> Bool {
   task == @current() and task != nobody and @is_settled()

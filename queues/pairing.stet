@@ -5,7 +5,7 @@
 // Items and queues are numbers below the counts given to `new`. An item is in at most one queue.
 // The item with the smallest key is first, and ties go to the one that was inserted earliest.
 import ./blocks { nobody }
-import ./rank_set { Rank }
+import ./rank_set { Rank, rank_count }
 import ./trees { Trees, root_comes_first }
 
 pub const no_queue = -1
@@ -41,7 +41,7 @@ pub inline fn Forest.key(self, item: u32) -> Rank {
 
 pub inline fn Forest.insert(edit self, queue: Size, item: u32, key: Rank) {
   proved require queue < @queue_count() and item < @item_count() and @queue_of(item) == no_queue
-  claim @queue_of(item) == queue and @key_of(item) == key and @keeps_all_but(old self, item)
+  claim @queue_of(item) == queue and @key_of(item) == key and @keeps_all_but(old self, item, queue)
 
   @trees.note_arrival(item)
   @trees.plant(item, key, queue)
@@ -58,7 +58,7 @@ pub inline fn Forest.insert(edit self, queue: Size, item: u32, key: Rank) {
 pub inline fn Forest.pop(edit self, queue: Size) {
   proved require queue < @queue_count() and @front(queue) != nobody
   claim @queue_of((old self).front(queue)) == no_queue
-  claim @keeps_all_but(old self, (old self).front(queue))
+  claim @keeps_all_but(old self, (old self).front(queue), queue)
 
   root = @roots[queue]
   @roots[queue] = @trees.uproot(root)
@@ -66,14 +66,14 @@ pub inline fn Forest.pop(edit self, queue: Size) {
 
 pub inline fn Forest.remove(edit self, queue: Size, item: u32) {
   proved require item < @item_count() and @queue_of(item) == queue
-  claim @queue_of(item) == no_queue and @keeps_all_but(old self, item)
+  claim @queue_of(item) == no_queue and @keeps_all_but(old self, item, queue)
 
   if item == @roots[queue] { @pop(queue) } else { @remove_below_root(queue, item) }
 }
 
 fn Forest.remove_below_root(edit self, queue: Size, item: u32) {
   proved require item < @item_count() and @queue_of(item) == queue and item != @front(queue)
-  claim @queue_of(item) == no_queue and @keeps_all_but(old self, item)
+  claim @queue_of(item) == no_queue and @keeps_all_but(old self, item, queue)
 
   root = @roots[queue]
   prove root == @front(queue) and root != nobody
@@ -85,7 +85,7 @@ fn Forest.remove_below_root(edit self, queue: Size, item: u32) {
 // Among equal keys, the item still goes by when it was inserted.
 pub inline fn Forest.change_key(edit self, queue: Size, item: u32, key: Rank) {
   proved require item < @item_count() and @queue_of(item) == queue
-  claim @queue_of(item) == queue and @key_of(item) == key and @keeps_all_but(old self, item)
+  claim @queue_of(item) == queue and @key_of(item) == key and @keeps_all_but(old self, item, queue)
 
   if item == @roots[queue] and @trees.can_keep_children(item, key) {
     @trees.set_key(item, key)
@@ -96,7 +96,7 @@ pub inline fn Forest.change_key(edit self, queue: Size, item: u32, key: Rank) {
 
 fn Forest.reinsert(edit self, queue: Size, item: u32, key: Rank) {
   proved require item < @item_count() and @queue_of(item) == queue
-  claim @queue_of(item) == queue and @key_of(item) == key and @keeps_all_but(old self, item)
+  claim @queue_of(item) == queue and @key_of(item) == key and @keeps_all_but(old self, item, queue)
 
   @remove(queue, item)
   @trees.plant(item, key, queue)
@@ -123,6 +123,8 @@ pub spec fn Forest.queue_of(self, item: Int) -> Int {
 pub spec fn Forest.key_of(self, item: Int) -> Int {
   opaque
 
+  claim 0 <= result < rank_count
+
   if 0 <= item < @trees.size() { @trees.key_of(item) } else { 0 }
 }
 
@@ -141,13 +143,21 @@ pub spec fn Forest.front(self, queue: Int) -> u32 {
   @roots[queue]
 }
 
-pub spec fn Forest.keeps_all_but(self, before: Forest, item: Int) -> Bool {
+// The smallest key in a queue, or a number above every key if it's empty.
+pub spec fn Forest.least(self, queue: Int) -> Int {
+  require 0 <= queue < @queue_count()
+
+  if @front(queue) == nobody { rank_count } else { @key_of(@front(queue)) }
+}
+
+pub spec fn Forest.keeps_all_but(self, before: Forest, item: Int, queue: Int) -> Bool {
   @item_count() == before.item_count()
     and @queue_count() == before.queue_count()
-    and every other in 0..@item_count() {
+    and (every other in 0..@item_count() {
       other == item
         or (@queue_of(other) == before.queue_of(other) and @key_of(other) == before.key_of(other))
-    }
+    })
+    and every other in 0..@queue_count() { other == queue or @front(other) == before.front(other) }
 }
 
 spec fn has_a_tree_for_each_queue(trees: Trees, roots: [u32]) -> Bool {
