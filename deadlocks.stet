@@ -10,9 +10,12 @@ pub data Deadlock { at: Ticks, cycle: [Wait] }
 // The latest cycle is the first `size` of `waits`. It has to be copied here, because it's gone as
 // soon as the refused task backs off.
 type DeadlockLog { count: Size = 0, at: Ticks = 0, waits: List<Wait>, size: Size = 0 }
+  claim @size <= @waits.size
 
 // No cycle has a task or a lock twice.
 fn DeadlockLog.new(task_count: Size, lock_count: Size) -> DeadlockLog {
+  claim result.waits.size == min(task_count, lock_count) and result.size == 0
+
   unused = Wait { task: TaskId { index: 0, seal: 0 }, lock: LockId { index: 0, seal: 0 } }
   DeadlockLog { waits: List.filled(min(task_count, lock_count), unused) }
 }
@@ -55,14 +58,28 @@ pub fn Scheduler.report(self) -> Text {
 }
 
 fn DeadlockLog.record(edit self, kernel: Kernel, names: Directory, refused: u32, wanted: u32) {
+  proved require @fits(kernel) and names.fits(kernel) and kernel.can_act(refused)
+  proved require kernel.owner_of(wanted) != nobody
+    and kernel.leads_to(kernel.owner_of(wanted), refused)
+  claim @fits(kernel)
+
   @count += 1
   @at = kernel.processor.now
   @size = 0
   var task = refused, lock = wanted
   loop {
+    invariant @fits(kernel)
+      and task < kernel.task_count()
+      and kernel.owner_of(lock) != nobody
+      and @size <= @waits.size
+
     @waits[@size] = Wait { task: names.task_id(task), lock: names.lock_id(lock) }
     @size += 1
     task = kernel.owner(lock)
     lock = kernel.awaited_lock(task) else return
   }
+}
+
+spec fn DeadlockLog.fits(self, kernel: Kernel) -> Bool {
+  @waits.size == min(kernel.task_count(), kernel.lock_count())
 }

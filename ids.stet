@@ -38,3 +38,9 @@ inline fn checked_index(names: Names, index: u32, seal: u32) -> u32 {
   if not names.has(index, seal) { panic("this id is from another scheduler") }
   index
 }
+
+spec fn Directory.fits(self, kernel: Kernel) -> Bool {
+  @tasks.count() == kernel.task_count()
+    and @locks.count() == kernel.lock_count()
+    and @mailboxes.count() == kernel.mailbox_count()
+}

@@ -30,6 +30,20 @@ pub fn Scheduler.owner(self, lock: LockId) -> TaskId? {
 
 // Returns true if the lock was free.
 inline fn Scheduler.lock(edit self, task: u32, lock: u32, timeout: Timeout) -> Bool {
+  spec owner = (old @kernel).owner_of(lock)
+
+  proved require @kernel.can_act(task) and lock < @kernel.lock_count()
+  claim @only_affects(old self, task, nobody, lock, nobody) and @waits_at_most(task, timeout)
+  claim @kernel.owner_of(lock) == if owner == nobody { task } else { owner }
+  claim if result { @kernel.can_act(task) }
+  claim match @outcome(task) {
+    :locked => owner == nobody
+    :deadlock => owner != nobody and (old @kernel).leads_to(owner, task)
+    :timed_out =>
+      owner != nobody and (timeout == :after(0) or @kernel.waits_for(task, :locking, lock))
+    else => false
+  }
+
   if @kernel.owner(lock) == nobody {
     @kernel.acquire(task, lock)
     @contexts[task].outcome = :locked
@@ -51,6 +65,20 @@ inline fn Scheduler.lock(edit self, task: u32, lock: u32, timeout: Timeout) -> B
 
 // Returns true if no task was waiting for the lock.
 inline fn Scheduler.unlock(edit self, task: u32, lock: u32) -> Bool fails Misuse {
+  spec first = (old @kernel).front(:locking, lock)
+
+  proved require @kernel.can_act(task) and lock < @kernel.lock_count()
+  claim fails == ((old @kernel).owner_of(lock) != task)
+  claim if fails { identical(self, old self) }
+  claim if succeeds {
+    @only_affects(old self, task, first, lock, nobody)
+      and @kernel.owner_of(lock) == first
+      and @kernel.activity(task) == :ready
+      and @outcome(task) is :done
+      and (first == nobody or @outcome(first) is :locked)
+      and (not result or @kernel.can_act(task))
+  }
+
   if @kernel.owner(lock) != task {
     fail Misuse.unlocked_without_owning(@names.task_id(task), @names.lock_id(lock))
   }
@@ -64,6 +92,8 @@ inline fn Scheduler.unlock(edit self, task: u32, lock: u32) -> Bool fails Misuse
 // Of the locks that a task owns, returns the one with the most urgent waiter to inherit from, or
 // among equals the oldest. It's only for reporting a misuse, so it can afford to search them all.
 fn Scheduler.foremost_lock(self, task: u32) -> LockId {
+  proved require @kernel.lock_count() > 0
+
   var foremost: u32 = 0
   for lock in 1..u32(@names.locks.count()) {
     if @blame_order(task, lock) < @blame_order(task, foremost) { foremost = lock }
@@ -73,6 +103,8 @@ fn Scheduler.foremost_lock(self, task: u32) -> LockId {
 }
 
 fn Scheduler.blame_order(self, task: u32, lock: u32) -> (Bool, Int, Int) {
+  proved require lock < @kernel.lock_count()
+
   waiter = if @kernel.inheritance { @kernel.first_waiter(:locking, lock) } else { none }
   priority = waiter.map(index => @priority_at(index)) else 0
   (@kernel.owner(lock) != task, -priority, @kernel.grant_number(lock))

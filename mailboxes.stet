@@ -28,11 +28,17 @@ pub fn Scheduler.message_count(self, mailbox: MailboxId) -> Size {
 
 // Sends a message from outside the tasks, between runs, as an interrupt would. It can't wait.
 pub fn Scheduler.post(edit self, mailbox: MailboxId, take message: Message) fails MailboxFull {
+  claim @has_offered(old self, nobody, mailbox.index, message, succeeds)
+
   if @offer(@names.mailbox(mailbox), message) is not none { fail MailboxFull { mailbox } }
 }
 
 // Gives the message to a waiting receiver, or else stores it. Returns it if there's no room.
 inline fn Scheduler.offer(edit self, index: u32, take message: Message) -> Message? {
+  proved require index < @mailboxes.size
+  claim @has_offered(old self, nobody, index, message, result is none)
+  claim if result is some(refused) { identical(refused, message) and identical(self, old self) }
+
   if @kernel.first_waiter(:receiving, index) is some(receiver) {
     @kernel.wake_at_mailbox(receiver, :receiving, index)
     @contexts[receiver].outcome = :received(message)
@@ -51,6 +57,9 @@ inline fn Scheduler.send(
   take message: Message,
   timeout: Timeout,
 ) {
+  proved require @kernel.can_act(task) and index < @mailboxes.size
+  claim @has_sent(old self, task, index, message) and @waits_at_most(task, timeout)
+
   refused = @offer(index, message) else {
     @contexts[task].outcome = :sent
     return
@@ -63,10 +72,17 @@ inline fn Scheduler.send(
 
 // Few sends have to wait, so this keeps the code for it out of the run loop.
 fn Scheduler.wait_for_room(edit self, task: u32, index: u32, timeout: Timeout) {
+  proved require @kernel.can_act(task) and index < @mailboxes.size and timeout != :after(0)
+  proved require @outcome(task) is :unsent(_) and @mailboxes[index].is_full()
+  claim @kernel.changes_only(old @kernel, task, nobody) and @waits_at_most(task, timeout)
+
   @kernel.wait_at_mailbox(task, :sending, index, timeout)
 }
 
 inline fn Scheduler.receive(edit self, task: u32, index: u32, timeout: Timeout) {
+  proved require @kernel.can_act(task) and index < @mailboxes.size
+  claim @has_received(old self, task, index) and @waits_at_most(task, timeout)
+
   if @kernel.first_waiter(:sending, index) is some(sender) {
     @receive_and_admit(task, index, sender)
   } else if @mailboxes[index].pop() is some(oldest) {
@@ -79,6 +95,10 @@ inline fn Scheduler.receive(edit self, task: u32, index: u32, timeout: Timeout) 
 
 // Receives from a full mailbox, which makes room for the message of its first waiting sender.
 fn Scheduler.receive_and_admit(edit self, task: u32, index: u32, sender: u32) {
+  proved require @kernel.can_act(task) and index < @mailboxes.size
+  proved require sender == @kernel.front(:sending, index) and sender != nobody
+  claim @has_received(old self, task, index) and @kernel.activity(task) == :ready
+
   @kernel.wake_at_mailbox(sender, :sending, index)
   newest = match replace(edit @contexts[sender].outcome, :sent) {
     :unsent(message) => message

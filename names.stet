@@ -4,18 +4,27 @@
 // Each name has a seal, which is a hash of it and the names before it. An id carries its name's
 // seal, so one that came from a different list of names can be told apart.
 import fnv
+import ./queues/blocks { nobody }
 
 pub type Names { text: Text, entries: List<Entry> }
+  claim @entries.size < nobody
 
 type Entry { end: Size, seal: u32 }
 
-pub fn Names.new() -> Names { Names { text: "", entries: [] } }
+pub fn Names.new() -> Names {
+  claim result.count() == 0
+
+  Names { text: "", entries: [] }
+}
 
 pub fn Names.count(self) -> Size { @entries.size }
 
 // Returns the name's index.
 pub fn Names.push(edit self, name: Str) -> u32 {
+  claim result == old @count() and @count() == result + 1
+
   index = u32(@entries.size)
+  if index + 1 == nobody { panic("there are too many names to number") }
   earlier = @entries.last()?.seal else 0
   @text.add(name)
   @entries.push(Entry { end: @text.size, seal: (earlier *% 0x0100_0193) ^ fnv.hash_32(name) })

@@ -5,10 +5,10 @@
 
 pub module
 
-part ids, locks, deadlocks, mailboxes
+part ids, locks, deadlocks, mailboxes, rules
 
 import ./kernel/kernel { Kernel }
-import ./kernel/processor
+import ./kernel/processor { deadline_for, no_deadline }
 import ./names { Names }
 import ./queues/blocks { nobody }
 import ./queues/rank_set { Rank, rank_count }
@@ -76,6 +76,10 @@ pub type Setup<Task: Owned, Message: Owned> {
   mailboxes: List<Ring<Message>>,
   names: Directory,
 }
+  claim @contexts.size == @priorities.size == @names.tasks.count()
+  claim @mailboxes.size == @names.mailboxes.count()
+  claim every priority in @priorities { priority < rank_count }
+  claim every mailbox in @mailboxes { mailbox.size == 0 }
 
 pub fn Setup.new() -> Setup<Task, Message> {
   Setup {
@@ -88,6 +92,8 @@ pub fn Setup.new() -> Setup<Task, Message> {
 
 // Every task is ready at tick 0. Those of equal priority first run in the order they were added.
 pub fn Setup.add_task(edit self, take name: Text, priority: Priority, take state: Task) -> TaskId {
+  claim result.index == old @priorities.size and @priorities == old @priorities + [u16(priority)]
+
   @contexts.push(Context { state })
   @priorities.push(u16(priority))
   index = @names.tasks.push(name)
@@ -97,10 +103,20 @@ pub fn Setup.add_task(edit self, take name: Text, priority: Priority, take state
 // Sets aside all the memory that the scheduler will use. Turn off `inheritance` to see what goes
 // wrong without it.
 pub fn Setup.start(take self, inheritance: Bool = true) -> Scheduler<Task, Message> {
+  claim result.now == 0 and result.task_count() == @priorities.size
+  claim result.kernel.inheritance == inheritance
+  claim every task, priority in @priorities { result.own_priority(task) == priority }
+  claim every mailbox in result.mailboxes { mailbox.size == 0 }
+
   task_count = @contexts.size
   lock_count = @names.locks.count()
   ranked = highest_first(@priorities)
-  ranks = @priorities.map(priority => Rank(ranked.partition_point(other => other > priority)))
+  proof ranking_fits(ranked)
+  ranks = @priorities.map(priority => rank_in(ranked, priority))
+  prove every task, priority in @priorities {
+    ranks[task] < ranked.size and ranked[ranks[task]] == priority
+  }
+
   Scheduler {
     kernel: Kernel.new(ranks, ranked.size, lock_count, @mailboxes.size, inheritance),
     deadlocks: DeadlockLog.new(task_count, lock_count),
@@ -113,13 +129,26 @@ pub fn Setup.start(take self, inheritance: Bool = true) -> Scheduler<Task, Messa
 
 // Returns each of the priorities once. A general sort would add more code than this takes memory.
 fn highest_first(priorities: [u16]) -> List<u16> {
+  proved require every priority in priorities { priority < rank_count }
+  claim is_ranking(result) and every priority in priorities { result.has(priority) }
+
   var ranked = List<u16>()
-  for priority in priorities {
+  for done, priority in priorities {
+    invariant is_ranking(ranked) and every earlier in priorities[..done] { ranked.has(earlier) }
+
     rank = ranked.partition_point(other => other > priority)
     if ranked.get(rank) != priority { ranked.insert(rank, priority) }
   }
 
   ranked
+}
+
+fn rank_in(ranked: [u16], priority: u16) -> Rank {
+  claim if is_ranking(ranked) and ranked.has(priority) {
+    result < ranked.size and ranked[result] == priority
+  }
+
+  Rank(ranked.partition_point(other => other > priority))
 }
 
 pub type Scheduler<Task: Owned, Message: Owned> {
@@ -132,6 +161,21 @@ pub type Scheduler<Task: Owned, Message: Owned> {
   mailboxes: List<Ring<Message>>,
   deadlocks: DeadlockLog,
 }
+  claim @kernel.is_valid() and @now == @kernel.processor.now
+  claim @contexts.size == @kernel.task_count() and @mailboxes.size == @kernel.mailbox_count()
+  claim @names.fits(@kernel) and @deadlocks.fits(@kernel)
+  claim is_ranking(@priority_of_rank) and @priority_of_rank.size == @kernel.processor.rank_limit()
+  // A waiting task has no news that could be overwritten, and only waits at a mailbox if it must.
+  claim every task, context in @contexts {
+    match @kernel.activity(task) {
+      :ready => true
+      :sleeping | :finished => context.outcome is :done
+      :locking => context.outcome is :timed_out
+      :sending => context.outcome is :unsent(_) and @mailboxes[@kernel.awaited(task)].is_full()
+      :receiving => context.outcome is :timed_out and @mailboxes[@kernel.awaited(task)].size == 0
+    }
+  }
+  claim every method except [state] { @has_setup_of(old self) }
 
 // Runs the tasks until the clock reads `until` and no turn is left to take at that tick. A turn
 // takes no time, so this never returns if tasks keep taking turns and none works or waits.
@@ -144,11 +188,18 @@ pub simd fn Scheduler.run<Task: Owned, Message: Owned, E>(
   resume: fn(edit Task, take Turn<Message>) -> Action<Message> fails E,
 ) -> Progress fails E | Misuse {
   require until >= @now
+  claim if succeeds { @now == until and @is_described_by(result) }
 
   while @advance_to_next_turn(until) is some(task) {
+    invariant @now <= until and @has_setup_of(old self)
+
     // Most actions leave the same task running, and then there's no need to look for the next one.
-    while @take_turn(task, until, resume) {}
+    while @take_turn(task, until, resume) {
+      invariant @kernel.can_act(task) and @now <= until and @has_setup_of(old self)
+    }
   }
+
+  proof processor.counts_are_exact(@kernel.processor)
 
   if @kernel.processor.unfinished == 0 { return :finished }
   if @kernel.processor.movable == 0 { :stuck } else { :ongoing }
@@ -188,6 +239,8 @@ pub fn Scheduler.status(self, task: TaskId) -> Status {
 pub fn Scheduler.priority(self, task: TaskId) -> Priority { @priority_at(@names.task(task)) }
 
 fn Scheduler.priority_at(self, task: u32) -> Priority {
+  proved require task < @task_count()
+
   @priority_of_rank[@kernel.processor.blocks[task].rank]
 }
 
@@ -196,6 +249,17 @@ pub fn Scheduler.state(self, task: TaskId) -> edit Task { @contexts[@names.task(
 
 // Moves the clock on until the running task has no work left, and returns that task.
 inline fn Scheduler.advance_to_next_turn(edit self, until: Ticks) -> u32? {
+  proved require until >= @now
+  claim if result is some(task) {
+    @kernel.can_act(task) and old @now <= @now <= until
+  } else {
+    @now == until
+  }
+
+  // Time alone moves no lock or message, and ends no wait before its deadline.
+  claim @kernel.only_timed_out(old @kernel)
+  claim identical(@contexts, old @contexts) and identical(@mailboxes, old @mailboxes)
+
   task = @kernel.advance_to_next_turn(until)
   @now = @kernel.processor.now
   task
@@ -209,26 +273,37 @@ inline fn Scheduler.take_turn<Task: Owned, Message: Owned, E>(
   until: Ticks,
   resume: fn(edit Task, take Turn<Message>) -> Action<Message> fails E,
 ) -> Bool fails E | Misuse {
+  // A turn only ever goes to the running task, and only once every timer that's due has ended.
+  proved require @kernel.can_act(task) and until >= @now
+  claim @now <= until and if succeeds and result { @kernel.can_act(task) }
+
   edit context = @contexts[task]
   outcome = replace(edit context.outcome, :failed)
   action = resume(edit context.state, Turn { task: @names.task_id(task), now: @now, outcome })
+  @act(task, action, until)
+}
+
+inline fn Scheduler.act(edit self, task: u32, take action: Action<Message>, until: Ticks) -> Bool
+    fails Misuse {
+  proved require @kernel.can_act(task) and until >= @now and @outcome(task) is :failed
+  claim @now <= until and if succeeds and result { @kernel.can_act(task) }
+  claim fails == (old self).is_misuse(task, action)
+  claim if fails { identical(self, old self) }
+  claim @keeps_locks_exclusive(old self, task, action)
+  claim @keeps_messages_in_order(old self, task, action)
+  claim if succeeds { @keeps_deadlines(old self, task, action) }
+
   match take action {
     :work(ticks) => {
-      context.outcome = :done
+      @contexts[task].outcome = :done
       is_done = @kernel.work(task, ticks, until)
       @now = @kernel.processor.now
       return is_done
     }
-    :sleep(ticks) => {
-      context.outcome = :done
-      if ticks > 0 { @kernel.sleep(task, ticks) }
-    }
-    :sleep_until(time) => {
-      context.outcome = :done
-      if time > @now { @kernel.sleep(task, time - @now) }
-    }
+    :sleep(ticks) => @sleep(task, ticks)
+    :sleep_until(time) => @sleep(task, max(time - @now, 0))
     :give_way => {
-      context.outcome = :done
+      @contexts[task].outcome = :done
       @kernel.give_way(task)
     }
     :lock(lock, timeout) => return @lock(task, @names.lock(lock), timeout)
@@ -241,7 +316,26 @@ inline fn Scheduler.take_turn<Task: Owned, Message: Owned, E>(
   false
 }
 
+inline fn Scheduler.sleep(edit self, task: u32, ticks: Ticks) {
+  proved require @kernel.can_act(task)
+  claim @only_affects(old self, task, nobody, nobody, nobody) and @outcome(task) is :done
+  claim @waits_at_most(task, :after(ticks))
+
+  @contexts[task].outcome = :done
+  if ticks > 0 { @kernel.sleep(task, ticks) }
+}
+
 fn Scheduler.finish(edit self, task: u32) fails Misuse {
+  proved require @kernel.can_act(task)
+  claim fails == (old self).is_misuse(task, :finish)
+  claim if fails {
+    identical(self, old self)
+  } else {
+    @outcome(task) is :done and @waits_at_most(task, :forever)
+  }
+
+  claim @only_affects(old self, task, nobody, nobody, nobody)
+
   // Releasing the lock for it would hand on whatever the lock guards, perhaps half changed.
   if @kernel.owns_a_lock(task) {
     fail Misuse.finished_while_owning(@names.task_id(task), @foremost_lock(task))

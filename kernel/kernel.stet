@@ -97,7 +97,7 @@ pub inline fn Kernel.sleep(edit self, task: u32, ticks: Ticks) {
 
 pub fn Kernel.finish(edit self, task: u32) {
   proved require @can_act(task)
-  claim @changes_only(old self, task, nobody) and @activity(task) == :finished
+  claim @changes_only(old self, task, nobody) and @is_waiting(task, :finished, nobody, :forever)
 
   @processor.suspend(task, :finished, nobody, :forever)
 }

@@ -339,3 +339,12 @@ proof fn recount(before: [Block], after: [Block], task: Int) {
   claim after.count(block => can_move(block)) - Int(can_move(after[task]))
     == before.count(block => can_move(block)) - Int(can_move(before[task]))
 }
+
+pub proof fn counts_are_exact(processor: Processor) {
+  tasks = processor.blocks[..processor.task_count()]
+  claim (processor.unfinished == 0) == every block in tasks { block.activity == :finished }
+  claim (processor.movable == 0) == every block in tasks { not can_move(block) }
+
+  unfold are_queued_right(processor.blocks, processor.ready, processor.timers, processor.now)
+  prove processor.blocks == tasks + [processor.blocks[processor.task_count()]]
+}

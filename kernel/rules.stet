@@ -8,6 +8,17 @@ pub spec fn Kernel.is_valid(self) -> Bool {
   opaque
 
   claim if result { @has_shape() and @processor.is_settled() }
+  claim every task in 0..@task_count() {
+    if result and @activity(task) is :locking | :sending | :receiving {
+      @can_wait_for(@activity(task), @awaited(task))
+    }
+  }
+
+  claim every task in 0..@task_count() {
+    if result and @activity(task) == :locking {
+      @blocker(task) != nobody and 0 <= @depth(@blocker(task)) < @depth(task)
+    }
+  }
 
   @is_sound_but(nobody) and @processor.is_settled()
 }

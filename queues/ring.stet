@@ -22,6 +22,7 @@ pub fn Ring.push(edit self, take item: T) {
   claim @size == old @size + 1 and @capacity() == old @capacity()
   claim identical(@item(old @size), some(old item))
   claim every position in 0..old @size { identical(@item(position), (old self).item(position)) }
+  claim identical(@items(), (old self).items() + [some(old item)])
 
   @slots[slot_at(@head, @size, @slots.size)] = item
   @size += 1
@@ -32,6 +33,7 @@ pub fn Ring.pop(edit self) -> T? {
   claim identical(result, (old self).item(0))
   claim @size == max(old @size - 1, 0) and @capacity() == old @capacity()
   claim every position in 0..@size { identical(@item(position), (old self).item(position + 1)) }
+  claim identical((old self).items(), if result is none { @items() } else { [result] + @items() })
 
   if @size == 0 { return none }
   item = @slots[@head].take()
@@ -47,4 +49,13 @@ fn slot_at(head: Size, position: Size, capacity: Size) -> Int {
 // The item that has this many ahead of it.
 pub spec fn Ring.item(self, position: Int) -> T? {
   if 0 <= position < @size { @slots[(@head + position) % @slots.size] } else { none }
+}
+
+// All the items, oldest first. None of them is none.
+pub spec fn Ring.items(self) -> [T?] {
+  opaque
+
+  claim result.size == @size
+
+  range_list(0, @size).map(position => @item(position))
 }

@@ -1,0 +1,244 @@
+// The scheduler's rules, in the words that its claims use. None of this is compiled.
+part of punctual
+
+// No lock has two owners. A task is only told `:locked` if it now owns the lock that it asked for,
+// and it stays the owner until it unlocks. `Scheduler.act` claims this of every action.
+spec fn Scheduler.keeps_locks_exclusive(
+  self,
+  before: Scheduler<Task, Message>,
+  task: u32,
+  action: Action<Message>,
+) -> Bool {
+  require @task_count() == before.task_count()
+
+  (every lock in 0..before.kernel.lock_count() {
+    owner = before.kernel.owner_of(lock)
+    owner == nobody
+      or @kernel.owner_of(lock) == owner
+      or (owner == task and action is :unlock(id) and id.index == lock)
+  })
+    and every told in 0..@task_count() {
+      if @outcome(told) is :locked and before.outcome(told) is not :locked {
+        if told == task {
+          action is :lock(id, _) and @kernel.owner_of(id.index) == task
+        } else {
+          before.kernel.activity(told) == :locking
+            and @kernel.owner_of(before.kernel.awaited(told)) == told
+        }
+      }
+    }
+}
+
+// No message is lost, duplicated or reordered. `Scheduler.act` claims this of every action.
+spec fn Scheduler.keeps_messages_in_order(
+  self,
+  before: Scheduler<Task, Message>,
+  task: u32,
+  action: Action<Message>,
+) -> Bool {
+  require @has_setup_of(before) and task < @task_count()
+
+  match action {
+    :send(mailbox, message, _) => @has_sent(before, task, mailbox.index, message)
+    :receive(mailbox, _) => @has_received(before, task, mailbox.index)
+    else => identical(@mailboxes, before.mailboxes) and every other in 0..@task_count() {
+      identical(@outcome(other), before.outcome(other))
+        or not (is_mail(@outcome(other)) or is_mail(before.outcome(other)))
+    }
+  }
+}
+
+// A sender is told `:sent` if its message was accepted, and otherwise has that message back.
+spec fn Scheduler.has_sent(
+  self,
+  before: Scheduler<Task, Message>,
+  task: u32,
+  mailbox: u32,
+  message: Message,
+) -> Bool {
+  task < @task_count() and match @outcome(task) {
+    :sent => @has_offered(before, task, mailbox, message, true)
+    :unsent(refused) =>
+      @has_offered(before, task, mailbox, message, false) and identical(refused, message)
+    else => false
+  }
+}
+
+// A message is accepted just if there's room or a receiver. What was in the mailbox, and then that
+// message, is what the first receiver has been given, and then what's in the mailbox now.
+spec fn Scheduler.has_offered(
+  self,
+  before: Scheduler<Task, Message>,
+  sender: u32,
+  mailbox: u32,
+  message: Message,
+  is_accepted: Bool,
+) -> Bool {
+  if not (@has_setup_of(before) and mailbox < @mailboxes.size) { return false }
+  receiver = before.kernel.front(:receiving, mailbox)
+  accepted: [Message?] = if is_accepted { [some(message)] } else { [] }
+  is_accepted == (receiver != nobody or not before.mailboxes[mailbox].is_full())
+    and identical(
+      before.mailboxes[mailbox].items() + accepted,
+      @received_by(receiver) + @mailboxes[mailbox].items(),
+    )
+    and (receiver == nobody or @outcome(receiver) is :received(_))
+    and @only_affects(before, sender, receiver, nobody, mailbox)
+}
+
+// What was in the mailbox, and then the first waiting sender's message, is what the task has been
+// given, and then what's in the mailbox now. It's only given nothing if there was nothing.
+spec fn Scheduler.has_received(
+  self,
+  before: Scheduler<Task, Message>,
+  task: u32,
+  mailbox: u32,
+) -> Bool {
+  if not (@has_setup_of(before) and mailbox < @mailboxes.size and task < @task_count()) {
+    return false
+  }
+
+  sender = before.kernel.front(:sending, mailbox)
+  offered = before.mailboxes[mailbox].items() + before.unsent_by(sender)
+  identical(offered, @received_by(task) + @mailboxes[mailbox].items())
+    and (if offered.size == 0 {
+      @outcome(task) is :timed_out
+    } else {
+      @outcome(task) is :received(_)
+    })
+    and (sender == nobody or @outcome(sender) is :sent)
+    and @only_affects(before, task, sender, nobody, mailbox)
+}
+
+// If the task waits, its deadline is the one that it asked for, and no other task's is moved.
+// `Scheduler.act` claims this of every action.
+spec fn Scheduler.keeps_deadlines(
+  self,
+  before: Scheduler<Task, Message>,
+  task: u32,
+  action: Action<Message>,
+) -> Bool {
+  require @has_setup_of(before) and task < @task_count()
+
+  timeout: Timeout = match action {
+    :lock(_, limit) | :send(_, _, limit) | :receive(_, limit) => limit
+    :sleep(ticks) => :after(ticks)
+    :sleep_until(time) => :after(max(time - before.now, 0))
+    :work(_) | :give_way | :unlock(_) => :after(0)
+    :finish => :forever
+  }
+
+  @waits_at_most(task, timeout) and every other in 0..@task_count() {
+    other == task
+      or @kernel.has_same_wait(before.kernel, other)
+      or (@kernel.activity(other) == :ready and @outcome(other) is :locked | :sent | :received(_))
+  }
+}
+
+spec fn Scheduler.waits_at_most(self, task: u32, timeout: Timeout) -> Bool {
+  task < @task_count()
+    and (@kernel.activity(task) == :ready
+      or @kernel.processor.deadline(task) == deadline_for(timeout, @now))
+}
+
+spec fn Scheduler.is_misuse(self, task: u32, action: Action<Message>) -> Bool {
+  match action {
+    :unlock(id) => @kernel.owner_of(id.index) != task
+    :finish => any lock in 0..@kernel.lock_count() { @kernel.owner_of(lock) == task }
+    else => false
+  }
+}
+
+spec fn Scheduler.is_described_by(self, progress: Progress) -> Bool {
+  is_finished = every task in 0..@task_count() { @kernel.activity(task) == :finished }
+  can_move = any task in 0..@task_count() {
+    @kernel.activity(task) == :ready or @kernel.processor.deadline(task) != no_deadline
+  }
+
+  progress
+    == if is_finished {
+      Progress.finished
+    } else if can_move {
+      Progress.ongoing
+    } else {
+      Progress.stuck
+    }
+}
+
+// Nothing has changed for any task but these two, of which the second has been woken, or for any
+// other lock or mailbox. Each may be nobody.
+spec fn Scheduler.only_affects(
+  self,
+  before: Scheduler<Task, Message>,
+  task: u32,
+  woken: u32,
+  lock: u32,
+  mailbox: u32,
+) -> Bool {
+  @has_setup_of(before)
+    and @now == before.now
+    and (woken == nobody or (woken < @task_count() and @kernel.activity(woken) == :ready))
+    and (every other in 0..@task_count() {
+      other == task
+        or other == woken
+        or (@kernel.has_same_wait(before.kernel, other)
+          and identical(@outcome(other), before.outcome(other)))
+    })
+    and (every other in 0..@kernel.lock_count() {
+      other == lock or @kernel.owner_of(other) == before.kernel.owner_of(other)
+    })
+    and every other in 0..@mailboxes.size {
+      other == mailbox or identical(@mailboxes[other], before.mailboxes[other])
+    }
+}
+
+spec fn Scheduler.has_setup_of(self, before: Scheduler<Task, Message>) -> Bool {
+  @kernel.has_setup_of(before.kernel)
+    and @priority_of_rank == before.priority_of_rank
+    and @mailboxes.size == before.mailboxes.size
+    and every index, mailbox in @mailboxes {
+      mailbox.capacity() == before.mailboxes[index].capacity()
+    }
+}
+
+spec fn Scheduler.task_count(self) -> Int { @contexts.size }
+
+// The priority that the task was added with.
+spec fn Scheduler.own_priority(self, task: Int) -> Int {
+  require 0 <= task < @task_count()
+
+  @priority_of_rank[@kernel.own_rank(task)]
+}
+
+// What the task will be told on its next turn.
+spec fn Scheduler.outcome(self, task: Int) -> Outcome<Message> {
+  require 0 <= task < @task_count()
+
+  @contexts[task].outcome
+}
+
+spec fn Scheduler.received_by(self, task: u32) -> [Message?] {
+  if task < @task_count() and @outcome(task) is :received(message) { [some(message)] } else { [] }
+}
+
+spec fn Scheduler.unsent_by(self, task: u32) -> [Message?] {
+  if task < @task_count() and @outcome(task) is :unsent(message) { [some(message)] } else { [] }
+}
+
+spec fn is_mail<Message: Owned>(outcome: Outcome<Message>) -> Bool {
+  outcome is :sent | :unsent(_) | :received(_)
+}
+
+// Each priority is below the one before it.
+spec fn is_ranking(priorities: [u16]) -> Bool {
+  (every priority in priorities { priority < rank_count }) and every later in 0..priorities.size {
+    every earlier in 0..later { priorities[earlier] > priorities[later] }
+  }
+}
+
+proof fn ranking_fits(priorities: [u16]) {
+  require is_ranking(priorities)
+  claim priorities.size <= rank_count
+
+  pigeonhole_in_range(priorities, priority => Int(priority), 0, rank_count)
+}
