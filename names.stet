@@ -4,23 +4,23 @@
 // Each name has a seal, which is a hash of it and the names before it. An id carries its name's
 // seal, so one that came from a different list of names can be told apart.
 import fnv
-import ./queues/blocks { nobody }
+import ./blocks { nobody }
 
-pub type Names { text: Text, entries: List<Entry> }
+internal type Names { text: Text, entries: List<Entry> }
   claim @entries.size < nobody
 
 type Entry { end: Size, seal: u32 }
 
-pub fn Names.new() -> Names {
+internal fn Names.new() -> Names {
   claim result.count() == 0
 
   Names { text: "", entries: [] }
 }
 
-pub fn Names.count(self) -> Size { @entries.size }
+internal fn Names.count(self) -> Size { @entries.size }
 
 // Returns the name's index.
-pub fn Names.push(edit self, name: Str) -> u32 {
+internal fn Names.push(edit self, name: Str) -> u32 {
   claim result == old @count() and @count() == result + 1
 
   index = u32(@entries.size)
@@ -31,13 +31,13 @@ pub fn Names.push(edit self, name: Str) -> u32 {
   index
 }
 
-pub fn Names.at(self, index: Size) -> Str {
+internal fn Names.at(self, index: Size) -> Str {
   start = if index == 0 { 0 } else { @entries[index - 1].end }
   @text[start..@entries[index].end]
 }
 
-pub inline fn Names.seal(self, index: u32) -> u32 { @entries[index].seal }
+internal inline fn Names.seal(self, index: u32) -> u32 { @entries[index].seal }
 
-pub inline fn Names.has(self, index: u32, seal: u32) -> Bool {
+internal inline fn Names.has(self, index: u32, seal: u32) -> Bool {
   index < @entries.size and @entries[index].seal == seal
 }

@@ -5,14 +5,14 @@
 
 pub module
 
-part ids, locks, deadlocks, mailboxes, rules
+part scheduler/ids, scheduler/locks, scheduler/deadlocks, scheduler/mailboxes, scheduler/rules
 
-import ./kernel/kernel { Kernel }
-import ./kernel/processor { deadline_for, no_deadline }
+import ./kernel { Kernel }
+import ./processor { deadline_for, no_deadline }
 import ./names { Names }
-import ./queues/blocks { nobody }
-import ./queues/rank_set { Rank, rank_count }
-import ./queues/ring { Ring }
+import ./blocks { nobody }
+import ./rank_set { Rank, rank_count }
+import ./ring { Ring }
 
 // From 0 to 4095. A larger number is more urgent.
 pub type Priority = Int where 0 <= it < rank_count

@@ -14,19 +14,19 @@ type Lock {
 }
 
 // Returns nobody if the lock is free.
-pub inline fn Kernel.owner(self, lock: u32) -> u32 {
+internal inline fn Kernel.owner(self, lock: u32) -> u32 {
   proved require lock < @lock_count()
 
   @locks[lock].owner
 }
 
-pub fn Kernel.grant_number(self, lock: u32) -> Int {
+internal fn Kernel.grant_number(self, lock: u32) -> Int {
   proved require lock < @lock_count()
 
   @locks[lock].grant_number
 }
 
-pub inline fn Kernel.owns_a_lock(self, task: u32) -> Bool {
+internal inline fn Kernel.owns_a_lock(self, task: u32) -> Bool {
   proved require @is_valid() and task < @task_count()
   claim result == any lock in 0..@lock_count() { @owner_of(lock) == task }
 
@@ -34,7 +34,7 @@ pub inline fn Kernel.owns_a_lock(self, task: u32) -> Bool {
 }
 
 // Gives the running task a free lock.
-pub inline fn Kernel.acquire(edit self, task: u32, lock: u32) {
+internal inline fn Kernel.acquire(edit self, task: u32, lock: u32) {
   proved require @can_act(task) and lock < @lock_count() and @owner_of(lock) == nobody
   claim @can_act(task) and @changes_only(old self, nobody, lock) and @owner_of(lock) == task
 
@@ -42,7 +42,7 @@ pub inline fn Kernel.acquire(edit self, task: u32, lock: u32) {
 }
 
 // Whether the chain of owners that starts at this lock leads back to the running task.
-pub inline fn Kernel.would_deadlock(self, task: u32, lock: u32) -> Bool {
+internal inline fn Kernel.would_deadlock(self, task: u32, lock: u32) -> Bool {
   proved require @can_act(task) and lock < @lock_count() and @owner_of(lock) != nobody
   claim result == @leads_to(@owner_of(lock), task)
 
@@ -57,7 +57,7 @@ pub inline fn Kernel.would_deadlock(self, task: u32, lock: u32) -> Bool {
   owner == task
 }
 
-pub inline fn Kernel.wait_for_lock(edit self, task: u32, lock: u32, timeout: Timeout) {
+internal inline fn Kernel.wait_for_lock(edit self, task: u32, lock: u32, timeout: Timeout) {
   proved require @can_act(task) and lock < @lock_count() and timeout != :after(0)
   proved require @owner_of(lock) != nobody and not @leads_to(@owner_of(lock), task)
   claim @changes_only(old self, task, nobody) and @is_waiting(task, :locking, lock, timeout)
@@ -69,7 +69,7 @@ pub inline fn Kernel.wait_for_lock(edit self, task: u32, lock: u32, timeout: Tim
 }
 
 // Returns the waiter that owns the lock now, if there was one.
-pub inline fn Kernel.release(edit self, task: u32, lock: u32) -> u32? {
+internal inline fn Kernel.release(edit self, task: u32, lock: u32) -> u32? {
   spec first = (old self).front(:locking, lock)
 
   proved require @can_act(task) and lock < @lock_count() and @owner_of(lock) == task
@@ -149,7 +149,7 @@ inline fn Kernel.revoke(edit self, lock: u32, task: u32) {
   @heirs[task].held_count -= 1
 }
 
-pub inline fn Kernel.awaited_lock(self, task: u32) -> u32? {
+internal inline fn Kernel.awaited_lock(self, task: u32) -> u32? {
   proved require task < @task_count()
 
   block = @processor.blocks[task]

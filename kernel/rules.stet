@@ -4,7 +4,7 @@ part of kernel
 // A task that waits for a lock is deeper than the lock's owner, so they can't wait in a cycle.
 spec data Depths { of: List<Int>, limit: Int }
 
-pub spec fn Kernel.is_valid(self) -> Bool {
+internal spec fn Kernel.is_valid(self) -> Bool {
   opaque
 
   claim if result { @has_shape() and @processor.is_settled() }
@@ -23,7 +23,9 @@ pub spec fn Kernel.is_valid(self) -> Bool {
   @is_sound_but(nobody) and @processor.is_settled()
 }
 
-pub spec fn Kernel.can_act(self, task: u32) -> Bool { @is_valid() and @processor.is_running(task) }
+internal spec fn Kernel.can_act(self, task: u32) -> Bool {
+  @is_valid() and @processor.is_running(task)
+}
 
 // Everything holds, except that this lock's donation may be out of date.
 spec fn Kernel.is_sound_but(self, stale_lock: Int) -> Bool {
@@ -111,44 +113,44 @@ spec fn Kernel.is_donation_right(self, lock: Int) -> Bool {
   }
 }
 
-pub spec fn Kernel.task_count(self) -> Int { @processor.task_count() }
+internal spec fn Kernel.task_count(self) -> Int { @processor.task_count() }
 
-pub spec fn Kernel.lock_count(self) -> Int { @locks.size }
+internal spec fn Kernel.lock_count(self) -> Int { @locks.size }
 
-pub spec fn Kernel.mailbox_count(self) -> Int { (@waits.queue_count() - @locks.size) / 2 }
+internal spec fn Kernel.mailbox_count(self) -> Int { (@waits.queue_count() - @locks.size) / 2 }
 
-pub spec fn Kernel.activity(self, task: Int) -> Activity {
+internal spec fn Kernel.activity(self, task: Int) -> Activity {
   require 0 <= task < @task_count()
 
   @processor.blocks[task].activity
 }
 
-pub spec fn Kernel.awaited(self, task: Int) -> u32 {
+internal spec fn Kernel.awaited(self, task: Int) -> u32 {
   require 0 <= task < @task_count()
 
   @processor.blocks[task].awaited
 }
 
-pub spec fn Kernel.rank(self, task: Int) -> Int {
+internal spec fn Kernel.rank(self, task: Int) -> Int {
   require 0 <= task < @task_count()
 
   @processor.blocks[task].rank
 }
 
-pub spec fn Kernel.own_rank(self, task: Int) -> Int {
+internal spec fn Kernel.own_rank(self, task: Int) -> Int {
   if 0 <= task < @heirs.size { @heirs[task].own_rank } else { 0 }
 }
 
-pub spec fn Kernel.owner_of(self, lock: Int) -> u32 {
+internal spec fn Kernel.owner_of(self, lock: Int) -> u32 {
   if 0 <= lock < @locks.size { @locks[lock].owner } else { nobody }
 }
 
-pub spec fn Kernel.depth(self, task: Int) -> Int {
+internal spec fn Kernel.depth(self, task: Int) -> Int {
   if 0 <= task < @depths.of.size { @depths.of[task] } else { 0 }
 }
 
 // The owner of the lock that a task is waiting for, or nobody.
-pub spec fn Kernel.blocker(self, task: Int) -> u32 {
+internal spec fn Kernel.blocker(self, task: Int) -> u32 {
   if 0 <= task < @task_count() and @activity(task) == :locking {
     @owner_of(@awaited(task))
   } else {
@@ -158,7 +160,7 @@ pub spec fn Kernel.blocker(self, task: Int) -> u32 {
 
 // Whether `from` is `to`, or waits on it through a chain of locks. The test of depths is only there
 // to show that the chain ends, and always passes in a valid kernel.
-pub spec fn Kernel.leads_to(self, from: Int, to: Int) -> Bool {
+internal spec fn Kernel.leads_to(self, from: Int, to: Int) -> Bool {
   decreases @depth(from)
   claim if result { @depth(to) <= @depth(from) }
 
@@ -173,7 +175,7 @@ spec fn Kernel.deepened(self, top: Int) -> Depths {
   Depths { of, limit: 2 * @depths.limit }
 }
 
-pub spec fn Kernel.can_wait_for(self, activity: Activity, awaited: u32) -> Bool {
+internal spec fn Kernel.can_wait_for(self, activity: Activity, awaited: u32) -> Bool {
   match activity {
     :locking => awaited < @lock_count()
     :sending | :receiving => awaited < @mailbox_count()
@@ -189,12 +191,12 @@ spec fn Kernel.queue_for(self, activity: Activity, awaited: u32) -> Int {
   }
 }
 
-pub spec fn Kernel.waits_for(self, task: Int, activity: Activity, awaited: Int) -> Bool {
+internal spec fn Kernel.waits_for(self, task: Int, activity: Activity, awaited: Int) -> Bool {
   0 <= task < @task_count() and @activity(task) == activity and @awaited(task) == awaited
 }
 
 // The task has just begun this wait.
-pub spec fn Kernel.is_waiting(
+internal spec fn Kernel.is_waiting(
   self,
   task: Int,
   activity: Activity,
@@ -206,7 +208,7 @@ pub spec fn Kernel.is_waiting(
 }
 
 // The first of the tasks that wait in this way is a most urgent one. It's only nobody if none does.
-pub spec fn Kernel.front(self, activity: Activity, awaited: u32) -> u32 {
+internal spec fn Kernel.front(self, activity: Activity, awaited: u32) -> u32 {
   opaque
 
   require @is_valid() and @can_wait_for(activity, awaited)
@@ -218,7 +220,7 @@ pub spec fn Kernel.front(self, activity: Activity, awaited: u32) -> u32 {
   @waits.front(@queue_for(activity, awaited))
 }
 
-pub spec fn Kernel.has_setup_of(self, before: Kernel) -> Bool {
+internal spec fn Kernel.has_setup_of(self, before: Kernel) -> Bool {
   @task_count() == before.task_count()
     and @lock_count() == before.lock_count()
     and @mailbox_count() == before.mailbox_count()
@@ -227,7 +229,7 @@ pub spec fn Kernel.has_setup_of(self, before: Kernel) -> Bool {
     and every task in 0..@task_count() { @own_rank(task) == before.own_rank(task) }
 }
 
-pub spec fn Kernel.has_same_wait(self, before: Kernel, task: Int) -> Bool {
+internal spec fn Kernel.has_same_wait(self, before: Kernel, task: Int) -> Bool {
   require 0 <= task < @task_count() and @task_count() == before.task_count()
 
   @activity(task) == before.activity(task)
@@ -236,7 +238,7 @@ pub spec fn Kernel.has_same_wait(self, before: Kernel, task: Int) -> Bool {
 }
 
 // No other task has begun or ended a wait, and no other lock has changed hands.
-pub spec fn Kernel.keeps_all_but(self, before: Kernel, task: Int, lock: Int) -> Bool {
+internal spec fn Kernel.keeps_all_but(self, before: Kernel, task: Int, lock: Int) -> Bool {
   @has_setup_of(before)
     and (every other in 0..@task_count() { other == task or @has_same_wait(before, other) })
     and every other in 0..@lock_count() {
@@ -244,12 +246,12 @@ pub spec fn Kernel.keeps_all_but(self, before: Kernel, task: Int, lock: Int) -> 
     }
 }
 
-pub spec fn Kernel.changes_only(self, before: Kernel, task: Int, lock: Int) -> Bool {
+internal spec fn Kernel.changes_only(self, before: Kernel, task: Int, lock: Int) -> Bool {
   @is_valid() and @processor.now == before.processor.now and @keeps_all_but(before, task, lock)
 }
 
 // The only waits that have ended are those whose deadlines have come.
-pub spec fn Kernel.only_timed_out(self, before: Kernel) -> Bool {
+internal spec fn Kernel.only_timed_out(self, before: Kernel) -> Bool {
   @has_setup_of(before)
     and (every lock in 0..@lock_count() { @owner_of(lock) == before.owner_of(lock) })
     and every task in 0..@task_count() {

@@ -8,12 +8,12 @@ import ./blocks { nobody }
 import ./rank_set { Rank, rank_count }
 import ./trees { Trees, root_comes_first }
 
-pub const no_queue = -1
+internal const no_queue = -1
 
-pub type Forest { trees: Trees, roots: List<u32> }
+internal type Forest { trees: Trees, roots: List<u32> }
   claim has_a_tree_for_each_queue(@trees, @roots)
 
-pub fn Forest.new(item_count: Size, queue_count: Size) -> Forest {
+internal fn Forest.new(item_count: Size, queue_count: Size) -> Forest {
   proved require item_count <= nobody
   claim result.item_count() == item_count and result.queue_count() == queue_count
   claim every item in 0..item_count { result.queue_of(item) == no_queue }
@@ -21,7 +21,7 @@ pub fn Forest.new(item_count: Size, queue_count: Size) -> Forest {
   Forest { trees: Trees.new(u32(item_count)), roots: List.filled(queue_count, nobody) }
 }
 
-pub inline fn Forest.first(self, queue: Size) -> u32? {
+internal inline fn Forest.first(self, queue: Size) -> u32? {
   proved require queue < @queue_count()
   claim if result is some(item) {
     item == @front(queue) and item != nobody
@@ -32,14 +32,14 @@ pub inline fn Forest.first(self, queue: Size) -> u32? {
   if @roots[queue] == nobody { none } else { @roots[queue] }
 }
 
-pub inline fn Forest.key(self, item: u32) -> Rank {
+internal inline fn Forest.key(self, item: u32) -> Rank {
   proved require item < @item_count()
   claim result == @key_of(item)
 
   @trees.key(item)
 }
 
-pub inline fn Forest.insert(edit self, queue: Size, item: u32, key: Rank) {
+internal inline fn Forest.insert(edit self, queue: Size, item: u32, key: Rank) {
   proved require queue < @queue_count() and item < @item_count() and @queue_of(item) == no_queue
   claim @queue_of(item) == queue and @key_of(item) == key and @keeps_all_but(old self, item, queue)
 
@@ -55,7 +55,7 @@ pub inline fn Forest.insert(edit self, queue: Size, item: u32, key: Rank) {
 }
 
 // Removes the first item.
-pub inline fn Forest.pop(edit self, queue: Size) {
+internal inline fn Forest.pop(edit self, queue: Size) {
   proved require queue < @queue_count() and @front(queue) != nobody
   claim @queue_of((old self).front(queue)) == no_queue
   claim @keeps_all_but(old self, (old self).front(queue), queue)
@@ -64,7 +64,7 @@ pub inline fn Forest.pop(edit self, queue: Size) {
   @roots[queue] = @trees.uproot(root)
 }
 
-pub inline fn Forest.remove(edit self, queue: Size, item: u32) {
+internal inline fn Forest.remove(edit self, queue: Size, item: u32) {
   proved require item < @item_count() and @queue_of(item) == queue
   claim @queue_of(item) == no_queue and @keeps_all_but(old self, item, queue)
 
@@ -83,7 +83,7 @@ fn Forest.remove_below_root(edit self, queue: Size, item: u32) {
 }
 
 // Among equal keys, the item still goes by when it was inserted.
-pub inline fn Forest.change_key(edit self, queue: Size, item: u32, key: Rank) {
+internal inline fn Forest.change_key(edit self, queue: Size, item: u32, key: Rank) {
   proved require item < @item_count() and @queue_of(item) == queue
   claim @queue_of(item) == queue and @key_of(item) == key and @keeps_all_but(old self, item, queue)
 
@@ -104,11 +104,11 @@ fn Forest.reinsert(edit self, queue: Size, item: u32, key: Rank) {
   @roots[queue] = if root == nobody { item } else { @trees.merge(root, item) }
 }
 
-pub spec fn Forest.item_count(self) -> Int { @trees.size() }
+internal spec fn Forest.item_count(self) -> Int { @trees.size() }
 
-pub spec fn Forest.queue_count(self) -> Int { @roots.size }
+internal spec fn Forest.queue_count(self) -> Int { @roots.size }
 
-pub spec fn Forest.queue_of(self, item: Int) -> Int {
+internal spec fn Forest.queue_of(self, item: Int) -> Int {
   opaque
 
   claim result == no_queue or (0 <= item < @item_count() and 0 <= result < @queue_count())
@@ -120,7 +120,7 @@ pub spec fn Forest.queue_of(self, item: Int) -> Int {
   }
 }
 
-pub spec fn Forest.key_of(self, item: Int) -> Int {
+internal spec fn Forest.key_of(self, item: Int) -> Int {
   opaque
 
   claim 0 <= result < rank_count
@@ -129,7 +129,7 @@ pub spec fn Forest.key_of(self, item: Int) -> Int {
 }
 
 // The first item is in its queue and has its smallest key. Only an empty queue has nobody first.
-pub spec fn Forest.front(self, queue: Int) -> u32 {
+internal spec fn Forest.front(self, queue: Int) -> u32 {
   opaque
 
   require 0 <= queue < @queue_count()
@@ -144,13 +144,13 @@ pub spec fn Forest.front(self, queue: Int) -> u32 {
 }
 
 // The smallest key in a queue, or a number above every key if it's empty.
-pub spec fn Forest.least(self, queue: Int) -> Int {
+internal spec fn Forest.least(self, queue: Int) -> Int {
   require 0 <= queue < @queue_count()
 
   if @front(queue) == nobody { rank_count } else { @key_of(@front(queue)) }
 }
 
-pub spec fn Forest.keeps_all_but(self, before: Forest, item: Int, queue: Int) -> Bool {
+internal spec fn Forest.keeps_all_but(self, before: Forest, item: Int, queue: Int) -> Bool {
   @item_count() == before.item_count()
     and @queue_count() == before.queue_count()
     and (every other in 0..@item_count() {

@@ -11,10 +11,10 @@ import ./slots {
 
 const word_count = slot_count / 64
 
-pub type Wheel {
+internal type Wheel {
   // No timer is due before this. It may be early, as when the first one was canceled.
-  pub readonly next_check: u64 = u64.max_value(),
-  pub readonly base: u64 = 0,
+  internal readonly next_check: u64 = u64.max_value(),
+  internal readonly base: u64 = 0,
   slots: Box<[Line; slot_count]>,
   // It has a bit for each slot, which says whether any timer is in it.
   occupied: [u64; word_count] = [0; word_count],
@@ -22,7 +22,7 @@ pub type Wheel {
   summary: u64 = 0,
 }
 
-pub fn Wheel.new(blocks: ProofOnly<List<Block>>) -> Wheel {
+internal fn Wheel.new(blocks: ProofOnly<List<Block>>) -> Wheel {
   proved require are_linked(blocks)
   proved require every block in blocks { not block.has_timer and block.seat.home is not :timer(_) }
   claim result.is_valid(blocks) and result.base == 0 and result.next_check == u64.max_value()
@@ -30,7 +30,7 @@ pub fn Wheel.new(blocks: ProofOnly<List<Block>>) -> Wheel {
   Wheel { slots: Box.of([Line.new(); slot_count]) }
 }
 
-pub inline fn Wheel.start(edit self, edit blocks: [Block], task: u32, deadline: u64) {
+internal inline fn Wheel.start(edit self, edit blocks: [Block], task: u32, deadline: u64) {
   proved require @is_valid(blocks) and deadline >= @base
   proved require task < blocks.size and blocks[task].seat.home == :nowhere
   claim @is_valid(blocks) and retimes_only(task, old blocks, blocks)
@@ -41,7 +41,7 @@ pub inline fn Wheel.start(edit self, edit blocks: [Block], task: u32, deadline: 
   @place(edit blocks, task, deadline)
 }
 
-pub inline fn Wheel.cancel(edit self, edit blocks: [Block], task: u32) {
+internal inline fn Wheel.cancel(edit self, edit blocks: [Block], task: u32) {
   proved require @is_valid(blocks) and task < blocks.size and blocks[task].has_timer
   claim @is_valid(blocks) and stops_only(task, old blocks, blocks)
   claim @next_check == old @next_check and @base == old @base
@@ -51,7 +51,7 @@ pub inline fn Wheel.cancel(edit self, edit blocks: [Block], task: u32) {
 
 // Call this while the clock reads `next_check`. Of the timers that are due, if there are any, it
 // stops the one that was started first, and returns its task.
-pub inline fn Wheel.check(edit self, edit blocks: [Block]) -> u32? {
+internal inline fn Wheel.check(edit self, edit blocks: [Block]) -> u32? {
   proved require @is_valid(blocks) and @next_check < u64.max_value()
   claim @is_valid(blocks) and @base <= old @next_check <= @next_check
   claim if result is some(task) {
@@ -219,7 +219,7 @@ fn Wheel.search(edit self, blocks: [Block]) -> u64 {
 }
 
 // Each timer is in the slot for its deadline, and none is due before the next check.
-pub spec fn Wheel.is_valid(self, blocks: [Block]) -> Bool {
+internal spec fn Wheel.is_valid(self, blocks: [Block]) -> Bool {
   opaque
 
   claim if result { are_linked(blocks) }
@@ -261,7 +261,7 @@ spec fn Wheel.are_slots_right(self, blocks: [Block]) -> Bool {
 }
 
 // No other task's timer or work has changed, and no ready list has been touched.
-pub spec fn retimes_only(task: Int, before: [Block], after: [Block]) -> Bool {
+internal spec fn retimes_only(task: Int, before: [Block], after: [Block]) -> Bool {
   after.size == before.size and every other in 0..after.size {
     after[other].has_role_of(before[other])
       and (other == task
@@ -273,7 +273,7 @@ pub spec fn retimes_only(task: Int, before: [Block], after: [Block]) -> Bool {
   }
 }
 
-pub spec fn stops_only(task: u32, before: [Block], after: [Block]) -> Bool {
+internal spec fn stops_only(task: u32, before: [Block], after: [Block]) -> Bool {
   retimes_only(task, before, after)
     and task < after.size
     and not after[task].has_timer
@@ -287,7 +287,7 @@ spec fn keeps_slots_but(task: u32, before: [Block], after: [Block]) -> Bool {
 }
 
 // A wheel only depends on the blocks that have timers.
-pub proof fn wheel_stays_valid(wheel: Wheel, before: [Block], after: [Block]) {
+internal proof fn wheel_stays_valid(wheel: Wheel, before: [Block], after: [Block]) {
   about wheel.is_valid(before), wheel.is_valid(after)
 
   require wheel.is_valid(before) and are_linked(after) and after.size == before.size

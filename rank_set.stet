@@ -3,25 +3,25 @@
 import ./bits { has_bit, lowest_bit, with_bit, without_bit_if }
 
 // Two levels of 64 bits can tell this many ranks apart.
-pub const rank_count = 64 * 64
+internal const rank_count = 64 * 64
 
 // A priority's place among those that are in use. The most urgent has a rank of 0.
-pub type Rank = u32 where it < rank_count
+internal type Rank = u32 where it < rank_count
 
 // Bit g of the summary says whether groups[g] has any bit set. The first group is left out of it,
 // and is looked at directly, since few systems need any other.
-pub type RankSet { summary: u64 = 0, groups: [u64; 64] = [0; 64] }
+internal type RankSet { summary: u64 = 0, groups: [u64; 64] = [0; 64] }
   claim every group in 0..64 {
     has_bit(@summary, group) == (group > 0 and @groups[group] != 0)
   }
 
-pub fn RankSet.new() -> RankSet {
+internal fn RankSet.new() -> RankSet {
   claim every rank: Rank { not result.has(rank) }
 
   RankSet {}
 }
 
-pub inline fn RankSet.add(edit self, rank: Rank) {
+internal inline fn RankSet.add(edit self, rank: Rank) {
   claim every other: Rank { @has(other) == (other == rank or (old self).has(other)) }
 
   if rank < 64 {
@@ -35,7 +35,7 @@ pub inline fn RankSet.add(edit self, rank: Rank) {
 }
 
 // It takes the condition so that it needn't branch on it.
-pub inline fn RankSet.remove_if(edit self, condition: Bool, rank: Rank) {
+internal inline fn RankSet.remove_if(edit self, condition: Bool, rank: Rank) {
   claim every other: Rank {
     @has(other) == ((old self).has(other) and not (condition and other == rank))
   }
@@ -51,7 +51,7 @@ pub inline fn RankSet.remove_if(edit self, condition: Bool, rank: Rank) {
   @summary = without_bit_if(word == 0, @summary, group)
 }
 
-pub inline fn RankSet.lowest(self) -> Rank? {
+internal inline fn RankSet.lowest(self) -> Rank? {
   claim if result is some(lowest) { @has(lowest) }
   claim every other: Rank {
     if @has(other) { result is some(lowest) and lowest <= other }
@@ -63,4 +63,4 @@ pub inline fn RankSet.lowest(self) -> Rank? {
   u32(group * 64 + lowest_bit(@groups[group]))
 }
 
-pub spec fn RankSet.has(self, rank: Rank) -> Bool { has_bit(@groups[rank / 64], rank % 64) }
+internal spec fn RankSet.has(self, rank: Rank) -> Bool { has_bit(@groups[rank / 64], rank % 64) }

@@ -1,8 +1,8 @@
 // A word as a set of 64 numbers.
 
-pub type BitIndex = Int where 0 <= it < 64
+internal type BitIndex = Int where 0 <= it < 64
 
-pub fn with_bit(word: u64, index: BitIndex) -> u64 {
+internal fn with_bit(word: u64, index: BitIndex) -> u64 {
   claim result != 0 by bits
   claim every other: BitIndex {
     has_bit(result, other) == (other == index or has_bit(word, other))
@@ -11,7 +11,7 @@ pub fn with_bit(word: u64, index: BitIndex) -> u64 {
   word | (u64(1) << index)
 }
 
-pub fn without_bit_if(condition: Bool, word: u64, index: BitIndex) -> u64 {
+internal fn without_bit_if(condition: Bool, word: u64, index: BitIndex) -> u64 {
   claim result <= word by bits
   claim if condition and has_bit(word, index) { result < word } by bits
   claim every other: BitIndex {
@@ -21,7 +21,7 @@ pub fn without_bit_if(condition: Bool, word: u64, index: BitIndex) -> u64 {
   word & ~(u64(Int(condition)) << index)
 }
 
-pub fn lowest_bit(word: u64) -> BitIndex {
+internal fn lowest_bit(word: u64) -> BitIndex {
   require word != 0
   claim has_bit(word, result) by bits
   claim every other: BitIndex {
@@ -31,7 +31,7 @@ pub fn lowest_bit(word: u64) -> BitIndex {
   word.trailing_zeros()
 }
 
-pub spec fn has_bit(word: u64, index: BitIndex) -> Bool {
+internal spec fn has_bit(word: u64, index: BitIndex) -> Bool {
   claim if result { word != 0 } by bits
 
   (word >> index) & 1 == 1

@@ -1,8 +1,8 @@
 // The clock, and which task has the processor. It knows that tasks wait, but not what they wait in.
-import ../queues/blocks { Activity, Block, are_linked, nobody }
-import ../queues/rank_set { Rank, rank_count }
-import ../queues/ready { ReadyLists, not_ready }
-import ../queues/wheel { Wheel }
+import ./blocks { Activity, Block, are_linked, nobody }
+import ./rank_set { Rank, rank_count }
+import ./ready { ReadyLists, not_ready }
+import ./wheel { Wheel }
 
 // A time on the virtual clock, which starts at 0, or a length of time.
 pub type Ticks = Int where it >= 0
@@ -10,16 +10,16 @@ pub type Ticks = Int where it >= 0
 // How long a task is willing to wait. With `:after(0)` it tries once, and doesn't wait.
 pub type Timeout = forever | after(Ticks)
 
-pub type Event =
+internal type Event =
   | turn(u32)               // The running task has no work left.
   | timeout(u32, Activity)  // This task's time for this activity ran out, so it's ready again.
   | limit                   // The clock got to `until` first.
 
-pub type Processor {
-  pub readonly now: Ticks = 0,
-  pub readonly blocks: List<Block>,  // The last one is the idle task's.
-  pub readonly unfinished: Size,
-  pub readonly movable: Size,  // How many tasks are ready, or have a timer.
+internal type Processor {
+  internal readonly now: Ticks = 0,
+  internal readonly blocks: List<Block>,  // The last one is the idle task's.
+  internal readonly unfinished: Size,
+  internal readonly movable: Size,  // How many tasks are ready, or have a timer.
   ready: ReadyLists,
   // Tasks by when they wake, which is always after now. A deadline holds the sum of any two Ticks.
   timers: Wheel,
@@ -29,7 +29,7 @@ pub type Processor {
   claim are_counted_right(@blocks, @unfinished, @movable)
 
 // Every task is ready. Those of equal rank are in the order that they're listed.
-pub fn Processor.new(ranks: [Rank], ranks_in_use: Size) -> Processor {
+internal fn Processor.new(ranks: [Rank], ranks_in_use: Size) -> Processor {
   proved require ranks.size < nobody and ranks_in_use <= rank_count
   proved require every rank in ranks { rank < ranks_in_use }
   claim result.task_count() == ranks.size and result.rank_limit() == ranks_in_use
@@ -71,7 +71,7 @@ pub fn Processor.new(ranks: [Rank], ranks_in_use: Size) -> Processor {
 }
 
 // Returns the task that has the processor, or none if it's idle.
-pub fn Processor.running(self) -> u32? {
+internal fn Processor.running(self) -> u32? {
   claim if result is some(task) {
     task == @current() and task != nobody
   } else {
@@ -82,7 +82,7 @@ pub fn Processor.running(self) -> u32? {
 }
 
 // The clock jumps from one event to the next, since nothing can be preempted in between.
-pub inline fn Processor.next_event(edit self, until: Ticks) -> Event {
+internal inline fn Processor.next_event(edit self, until: Ticks) -> Event {
   proved require until >= @now
   claim old @now <= @now <= until
   claim match result {
@@ -132,7 +132,7 @@ pub inline fn Processor.next_event(edit self, until: Ticks) -> Event {
 
 // Gives the running task some work. If that ends by `until` and before anything could preempt it,
 // this moves the clock to its end and returns true.
-pub inline fn Processor.work(edit self, task: u32, ticks: Ticks, until: Ticks) -> Bool {
+internal inline fn Processor.work(edit self, task: u32, ticks: Ticks, until: Ticks) -> Bool {
   proved require @is_running(task) and until >= @now
   claim @is_running(task) and @keeps_all_but(old self, nobody)
   claim @now == old @now + (if result { ticks } else { 0 }) and @now <= until
@@ -148,7 +148,7 @@ pub inline fn Processor.work(edit self, task: u32, ticks: Ticks, until: Ticks) -
   false
 }
 
-pub inline fn Processor.give_way(edit self, task: u32) {
+internal inline fn Processor.give_way(edit self, task: u32) {
   proved require @is_running(task)
   claim @is_settled() and @now == old @now and @keeps_all_but(old self, nobody)
 
@@ -157,7 +157,7 @@ pub inline fn Processor.give_way(edit self, task: u32) {
   proof recount(old @blocks, @blocks, task)
 }
 
-pub inline fn Processor.suspend(
+internal inline fn Processor.suspend(
   edit self,
   task: u32,
   activity: Activity,
@@ -184,7 +184,7 @@ pub inline fn Processor.suspend(
   proof recount(old @blocks, @blocks, task)
 }
 
-pub inline fn Processor.wake(edit self, task: u32) {
+internal inline fn Processor.wake(edit self, task: u32) {
   proved require task < @task_count() and @blocks[task].activity is not :ready | :finished
   claim @has_woken(old self, task) and @now == old @now and @is_settled() == (old self).is_settled()
 
@@ -196,7 +196,7 @@ pub inline fn Processor.wake(edit self, task: u32) {
 
 // A ready task goes to the front of its new equals. If it rose, it stands in for the task that has
 // just begun to wait, and if it fell, it's like a task that was preempted.
-pub inline fn Processor.change_rank(edit self, task: u32, rank: Rank) {
+internal inline fn Processor.change_rank(edit self, task: u32, rank: Rank) {
   proved require task < @task_count() and rank < @rank_limit()
   claim @blocks[task].has_role_of(Block { ..(old @blocks)[task], rank })
     and @keeps_all_but(old self, task)
@@ -213,9 +213,9 @@ pub inline fn Processor.change_rank(edit self, task: u32, rank: Rank) {
   proof recount(old @blocks, @blocks, task)
 }
 
-pub spec fn Processor.task_count(self) -> Int { @blocks.size - 1 }
+internal spec fn Processor.task_count(self) -> Int { @blocks.size - 1 }
 
-pub spec fn Processor.rank_limit(self) -> Int {
+internal spec fn Processor.rank_limit(self) -> Int {
   opaque
 
   claim every task in 0..@task_count() { @blocks[task].rank < result }
@@ -224,7 +224,7 @@ pub spec fn Processor.rank_limit(self) -> Int {
 }
 
 // The task that has the processor is a most urgent ready one. It's only nobody if none is ready.
-pub spec fn Processor.current(self) -> u32 {
+internal spec fn Processor.current(self) -> u32 {
   opaque
 
   claim result == nobody or (result < @task_count() and @blocks[result].activity == :ready)
@@ -238,7 +238,7 @@ pub spec fn Processor.current(self) -> u32 {
 }
 
 // Every timer that's due by now has been dealt with.
-pub spec fn Processor.is_settled(self) -> Bool {
+internal spec fn Processor.is_settled(self) -> Bool {
   opaque
 
   claim every task in 0..@task_count() {
@@ -250,27 +250,27 @@ pub spec fn Processor.is_settled(self) -> Bool {
   @timers.next_check > @now
 }
 
-pub spec fn Processor.is_running(self, task: u32) -> Bool {
+internal spec fn Processor.is_running(self, task: u32) -> Bool {
   task == @current() and task != nobody and @is_settled()
 }
 
-pub const no_deadline = -1
+internal const no_deadline = -1
 
-pub spec fn Processor.deadline(self, task: Int) -> Int {
+internal spec fn Processor.deadline(self, task: Int) -> Int {
   require 0 <= task < @blocks.size
 
   if @blocks[task].has_timer { @blocks[task].ticks } else { no_deadline }
 }
 
-pub spec fn deadline_for(timeout: Timeout, now: Int) -> Int {
+internal spec fn deadline_for(timeout: Timeout, now: Int) -> Int {
   if timeout is :after(ticks) { now + ticks } else { no_deadline }
 }
 
-pub spec fn Processor.waiting_count(self) -> Int {
+internal spec fn Processor.waiting_count(self) -> Int {
   @blocks.count(block => block.activity != :ready)
 }
 
-pub spec fn Processor.keeps_all_but(self, before: Processor, task: Int) -> Bool {
+internal spec fn Processor.keeps_all_but(self, before: Processor, task: Int) -> Bool {
   @blocks.size == before.blocks.size
     and @rank_limit() == before.rank_limit()
     and every other in 0..@blocks.size {
@@ -280,7 +280,7 @@ pub spec fn Processor.keeps_all_but(self, before: Processor, task: Int) -> Bool 
     }
 }
 
-pub spec fn Processor.has_woken(self, before: Processor, task: u32) -> Bool {
+internal spec fn Processor.has_woken(self, before: Processor, task: u32) -> Bool {
   @keeps_all_but(before, task)
     and task < @task_count()
     and before.blocks[task].activity is not :ready | :finished
@@ -340,7 +340,7 @@ proof fn recount(before: [Block], after: [Block], task: Int) {
     == before.count(block => can_move(block)) - Int(can_move(before[task]))
 }
 
-pub proof fn counts_are_exact(processor: Processor) {
+internal proof fn counts_are_exact(processor: Processor) {
   tasks = processor.blocks[..processor.task_count()]
   claim (processor.unfinished == 0) == every block in tasks { block.activity == :finished }
   claim (processor.movable == 0) == every block in tasks { not can_move(block) }

@@ -1,16 +1,16 @@
 // Who runs, who waits for what, and who owns each lock. Tasks, locks and mailboxes are only numbers
 // here. It has none of a user's types, so it's proved once for all of them.
 
-part ownership, inheritance, rules
+part kernel/ownership, kernel/inheritance, kernel/rules
 
-import ../queues/blocks { Activity, Block, nobody }
-import ../queues/pairing { Forest, no_queue }
-import ../queues/rank_set { Rank, rank_count }
+import ./blocks { Activity, Block, nobody }
+import ./pairing { Forest, no_queue }
+import ./rank_set { Rank, rank_count }
 import ./processor { Processor, Ticks, Timeout, deadline_for, no_deadline }
 
-pub type Kernel {
-  pub readonly processor: Processor,
-  pub readonly inheritance: Bool,
+internal type Kernel {
+  internal readonly processor: Processor,
+  internal readonly inheritance: Bool,
   heirs: List<Heir>,
   locks: List<Lock>,
   grant_count: Int = 0,
@@ -21,7 +21,7 @@ pub type Kernel {
   depths: ProofOnly<Depths>,
 }
 
-pub fn Kernel.new(
+internal fn Kernel.new(
   ranks: [Rank],
   ranks_in_use: Size,
   lock_count: Size,
@@ -52,7 +52,7 @@ pub fn Kernel.new(
 }
 
 // Moves the clock on until the running task has no work left, and returns that task.
-pub inline fn Kernel.advance_to_next_turn(edit self, until: Ticks) -> u32? {
+internal inline fn Kernel.advance_to_next_turn(edit self, until: Ticks) -> u32? {
   proved require @is_valid() and until >= @processor.now
   claim @is_valid() and old @processor.now <= @processor.now <= until
   claim if result is some(task) { @processor.is_running(task) } else { @processor.now == until }
@@ -72,7 +72,7 @@ pub inline fn Kernel.advance_to_next_turn(edit self, until: Ticks) -> u32? {
 }
 
 // Returns true if the work is done already, and the clock has moved to its end.
-pub inline fn Kernel.work(edit self, task: u32, ticks: Ticks, until: Ticks) -> Bool {
+internal inline fn Kernel.work(edit self, task: u32, ticks: Ticks, until: Ticks) -> Bool {
   proved require @can_act(task) and until >= @processor.now
   claim @can_act(task) and @keeps_all_but(old self, nobody, nobody)
   claim old @processor.now <= @processor.now <= until
@@ -80,14 +80,14 @@ pub inline fn Kernel.work(edit self, task: u32, ticks: Ticks, until: Ticks) -> B
   @processor.work(task, ticks, until)
 }
 
-pub inline fn Kernel.give_way(edit self, task: u32) {
+internal inline fn Kernel.give_way(edit self, task: u32) {
   proved require @can_act(task)
   claim @changes_only(old self, nobody, nobody)
 
   @processor.give_way(task)
 }
 
-pub inline fn Kernel.sleep(edit self, task: u32, ticks: Ticks) {
+internal inline fn Kernel.sleep(edit self, task: u32, ticks: Ticks) {
   proved require @can_act(task) and ticks > 0
   claim @changes_only(old self, task, nobody)
     and @is_waiting(task, :sleeping, nobody, :after(ticks))
@@ -95,7 +95,7 @@ pub inline fn Kernel.sleep(edit self, task: u32, ticks: Ticks) {
   @processor.suspend(task, :sleeping, nobody, :after(ticks))
 }
 
-pub fn Kernel.finish(edit self, task: u32) {
+internal fn Kernel.finish(edit self, task: u32) {
   proved require @can_act(task)
   claim @changes_only(old self, task, nobody) and @is_waiting(task, :finished, nobody, :forever)
 
@@ -103,7 +103,7 @@ pub fn Kernel.finish(edit self, task: u32) {
 }
 
 // Makes the running task wait to send or to receive.
-pub inline fn Kernel.wait_at_mailbox(
+internal inline fn Kernel.wait_at_mailbox(
   edit self,
   task: u32,
   activity: Activity,
@@ -118,14 +118,14 @@ pub inline fn Kernel.wait_at_mailbox(
 }
 
 // Returns the most urgent of the tasks that are waiting in this way.
-pub inline fn Kernel.first_waiter(self, activity: Activity, awaited: u32) -> u32? {
+internal inline fn Kernel.first_waiter(self, activity: Activity, awaited: u32) -> u32? {
   proved require @is_valid() and @can_wait_for(activity, awaited)
   claim (result else nobody) == @front(activity, awaited) and result != nobody
 
   @waits.first(@wait_queue(activity, awaited))
 }
 
-pub inline fn Kernel.wake_at_mailbox(edit self, task: u32, activity: Activity, mailbox: u32) {
+internal inline fn Kernel.wake_at_mailbox(edit self, task: u32, activity: Activity, mailbox: u32) {
   proved require @is_valid() and activity is :sending | :receiving and mailbox < @mailbox_count()
   proved require task == @front(activity, mailbox) and task != nobody
   claim @changes_only(old self, task, nobody) and @activity(task) == :ready

@@ -14,7 +14,7 @@ type Node {
 }
 
 // A head is the first of some siblings that have lost their parent, and are being merged.
-pub spec type Role = unused | root | head | linked
+internal spec type Role = unused | root | head | linked
 
 spec data Place {
   role: Role = :unused,
@@ -25,25 +25,25 @@ spec data Place {
 
 spec data Count { value: Int }
 
-pub type Trees { nodes: List<Node>, arrivals: Int, links: ProofOnly<Count> }
+internal type Trees { nodes: List<Node>, arrivals: Int, links: ProofOnly<Count> }
   claim @nodes.size <= nobody
   claim are_sound(@nodes, @links.value)
 
-pub fn Trees.new(count: u32) -> Trees {
+internal fn Trees.new(count: u32) -> Trees {
   claim result.size() == count
   claim every item in 0..count { result.role(item) == :unused }
 
   Trees { nodes: List.filled(count, Node {}), arrivals: 0, links: proof_only(Count { value: 0 }) }
 }
 
-pub inline fn Trees.key(self, item: u32) -> Rank {
+internal inline fn Trees.key(self, item: u32) -> Rank {
   proved require item < @size()
 
   @nodes[item].key
 }
 
 // Makes the item lose a tie with any that arrived before.
-pub inline fn Trees.note_arrival(edit self, item: u32) {
+internal inline fn Trees.note_arrival(edit self, item: u32) {
   proved require item < @size()
   claim @keeps_all_but(old self, nobody)
   claim every other in 0..@size() { @role(other) == (old self).role(other) }
@@ -53,7 +53,7 @@ pub inline fn Trees.note_arrival(edit self, item: u32) {
 }
 
 // Makes a tree of one item.
-pub inline fn Trees.plant(edit self, item: u32, key: Rank, queue: Size) {
+internal inline fn Trees.plant(edit self, item: u32, key: Rank, queue: Size) {
   proved require item < @size() and @role(item) == :unused
   claim @keeps_all_but(old self, item)
   claim @role(item) == :root and @queue(item) == queue and @key_of(item) == key
@@ -65,13 +65,13 @@ pub inline fn Trees.plant(edit self, item: u32, key: Rank, queue: Size) {
 }
 
 // Whether the item is sure to come before its children if it's given this key.
-pub inline fn Trees.can_keep_children(self, item: u32, key: Rank) -> Bool {
+internal inline fn Trees.can_keep_children(self, item: u32, key: Rank) -> Bool {
   proved require item < @size()
 
   key <= @nodes[item].key or @nodes[item].child == nobody
 }
 
-pub inline fn Trees.set_key(edit self, root: u32, key: Rank) {
+internal inline fn Trees.set_key(edit self, root: u32, key: Rank) {
   proved require root < @size() and @role(root) == :root and @can_keep_children(root, key)
   claim @keeps_all_but(old self, root)
   claim @queue(root) == (old self).queue(root) and @key_of(root) == key
@@ -81,7 +81,7 @@ pub inline fn Trees.set_key(edit self, root: u32, key: Rank) {
 }
 
 // Makes one of two roots the other's first child, and returns the one that's still a root.
-pub inline fn Trees.merge(edit self, a: u32, b: u32) -> u32 {
+internal inline fn Trees.merge(edit self, a: u32, b: u32) -> u32 {
   proved require @are_two_roots(a, b)
   claim @keeps_all_but(old self, nobody)
   claim result == a or result == b
@@ -103,7 +103,7 @@ fn Node.comes_before(self, other: Node) -> Bool {
   @key < other.key or (@key == other.key and @arrival < other.arrival)
 }
 
-pub inline fn Trees.adopt(edit self, parent: u32, child: u32) {
+internal inline fn Trees.adopt(edit self, parent: u32, child: u32) {
   proved require @are_two_roots(parent, child) and @key_of(parent) <= @key_of(child)
   claim @keeps_all_but(old self, nobody)
   claim every item in 0..@size() {
@@ -127,7 +127,7 @@ pub inline fn Trees.adopt(edit self, parent: u32, child: u32) {
 }
 
 // Takes an item and its descendants out of their tree.
-pub inline fn Trees.cut(edit self, item: u32) {
+internal inline fn Trees.cut(edit self, item: u32) {
   proved require item < @size() and @role(item) == :linked
   claim @keeps_all_but(old self, nobody)
   claim every other in 0..@size() {
@@ -146,7 +146,7 @@ pub inline fn Trees.cut(edit self, item: u32) {
 }
 
 // Removes a root, and returns the root of what's left of its tree, or nobody.
-pub inline fn Trees.uproot(edit self, root: u32) -> u32 {
+internal inline fn Trees.uproot(edit self, root: u32) -> u32 {
   proved require root < @size() and @role(root) == :root
   claim @keeps_all_but(old self, root) and @role(root) == :unused
   claim result == nobody
@@ -312,7 +312,7 @@ fn Trees.merge_siblings(edit self, first: u32) -> u32 {
 }
 
 // If only `root` can be unlinked in an item's queue, it's the root above that item.
-pub proof fn root_comes_first(trees: Trees, root: u32, item: Int) {
+internal proof fn root_comes_first(trees: Trees, root: u32, item: Int) {
   require 0 <= item < trees.size() and trees.role(item) != :unused
   require every other in 0..trees.size() {
     if trees.role(other) is :root | :head and trees.queue(other) == trees.queue(item) {
@@ -335,34 +335,34 @@ pub proof fn root_comes_first(trees: Trees, root: u32, item: Int) {
   if trees.role(item) == :linked { root_comes_first(trees, root, trees.nodes[item].previous) }
 }
 
-pub spec fn Trees.size(self) -> Int { @nodes.size }
+internal spec fn Trees.size(self) -> Int { @nodes.size }
 
-pub spec fn Trees.role(self, item: Int) -> Role {
+internal spec fn Trees.role(self, item: Int) -> Role {
   require 0 <= item < @nodes.size
 
   @nodes[item].place.role
 }
 
-pub spec fn Trees.queue(self, item: Int) -> Int {
+internal spec fn Trees.queue(self, item: Int) -> Int {
   require 0 <= item < @nodes.size
 
   @nodes[item].place.queue
 }
 
-pub spec fn Trees.key_of(self, item: Int) -> Int {
+internal spec fn Trees.key_of(self, item: Int) -> Int {
   require 0 <= item < @nodes.size
 
   @nodes[item].key
 }
 
-pub spec fn Trees.keeps_all_but(self, before: Trees, item: Int) -> Bool {
+internal spec fn Trees.keeps_all_but(self, before: Trees, item: Int) -> Bool {
   @size() == before.size() and every other in 0..@size() {
     other == item
       or (@queue(other) == before.queue(other) and @key_of(other) == before.key_of(other))
   }
 }
 
-pub spec fn Trees.are_two_roots(self, a: u32, b: u32) -> Bool {
+internal spec fn Trees.are_two_roots(self, a: u32, b: u32) -> Bool {
   a != b
     and a < @size()
     and b < @size()

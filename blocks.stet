@@ -3,12 +3,12 @@
 // A task is a block's index. It's in at most one list: a ready list, or a slot of the timer wheel.
 import ./rank_set { Rank }
 
-pub const nobody: u32 = 0xffff_ffff
+internal const nobody: u32 = 0xffff_ffff
 
-pub type Activity = ready | sleeping | locking | sending | receiving | finished
+internal type Activity = ready | sleeping | locking | sending | receiving | finished
 
 // It holds only what most turns need, so that two fit in a cache line.
-pub data Block {
+internal data Block {
   // The work that a ready task has left, or the deadline of one that has a timer.
   ticks: u64 = 0,
   previous: u32 = nobody,
@@ -22,20 +22,20 @@ pub data Block {
 }
 
 // Which list a task is in: a rank's, or a timer slot's.
-pub spec type Home = nowhere | ready(Int) | timer(Int)
+internal spec type Home = nowhere | ready(Int) | timer(Int)
 
 // The order rises from a list's first task to its last.
-pub spec data Seat { home: Home = :nowhere, order: Int = 0 }
+internal spec data Seat { home: Home = :nowhere, order: Int = 0 }
 
 // A list is a circle, so its last task is the one before its first. Whether one is empty is hard to
 // predict, so these methods are written to need no branches.
-pub type Line { pub readonly first: u32 }
+internal type Line { internal readonly first: u32 }
 
-pub fn Line.new() -> Line { Line { first: nobody } }
+internal fn Line.new() -> Line { Line { first: nobody } }
 
-pub inline fn Line.is_empty(self) -> Bool { @first == nobody }
+internal inline fn Line.is_empty(self) -> Bool { @first == nobody }
 
-pub inline fn Line.push(
+internal inline fn Line.push(
   edit self,
   edit blocks: [Block],
   task: u32,
@@ -64,7 +64,7 @@ pub inline fn Line.push(
 }
 
 // Returns whether that left the list empty.
-pub inline fn Line.remove(edit self, edit blocks: [Block], task: u32) -> Bool {
+internal inline fn Line.remove(edit self, edit blocks: [Block], task: u32) -> Bool {
   proved require are_linked(blocks)
     and task < blocks.size
     and @holds(blocks, blocks[task].seat.home)
@@ -82,7 +82,7 @@ pub inline fn Line.remove(edit self, edit blocks: [Block], task: u32) -> Bool {
 }
 
 // This is the list of all the tasks that have this home.
-pub spec fn Line.holds(self, blocks: [Block], home: Home) -> Bool {
+internal spec fn Line.holds(self, blocks: [Block], home: Home) -> Bool {
   home != :nowhere
     and (@first == nobody or (@first < blocks.size and blocks[@first].seat.home == home))
     and every task in 0..blocks.size {
@@ -93,7 +93,7 @@ pub spec fn Line.holds(self, blocks: [Block], home: Home) -> Bool {
 }
 
 // The tasks that share a home are linked in one circle, in their order.
-pub spec fn are_linked(blocks: [Block]) -> Bool {
+internal spec fn are_linked(blocks: [Block]) -> Bool {
   opaque
 
   claim if result { blocks.size <= nobody }
@@ -135,7 +135,7 @@ spec fn is_not_skipped(from: Int, to: Int, other: Int) -> Bool {
 }
 
 // No other task has changed lists, and nothing has changed but the lists.
-pub spec fn moves_only(task: Int, before: [Block], after: [Block]) -> Bool {
+internal spec fn moves_only(task: Int, before: [Block], after: [Block]) -> Bool {
   after.size == before.size and every other in 0..after.size {
     after[other].is_like(before[other])
       and (other == task or after[other].seat == before[other].seat)
@@ -143,18 +143,18 @@ pub spec fn moves_only(task: Int, before: [Block], after: [Block]) -> Bool {
 }
 
 // The blocks differ at most in what lists they're in.
-pub spec fn Block.is_like(self, other: Block) -> Bool {
+internal spec fn Block.is_like(self, other: Block) -> Bool {
   @has_role_of(other)
     and @ticks == other.ticks
     and @has_timer == other.has_timer
     and @timer_slot == other.timer_slot
 }
 
-pub spec fn Block.has_role_of(self, other: Block) -> Bool {
+internal spec fn Block.has_role_of(self, other: Block) -> Bool {
   @rank == other.rank and @activity == other.activity and @awaited == other.awaited
 }
 
-pub proof fn is_alone(blocks: [Block], task: u32) {
+internal proof fn is_alone(blocks: [Block], task: u32) {
   require are_linked(blocks) and task < blocks.size
   require blocks[task].seat.home != :nowhere and blocks[task].next == task
   claim every other in 0..blocks.size {
@@ -162,7 +162,7 @@ pub proof fn is_alone(blocks: [Block], task: u32) {
   }
 }
 
-pub proof fn stay_linked(before: [Block], after: [Block]) {
+internal proof fn stay_linked(before: [Block], after: [Block]) {
   about are_linked(before), are_linked(after)
 
   require are_linked(before) and after.size == before.size

@@ -5,12 +5,12 @@
 // and each of the lowest ones is for a single tick.
 
 const low_bits = 11
-pub const low_slots = 1 << low_bits
+internal const low_slots = 1 << low_bits
 const digit_bits = 6
 const digit_slots = 1 << digit_bits
-pub const slot_count = low_slots + (64 - low_bits + digit_bits - 1) / digit_bits * digit_slots
+internal const slot_count = low_slots + (64 - low_bits + digit_bits - 1) / digit_bits * digit_slots
 
-pub type Slot = u16 where it < slot_count
+internal type Slot = u16 where it < slot_count
 
 // Where a digit is in a time, and the slot that its value 0 stands for.
 type Digit { shift: u16 where it < 64, mask: u16 where it < low_slots, first_slot: Slot }
@@ -54,7 +54,7 @@ inline fn digit_for(base: u64, time: u64) -> Digit {
   digits[zeros]
 }
 
-pub inline fn slot_for(base: u64, time: u64) -> Slot {
+internal inline fn slot_for(base: u64, time: u64) -> Slot {
   claim result == slot_of(base, time)
 
   digit = digit_for(base, time)
@@ -62,14 +62,14 @@ pub inline fn slot_for(base: u64, time: u64) -> Slot {
 }
 
 // Returns the earliest time that shares a slot with this one.
-pub inline fn slot_start(base: u64, time: u64) -> u64 {
+internal inline fn slot_start(base: u64, time: u64) -> u64 {
   claim result == start_of(base, time)
 
   shift = digit_for(base, time).shift
   (time >> shift) << shift
 }
 
-pub spec fn slot_of(base: u64, time: u64) -> Int {
+internal spec fn slot_of(base: u64, time: u64) -> Int {
   opaque
 
   claim 0 <= result < slot_count by bits
@@ -79,7 +79,7 @@ pub spec fn slot_of(base: u64, time: u64) -> Int {
   plain_slot(base, time)
 }
 
-pub spec fn start_of(base: u64, time: u64) -> Int {
+internal spec fn start_of(base: u64, time: u64) -> Int {
   opaque
 
   plain_start(base, time)
@@ -133,13 +133,13 @@ spec fn first_slot_of(shift: Int) -> Int {
   if shift == 0 { 0 } else { low_slots + (shift - low_bits) / digit_bits * digit_slots }
 }
 
-pub proof fn slots_are_in_order(base: u64, earlier: u64, later: u64) {
+internal proof fn slots_are_in_order(base: u64, earlier: u64, later: u64) {
   claim if base <= earlier <= later { slot_of(base, earlier) <= slot_of(base, later) }
 
   prove if base <= earlier <= later { plain_slot(base, earlier) <= plain_slot(base, later) } by bits
 }
 
-pub proof fn nothing_is_before_the_start(base: u64, time: u64, other: u64) {
+internal proof fn nothing_is_before_the_start(base: u64, time: u64, other: u64) {
   require base <= time and slot_of(base, time) >= low_slots
   claim start_of(base, time) / low_slots > base / low_slots
   claim if base <= other and slot_of(base, time) <= slot_of(base, other) {
@@ -154,7 +154,7 @@ pub proof fn nothing_is_before_the_start(base: u64, time: u64, other: u64) {
 }
 
 // When the base moves up to `now`, the times in its slot all leave it, and later ones stay put.
-pub proof fn only_one_slot_moves(base: u64, now: u64, time: u64) {
+internal proof fn only_one_slot_moves(base: u64, now: u64, time: u64) {
   require base <= now <= time and slot_of(base, now) >= low_slots
   claim slot_of(now, time) != slot_of(base, now)
   claim slot_of(base, time) == slot_of(base, now) or slot_of(base, time) == slot_of(now, time)

@@ -6,17 +6,17 @@
 import ./blocks { Block, Line, are_linked, moves_only, nobody }
 import ./rank_set { Rank, RankSet, rank_count }
 
-pub type ReadyLists {
-  pub readonly running: u32,
+internal type ReadyLists {
+  internal readonly running: u32,
   running_rank: u32,
   // It's always ready, in a rank of its own after all the others.
-  pub readonly idle_task: u32,
-  pub readonly idle_rank: u32,
+  internal readonly idle_task: u32,
+  internal readonly idle_rank: u32,
   lines: List<Line>,
   occupied: RankSet,
 }
 
-pub fn ReadyLists.new(idle_task: u32, ranks_in_use: Size) -> ReadyLists {
+internal fn ReadyLists.new(idle_task: u32, ranks_in_use: Size) -> ReadyLists {
   proved require ranks_in_use <= rank_count
   claim result.idle_task == idle_task and result.running == idle_task
   claim result.idle_rank == ranks_in_use and result.running_rank == ranks_in_use
@@ -35,7 +35,7 @@ pub fn ReadyLists.new(idle_task: u32, ranks_in_use: Size) -> ReadyLists {
 }
 
 // Adds a task behind its equals.
-pub inline fn ReadyLists.push_back(edit self, edit blocks: [Block], task: u32, rank: Rank) {
+internal inline fn ReadyLists.push_back(edit self, edit blocks: [Block], task: u32, rank: Rank) {
   proved require @can_add(blocks, task, rank)
   claim @changes_only(task, old self, old blocks, blocks) and @rank_of(blocks, task) == rank
 
@@ -43,7 +43,7 @@ pub inline fn ReadyLists.push_back(edit self, edit blocks: [Block], task: u32, r
 }
 
 // Adds a task in front of its equals.
-pub inline fn ReadyLists.push_front(edit self, edit blocks: [Block], task: u32, rank: Rank) {
+internal inline fn ReadyLists.push_front(edit self, edit blocks: [Block], task: u32, rank: Rank) {
   proved require @can_add(blocks, task, rank)
   claim @changes_only(task, old self, old blocks, blocks) and @rank_of(blocks, task) == rank
 
@@ -51,7 +51,7 @@ pub inline fn ReadyLists.push_front(edit self, edit blocks: [Block], task: u32, 
 }
 
 // Removes the running task.
-pub inline fn ReadyLists.pop(edit self, edit blocks: [Block]) {
+internal inline fn ReadyLists.pop(edit self, edit blocks: [Block]) {
   proved require @is_valid(blocks) and @running != @idle_task
   claim @changes_only(old @running, old self, old blocks, blocks)
   claim @rank_of(blocks, old @running) == not_ready and blocks[old @running].seat.home == :nowhere
@@ -61,7 +61,7 @@ pub inline fn ReadyLists.pop(edit self, edit blocks: [Block]) {
   @unlink(edit blocks, @running, @running_rank)
 }
 
-pub inline fn ReadyLists.remove(edit self, edit blocks: [Block], task: u32, rank: Rank) {
+internal inline fn ReadyLists.remove(edit self, edit blocks: [Block], task: u32, rank: Rank) {
   proved require @is_valid(blocks) and task < @idle_task and @rank_of(blocks, task) == rank
   claim @changes_only(task, old self, old blocks, blocks)
   claim @rank_of(blocks, task) == not_ready and blocks[task].seat.home == :nowhere
@@ -104,10 +104,10 @@ inline fn ReadyLists.unlink(edit self, edit blocks: [Block], task: u32, rank: u3
   if Rank.of(rank) is some(member) { @occupied.remove_if(is_emptied, member) }
 }
 
-pub const not_ready = -1
+internal const not_ready = -1
 
 // The rank that a task is ready at.
-pub spec fn ReadyLists.rank_of(self, blocks: [Block], task: Int) -> Int {
+internal spec fn ReadyLists.rank_of(self, blocks: [Block], task: Int) -> Int {
   require 0 <= task < blocks.size
 
   if task == @running { return @running_rank }
@@ -115,7 +115,7 @@ pub spec fn ReadyLists.rank_of(self, blocks: [Block], task: Int) -> Int {
 }
 
 // No task that's in a list outranks the running one.
-pub spec fn ReadyLists.is_valid(self, blocks: [Block]) -> Bool {
+internal spec fn ReadyLists.is_valid(self, blocks: [Block]) -> Bool {
   opaque
 
   claim if result {
@@ -155,7 +155,7 @@ spec fn ReadyLists.are_lines_right(self, blocks: [Block]) -> Bool {
     }
 }
 
-pub spec fn ReadyLists.can_add(self, blocks: [Block], task: u32, rank: Rank) -> Bool {
+internal spec fn ReadyLists.can_add(self, blocks: [Block], task: u32, rank: Rank) -> Bool {
   @is_valid(blocks)
     and task < @idle_task
     and task != @running
@@ -164,7 +164,7 @@ pub spec fn ReadyLists.can_add(self, blocks: [Block], task: u32, rank: Rank) -> 
 }
 
 // The lists are still valid, no other task has joined or left them, and no timer has been touched.
-pub spec fn ReadyLists.changes_only(
+internal spec fn ReadyLists.changes_only(
   self,
   task: Int,
   was: ReadyLists,
@@ -185,7 +185,7 @@ pub spec fn ReadyLists.changes_only(
 }
 
 // The lists only depend on the blocks that are in them.
-pub proof fn lists_stay_valid(ready: ReadyLists, before: [Block], after: [Block]) {
+internal proof fn lists_stay_valid(ready: ReadyLists, before: [Block], after: [Block]) {
   about ready.is_valid(before), ready.is_valid(after)
 
   require ready.is_valid(before) and are_linked(after) and after.size == before.size

@@ -1,23 +1,23 @@
 // A first-in, first-out queue in a fixed number of slots.
 
 // The items are in the `size` slots that begin at `head`, wrapping around at the end.
-pub type Ring<T: Owned> { slots: List<T?>, head: Size, pub readonly size: Size }
+internal type Ring<T: Owned> { slots: List<T?>, head: Size, internal readonly size: Size }
   claim @size <= @slots.size and (@head < @slots.size or @head == 0)
   claim every index, slot in @slots {
     (slot is not none) == (@head <= index < @head + @size or index < @head + @size - @slots.size)
   }
 
-pub fn Ring.new(capacity: Size) -> Ring<T> {
+internal fn Ring.new(capacity: Size) -> Ring<T> {
   claim result.size == 0 and result.capacity() == capacity
 
   Ring { slots: List.filled_by(capacity, _ => none), head: 0, size: 0 }
 }
 
-pub fn Ring.capacity(self) -> Size { @slots.size }
+internal fn Ring.capacity(self) -> Size { @slots.size }
 
-pub fn Ring.is_full(self) -> Bool { @size == @slots.size }
+internal fn Ring.is_full(self) -> Bool { @size == @slots.size }
 
-pub fn Ring.push(edit self, take item: T) {
+internal fn Ring.push(edit self, take item: T) {
   require @size < @capacity()
   claim @size == old @size + 1 and @capacity() == old @capacity()
   claim identical(@item(old @size), some(old item))
@@ -28,7 +28,7 @@ pub fn Ring.push(edit self, take item: T) {
   @size += 1
 }
 
-pub fn Ring.pop(edit self) -> T? {
+internal fn Ring.pop(edit self) -> T? {
   claim (result is none) == (old @size == 0)
   claim identical(result, (old self).item(0))
   claim @size == max(old @size - 1, 0) and @capacity() == old @capacity()
@@ -47,12 +47,12 @@ fn slot_at(head: Size, position: Size, capacity: Size) -> Int {
 }
 
 // The item that has this many ahead of it.
-pub spec fn Ring.item(self, position: Int) -> T? {
+internal spec fn Ring.item(self, position: Int) -> T? {
   if 0 <= position < @size { @slots[(@head + position) % @slots.size] } else { none }
 }
 
 // All the items, oldest first. None of them is none.
-pub spec fn Ring.items(self) -> [T?] {
+internal spec fn Ring.items(self) -> [T?] {
   opaque
 
   claim result.size == @size
