@@ -7,7 +7,7 @@ pub module
 
 part scheduler/ids, scheduler/locks, scheduler/deadlocks, scheduler/mailboxes, scheduler/rules
 
-import ./kernel { Kernel }
+import ./kernel { Kernel, inherits_from_all, inherits_from_one }
 import ./processor { deadline_for, no_deadline }
 import ./names { Names }
 import ./blocks { nobody }

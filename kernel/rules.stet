@@ -272,3 +272,51 @@ spec fn Kernel.only_reowned(self, before: Kernel, lock: Int) -> Bool {
   @keeps_all_but(before, nobody, lock)
     and every other in 0..@lock_count() { @locks[other].is_donor == before.locks[other].is_donor }
 }
+
+internal proof fn inherits_from_all(kernel: Kernel, waiter: Int, task: Int) {
+  require kernel.is_valid() and kernel.inheritance
+  require 0 <= waiter < kernel.task_count() and kernel.leads_to(waiter, task)
+  decreases kernel.depth(waiter)
+  claim 0 <= task < kernel.task_count()
+    and kernel.rank(task) <= kernel.rank(waiter) <= kernel.own_rank(waiter)
+
+  unfold kernel.is_valid()
+  if waiter != task {
+    prove kernel.is_donation_right(kernel.awaited(waiter))
+    prove kernel.rank(kernel.blocker(waiter)) <= kernel.rank(waiter)
+    inherits_from_all(kernel, kernel.blocker(waiter), task)
+  }
+}
+
+internal proof fn inherits_from_one(kernel: Kernel, task: Int) {
+  require kernel.is_valid() and 0 <= task < kernel.task_count()
+  decreases kernel.depths.limit - kernel.depth(task)
+  claim any waiter in 0..kernel.task_count() {
+    kernel.leads_to(waiter, task) and kernel.rank(task) == kernel.own_rank(waiter)
+  }
+
+  claim kernel.inheritance or kernel.rank(task) == kernel.own_rank(task)
+
+  unfold kernel.is_valid()
+  prove kernel.leads_to(task, task)
+  if kernel.rank(task) != kernel.own_rank(task) {
+    lock = kernel.donations.front(task)
+    prove kernel.is_donation_right(lock) and kernel.locks[lock].is_donor
+    nearest = kernel.waits.front(lock)
+    prove kernel.blocker(nearest) == task and kernel.rank(nearest) == kernel.rank(task)
+    inherits_from_one(kernel, nearest)
+    prove every waiter in 0..kernel.task_count() {
+      if kernel.leads_to(waiter, nearest) { kernel.leads_to(waiter, task) }
+    } by {
+      leads_on(kernel, waiter, nearest)
+    }
+  }
+}
+
+internal proof fn leads_on(kernel: Kernel, from: Int, to: Int) {
+  require kernel.is_valid() and kernel.leads_to(from, to) and kernel.blocker(to) != nobody
+  decreases kernel.depth(from)
+  claim kernel.leads_to(from, kernel.blocker(to))
+
+  if from != to { leads_on(kernel, kernel.blocker(from), to) }
+}

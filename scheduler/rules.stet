@@ -1,6 +1,73 @@
 // The scheduler's rules, in the words that its claims use. None of this is compiled.
 part of punctual
 
+// The task that runs is always a most urgent ready one. `take_turn` requires that it has the turn.
+pub proof fn a_most_urgent_task_runs<Task: Owned, Message: Owned>(
+  scheduler: Scheduler<Task, Message>,
+  task: TaskId,
+) {
+  require scheduler.has(task)
+  claim if scheduler.running() is some(running) { scheduler.status(running) == :ready }
+  claim if scheduler.status(task) == :ready {
+    scheduler.running() is some(running) and scheduler.priority(running) >= scheduler.priority(task)
+  }
+}
+
+// A task's priority is the highest of its own and those of all the tasks that wait on it.
+pub proof fn priorities_match_a_recalculation<Task: Owned, Message: Owned>(
+  scheduler: Scheduler<Task, Message>,
+  task: TaskId,
+) {
+  require scheduler.has(task)
+
+  kernel = scheduler.kernel
+  claim every other in 0..scheduler.task_count() {
+    if kernel.inheritance and kernel.leads_to(other, task.index) {
+      scheduler.priority(task) >= scheduler.own_priority(other)
+    }
+  } by {
+    inherits_from_all(kernel, other, task.index)
+  }
+
+  claim any other in 0..scheduler.task_count() {
+    kernel.leads_to(other, task.index) and scheduler.priority(task) == scheduler.own_priority(other)
+  }
+
+  claim kernel.inheritance or scheduler.priority(task) == scheduler.own_priority(task.index)
+
+  inherits_from_one(kernel, task.index)
+}
+
+// `leads_to` follows just the chains that `status` and `owner` show, and none of them is a cycle.
+pub proof fn tasks_never_wait_in_a_cycle<Task: Owned, Message: Owned>(
+  scheduler: Scheduler<Task, Message>,
+  task: TaskId,
+  other: TaskId,
+) {
+  require scheduler.has(task) and scheduler.has(other)
+
+  kernel = scheduler.kernel
+  claim if scheduler.status(task) is :locking(lock) {
+    scheduler.owner(lock) is some(owner)
+      and not kernel.leads_to(owner.index, task.index)
+      and kernel.leads_to(task.index, other.index)
+        == (task == other or kernel.leads_to(owner.index, other.index))
+  } else {
+    kernel.leads_to(task.index, other.index) == (task == other)
+  }
+}
+
+// A task that has a deadline is only ever waiting before it. `keeps_deadlines` says what that is.
+pub proof fn no_wait_outlasts_its_timeout<Task: Owned, Message: Owned>(
+  scheduler: Scheduler<Task, Message>,
+  task: TaskId,
+) {
+  require scheduler.has(task)
+
+  deadline = scheduler.kernel.processor.deadline(task.index)
+  claim deadline == no_deadline or scheduler.now < deadline
+}
+
 // No lock has two owners. A task is only told `:locked` if it now owns the lock that it asked for,
 // and it stays the owner until it unlocks. `Scheduler.act` claims this of every action.
 spec fn Scheduler.keeps_locks_exclusive(
@@ -200,6 +267,8 @@ spec fn Scheduler.has_setup_of(self, before: Scheduler<Task, Message>) -> Bool {
       mailbox.capacity() == before.mailboxes[index].capacity()
     }
 }
+
+spec fn Scheduler.has(self, task: TaskId) -> Bool { @names.tasks.has(task.index, task.seal) }
 
 spec fn Scheduler.task_count(self) -> Int { @contexts.size }
 
