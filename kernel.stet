@@ -4,6 +4,7 @@
 part kernel/ownership, kernel/inheritance, kernel/rules
 
 import ./blocks { Activity, Block, nobody }
+import ./counts { counted }
 import ./pairing { Forest, no_queue }
 import ./rank_set { Rank, rank_count }
 import ./processor { Processor, Ticks, Timeout, deadline_for, no_deadline }
@@ -13,7 +14,7 @@ internal type Kernel {
   internal readonly inheritance: Bool,
   heirs: List<Heir>,
   locks: List<Lock>,
-  grant_count: Int = 0,
+  grant_count: Size = 0,
   // Tasks by rank, in the queues of the things that they're waiting for.
   waits: Forest,
   // Locks by the rank that they pass on, in a queue for each owner.

@@ -8,6 +8,10 @@ import ./blocks { nobody }
 
 internal type Names { text: Text, entries: List<Entry> }
   claim @entries.size < nobody
+  claim every entry in @entries {
+    entry.end <= @text.size and @text.bytes.is_boundary(entry.end)
+  }
+  claim every index in 1..@entries.size { @entries[index - 1].end <= @entries[index].end }
 
 type Entry { end: Size, seal: u32 }
 
@@ -24,14 +28,18 @@ internal fn Names.push(edit self, name: Str) -> u32 {
   claim result == old @count() and @count() == result + 1
 
   index = u32(@entries.size)
-  if index + 1 == nobody { panic("there are too many names to number") }
+  if index + 1 == nobody { too_many_names() }
   earlier = @entries.last()?.seal else 0
   @text.add(name)
   @entries.push(Entry { end: @text.size, seal: (earlier *% 0x0100_0193) ^ fnv.hash_32(name) })
   index
 }
 
+internal fn too_many_names() -> never { panic("there are too many names to number") }
+
 internal fn Names.at(self, index: Size) -> Str {
+  proved require index < @count()
+
   start = if index == 0 { 0 } else { @entries[index - 1].end }
   @text[start..@entries[index].end]
 }

@@ -1,6 +1,10 @@
 // This file is only here for its proofs. A claim about generic code is proved for the types and the
 // closures that it's given, so these functions give the scheduler some.
-import ./punctual { Action, MailboxId, Outcome, Scheduler, Ticks, Turn }
+import ./counts { count_is_full }
+import ./punctual {
+  Action, LockId, MailboxId, Outcome, Priority, Scheduler, Setup, TaskId, Ticks, Turn, refuse_id,
+}
+import ./names { too_many_names }
 
 // The actions are arbitrary, so this covers whatever a task could ask for.
 pub fn run_without_allocating(
@@ -39,4 +43,63 @@ fn relay(inbox: MailboxId, onward: MailboxId, take turn: Turn<Text>) -> Action<T
     :received(text) | :unsent(text) => :send(onward, text, :forever)
     else => :receive(inbox, :forever)
   }
+}
+
+// With a stranger's id and a full count left aside, nothing that tasks ask for can cause a panic.
+pub fn run_without_panicking(
+  edit scheduler: Scheduler<Outcome<Int>, Int>,
+  until: Ticks,
+  actions: [Action<Int>],
+) {
+  require until >= scheduler.now
+  claim never panics except [refuse_id, count_is_full]
+
+  _ = scheduler.run(until, (edit told, take turn) => replay(actions, edit told, turn))
+}
+
+// `run` may go on for ever if the tasks never work or wait, but no turn or post does.
+pub fn step_without_hanging(
+  edit scheduler: Scheduler<Outcome<Int>, Int>,
+  until: Ticks,
+  actions: [Action<Int>],
+  mailbox: MailboxId,
+  message: Int,
+) {
+  require until >= scheduler.now
+  claim never panics except [refuse_id, count_is_full]
+  claim terminates
+
+  _ = scheduler.step(until, (edit told, take turn) => replay(actions, edit told, turn))
+  scheduler.post(mailbox, message)
+}
+
+pub fn start_without_panicking(
+  take setup: Setup<Int, Int>,
+  priority: Priority,
+  capacity: Size,
+  inheritance: Bool,
+) -> Scheduler<Int, Int> {
+  claim never panics except [too_many_names]
+  claim terminates
+
+  _ = setup.add_task("task", priority, 0)
+  _ = setup.add_lock("lock")
+  _ = setup.add_mailbox("mailbox", capacity)
+  setup.start(inheritance)
+}
+
+pub fn look_without_panicking(
+  scheduler: Scheduler<Int, Int>,
+  task: TaskId,
+  lock: LockId,
+  mailbox: MailboxId,
+) {
+  claim never panics except [refuse_id]
+  claim terminates
+
+  _ = (scheduler.running(), scheduler.status(task), scheduler.priority(task), scheduler.state(task))
+  _ = (scheduler.owner(lock), scheduler.message_count(mailbox))
+  _ = (scheduler.deadlock_count(), scheduler.last_deadlock())
+  _ = (scheduler.name(task), scheduler.lock_name(lock), scheduler.mailbox_name(mailbox))
+  _ = scheduler.report()
 }

@@ -7,6 +7,7 @@ pub module
 
 part scheduler/ids, scheduler/locks, scheduler/deadlocks, scheduler/mailboxes, scheduler/rules
 
+import ./counts { counted }
 import ./kernel { Kernel, inherits_from_all, inherits_from_one }
 import ./processor { deadline_for, no_deadline }
 import ./names { Names }
@@ -144,10 +145,10 @@ fn highest_first(priorities: [u16]) -> List<u16> {
 }
 
 fn rank_in(ranked: [u16], priority: u16) -> Rank {
-  claim if is_ranking(ranked) and ranked.has(priority) {
-    result < ranked.size and ranked[result] == priority
-  }
+  proved require is_ranking(ranked) and ranked.has(priority)
+  claim result < ranked.size and ranked[result] == priority
 
+  proof ranking_fits(ranked)
   Rank(ranked.partition_point(other => other > priority))
 }
 

@@ -1,5 +1,6 @@
 // Heap-ordered trees in one fixed set of nodes, which pairing.stet makes its queues from.
 import ./blocks { nobody }
+import ./counts { counted }
 import ./rank_set { Rank }
 
 // A node's children are a list that's linked both ways. The first child's `previous` is its parent.
@@ -25,8 +26,8 @@ spec data Place {
 
 spec data Count { value: Int }
 
-internal type Trees { nodes: List<Node>, arrivals: Int, links: ProofOnly<Count> }
-  claim @nodes.size <= nobody
+internal type Trees { nodes: List<Node>, arrivals: Size, links: ProofOnly<Count> }
+  claim @nodes.size <= nobody and @links.value >= 0
   claim are_sound(@nodes, @links.value)
 
 internal fn Trees.new(count: u32) -> Trees {
@@ -49,7 +50,7 @@ internal inline fn Trees.note_arrival(edit self, item: u32) {
   claim every other in 0..@size() { @role(other) == (old self).role(other) }
 
   @nodes[item].arrival = @arrivals
-  @arrivals += 1
+  @arrivals = counted(@arrivals)
 }
 
 // Makes a tree of one item.
@@ -85,6 +86,7 @@ internal inline fn Trees.merge(edit self, a: u32, b: u32) -> u32 {
   proved require @are_two_roots(a, b)
   claim @keeps_all_but(old self, nobody)
   claim result == a or result == b
+  claim @keeps_heights_but(old self, a, b)
   claim every item in 0..@size() {
     @role(item)
       == if item != result and (item == a or item == b) {
@@ -109,6 +111,8 @@ internal inline fn Trees.adopt(edit self, parent: u32, child: u32) {
   claim every item in 0..@size() {
     @role(item) == if item == child { Role.linked } else { (old self).role(item) }
   }
+
+  claim @keeps_heights_but(old self, child, child)
 
   sibling = @nodes[parent].child
   @nodes[child].previous = parent
@@ -189,7 +193,7 @@ inline fn Trees.orphan(edit self, root: u32) -> u32 {
 inline fn Trees.split(edit self, head: u32) -> u32 {
   proved require head < @size() and @role(head) == :head
   claim @keeps_all_but(old self, nobody)
-  claim result == (old self).nodes[head].next
+  claim result == (old self).nodes[head].next and 0 <= @height(result) < (old self).height(head)
   claim result == nobody
     or (result < @size() and (old self).role(result) == :linked and @queue(result) == @queue(head))
   claim every item in 0..@size() {
@@ -228,6 +232,8 @@ inline fn Trees.prepend(edit self, root: u32, head: u32) {
         (old self).role(item)
       }
   }
+
+  claim @keeps_heights_but(old self, root, root)
 
   @nodes[root].next = head
   @nodes[root].place =
@@ -272,6 +278,8 @@ fn Trees.merge_siblings(edit self, first: u32) -> u32 {
         }
     }
 
+    decreases @height(rest)
+
     var pair = rest
     partner = @split(pair)
     rest = nobody
@@ -302,6 +310,8 @@ fn Trees.merge_siblings(edit self, first: u32) -> u32 {
           (old self).role(item)
         }
     }
+
+    decreases @height(pairs)
 
     pair = pairs
     pairs = @split(pair)
@@ -371,6 +381,17 @@ internal spec fn Trees.are_two_roots(self, a: u32, b: u32) -> Bool {
     and @queue(a) == @queue(b)
 }
 
+// It falls along a list of siblings, and is 0 past the end.
+spec fn Trees.height(self, item: Int) -> Int {
+  if 0 <= item < @nodes.size { @nodes[item].place.linked_at + 1 } else { 0 }
+}
+
+spec fn Trees.keeps_heights_but(self, before: Trees, a: u32, b: u32) -> Bool {
+  every item in 0..@size() {
+    item == a or item == b or @height(item) == before.height(item)
+  }
+}
+
 spec fn Trees.is_below(self, head: u32, item: u32) -> Bool {
   head < @size()
     and item < @size()
@@ -411,7 +432,7 @@ spec fn next_is_sound(nodes: [Node], item: Int, links: Int) -> Bool {
   node = nodes[item]
   if node.place.role is :head | :linked {
     0 <= node.place.floor <= node.key
-      and node.place.linked_at < links
+      and 0 <= node.place.linked_at < links
       and (node.next == nobody
         or (node.next != node.child and follows(nodes, item, node.next, node.place.floor)))
   } else {

@@ -152,10 +152,14 @@ fn Wheel.move_down(edit self, edit blocks: [Block], now: u64) {
       }
     }
 
+    decreases timers_in(blocks, slot)
+
+    spec before = blocks
     task = @slots[slot].first
     deadline = blocks[task].ticks
     _ = @stop(edit blocks, task, slot)
     @place(edit blocks, task, deadline)
+    proof recount_slot(before, blocks, slot, task)
   }
 }
 
@@ -348,4 +352,22 @@ proof fn is_first_in_word(wheel: Wheel, blocks: [Block], word: Int) {
   unfold wheel.is_valid(blocks)
   prove slot / 64 == word and slot % 64 == lowest_bit(wheel.occupied[word])
   prove first != nobody
+}
+
+spec fn timers_in(blocks: [Block], slot: Int) -> Int {
+  blocks.count(block => is_timer_in(block, slot))
+}
+
+spec fn is_timer_in(block: Block, slot: Int) -> Bool {
+  block.has_timer and block.timer_slot == slot
+}
+
+proof fn recount_slot(before: [Block], after: [Block], slot: Int, task: Int) {
+  require after.size == before.size and 0 <= task < after.size
+  require every other in 0..after.size {
+    other == task or is_timer_in(after[other], slot) == is_timer_in(before[other], slot)
+  }
+
+  claim timers_in(after, slot) - Int(is_timer_in(after[task], slot))
+    == timers_in(before, slot) - Int(is_timer_in(before[task], slot))
 }

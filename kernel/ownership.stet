@@ -133,7 +133,7 @@ inline fn Kernel.grant(edit self, lock: u32, task: u32) {
 
   @locks[lock].owner = task
   @locks[lock].grant_number = @grant_count
-  @grant_count += 1
+  @grant_count = counted(@grant_count)
   @heirs[task].held_count += 1
 }
 

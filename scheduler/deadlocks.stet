@@ -61,23 +61,66 @@ fn DeadlockLog.record(edit self, kernel: Kernel, names: Directory, refused: u32,
   proved require @fits(kernel) and names.fits(kernel) and kernel.can_act(refused)
   proved require kernel.owner_of(wanted) != nobody
     and kernel.leads_to(kernel.owner_of(wanted), refused)
-  claim @fits(kernel)
+  claim @fits(kernel) and @count == old @count + 1 and @at == kernel.processor.now
 
-  @count += 1
+  // The record is the cycle that the request would have closed.
+  claim @size > 0 and @waits[0].task.index == refused and @waits[0].lock.index == wanted
+  claim is_chain(kernel, @waits[..@size])
+    and kernel.owner_of(@waits[@size - 1].lock.index) == refused
+
+  @count = counted(@count)
   @at = kernel.processor.now
   @size = 0
   var task = refused, lock = wanted
+  spec var locks: List<u32> = [wanted]
   loop {
-    invariant @fits(kernel)
-      and task < kernel.task_count()
-      and kernel.owner_of(lock) != nobody
-      and @size <= @waits.size
+    invariant @fits(kernel) and task < kernel.task_count()
+    invariant kernel.leads_to(kernel.owner_of(lock), refused)
+    invariant locks.size == @size + 1 and locks[@size] == lock and are_ever_less_deep(kernel, locks)
+    invariant @size <= @waits.size and is_chain(kernel, @waits[..@size])
+    invariant if @size == 0 {
+      task == refused and lock == wanted
+    } else {
+      @waits[0].task.index == refused
+        and @waits[0].lock.index == wanted
+        and kernel.owner_of(@waits[@size - 1].lock.index) == task
+        and kernel.waits_for(task, :locking, lock)
+    }
 
+    decreases kernel.depth(kernel.owner_of(lock))
+
+    proof chain_fits(kernel, locks)
     @waits[@size] = Wait { task: names.task_id(task), lock: names.lock_id(lock) }
     @size += 1
     task = kernel.owner(lock)
     lock = kernel.awaited_lock(task) else return
+    spec locks = locks + [lock]
   }
+}
+
+// Each task but the first owns the lock before its own, and is waiting for its own.
+spec fn is_chain(kernel: Kernel, waits: [Wait]) -> Bool {
+  every at in 1..waits.size {
+    kernel.owner_of(waits[at - 1].lock.index) == waits[at].task.index
+      and kernel.waits_for(waits[at].task.index, :locking, waits[at].lock.index)
+  }
+}
+
+spec fn are_ever_less_deep(kernel: Kernel, locks: [u32]) -> Bool {
+  every later in 0..locks.size {
+    kernel.owner_of(locks[later]) != nobody and every earlier in 0..later {
+      kernel.depth(kernel.owner_of(locks[earlier])) > kernel.depth(kernel.owner_of(locks[later]))
+    }
+  }
+}
+
+// No lock or owner comes twice in a chain, so the log has room for it.
+proof fn chain_fits(kernel: Kernel, locks: [u32]) {
+  require kernel.is_valid() and are_ever_less_deep(kernel, locks)
+  claim locks.size <= kernel.lock_count() and locks.size <= kernel.task_count()
+
+  pigeonhole_in_range(locks, lock => Int(lock), 0, kernel.lock_count())
+  pigeonhole_in_range(locks, lock => Int(kernel.owner_of(lock)), 0, kernel.task_count())
 }
 
 spec fn DeadlockLog.fits(self, kernel: Kernel) -> Bool {

@@ -35,9 +35,11 @@ inline fn Directory.mailbox(self, id: MailboxId) -> u32 {
 }
 
 inline fn checked_index(names: Names, index: u32, seal: u32) -> u32 {
-  if not names.has(index, seal) { panic("this id is from another scheduler") }
+  if not names.has(index, seal) { refuse_id() }
   index
 }
+
+internal fn refuse_id() -> never { panic("this id is from another scheduler") }
 
 spec fn Directory.fits(self, kernel: Kernel) -> Bool {
   @tasks.count() == kernel.task_count()
