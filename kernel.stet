@@ -62,11 +62,12 @@ internal inline fn Kernel.advance_to_next_turn(edit self, until: Ticks) -> u32? 
   loop {
     invariant @is_sound_but(nobody) and old @processor.now <= @processor.now <= until
     invariant @only_timed_out(old self)
-    decreases @processor.waiting_count()
+    decreases (@processor.waiting_count(), @processor.time_after_next_check())
 
     match @processor.next_event(until) {
       :turn(task) => return task
       :timeout(task, activity) => if activity != :sleeping { @stop_waiting(task, activity) }
+      :nothing => {}
       :limit => return none
     }
   }

@@ -13,6 +13,7 @@ pub type Timeout = forever | after(Ticks)
 internal type Event =
   | turn(u32)               // The running task has no work left.
   | timeout(u32, Activity)  // This task's time for this activity ran out, so it's ready again.
+  | nothing                 // The timers were checked, and none was due.
   | limit                   // The clock got to `until` first.
 
 internal type Processor {
@@ -89,45 +90,44 @@ internal inline fn Processor.next_event(edit self, until: Ticks) -> Event {
     :turn(task) =>
       task == @current() and task != nobody and @is_settled() and @keeps_all_but(old self, nobody)
     :limit => @now == until and @is_settled() and @keeps_all_but(old self, nobody)
+    :nothing => @keeps_all_but(old self, nobody)
+      and @waiting_count() == (old self).waiting_count()
+      and 0 <= @time_after_next_check() < (old self).time_after_next_check()
     :timeout(task, activity) => @has_woken(old self, task)
       and (old self).deadline(task) == @now
       and activity == (old @blocks)[task].activity
       and @waiting_count() < (old self).waiting_count()
   }
 
-  loop {
-    invariant old @now <= @now <= until and @keeps_all_but(old self, nobody)
-    decreases u64.max_value() - @timers.next_check
-
-    task = @ready.running
-    edit block = @blocks[task]
-    work_ends = u64(@now) + block.ticks
-    stop = min(@timers.next_check, u64(until) + 1)
-    if work_ends < stop {
-      block.ticks = 0
-      @now = Int(work_ends)
-      proof recount(old @blocks, @blocks, task)
-      return :turn(task)
-    }
-
-    if stop > u64(until) {
-      block.ticks = work_ends - u64(until)
-      @now = until
-      proof recount(old @blocks, @blocks, task)
-      return :limit
-    }
-
-    block.ticks = work_ends - stop
-    @now = Int(stop)
-    if @timers.check(edit @blocks) is some(due) {
-      activity = replace(edit @blocks[due].activity, :ready)
-      @ready.push_back(edit @blocks, due, @blocks[due].rank)
-      proof recount(old @blocks, @blocks, due)
-      return :timeout(due, activity)
-    }
-
+  task = @ready.running
+  edit block = @blocks[task]
+  work_ends = u64(@now) + block.ticks
+  stop = min(@timers.next_check, u64(until) + 1)
+  if work_ends < stop {
+    block.ticks = 0
+    @now = Int(work_ends)
     proof recount(old @blocks, @blocks, task)
+    return :turn(task)
   }
+
+  if stop > u64(until) {
+    block.ticks = work_ends - u64(until)
+    @now = until
+    proof recount(old @blocks, @blocks, task)
+    return :limit
+  }
+
+  block.ticks = work_ends - stop
+  @now = Int(stop)
+  if @timers.check(edit @blocks) is some(due) {
+    activity = replace(edit @blocks[due].activity, :ready)
+    @ready.push_back(edit @blocks, due, @blocks[due].rank)
+    proof recount(old @blocks, @blocks, due)
+    return :timeout(due, activity)
+  }
+
+  proof recount(old @blocks, @blocks, task)
+  :nothing
 }
 
 // Gives the running task some work. If that ends by `until` and before anything could preempt it,
@@ -268,6 +268,10 @@ internal spec fn deadline_for(timeout: Timeout, now: Int) -> Int {
 
 internal spec fn Processor.waiting_count(self) -> Int {
   @blocks.count(block => block.activity != :ready)
+}
+
+internal spec fn Processor.time_after_next_check(self) -> Int {
+  u64.max_value() - @timers.next_check
 }
 
 internal spec fn Processor.keeps_all_but(self, before: Processor, task: Int) -> Bool {

@@ -66,8 +66,12 @@ pub type Progress =
   | stuck     // The tasks that are left are all waiting, with no timeout. Only `post` can help.
   | finished  // Every task has finished.
 
-// What a task is resumed with.
-type Context<Task: Owned, Message: Owned> { state: Task, outcome: Outcome<Message> = :started }
+// What a task is resumed with. Its id's seal is here too, to save looking that up on every turn.
+type Context<Task: Owned, Message: Owned> {
+  seal: u32,
+  state: Task,
+  outcome: Outcome<Message> = :started,
+}
 
 // Collects what a scheduler will need. `Task` is your own type for what a task remembers between
 // its turns, and `Message` is your own type for what mailboxes carry.
@@ -95,10 +99,11 @@ pub fn Setup.new() -> Setup<Task, Message> {
 pub fn Setup.add_task(edit self, take name: Text, priority: Priority, take state: Task) -> TaskId {
   claim result.index == old @priorities.size and @priorities == old @priorities + [u16(priority)]
 
-  @contexts.push(Context { state })
-  @priorities.push(u16(priority))
   index = @names.tasks.push(name)
-  @names.task_id(index)
+  id = @names.task_id(index)
+  @contexts.push(Context { seal: id.seal, state })
+  @priorities.push(u16(priority))
+  id
 }
 
 // Sets aside all the memory that the scheduler will use. Turn off `inheritance` to see what goes
@@ -280,7 +285,8 @@ inline fn Scheduler.take_turn<Task: Owned, Message: Owned, E>(
 
   edit context = @contexts[task]
   outcome = replace(edit context.outcome, :failed)
-  action = resume(edit context.state, Turn { task: @names.task_id(task), now: @now, outcome })
+  id = TaskId { index: task, seal: context.seal }
+  action = resume(edit context.state, Turn { task: id, now: @now, outcome })
   @act(task, action, until)
 }
 
