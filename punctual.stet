@@ -11,7 +11,7 @@ import ./counts { counted }
 import ./kernel { Kernel, inherits_from_all, inherits_from_one }
 import ./processor { deadline_for, no_deadline }
 import ./names { Names }
-import ./blocks { nobody }
+import ./blocks { Activity, nobody }
 import ./rank_set { Rank, rank_count }
 import ./ring { Ring }
 
@@ -299,6 +299,7 @@ inline fn Scheduler.act(edit self, task: u32, take action: Action<Message>, unti
   claim @keeps_locks_exclusive(old self, task, action)
   claim @keeps_messages_in_order(old self, task, action)
   claim if succeeds { @keeps_deadlines(old self, task, action) }
+  claim @waits_in_the_right_place(task, action)
 
   match take action {
     :work(ticks) => {
@@ -326,7 +327,7 @@ inline fn Scheduler.act(edit self, task: u32, take action: Action<Message>, unti
 inline fn Scheduler.sleep(edit self, task: u32, ticks: Ticks) {
   proved require @kernel.can_act(task)
   claim @only_affects(old self, task, nobody, nobody, nobody) and @outcome(task) is :done
-  claim @waits_at_most(task, :after(ticks))
+  claim @waits_as_asked(task, :after(ticks)) and @is_ready_or_waits_for(task, :sleeping, nobody)
 
   @contexts[task].outcome = :done
   if ticks > 0 { @kernel.sleep(task, ticks) }
@@ -338,7 +339,9 @@ fn Scheduler.finish(edit self, task: u32) fails Misuse {
   claim if fails {
     identical(self, old self)
   } else {
-    @outcome(task) is :done and @waits_at_most(task, :forever)
+    @outcome(task) is :done
+      and @waits_as_asked(task, :forever)
+      and @kernel.activity(task) == :finished
   }
 
   claim @only_affects(old self, task, nobody, nobody, nobody)

@@ -33,9 +33,9 @@ inline fn Scheduler.lock(edit self, task: u32, lock: u32, timeout: Timeout) -> B
   spec owner = (old @kernel).owner_of(lock)
 
   proved require @kernel.can_act(task) and lock < @kernel.lock_count()
-  claim @only_affects(old self, task, nobody, lock, nobody) and @waits_at_most(task, timeout)
+  claim @only_affects(old self, task, nobody, lock, nobody) and @waits_as_asked(task, timeout)
   claim @kernel.owner_of(lock) == if owner == nobody { task } else { owner }
-  claim if result { @kernel.can_act(task) }
+  claim @is_ready_or_waits_for(task, :locking, lock) and if result { @kernel.can_act(task) }
   claim match @outcome(task) {
     :locked => owner == nobody
     :deadlock => owner != nobody and (old @kernel).leads_to(owner, task)

@@ -58,7 +58,8 @@ inline fn Scheduler.send(
   timeout: Timeout,
 ) {
   proved require @kernel.can_act(task) and index < @mailboxes.size
-  claim @has_sent(old self, task, index, message) and @waits_at_most(task, timeout)
+  claim @has_sent(old self, task, index, message) and @waits_as_asked(task, timeout)
+  claim @is_ready_or_waits_for(task, :sending, index)
 
   refused = @offer(index, message) else {
     @contexts[task].outcome = :sent
@@ -74,14 +75,16 @@ inline fn Scheduler.send(
 fn Scheduler.wait_for_room(edit self, task: u32, index: u32, timeout: Timeout) {
   proved require @kernel.can_act(task) and index < @mailboxes.size and timeout != :after(0)
   proved require @outcome(task) is :unsent(_) and @mailboxes[index].is_full()
-  claim @kernel.changes_only(old @kernel, task, nobody) and @waits_at_most(task, timeout)
+  claim @kernel.changes_only(old @kernel, task, nobody) and @waits_as_asked(task, timeout)
+  claim @kernel.waits_for(task, :sending, index)
 
   @kernel.wait_at_mailbox(task, :sending, index, timeout)
 }
 
 inline fn Scheduler.receive(edit self, task: u32, index: u32, timeout: Timeout) {
   proved require @kernel.can_act(task) and index < @mailboxes.size
-  claim @has_received(old self, task, index) and @waits_at_most(task, timeout)
+  claim @has_received(old self, task, index) and @waits_as_asked(task, timeout)
+  claim @is_ready_or_waits_for(task, :receiving, index)
 
   if @kernel.first_waiter(:sending, index) is some(sender) {
     @receive_and_admit(task, index, sender)

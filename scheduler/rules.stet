@@ -195,17 +195,42 @@ spec fn Scheduler.keeps_deadlines(
     :finish => :forever
   }
 
-  @waits_at_most(task, timeout) and every other in 0..@task_count() {
+  @waits_as_asked(task, timeout) and every other in 0..@task_count() {
     other == task
       or @kernel.has_same_wait(before.kernel, other)
       or (@kernel.activity(other) == :ready and @outcome(other) is :locked | :sent | :received(_))
   }
 }
 
-spec fn Scheduler.waits_at_most(self, task: u32, timeout: Timeout) -> Bool {
+// The task waits just if it has to, unless its timeout is 0, and then has that deadline.
+spec fn Scheduler.waits_as_asked(self, task: u32, timeout: Timeout) -> Bool {
+  if task >= @task_count() { return false }
+  is_answered = @outcome(task) is :locked | :deadlock | :sent | :received(_)
+  if is_answered or timeout == :after(0) {
+    @kernel.activity(task) == :ready
+  } else {
+    @kernel.activity(task) != :ready
+      and @kernel.processor.deadline(task) == deadline_for(timeout, @now)
+  }
+}
+
+// A task only waits for the lock or the mailbox that it named.
+spec fn Scheduler.waits_in_the_right_place(self, task: u32, action: Action<Message>) -> Bool {
+  require task < @task_count()
+
+  @kernel.activity(task) == :ready or match action {
+    :lock(lock, _) => @kernel.waits_for(task, :locking, lock.index)
+    :send(mailbox, _, _) => @kernel.waits_for(task, :sending, mailbox.index)
+    :receive(mailbox, _) => @kernel.waits_for(task, :receiving, mailbox.index)
+    :sleep(_) | :sleep_until(_) => @kernel.activity(task) == :sleeping
+    :finish => @kernel.activity(task) == :finished
+    :work(_) | :give_way | :unlock(_) => false
+  }
+}
+
+spec fn Scheduler.is_ready_or_waits_for(self, task: u32, activity: Activity, awaited: u32) -> Bool {
   task < @task_count()
-    and (@kernel.activity(task) == :ready
-      or @kernel.processor.deadline(task) == deadline_for(timeout, @now))
+    and (@kernel.activity(task) == :ready or @kernel.waits_for(task, activity, awaited))
 }
 
 spec fn Scheduler.is_misuse(self, task: u32, action: Action<Message>) -> Bool {

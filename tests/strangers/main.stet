@@ -35,7 +35,7 @@ fn main() {
     "lock" => take_action(edit scheduler, :lock(other.lock, :forever))
     "unlock" => take_action(edit scheduler, :unlock(other.lock))
     "send" => take_action(edit scheduler, :send(other.box, 1, :forever))
-    "receive" => take_action(edit scheduler, :receive(other.box, :forever))
+    "receive" => _ = scheduler.run(0, (edit _, take _) => :receive(other.box, :forever))
     else => panic("no such call")
   }
 
