@@ -3,6 +3,7 @@
 ## Open questions about the spec
 - **Should a cycle of lock waits be allowed when a timeout would break it?** It isn't. The request that would close the cycle is refused at once and reported, whatever its timeout.
 - **What does "never reordered" mean for a mailbox with several receivers?** Messages leave the mailbox in the order it accepted them, so each receiver sees its own in that order. A receiver can be preempted after it has taken a message, so a more urgent one may act on a later message first.
+- **Is an id from a twin scheduler a stranger's?** It isn't. A Setup has nothing unique to mark its ids with, short of a port that every user would have to grant. So an id is refused unless the names of its kind, up to its own, were the same.
 
 ## What must always hold
 1. The task that runs is always a most urgent ready one.

@@ -98,21 +98,34 @@ The second has harsher loads, where ten million turns among 300 tasks took 0.2 t
 `run` is compiled once for each place that calls it, so calling it from one place makes a program smaller, and usually a little faster.
 
 ## What's proved, and what's tested
-Proved:
+These are proved for any number of tasks, locks and mailboxes, whatever the tasks ask for, through `run`, `step` and `post`. scheduler/rules.stet states most of them.
+- A turn only goes to the running task, and that's always a most urgent ready one.
+- A task's priority is the highest of its own and those of all the tasks that wait on it, through any chain of locks. With inheritance off, it's always its own.
+- No lock has two owners. A task is only told `:locked` if it owns the lock that it asked for, and it stays the owner until it unlocks. A free lock is always granted, and a released one goes to a most urgent waiter.
+- No action or post loses, duplicates or reorders an accepted message, and nor does time passing. A message is accepted just if there's room or a receiver, and a sender whose message isn't accepted has it back.
+- Tasks never wait in a cycle of locks. A request is only told `:deadlock` if it would close one, and the record that's made of it is that cycle.
+- A sleep or a wait has the deadline that was asked for. It never outlasts that, and only ends sooner if the lock, the room or the message comes.
+- `run` ends at `until` unless it fails, and says truly whether the tasks are `:finished`, `:stuck` or `:ongoing`.
+- Nothing panics, apart from the checks listed below, and `step` and `post` always return if your function does (proved.stet).
 - `run`, `step` and `post` allocate nothing, apart from what your own function does. That's checked for Int and Text messages (proved.stet). `report()` does allocate its text.
-- The bitmap of ready priorities returns the first rank that was added and not removed. Ranking the priorities, and keeping the bitmap in step with the ready lists and the running task, are only tested.
-- A mailbox's buffer gives back just what was put in, in order. That's proved for Int and Text. Handing messages to and from waiting tasks is only tested.
+
+Where the proofs stop:
+- The kernel, which settles who runs, waits and owns, has no type parameters, so its proofs hold for every user. The layer that holds your states and messages is only proved for the types and functions that this project gives it. Its messages are Ints and Texts, among others, and the lack of panics is only proved for Ints.
+- They follow what a task is told as far as the place where that's kept for its next turn. The few lines of `take_turn` that pass it to your function, with the task's id and the time, are only tested.
+- `stet add` reports about 100 unproved guards and 9 loops that may not terminate, since it doesn't count claims. Those are the guards and loops that proved.stet covers, apart from `run`'s own two loops. They stay in your program as tests at run time. `must only panic explicitly` isn't used, since users' releases then fail on guards that rest on claims.
 
 Only tested:
-- The running task is always a most urgent ready one.
-- Priorities match a recalculation from scratch.
-- No lock has two owners. This is also checked at run time, each time a lock is granted.
-- Accepted messages are never lost, duplicated or reordered.
-- Tasks never wait in a cycle of locks, and no wait outlasts its timeout.
-- Sleeps and timeouts end at the right tick and in the right order, however far off they are.
+- How ties are settled: among ready tasks, among waiters, and among timers that end at the same tick.
+- That `:work` takes just as many ticks as it asked for, and that `:give_way` goes behind its equals.
+- That a mailbox has the capacity it was added with, what `name` and `report` say, and which lock a misuse names.
+- That `last_deadlock()` keeps its cycle until the next one.
+- The times under Speed, including that picking a task takes constant time.
 
-Random systems of tasks are compared, turn by turn, with a plain scheduler (tests/agreement.tests), and so is the start of the control system's run (tests/control.tests). Others, of up to 300 tasks, are watched for those rules directly (tests/harm.tests).
+Random systems of tasks are compared, turn by turn, with a plain scheduler (tests/agreement.tests), and so is the start of the control system's run (tests/control.tests). Others, of up to 300 tasks, are watched for the rules directly, through steps, runs and posts, with and without inheritance, and with waits of up to 2^47 ticks (tests/harm.tests).
 
-Checked at run time, with a panic: a priority or a number of ticks that's out of range, an `until` that has already passed, and an id from another scheduler (test/strangers.sh). An id carries a 32-bit hash of the names of its kind up to its own, so it does still work in a scheduler that was given the same names in the same order.
+Checked at run time, with a panic:
+- A priority or a number of ticks that's out of range, and an `until` that has already passed.
+- An id from another scheduler (test/strangers.sh). An id carries a 32-bit hash of the names of its kind up to its own, so it does still work in a scheduler that was given the same names in the same order.
+- More than about 4 billion tasks, locks or mailboxes, or more than 2^56 waits, grants or deadlocks.
 
 NOTES.md has the finer rules, such as how ties are settled.
