@@ -44,13 +44,7 @@ internal fn Processor.new(ranks: [Rank], ranks_in_use: Size) -> Processor {
   // The idle task starts with more work than the clock can count, so it never gets a turn.
   var blocks = List.filled(ranks.size + 1, Block { ticks: 1 << 63, rank: 0 })
   for task, rank in ranks {
-    invariant ready.is_valid(blocks)
-      and ready.idle_task == ranks.size
-      and ready.idle_rank == ranks_in_use
     invariant blocks[ranks.size].ticks == 1 << 63
-    invariant every block in blocks {
-      block.activity == :ready and not block.has_timer and block.seat.home is not :timer(_)
-    }
 
     invariant every done in 0..task {
       blocks[done].rank == ranks[done]
@@ -144,7 +138,6 @@ internal inline fn Processor.work(edit self, task: u32, ticks: Ticks, until: Tic
   }
 
   @blocks[task].ticks = u64(ticks)
-  proof recount(old @blocks, @blocks, task)
   false
 }
 
@@ -209,8 +202,6 @@ internal inline fn Processor.change_rank(edit self, task: u32, rank: Rank) {
     @ready.remove(edit @blocks, task, old_rank)
     @ready.push_front(edit @blocks, task, rank)
   }
-
-  proof recount(old @blocks, @blocks, task)
 }
 
 internal spec fn Processor.task_count(self) -> Int { @blocks.size - 1 }
@@ -348,7 +339,4 @@ internal proof fn counts_are_exact(processor: Processor) {
   tasks = processor.blocks[..processor.task_count()]
   claim (processor.unfinished == 0) == every block in tasks { block.activity == :finished }
   claim (processor.movable == 0) == every block in tasks { not can_move(block) }
-
-  unfold are_queued_right(processor.blocks, processor.ready, processor.timers, processor.now)
-  prove processor.blocks == tasks + [processor.blocks[processor.task_count()]]
 }

@@ -119,9 +119,6 @@ pub fn Setup.start(take self, inheritance: Bool = true) -> Scheduler<Task, Messa
   ranked = highest_first(@priorities)
   proof ranking_fits(ranked)
   ranks = @priorities.map(priority => rank_in(ranked, priority))
-  prove every task, priority in @priorities {
-    ranks[task] < ranked.size and ranked[ranks[task]] == priority
-  }
 
   Scheduler {
     kernel: Kernel.new(ranks, ranked.size, lock_count, @mailboxes.size, inheritance),
@@ -139,9 +136,7 @@ fn highest_first(priorities: [u16]) -> List<u16> {
   claim is_ranking(result) and every priority in priorities { result.has(priority) }
 
   var ranked = List<u16>()
-  for done, priority in priorities {
-    invariant is_ranking(ranked) and every earlier in priorities[..done] { ranked.has(earlier) }
-
+  for priority in priorities {
     rank = ranked.partition_point(other => other > priority)
     if ranked.get(rank) != priority { ranked.insert(rank, priority) }
   }
@@ -153,7 +148,6 @@ fn rank_in(ranked: [u16], priority: u16) -> Rank {
   proved require is_ranking(ranked) and ranked.has(priority)
   claim result < ranked.size and ranked[result] == priority
 
-  proof ranking_fits(ranked)
   Rank(ranked.partition_point(other => other > priority))
 }
 
@@ -200,9 +194,7 @@ pub simd fn Scheduler.run<Task: Owned, Message: Owned, E>(
     invariant @now <= until and @has_setup_of(old self)
 
     // Most actions leave the same task running, and then there's no need to look for the next one.
-    while @take_turn(task, until, resume) {
-      invariant @kernel.can_act(task) and @now <= until and @has_setup_of(old self)
-    }
+    while @take_turn(task, until, resume) {}
   }
 
   proof processor.counts_are_exact(@kernel.processor)

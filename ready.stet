@@ -197,7 +197,4 @@ internal proof fn lists_stay_valid(ready: ReadyLists, before: [Block], after: [B
   }
 
   claim ready.is_valid(after)
-
-  unfold ready.is_valid(before)
-  unfold ready.is_valid(after)
 }

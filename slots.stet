@@ -44,12 +44,7 @@ inline fn digit_for(base: u64, time: u64) -> Digit {
 
   zeros = ((time ^ base) | 1).leading_zeros()
   prove digits[zeros].shift == shift_of_bit(63 - zeros) by { cases zeros }
-  prove digits[zeros].mask
-      == if digits[zeros].shift == 0 { low_slots - 1 } else { digit_slots - 1 } by {
-    cases zeros
-  }
 
-  prove digits[zeros].first_slot == first_slot_of(digits[zeros].shift) by { cases zeros }
   prove shift_of_bit(63 - zeros) == shift_of(base, time) by bits
   digits[zeros]
 }
@@ -135,8 +130,6 @@ spec fn first_slot_of(shift: Int) -> Int {
 
 internal proof fn slots_are_in_order(base: u64, earlier: u64, later: u64) {
   claim if base <= earlier <= later { slot_of(base, earlier) <= slot_of(base, later) }
-
-  prove if base <= earlier <= later { plain_slot(base, earlier) <= plain_slot(base, later) } by bits
 }
 
 internal proof fn nothing_is_before_the_start(base: u64, time: u64, other: u64) {
@@ -147,7 +140,6 @@ internal proof fn nothing_is_before_the_start(base: u64, time: u64, other: u64) 
   }
 
   prove plain_slot(base, time) >= low_slots
-  prove plain_start(base, time) / low_slots > base / low_slots by bits
   prove if base <= other and plain_slot(base, time) <= plain_slot(base, other) {
     plain_start(base, time) <= other
   } by bits

@@ -341,7 +341,6 @@ internal proof fn root_comes_first(trees: Trees, root: u32, item: Int) {
     and trees.key_of(root) <= trees.key_of(item)
   claim item == root or trees.key_of(root) <= trees.nodes[item].place.floor
 
-  unfold are_sound(trees.nodes, trees.links.value)
   if trees.role(item) == :linked { root_comes_first(trees, root, trees.nodes[item].previous) }
 }
 

@@ -72,15 +72,8 @@ internal inline fn Wheel.check(edit self, edit blocks: [Block]) -> u32? {
 
   task = @slots[slot].first
   word = @stop(edit blocks, task, slot)
-  prove @is_valid(blocks)
   if word != 0 {
-    spec next = slot / 64 * 64 + lowest_bit(word)
-    prove every block in blocks {
-      if block.has_timer { slot / 64 <= block.timer_slot / 64 }
-    }
-
     proof is_first_in_word(self, blocks, slot / 64)
-    prove now - now % 64 + lowest_bit(word) == now - now % low_slots + next
     @next_check = now - now % 64 + u64(lowest_bit(word))
   } else {
     @summary = without_bit_if(true, @summary, slot / 64)
@@ -176,7 +169,6 @@ fn Wheel.search(edit self, blocks: [Block]) -> u64 {
     or any block in blocks { block.has_timer and block.ticks == result }
 
   while @summary != 0 {
-    invariant @is_valid(blocks)
     decreases @summary
 
     word = lowest_bit(@summary)
@@ -187,9 +179,6 @@ fn Wheel.search(edit self, blocks: [Block]) -> u64 {
 
     slot = word * 64 + lowest_bit(@occupied[word])
     proof is_in_bitmaps(self, blocks)
-    prove every block in blocks {
-      if block.has_timer { word <= block.timer_slot / 64 }
-    }
 
     proof is_first_in_word(self, blocks, word)
     if slot < low_slots { return @base - @base % low_slots + u64(slot) }
@@ -208,7 +197,6 @@ fn Wheel.search(edit self, blocks: [Block]) -> u64 {
       return deadline
     }
 
-    proof nothing_is_before_the_start(@base, deadline, deadline)
     prove every block in blocks {
       if block.has_timer { start_of(@base, deadline) <= block.ticks }
     } by {
@@ -307,9 +295,6 @@ internal proof fn wheel_stays_valid(wheel: Wheel, before: [Block], after: [Block
   }
 
   claim wheel.is_valid(after)
-
-  unfold wheel.is_valid(before)
-  unfold wheel.is_valid(after)
 }
 
 proof fn is_in_bitmaps(wheel: Wheel, blocks: [Block]) {
@@ -322,7 +307,6 @@ proof fn is_in_bitmaps(wheel: Wheel, blocks: [Block]) {
         and has_bit(wheel.summary, block.timer_slot / 64)
     }
   } by {
-    unfold wheel.is_valid(blocks)
     if block.has_timer { prove wheel.slots[block.timer_slot].first != nobody }
   }
 }
@@ -349,9 +333,6 @@ proof fn is_first_in_word(wheel: Wheel, blocks: [Block], word: Int) {
   }
 
   is_in_bitmaps(wheel, blocks)
-  unfold wheel.is_valid(blocks)
-  prove slot / 64 == word and slot % 64 == lowest_bit(wheel.occupied[word])
-  prove first != nobody
 }
 
 spec fn timers_in(blocks: [Block], slot: Int) -> Int {

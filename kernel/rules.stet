@@ -280,12 +280,7 @@ internal proof fn inherits_from_all(kernel: Kernel, waiter: Int, task: Int) {
   claim 0 <= task < kernel.task_count()
     and kernel.rank(task) <= kernel.rank(waiter) <= kernel.own_rank(waiter)
 
-  unfold kernel.is_valid()
-  if waiter != task {
-    prove kernel.is_donation_right(kernel.awaited(waiter))
-    prove kernel.rank(kernel.blocker(waiter)) <= kernel.rank(waiter)
-    inherits_from_all(kernel, kernel.blocker(waiter), task)
-  }
+  if waiter != task { inherits_from_all(kernel, kernel.blocker(waiter), task) }
 }
 
 internal proof fn inherits_from_one(kernel: Kernel, task: Int) {
@@ -298,12 +293,10 @@ internal proof fn inherits_from_one(kernel: Kernel, task: Int) {
   claim kernel.inheritance or kernel.rank(task) == kernel.own_rank(task)
 
   unfold kernel.is_valid()
-  prove kernel.leads_to(task, task)
   if kernel.rank(task) != kernel.own_rank(task) {
     lock = kernel.donations.front(task)
     prove kernel.is_donation_right(lock) and kernel.locks[lock].is_donor
     nearest = kernel.waits.front(lock)
-    prove kernel.blocker(nearest) == task and kernel.rank(nearest) == kernel.rank(task)
     inherits_from_one(kernel, nearest)
     prove every waiter in 0..kernel.task_count() {
       if kernel.leads_to(waiter, nearest) { kernel.leads_to(waiter, task) }
