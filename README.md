@@ -112,7 +112,7 @@ These are proved for any number of tasks, locks and mailboxes, whatever the task
 Where the proofs stop:
 - The kernel, which settles who runs, waits and owns, has no type parameters, so its proofs hold for every user. The layer that holds your states and messages is only proved for the types and functions that this project gives it. Its messages are Ints and Texts, among others, and the lack of panics is only proved for Ints.
 - They follow what a task is told as far as the place where that's kept for its next turn. The few lines of `take_turn` that pass it to your function, with the task's id and the time, are only tested.
-- `stet add` reports about 100 unproved guards and 9 loops that may not terminate, since it doesn't count claims. Those are the guards and loops that proved.stet covers, apart from `run`'s own two loops. They stay in your program as tests at run time. `must only panic explicitly` isn't used, since users' releases then fail on guards that rest on claims.
+- `stet add` reports 4 calls of `panic`, about 100 unproved guards and 9 loops that may not terminate, since it doesn't count claims. proved.stet covers them, apart from `run`'s own two loops and the checks listed below. The guards stay in your program as tests at run time. `must only panic explicitly` isn't used, since users' releases then fail on guards that rest on claims.
 
 Only tested:
 - How ties are settled: among ready tasks, among waiters, and among timers that end at the same tick.

@@ -194,7 +194,10 @@ pub simd fn Scheduler.run<Task: Owned, Message: Owned, E>(
     invariant @now <= until and @has_setup_of(old self)
 
     // Most actions leave the same task running, and then there's no need to look for the next one.
-    while @take_turn(task, until, resume) {}
+    while @take_turn(task, until, resume) {
+      // This is why the shortcut is safe: the task is still running, and no timer is due.
+      invariant @kernel.can_act(task) and @now <= until and @has_setup_of(old self)
+    }
   }
 
   proof processor.counts_are_exact(@kernel.processor)
