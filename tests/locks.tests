@@ -76,3 +76,14 @@ test "a task can't finish while it owns a lock" {
   expect "{Misuse.finished_while_owning(task, lock)}"
     == "task 0 tried to finish while it owned lock 0"
 }
+
+test "a task that finishes with two locks is blamed for the one that another is waiting for" {
+  var setup = new_setup()
+  older = setup.add_lock("older")
+  wanted = setup.add_lock("wanted")
+  both = script([:lock(older, :forever), :lock(wanted, :forever), :sleep(1)])
+  owner = setup.add_task("owner", 5, both)
+  _ = setup.add_task("waiter", each(1, 0), script([:lock(wanted, :forever)]))
+  var scheduler = setup.start()
+  expect scheduler.run(1, follow) fails Misuse.finished_while_owning(owner, wanted)
+}
