@@ -11,7 +11,7 @@ pub data Workload {
   mailboxes: List<MailboxId>,
 }
 
-// Mailbox n has a capacity of n. Priorities come from a few levels, or from many.
+// Priorities come from a few levels, or from many.
 pub fn new_workload(
   edit rng: Rng,
   task_count: Int,
@@ -20,6 +20,11 @@ pub fn new_workload(
 ) -> Workload {
   levels = [1, 3, 8, 4096][rng.below(4)]
   priorities = List.filled_by(task_count, _ => rng.below(levels) * (4096 / levels))
+  workload_of(priorities, lock_count, inheritance)
+}
+
+// Mailbox n has a capacity of n.
+pub fn workload_of(take priorities: List<Int>, lock_count: Int, inheritance: Bool) -> Workload {
   var setup = Setup<List<LockId>, Int>.new()
   tasks = priorities.map(priority => setup.add_task("task", priority, []))
   locks = List.filled_by(lock_count, _ => setup.add_lock("lock"))
