@@ -106,6 +106,6 @@ fn Scheduler.blame_order(self, task: u32, lock: u32) -> (Bool, Int, Int) {
   proved require lock < @kernel.lock_count()
 
   waiter = if @kernel.inheritance { @kernel.first_waiter(:locking, lock) } else { none }
-  priority = waiter.map(index => @priority_at(index)) else 0
+  priority = waiter.map(index => Int(@priority_at(index))) else -1  // Any waiter outranks none.
   (@kernel.owner(lock) != task, -priority, @kernel.grant_number(lock))
 }

@@ -139,11 +139,12 @@ pub fn Model.lock_to_blame(self, task: Int, locks: [LockId]) -> LockId? {
   try held.sorted_by(lock => -@passed_on_by(lock)).first()
 }
 
+// Returns less than any priority if the lock passes on none.
 fn Model.passed_on_by(self, lock: LockId) -> Int {
   if @inheritance and @most_urgent(:locking(lock)) is some(waiter) {
     @tasks[waiter].priority
   } else {
-    0
+    -1
   }
 }
 
