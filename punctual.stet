@@ -85,6 +85,7 @@ pub type Setup<Task: Owned, Message: Owned> {
   claim @mailboxes.size == @names.mailboxes.count()
   claim every priority in @priorities { priority < rank_count }
   claim every mailbox in @mailboxes { mailbox.size == 0 }
+  claim every method { @extends(old self) }
 
 pub fn Setup.new() -> Setup<Task, Message> {
   Setup {
@@ -113,6 +114,7 @@ pub fn Setup.start(take self, inheritance: Bool = true) -> Scheduler<Task, Messa
   claim result.kernel.inheritance == inheritance
   claim every task, priority in @priorities { result.own_priority(task) == priority }
   claim every mailbox in result.mailboxes { mailbox.size == 0 }
+  claim identical(result.mailboxes, @mailboxes)
 
   task_count = @contexts.size
   lock_count = @names.locks.count()

@@ -12,6 +12,8 @@ MailboxFull is Shown {
 
 // With a capacity of 0, a message only passes when a sender and a receiver meet.
 pub fn Setup.add_mailbox(edit self, take name: Text, capacity: Size) -> MailboxId {
+  claim result.index == old @mailboxes.size and @mailboxes[result.index].capacity() == capacity
+
   @mailboxes.push(Ring<Message>.new(capacity))
   index = @names.mailboxes.push(name)
   @names.mailbox_id(index)
@@ -23,6 +25,8 @@ pub fn Scheduler.mailbox_name(self, mailbox: MailboxId) -> Str {
 
 // Returns how many messages are in the mailbox, waiting for a receiver.
 pub fn Scheduler.message_count(self, mailbox: MailboxId) -> Size {
+  claim result == @mailboxes[mailbox.index].items().size
+
   @mailboxes[@names.mailbox(mailbox)].size
 }
 

@@ -144,7 +144,7 @@ spec fn Scheduler.has_offered(
   if not (@has_setup_of(before) and mailbox < @mailboxes.size) { return false }
   receiver = before.kernel.front(:receiving, mailbox)
   accepted: [Message?] = if is_accepted { [some(message)] } else { [] }
-  is_accepted == (receiver != nobody or not before.mailboxes[mailbox].is_full())
+  is_accepted == (receiver != nobody or before.has_room(mailbox))
     and identical(
       before.mailboxes[mailbox].items() + accepted,
       @received_by(receiver) + @mailboxes[mailbox].items(),
@@ -290,6 +290,23 @@ spec fn Scheduler.has_setup_of(self, before: Scheduler<Task, Message>) -> Bool {
     and @mailboxes.size == before.mailboxes.size
     and every index, mailbox in @mailboxes {
       mailbox.capacity() == before.mailboxes[index].capacity()
+    }
+}
+
+// This doesn't call `is_full`, since a slip there would then change the code and its claims alike.
+spec fn Scheduler.has_room(self, mailbox: u32) -> Bool {
+  require mailbox < @mailboxes.size
+
+  @mailboxes[mailbox].size < @mailboxes[mailbox].capacity()
+}
+
+// Each task and mailbox that had been added is still as it was given.
+spec fn Setup.extends(self, before: Setup<Task, Message>) -> Bool {
+  @priorities.size >= before.priorities.size
+    and @mailboxes.size >= before.mailboxes.size
+    and (every task, priority in before.priorities { @priorities[task] == priority })
+    and every index, mailbox in before.mailboxes {
+      @mailboxes[index].capacity() == mailbox.capacity()
     }
 }
 
