@@ -106,6 +106,7 @@ These are proved for any number of tasks, locks and mailboxes, whatever the task
 - Tasks never wait in a cycle of locks. A request is only told `:deadlock` if it would close one, and the record that's made of it is that cycle.
 - A sleep or a wait has the deadline that was asked for. It never outlasts that, and only ends sooner if the lock, the room or the message comes.
 - `run` ends at `until` unless it fails, and says truly whether the tasks are `:finished`, `:stuck` or `:ongoing`.
+- An id that a Setup returned is always accepted by its scheduler.
 - Nothing panics, apart from the checks listed below, and `step` and `post` always return if your function does (proved.stet).
 - `run`, `step` and `post` allocate nothing, apart from what your own function does. That's checked for Int and Text messages (proved.stet). `report()` does allocate its text.
 

@@ -25,7 +25,7 @@ internal fn Names.count(self) -> Size { @entries.size }
 
 // Returns the name's index.
 internal fn Names.push(edit self, name: Str) -> u32 {
-  claim result == old @count() and @count() == result + 1
+  claim result == old @count() and @count() == result + 1 and @extends(old self)
 
   index = u32(@entries.size)
   if index + 1 == nobody { too_many_names() }
@@ -48,4 +48,10 @@ internal inline fn Names.seal(self, index: u32) -> u32 { @entries[index].seal }
 
 internal inline fn Names.has(self, index: u32, seal: u32) -> Bool {
   index < @entries.size and @entries[index].seal == seal
+}
+
+// Each earlier name has kept its seal.
+internal spec fn Names.extends(self, before: Names) -> Bool {
+  @count() >= before.count()
+    and every index in 0..before.count() { @entries[index].seal == before.entries[index].seal }
 }

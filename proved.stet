@@ -103,3 +103,15 @@ pub fn look_without_panicking(
   _ = (scheduler.name(task), scheduler.lock_name(lock), scheduler.mailbox_name(mailbox))
   _ = scheduler.report()
 }
+
+// The laws above would hold if every id were refused. This one says that a Setup's own aren't.
+// Actions and posts put an id through the same check, and none of them changes the names.
+pub fn use_own_ids(take setup: Setup<Int, Int>, name: Text, priority: Priority, capacity: Size) {
+  claim never panics except [too_many_names]
+
+  task = setup.add_task(name, priority, 0)
+  lock = setup.add_lock(name)
+  mailbox = setup.add_mailbox(name, capacity)
+  scheduler = setup.start()
+  _ = (scheduler.status(task), scheduler.owner(lock), scheduler.message_count(mailbox))
+}

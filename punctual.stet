@@ -99,6 +99,7 @@ pub fn Setup.new() -> Setup<Task, Message> {
 // Every task is ready at tick 0. Those of equal priority first run in the order they were added.
 pub fn Setup.add_task(edit self, take name: Text, priority: Priority, take state: Task) -> TaskId {
   claim result.index == old @priorities.size and @priorities == old @priorities + [u16(priority)]
+  claim result == @names.task_id(result.index)
 
   index = @names.tasks.push(name)
   id = @names.task_id(index)
@@ -114,7 +115,7 @@ pub fn Setup.start(take self, inheritance: Bool = true) -> Scheduler<Task, Messa
   claim result.kernel.inheritance == inheritance
   claim every task, priority in @priorities { result.own_priority(task) == priority }
   claim every mailbox in result.mailboxes { mailbox.size == 0 }
-  claim identical(result.mailboxes, @mailboxes)
+  claim identical(result.mailboxes, @mailboxes) and identical(result.names, @names)
 
   task_count = @contexts.size
   lock_count = @names.locks.count()

@@ -17,6 +17,8 @@ Misuse is Shown {
 }
 
 pub fn Setup.add_lock(edit self, take name: Text) -> LockId {
+  claim result.index == (old @names).locks.count() and result == @names.lock_id(result.index)
+
   index = @names.locks.push(name)
   @names.lock_id(index)
 }

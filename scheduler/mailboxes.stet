@@ -13,6 +13,7 @@ MailboxFull is Shown {
 // With a capacity of 0, a message only passes when a sender and a receiver meet.
 pub fn Setup.add_mailbox(edit self, take name: Text, capacity: Size) -> MailboxId {
   claim result.index == old @mailboxes.size and @mailboxes[result.index].capacity() == capacity
+  claim result == @names.mailbox_id(result.index)
 
   @mailboxes.push(Ring<Message>.new(capacity))
   index = @names.mailboxes.push(name)

@@ -286,6 +286,7 @@ spec fn Scheduler.only_affects(
 
 spec fn Scheduler.has_setup_of(self, before: Scheduler<Task, Message>) -> Bool {
   @kernel.has_setup_of(before.kernel)
+    and identical(@names, before.names)
     and @priority_of_rank == before.priority_of_rank
     and @mailboxes.size == before.mailboxes.size
     and every index, mailbox in @mailboxes {
@@ -300,10 +301,11 @@ spec fn Scheduler.has_room(self, mailbox: u32) -> Bool {
   @mailboxes[mailbox].size < @mailboxes[mailbox].capacity()
 }
 
-// Each task and mailbox that had been added is still as it was given.
+// What had been added has kept its id, and its priority or its capacity.
 spec fn Setup.extends(self, before: Setup<Task, Message>) -> Bool {
-  @priorities.size >= before.priorities.size
-    and @mailboxes.size >= before.mailboxes.size
+  @names.tasks.extends(before.names.tasks)
+    and @names.locks.extends(before.names.locks)
+    and @names.mailboxes.extends(before.names.mailboxes)
     and (every task, priority in before.priorities { @priorities[task] == priority })
     and every index, mailbox in before.mailboxes {
       @mailboxes[index].capacity() == mailbox.capacity()
