@@ -103,7 +103,7 @@ These are proved for any number of tasks, locks and mailboxes, whatever the task
 - A task's priority is the highest of its own and those of all the tasks that wait on it, through any chain of locks. With inheritance off, it's always its own.
 - No lock has two owners. A task is only told `:locked` if it owns the lock that it asked for, and it stays the owner until it unlocks. A free lock is always granted, and a released one goes to a most urgent waiter.
 - No action or post loses, duplicates or reorders an accepted message, and nor does time passing. A message is accepted just if there's a receiver, or the mailbox holds fewer than the capacity it was added with, and a sender whose message isn't accepted has it back.
-- Tasks never wait in a cycle of locks. A request is only told `:deadlock` if it would close one, and the record that's made of it is that cycle.
+- Tasks never wait in a cycle of locks. A request is only told `:deadlock` if it would close one, and `last_deadlock()` then shows that cycle until the next one.
 - A sleep or a wait has the deadline that was asked for. It never outlasts that, and only ends sooner if the lock, the room or the message comes.
 - `run` ends at `until` unless it fails, and says truly whether the tasks are `:finished`, `:stuck` or `:ongoing`.
 - An id that a Setup returned is always accepted by its scheduler.
@@ -119,7 +119,6 @@ Only tested:
 - How ties are settled: among ready tasks, among waiters, and among timers that end at the same tick.
 - That `:work` takes just as many ticks as it asked for, and that `:give_way` goes behind its equals.
 - What `name` and `report` say, and which lock a misuse names.
-- That `last_deadlock()` keeps its cycle until the next one.
 - The times under Speed, including that picking a task takes constant time.
 
 Random systems of tasks are compared, turn by turn, with a plain scheduler (tests/agreement.tests), and so is the start of the control system's run (tests/control.tests). Others, of up to 300 tasks, are watched for the rules directly, through steps, runs and posts, with and without inheritance, and with waits of up to 2^47 ticks (tests/harm.tests).

@@ -263,6 +263,7 @@ inline fn Scheduler.advance_to_next_turn(edit self, until: Ticks) -> u32? {
   // Time alone moves no lock or message, and ends no wait before its deadline.
   claim @kernel.only_timed_out(old @kernel)
   claim identical(@contexts, old @contexts) and identical(@mailboxes, old @mailboxes)
+  claim identical(@deadlocks, old @deadlocks)
 
   task = @kernel.advance_to_next_turn(until)
   @now = @kernel.processor.now
@@ -295,6 +296,8 @@ inline fn Scheduler.act(edit self, task: u32, take action: Action<Message>, unti
   claim fails == (old self).is_misuse(task, action)
   claim if fails { identical(self, old self) }
   claim @keeps_locks_exclusive(old self, task, action)
+  claim if succeeds { @hands_out_locks(old self, task, action) }
+  claim @records_deadlocks(old self, task, action)
   claim @keeps_messages_in_order(old self, task, action)
   claim if succeeds { @keeps_deadlines(old self, task, action) }
   claim @waits_in_the_right_place(task, action)

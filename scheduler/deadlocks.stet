@@ -24,6 +24,14 @@ fn DeadlockLog.new(task_count: Size, lock_count: Size) -> DeadlockLog {
 pub fn Scheduler.deadlock_count(self) -> Size { @deadlocks.count }
 
 pub fn Scheduler.last_deadlock(self) -> Deadlock? {
+  claim if result is some(deadlock) {
+    @deadlock_count() > 0
+      and deadlock.at == @deadlocks.at
+      and deadlock.cycle == @deadlocks.waits[..@deadlocks.size]
+  } else {
+    @deadlock_count() == 0
+  }
+
   if @deadlocks.count == 0 { return none }
   Deadlock { at: @deadlocks.at, cycle: @deadlocks.waits[..@deadlocks.size] }
 }
@@ -61,12 +69,7 @@ fn DeadlockLog.record(edit self, kernel: Kernel, names: Directory, refused: u32,
   proved require @fits(kernel) and names.fits(kernel) and kernel.can_act(refused)
   proved require kernel.owner_of(wanted) != nobody
     and kernel.leads_to(kernel.owner_of(wanted), refused)
-  claim @fits(kernel) and @count == old @count + 1 and @at == kernel.processor.now
-
-  // The record is the cycle that the request would have closed.
-  claim @size > 0 and @waits[0].task.index == refused and @waits[0].lock.index == wanted
-  claim is_chain(kernel, @waits[..@size])
-    and kernel.owner_of(@waits[@size - 1].lock.index) == refused
+  claim @fits(kernel) and @has_recorded(old self, kernel, refused, wanted)
 
   @count = counted(@count)
   @at = kernel.processor.now
@@ -96,6 +99,23 @@ fn DeadlockLog.record(edit self, kernel: Kernel, names: Directory, refused: u32,
     lock = kernel.awaited_lock(task) else return
     spec locks = locks + [lock]
   }
+}
+
+// One more request has been counted, and the record is the cycle that it would have closed.
+spec fn DeadlockLog.has_recorded(
+  self,
+  before: DeadlockLog,
+  kernel: Kernel,
+  refused: u32,
+  wanted: u32,
+) -> Bool {
+  @count == before.count + 1
+    and @at == kernel.processor.now
+    and @size > 0
+    and @waits[0].task.index == refused
+    and @waits[0].lock.index == wanted
+    and is_chain(kernel, @waits[..@size])
+    and kernel.owner_of(@waits[@size - 1].lock.index) == refused
 }
 
 // Each task but the first owns the lock before its own, and is waiting for its own.

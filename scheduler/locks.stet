@@ -46,6 +46,12 @@ inline fn Scheduler.lock(edit self, task: u32, lock: u32, timeout: Timeout) -> B
     else => false
   }
 
+  claim if @outcome(task) is :deadlock {
+    @deadlocks.has_recorded(old @deadlocks, @kernel, task, lock)
+  } else {
+    identical(@deadlocks, old @deadlocks)
+  }
+
   if @kernel.owner(lock) == nobody {
     @kernel.acquire(task, lock)
     @contexts[task].outcome = :locked

@@ -96,6 +96,53 @@ spec fn Scheduler.keeps_locks_exclusive(
     }
 }
 
+// A free lock is always granted, and a released one goes to a most urgent waiter. A request is only
+// refused if it would close a cycle. `Scheduler.act` claims this of every action that succeeds.
+spec fn Scheduler.hands_out_locks(
+  self,
+  before: Scheduler<Task, Message>,
+  task: u32,
+  action: Action<Message>,
+) -> Bool {
+  require @has_setup_of(before) and task < @task_count()
+
+  match action {
+    :lock(lock, _) => {
+      owner = before.kernel.owner_of(lock.index)
+      match @outcome(task) {
+        :locked => owner == nobody
+        :timed_out => owner != nobody
+        :deadlock => owner != nobody and before.kernel.leads_to(owner, task)
+        else => false
+      }
+    }
+    :unlock(lock) => lock.index < @kernel.lock_count() and {
+      heir = before.kernel.front(:locking, lock.index)
+      @kernel.owner_of(lock.index) == heir
+        and @outcome(task) is :done
+        and (heir == nobody or @outcome(heir) is :locked)
+    }
+    else => @outcome(task) is not :deadlock
+  }
+}
+
+// Each refused request is counted and recorded, and the record then stays until the next one.
+// `Scheduler.act` claims this of every action.
+spec fn Scheduler.records_deadlocks(
+  self,
+  before: Scheduler<Task, Message>,
+  task: u32,
+  action: Action<Message>,
+) -> Bool {
+  require task < @task_count()
+
+  if action is :lock(lock, _) and @outcome(task) is :deadlock {
+    @deadlocks.has_recorded(before.deadlocks, @kernel, task, lock.index)
+  } else {
+    identical(@deadlocks, before.deadlocks)
+  }
+}
+
 // No message is lost, duplicated or reordered. `Scheduler.act` claims this of every action.
 spec fn Scheduler.keeps_messages_in_order(
   self,
