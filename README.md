@@ -100,6 +100,7 @@ The second has harsher loads, where ten million turns among 300 tasks took 0.2 t
 ## What's proved, and what's tested
 These are proved for any number of tasks, locks and mailboxes, whatever the tasks ask for, through `run`, `step` and `post`. scheduler/rules.stet states most of them.
 - A turn only goes to the running task, and that's always a most urgent ready one.
+- On each turn, your function is called once, with that task's id, the time and how its last action went. The action that it returns is the one that's taken.
 - A task's priority is the highest of its own and those of all the tasks that wait on it, through any chain of locks. With inheritance off, it's always its own.
 - No lock has two owners. A task is only told `:locked` if it owns the lock that it asked for, and it stays the owner until it unlocks. A free lock is always granted, and a released one goes to a most urgent waiter.
 - No action or post loses, duplicates or reorders an accepted message, and nor does time passing. A message is accepted just if there's a receiver, or the mailbox holds fewer than the capacity it was added with, and a sender whose message isn't accepted has it back.
@@ -112,7 +113,6 @@ These are proved for any number of tasks, locks and mailboxes, whatever the task
 
 Where the proofs stop:
 - The kernel, which settles who runs, waits and owns, has no type parameters, so its proofs hold for every user. The layer that holds your states and messages is only proved for the types and functions that this project gives it. Its messages are Ints and Texts, among others, and the lack of panics is only proved for Ints.
-- They follow what a task is told as far as the place where that's kept for its next turn. The few lines of `take_turn` that pass it to your function, with the task's id and the time, are only tested.
 - `stet add` reports 4 calls of `panic`, about 100 unproved guards and 9 loops that may not terminate, since it doesn't count claims. proved.stet covers them, apart from `run`'s own two loops and the checks listed below. The guards stay in your program as tests at run time. `must only panic explicitly` isn't used, since users' releases then fail on guards that rest on claims.
 
 Only tested:

@@ -83,6 +83,7 @@ pub type Setup<Task: Owned, Message: Owned> {
 }
   claim @contexts.size == @priorities.size == @names.tasks.count()
   claim @mailboxes.size == @names.mailboxes.count()
+  claim every task, context in @contexts { @names.tasks.has(u32(task), context.seal) }
   claim every priority in @priorities { priority < rank_count }
   claim every mailbox in @mailboxes { mailbox.size == 0 }
   claim every method { @extends(old self) }
@@ -167,6 +168,7 @@ pub type Scheduler<Task: Owned, Message: Owned> {
   claim @kernel.is_valid() and @now == @kernel.processor.now
   claim @contexts.size == @kernel.task_count() and @mailboxes.size == @kernel.mailbox_count()
   claim @names.fits(@kernel) and @deadlocks.fits(@kernel)
+  claim every task, context in @contexts { @names.tasks.has(u32(task), context.seal) }
   claim is_ranking(@priority_of_rank) and @priority_of_rank.size == @kernel.processor.rank_limit()
   // A waiting task has no news that could be overwritten, and only waits at a mailbox if it must.
   claim every task, context in @contexts {
@@ -282,11 +284,33 @@ inline fn Scheduler.take_turn<Task: Owned, Message: Owned, E>(
   proved require @kernel.can_act(task) and until >= @now
   claim @now <= until and if succeeds and result { @kernel.can_act(task) }
 
+  // The task is told the truth, once, and what it asks for is what's done.
+  claim before ask<Task, Message>(_, turn, _) {
+    turn.task == (old @names).task_id(task)
+      and turn.now == old @now
+      and identical(turn.outcome, (old self).outcome(task))
+  } except [resume]
+
+  claim before Scheduler<Task, Message>.act(_, actor, action, _) {
+    actor == task and any ask<Task, Message> returned asked { identical(action, asked) }
+  } except [resume]
+
+  claim ask.calls.size == 1 and if succeeds { Scheduler.act.calls.size == 1 } except [resume]
+
   edit context = @contexts[task]
   outcome = replace(edit context.outcome, :failed)
   id = TaskId { index: task, seal: context.seal }
-  action = resume(edit context.state, Turn { task: id, now: @now, outcome })
+  action = ask(edit context.state, Turn { task: id, now: @now, outcome }, resume)
   @act(task, action, until)
+}
+
+// A claim can't name the calls of a function parameter, so `resume` is only called through this.
+inline fn ask<Task: Owned, Message: Owned, E>(
+  edit state: Task,
+  take turn: Turn<Message>,
+  resume: fn(edit Task, take Turn<Message>) -> Action<Message> fails E,
+) -> Action<Message> fails E {
+  resume(edit state, turn)
 }
 
 inline fn Scheduler.act(edit self, task: u32, take action: Action<Message>, until: Ticks) -> Bool
