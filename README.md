@@ -100,13 +100,14 @@ The second has harsher loads, where ten million turns among 300 tasks took 0.2 t
 ## What's proved, and what's tested
 These are proved for any number of tasks, locks and mailboxes, whatever the tasks ask for, through `run`, `step` and `post`. scheduler/rules.stet states most of them.
 - A turn only goes to the running task, and that's always a most urgent ready one.
+- Each tick that passes comes off the running task's work, and off no other's. The running task has its turn just when that work is done, and the clock can't move on until it has. So `:work` takes exactly as many ticks as it asked for, and no turn is skipped or late.
 - On each turn, your function is called once, with that task's id, the time and how its last action went. The action that it returns is the one that's taken.
 - A task's priority is the highest of its own and those of all the tasks that wait on it, through any chain of locks. With inheritance off, it's always its own.
 - No lock has two owners. A task is only told `:locked` if it owns the lock that it asked for, and it stays the owner until it unlocks. A free lock is always granted, and a released one goes to a most urgent waiter.
 - No action or post loses, duplicates or reorders an accepted message, and nor does time passing. A message is accepted just if there's a receiver, or the mailbox holds fewer than the capacity it was added with, and a sender whose message isn't accepted has it back.
 - Tasks never wait in a cycle of locks. A request is only told `:deadlock` if it would close one, and `last_deadlock()` then shows that cycle until the next one.
 - A sleep or a wait has the deadline that was asked for. It never outlasts that, and only ends sooner if the lock, the room or the message comes.
-- `run` ends at `until` unless it fails, and says truly whether the tasks are `:finished`, `:stuck` or `:ongoing`.
+- Unless it fails, `run` ends at `until` with no turn left to take, and says truly whether the tasks are `:finished`, `:stuck` or `:ongoing`.
 - An id that a Setup returned is always accepted by its scheduler.
 - Nothing panics, apart from the checks listed below, and `step` and `post` always return if your function does (proved.stet).
 - `run`, `step` and `post` allocate nothing, apart from what your own function does. That's checked for Int and Text messages (proved.stet). `report()` does allocate its text.
@@ -117,7 +118,7 @@ Where the proofs stop:
 
 Only tested:
 - How ties are settled: among ready tasks, among waiters, and among timers that end at the same tick.
-- That `:work` takes just as many ticks as it asked for, and that `:give_way` goes behind its equals.
+- That `:give_way` goes behind its equals.
 - What `name` and `report` say, and which lock a misuse names.
 - The times under Speed, including that picking a task takes constant time.
 

@@ -36,7 +36,9 @@ internal fn Kernel.new(
   claim result.task_count() == ranks.size and result.lock_count() == lock_count
   claim result.mailbox_count() == mailbox_count
   claim every task, rank in ranks {
-    result.own_rank(task) == rank and result.activity(task) == :ready
+    result.own_rank(task) == rank
+      and result.activity(task) == :ready
+      and result.processor.work_left(task) == 0
   }
 
   claim every lock in 0..lock_count { result.owner_of(lock) == nobody }
@@ -56,7 +58,12 @@ internal fn Kernel.new(
 internal inline fn Kernel.advance_to_next_turn(edit self, until: Ticks) -> u32? {
   proved require @is_valid() and until >= @processor.now
   claim @is_valid() and old @processor.now <= @processor.now <= until
-  claim if result is some(task) { @processor.is_running(task) } else { @processor.now == until }
+  claim if result is some(task) {
+    @processor.has_turn(task)
+  } else {
+    @processor.now == until and not @processor.is_turn_due()
+  }
+
   claim @only_timed_out(old self)
 
   loop {
@@ -76,7 +83,8 @@ internal inline fn Kernel.advance_to_next_turn(edit self, until: Ticks) -> u32? 
 // Returns true if the work is done already, and the clock has moved to its end.
 internal inline fn Kernel.work(edit self, task: u32, ticks: Ticks, until: Ticks) -> Bool {
   proved require @can_act(task) and until >= @processor.now
-  claim @can_act(task) and @keeps_all_but(old self, nobody, nobody)
+  claim @is_valid() and @keeps_all_but(old self, nobody, nobody)
+  claim @processor.has_taken_on(old @processor, task, ticks) and if result { @can_act(task) }
   claim old @processor.now <= @processor.now <= until
 
   @processor.work(task, ticks, until)
@@ -137,14 +145,14 @@ internal inline fn Kernel.wake_at_mailbox(edit self, task: u32, activity: Activi
 }
 
 inline fn Kernel.wait(edit self, task: u32, activity: Activity, awaited: u32, timeout: Timeout) {
-  proved require @has_shape() and @are_waits_right(nobody) and @processor.is_running(task)
+  proved require @has_shape() and @are_waits_right(nobody) and @processor.has_turn(task)
   proved require @can_wait_for(activity, awaited) and timeout != :after(0)
   claim @has_shape()
     and @are_waits_right(nobody)
     and @processor.is_settled()
     and @processor.now == old @processor.now
   claim @processor.keeps_all_but(old @processor, task) and @rank(task) == (old self).rank(task)
-  claim @is_waiting(task, activity, awaited, timeout)
+  claim @is_waiting(task, activity, awaited, timeout) and @processor.has_same_work(old @processor)
   claim @waits.keeps_all_but(old @waits, task, @queue_for(activity, awaited))
 
   @processor.suspend(task, activity, awaited, timeout)

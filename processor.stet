@@ -28,6 +28,7 @@ internal type Processor {
   claim 1 <= @blocks.size <= nobody and @ready.idle_task == @blocks.size - 1
   claim are_queued_right(@blocks, @ready, @timers, @now)
   claim are_counted_right(@blocks, @unfinished, @movable)
+  claim every method except [next_event, work] { @has_same_work(old self) and @now == old @now }
 
 // Every task is ready. Those of equal rank are in the order that they're listed.
 internal fn Processor.new(ranks: [Rank], ranks_in_use: Size) -> Processor {
@@ -36,7 +37,9 @@ internal fn Processor.new(ranks: [Rank], ranks_in_use: Size) -> Processor {
   claim result.task_count() == ranks.size and result.rank_limit() == ranks_in_use
   claim result.now == 0 and result.is_settled()
   claim every task, rank in ranks {
-    result.blocks[task].rank == rank and result.blocks[task].activity == :ready
+    result.blocks[task].rank == rank
+      and result.blocks[task].activity == :ready
+      and result.work_left(task) == 0
   }
 
   var ready = ReadyLists.new(u32(ranks.size), ranks_in_use)
@@ -79,11 +82,11 @@ internal fn Processor.running(self) -> u32? {
 // The clock jumps from one event to the next, since nothing can be preempted in between.
 internal inline fn Processor.next_event(edit self, until: Ticks) -> Event {
   proved require until >= @now
-  claim old @now <= @now <= until
+  claim old @now <= @now <= until and @has_run_since(old self)
   claim match result {
-    :turn(task) =>
-      task == @current() and task != nobody and @is_settled() and @keeps_all_but(old self, nobody)
-    :limit => @now == until and @is_settled() and @keeps_all_but(old self, nobody)
+    :turn(task) => @has_turn(task) and @keeps_all_but(old self, nobody)
+    :limit =>
+      @now == until and @is_settled() and not @is_turn_due() and @keeps_all_but(old self, nobody)
     :nothing => @keeps_all_but(old self, nobody)
       and @waiting_count() == (old self).waiting_count()
       and 0 <= @time_after_next_check() < (old self).time_after_next_check()
@@ -127,8 +130,9 @@ internal inline fn Processor.next_event(edit self, until: Ticks) -> Event {
 // Gives the running task some work. If that ends by `until` and before anything could preempt it,
 // this moves the clock to its end and returns true.
 internal inline fn Processor.work(edit self, task: u32, ticks: Ticks, until: Ticks) -> Bool {
-  proved require @is_running(task) and until >= @now
-  claim @is_running(task) and @keeps_all_but(old self, nobody)
+  proved require @has_turn(task) and until >= @now
+  claim @is_settled() and @keeps_all_but(old self, nobody) and @has_taken_on(old self, task, ticks)
+  claim if result { @has_turn(task) }
   claim @now == old @now + (if result { ticks } else { 0 }) and @now <= until
 
   work_ends = u64(@now) + u64(ticks)
@@ -142,7 +146,7 @@ internal inline fn Processor.work(edit self, task: u32, ticks: Ticks, until: Tic
 }
 
 internal inline fn Processor.give_way(edit self, task: u32) {
-  proved require @is_running(task)
+  proved require @has_turn(task)
   claim @is_settled() and @now == old @now and @keeps_all_but(old self, nobody)
 
   @ready.pop(edit @blocks)
@@ -157,7 +161,7 @@ internal inline fn Processor.suspend(
   awaited: u32,
   timeout: Timeout,
 ) {
-  proved require @is_running(task) and activity != :ready and timeout != :after(0)
+  proved require @has_turn(task) and activity != :ready and timeout != :after(0)
   proved require activity != :finished or timeout == :forever
   claim @is_settled() and @now == old @now and @keeps_all_but(old self, task)
   claim @blocks[task].activity == activity and @blocks[task].awaited == awaited
@@ -241,8 +245,36 @@ internal spec fn Processor.is_settled(self) -> Bool {
   @timers.next_check > @now
 }
 
-internal spec fn Processor.is_running(self, task: u32) -> Bool {
-  task == @current() and task != nobody and @is_settled()
+// It's never below 0, so the clock can't pass the end of the running task's work.
+internal spec fn Processor.work_left(self, task: Int) -> Int {
+  if 0 <= task < @task_count() and not @blocks[task].has_timer { @blocks[task].ticks } else { 0 }
+}
+
+internal spec fn Processor.is_turn_due(self) -> Bool {
+  @current() != nobody and @work_left(@current()) == 0
+}
+
+internal spec fn Processor.has_turn(self, task: u32) -> Bool {
+  task == @current() and @is_turn_due() and @is_settled()
+}
+
+// Each tick that has passed came off the work of the task that was running, and off no other's.
+internal spec fn Processor.has_run_since(self, before: Processor) -> Bool {
+  every task in 0..@task_count() {
+    spent = if task == before.current() { @now - before.now } else { 0 }
+    @work_left(task) == before.work_left(task) - spent
+  }
+}
+
+// The task has just asked for this much work, and has done as much as the clock has moved.
+internal spec fn Processor.has_taken_on(self, before: Processor, task: u32, ticks: Int) -> Bool {
+  @work_left(task) + @now - before.now == ticks and every other in 0..@task_count() {
+    other == task or @work_left(other) == before.work_left(other)
+  }
+}
+
+internal spec fn Processor.has_same_work(self, before: Processor) -> Bool {
+  every task in 0..@task_count() { @work_left(task) == before.work_left(task) }
 }
 
 internal const no_deadline = -1
@@ -284,7 +316,7 @@ internal spec fn Processor.has_woken(self, before: Processor, task: u32) -> Bool
 }
 
 // A task is in the ready lists just if it's ready, and then at its rank. Only one that waits has a
-// timer.
+// timer, and only one that's ready has work.
 spec fn are_queued_right(blocks: [Block], ready: ReadyLists, timers: Wheel, now: Int) -> Bool {
   opaque
 
@@ -300,7 +332,7 @@ spec fn are_queued_right(blocks: [Block], ready: ReadyLists, timers: Wheel, now:
         and if block.has_timer {
           block.activity is not :ready | :finished
         } else {
-          block.ticks <= Int.max_value()
+          block.ticks <= Int.max_value() and (block.activity == :ready or block.ticks == 0)
         }
     }
 }

@@ -114,7 +114,10 @@ pub fn Setup.add_task(edit self, take name: Text, priority: Priority, take state
 pub fn Setup.start(take self, inheritance: Bool = true) -> Scheduler<Task, Message> {
   claim result.now == 0 and result.task_count() == @priorities.size
   claim result.kernel.inheritance == inheritance
-  claim every task, priority in @priorities { result.own_priority(task) == priority }
+  claim every task, priority in @priorities {
+    result.own_priority(task) == priority and result.kernel.processor.work_left(task) == 0
+  }
+
   claim every mailbox in result.mailboxes { mailbox.size == 0 }
   claim identical(result.mailboxes, @mailboxes) and identical(result.names, @names)
 
@@ -193,7 +196,7 @@ pub simd fn Scheduler.run<Task: Owned, Message: Owned, E>(
   resume: fn(edit Task, take Turn<Message>) -> Action<Message> fails E,
 ) -> Progress fails E | Misuse {
   require until >= @now
-  claim if succeeds { @now == until and @is_described_by(result) }
+  claim if succeeds { @has_reached(until) and @is_described_by(result) }
 
   while @advance_to_next_turn(until) is some(task) {
     invariant @now <= until and @has_setup_of(old self)
@@ -218,6 +221,7 @@ pub inline fn Scheduler.step<Task: Owned, Message: Owned, E>(
   resume: fn(edit Task, take Turn<Message>) -> Action<Message> fails E,
 ) -> Bool fails E | Misuse {
   require until >= @now
+  claim if succeeds and not result { @has_reached(until) }
 
   task = @advance_to_next_turn(until) else return false
   _ = @take_turn(task, @now, resume)
@@ -259,7 +263,7 @@ inline fn Scheduler.advance_to_next_turn(edit self, until: Ticks) -> u32? {
   claim if result is some(task) {
     @kernel.can_act(task) and old @now <= @now <= until
   } else {
-    @now == until
+    @has_reached(until)
   }
 
   // Time alone moves no lock or message, and ends no wait before its deadline.
@@ -280,7 +284,8 @@ inline fn Scheduler.take_turn<Task: Owned, Message: Owned, E>(
   until: Ticks,
   resume: fn(edit Task, take Turn<Message>) -> Action<Message> fails E,
 ) -> Bool fails E | Misuse {
-  // A turn only ever goes to the running task, and only once every timer that's due has ended.
+  // A turn only ever goes to the running task, and only once its work is done and every timer
+  // that's due has ended.
   proved require @kernel.can_act(task) and until >= @now
   claim @now <= until and if succeeds and result { @kernel.can_act(task) }
 
@@ -324,7 +329,7 @@ inline fn Scheduler.act(edit self, task: u32, take action: Action<Message>, unti
   claim @records_deadlocks(old self, task, action)
   claim @keeps_messages_in_order(old self, task, action)
   claim if succeeds { @keeps_deadlines(old self, task, action) }
-  claim @waits_in_the_right_place(task, action)
+  claim @waits_in_the_right_place(task, action) and @charges_for_work(old self, task, action)
 
   match take action {
     :work(ticks) => {

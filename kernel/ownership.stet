@@ -111,6 +111,7 @@ inline fn Kernel.pass_on(edit self, lock: u32, task: u32, heir: u32) {
   proved require heir == @waits.front(lock) and heir != nobody
   claim @is_sound_but(lock) and @keeps_all_but(old self, heir, lock)
   claim @processor.is_settled() and @processor.now == old @processor.now
+  claim @processor.has_same_work(old @processor)
   claim @owner_of(lock) == heir and not @locks[lock].is_donor
   claim @activity(heir) == :ready and @rank(heir) <= @waits.least(lock)
 

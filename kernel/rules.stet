@@ -24,7 +24,7 @@ internal spec fn Kernel.is_valid(self) -> Bool {
 }
 
 internal spec fn Kernel.can_act(self, task: u32) -> Bool {
-  @is_valid() and @processor.is_running(task)
+  @is_valid() and @processor.has_turn(task)
 }
 
 // Everything holds, except that this lock's donation may be out of date.
@@ -247,7 +247,10 @@ internal spec fn Kernel.keeps_all_but(self, before: Kernel, task: Int, lock: Int
 }
 
 internal spec fn Kernel.changes_only(self, before: Kernel, task: Int, lock: Int) -> Bool {
-  @is_valid() and @processor.now == before.processor.now and @keeps_all_but(before, task, lock)
+  @is_valid()
+    and @processor.now == before.processor.now
+    and @processor.has_same_work(before.processor)
+    and @keeps_all_but(before, task, lock)
 }
 
 // The only waits that have ended are those whose deadlines have come.
@@ -264,6 +267,7 @@ internal spec fn Kernel.only_timed_out(self, before: Kernel) -> Bool {
 spec fn Kernel.only_reranked(self, before: Kernel) -> Bool {
   @keeps_all_but(before, nobody, nobody)
     and @processor.now == before.processor.now
+    and @processor.has_same_work(before.processor)
     and @processor.is_settled() == before.processor.is_settled()
     and @processor.waiting_count() == before.processor.waiting_count()
 }

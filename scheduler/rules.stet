@@ -224,6 +224,23 @@ spec fn Scheduler.has_received(
     and @only_affects(before, task, sender, nobody, mailbox)
 }
 
+// Only `:work` takes time, and it takes just what it asked for. `Scheduler.act` claims this of
+// every action.
+spec fn Scheduler.charges_for_work(
+  self,
+  before: Scheduler<Task, Message>,
+  task: u32,
+  action: Action<Message>,
+) -> Bool {
+  ticks = if action is :work(asked) { asked } else { 0 }
+  @now >= before.now and @kernel.processor.has_taken_on(before.kernel.processor, task, ticks)
+}
+
+// The clock reads `until`, and no turn is left to take at that tick.
+spec fn Scheduler.has_reached(self, until: Int) -> Bool {
+  @now == until and not @kernel.processor.is_turn_due()
+}
+
 // If the task waits, its deadline is the one that it asked for, and no other task's is moved.
 // `Scheduler.act` claims this of every action.
 spec fn Scheduler.keeps_deadlines(
@@ -316,6 +333,7 @@ spec fn Scheduler.only_affects(
 ) -> Bool {
   @has_setup_of(before)
     and @now == before.now
+    and @kernel.processor.has_same_work(before.kernel.processor)
     and (woken == nobody or (woken < @task_count() and @kernel.activity(woken) == :ready))
     and (every other in 0..@task_count() {
       other == task
