@@ -110,7 +110,7 @@ These are proved for any number of tasks, locks and mailboxes, whatever the task
 - Unless it fails, `run` ends at `until` with no turn left to take, and says truly whether the tasks are `:finished`, `:stuck` or `:ongoing`.
 - An id that a Setup returned is always accepted by its scheduler.
 - Nothing panics, apart from the checks listed below, and `step` and `post` always return if your function does (proved.stet).
-- `run`, `step` and `post` allocate nothing, apart from what your own function does. That's checked for Int and Text messages (proved.stet). `report()` does allocate its text.
+- Once it has started, a scheduler allocates nothing, apart from what your own function does and the text of `report()`. That's checked for `run` and `step` with Int and Text messages, and for the other calls with Texts (proved.stet).
 
 Where the proofs stop:
 - The kernel, which settles who runs, waits and owns, has no type parameters, so its proofs hold for every user. The layer that holds your states and messages is only proved for the types and functions that this project gives it. Its messages are Ints and Texts, among others, and the lack of panics is only proved for Ints.

@@ -45,6 +45,20 @@ fn relay(inbox: MailboxId, onward: MailboxId, take turn: Turn<Text>) -> Action<T
   }
 }
 
+pub fn look_without_allocating(
+  scheduler: Scheduler<Text, Text>,
+  task: TaskId,
+  lock: LockId,
+  mailbox: MailboxId,
+) {
+  claim never allocates
+
+  _ = (scheduler.running(), scheduler.status(task), scheduler.priority(task))
+  _ = (scheduler.state(task).size, scheduler.owner(lock), scheduler.message_count(mailbox))
+  _ = (scheduler.deadlock_count(), scheduler.last_deadlock())
+  _ = (scheduler.name(task), scheduler.lock_name(lock), scheduler.mailbox_name(mailbox))
+}
+
 // With a stranger's id and a full count left aside, nothing that tasks ask for can cause a panic.
 pub fn run_without_panicking(
   edit scheduler: Scheduler<Outcome<Int>, Int>,
