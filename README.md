@@ -54,7 +54,7 @@ Its first turn says `:started`. A timeout is `:forever` or `:after(ticks)`, and 
 |-|-|
 | `run(until, resume)` | Runs to that tick, and returns `:ongoing`, `:stuck` or `:finished`. It never returns if tasks take turns endlessly without working or waiting. |
 | `step(until, resume)` | Takes at most one turn. |
-| `post(mailbox, message)` | Sends from outside, as an interrupt would. It fails if there's no room. |
+| `post(mailbox, message)` | Sends from outside, as an interrupt would. If there's no room, it fails and drops the message. |
 | `now`, `running()`, `status(task)`, `priority(task)`, `state(task)`, `owner(lock)`, `message_count(mailbox)` | Say how things stand. |
 | `deadlock_count()`, `last_deadlock()`, `report()` | Say what went wrong. |
 
@@ -86,7 +86,7 @@ Worst drift in height          4.0 m         2.9 m
 demo/airship.stet is also the place to see tasks that have several stages and take locks.
 
 ## Speed
-Picking the next task takes constant time, and so does a timer. Joining or leaving the queue for a lock or a mailbox takes logarithmic time (amortized), and on a lock it also follows the chain of owners.
+Picking the next task takes constant time, and so does a timer (amortized, since distant ones are moved closer in batches). Joining or leaving the queue for a lock or a mailbox takes logarithmic time (amortized), and on a lock it also follows the chain of owners.
 
     stet build bench/control/main.stet -o tmp/control && tmp/control
     stet build bench/main.stet -o tmp/bench && tmp/bench
@@ -104,7 +104,7 @@ These are proved for any number of tasks, locks and mailboxes, whatever the task
 - On each turn, your function is called once, with that task's id, the time and how its last action went. The action that it returns is the one that's taken.
 - A task's priority is the highest of its own and those of all the tasks that wait on it, through any chain of locks. With inheritance off, it's always its own.
 - No lock has two owners. A task is only told `:locked` if it owns the lock that it asked for, and it stays the owner until it unlocks. A free lock is always granted, and a released one goes to a most urgent waiter.
-- No action or post loses, duplicates or reorders an accepted message, and nor does time passing. A message is accepted just if there's a receiver, or the mailbox holds fewer than the capacity it was added with, and a sender whose message isn't accepted has it back.
+- No action or post loses, duplicates or reorders an accepted message, and nor does time passing. A message is accepted just if there's a receiver, or the mailbox holds fewer than the capacity it was added with, and a task whose message isn't accepted has it back.
 - Tasks never wait in a cycle of locks. A request is only told `:deadlock` if it would close one, and `last_deadlock()` then shows that cycle until the next one.
 - A sleep or a wait has the deadline that was asked for. It never outlasts that, and only ends sooner if the lock, the room or the message comes.
 - Unless it fails, `run` ends at `until` with no turn left to take, and says truly whether the tasks are `:finished`, `:stuck` or `:ongoing`.
@@ -119,14 +119,16 @@ Where the proofs stop:
 Only tested:
 - How ties are settled: among ready tasks, among waiters, and among timers that end at the same tick.
 - That `:give_way` goes behind its equals.
-- What `name` and `report` say, and which lock a misuse names.
+- What `name`, `report` and `deadlock_count` say, and which lock a misuse names.
 - The times under Speed, including that picking a task takes constant time.
 
-Random systems of tasks are compared, turn by turn, with a plain scheduler (tests/agreement.tests), and so is the start of the control system's run (tests/control.tests). Others, of up to 300 tasks, are watched for the rules directly, through steps, runs and posts, with and without inheritance, and with waits of up to 2^47 ticks (tests/harm.tests).
+Random systems of tasks are compared, turn by turn, with a plain scheduler (tests/agreement.tests), and so is the start of the control system's run (tests/control.tests). Others, of up to 300 tasks, are watched for the rules directly, through steps, runs and posts, with and without inheritance, and with waits of up to 2^47 ticks (tests/harm.tests). Pairs of them are compared to see that only the order of the priorities matters (tests/priorities.tests).
 
 Checked at run time, with a panic:
 - A priority or a number of ticks that's out of range, and an `until` that has already passed.
-- An id from another scheduler (test/strangers.sh). An id carries a 32-bit hash of the names of its kind up to its own, so it does still work in a scheduler that was given the same names in the same order.
+- An id from another scheduler (test/strangers.sh). An id carries a 32-bit hash of the names of its kind up to its own, so it does still work in a scheduler that was given the same names in the same order, or names whose hash is the same.
 - More than about 4 billion tasks, locks or mailboxes, or more than 2^56 waits, grants or deadlocks.
+
+The proofs assume that memory doesn't run out. `add_mailbox` sets aside the whole capacity at once, so a huge one stops the program there.
 
 NOTES.md has the finer rules, such as how ties are settled.
