@@ -101,7 +101,7 @@ The second has harsher loads, where ten million turns among 300 tasks took 0.2 t
 These are proved for any number of tasks, locks and mailboxes, whatever the tasks ask for, through `run`, `step` and `post`. scheduler/rules.stet states most of them.
 - A turn only goes to the running task, and that's always a most urgent ready one.
 - Each tick that passes comes off the running task's work, and off no other's. The running task has its turn just when that work is done, and the clock can't move on until it has. So `:work` takes exactly as many ticks as it asked for, and no turn is skipped or late.
-- On each turn, your function is called once, with that task's id, the time and how its last action went. The action that it returns is the one that's taken.
+- On each turn, your function is called once, with that task's state and id, the time and how its last action went. The action that it returns is the one that's taken.
 - A task's priority is the highest of its own and those of all the tasks that wait on it, through any chain of locks. With inheritance off, it's always its own.
 - No lock has two owners. A task is only told `:locked` if it owns the lock that it asked for, and it stays the owner until it unlocks. A free lock is always granted, and a released one goes to a most urgent waiter.
 - No action or post loses, duplicates or reorders an accepted message, and nor does time passing. A message is accepted just if there's a receiver, or the mailbox holds fewer than the capacity it was added with, and a task whose message isn't accepted has it back.
@@ -119,6 +119,7 @@ Where the proofs stop:
 Only tested:
 - How ties are settled: among ready tasks, among waiters, and among timers that end at the same tick.
 - That `:give_way` goes behind its equals.
+- That only your function changes a task's state, and that the ids in a deadlock's record are accepted.
 - What `name`, `report` and `deadlock_count` say, and which lock a misuse names.
 - The times under Speed, including that picking a task takes constant time.
 

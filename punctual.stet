@@ -290,8 +290,9 @@ inline fn Scheduler.take_turn<Task: Owned, Message: Owned, E>(
   claim @now <= until and if succeeds and result { @kernel.can_act(task) }
 
   // The task is told the truth, once, and what it asks for is what's done.
-  claim before ask<Task, Message>(_, turn, _) {
-    turn.task == (old @names).task_id(task)
+  claim before ask<Task, Message>(state, turn, _) {
+    identical(state, (old @contexts)[task].state)
+      and turn.task == (old @names).task_id(task)
       and turn.now == old @now
       and identical(turn.outcome, (old self).outcome(task))
   } except [resume]
@@ -325,6 +326,7 @@ inline fn Scheduler.act(edit self, task: u32, take action: Action<Message>, unti
   claim fails == (old self).is_misuse(task, action)
   claim if fails { identical(self, old self) }
   claim @keeps_locks_exclusive(old self, task, action)
+  claim if succeeds { @keeps_the_news(old self, task, action) }
   claim if succeeds { @hands_out_locks(old self, task, action) }
   claim @records_deadlocks(old self, task, action)
   claim @keeps_messages_in_order(old self, task, action)

@@ -236,6 +236,24 @@ spec fn Scheduler.charges_for_work(
   @now >= before.now and @kernel.processor.has_taken_on(before.kernel.processor, task, ticks)
 }
 
+// An action that can't be refused is `:done`, and no other task's news changes unless this action
+// ends its wait. `Scheduler.act` claims this of every action that succeeds.
+spec fn Scheduler.keeps_the_news(
+  self,
+  before: Scheduler<Task, Message>,
+  task: u32,
+  action: Action<Message>,
+) -> Bool {
+  require @has_setup_of(before) and task < @task_count()
+
+  (action is :lock(_, _) | :send(_, _, _) | :receive(_, _) or @outcome(task) is :done)
+    and every other in 0..@task_count() {
+      other == task
+        or identical(@outcome(other), before.outcome(other))
+        or (before.kernel.activity(other) != :ready and @kernel.activity(other) == :ready)
+    }
+}
+
 // The clock reads `until`, and no turn is left to take at that tick.
 spec fn Scheduler.has_reached(self, until: Int) -> Bool {
   @now == until and not @kernel.processor.is_turn_due()
