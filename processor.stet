@@ -1,4 +1,5 @@
 // The clock, and which task has the processor. It knows that tasks wait, but not what they wait in.
+import ./accounts { Account, Times }
 import ./blocks { Activity, Block, are_linked, nobody }
 import ./rank_set { Rank, rank_count }
 import ./ready { ReadyLists, not_ready }
@@ -24,6 +25,7 @@ internal type Processor {
   ready: ReadyLists,
   // Tasks by when they wake, which is always after now. A deadline holds the sum of any two Ticks.
   timers: Wheel,
+  accounts: List<Account>,  // There's one for each block.
 }
   claim 1 <= @blocks.size <= nobody and @ready.idle_task == @blocks.size - 1
   claim are_queued_right(@blocks, @ready, @timers, @now)
@@ -65,7 +67,8 @@ internal fn Processor.new(ranks: [Rank], ranks_in_use: Size) -> Processor {
   }
 
   timers = Wheel.new(proof_only(blocks))
-  Processor { blocks, unfinished: ranks.size, movable: ranks.size, ready, timers }
+  accounts = List.filled(blocks.size, Account {})
+  Processor { blocks, unfinished: ranks.size, movable: ranks.size, ready, timers, accounts }
 }
 
 // Returns the task that has the processor, or none if it's idle.
@@ -78,6 +81,14 @@ internal fn Processor.running(self) -> u32? {
 
   if @ready.running == @ready.idle_task { none } else { @ready.running }
 }
+
+internal fn Processor.times(self, task: u32) -> Times {
+  proved require task < @task_count()
+
+  @accounts[task].times(@blocks[task].activity, @now)
+}
+
+internal fn Processor.idle_ticks(self) -> Ticks { @accounts[@ready.idle_task].running }
 
 // The clock jumps from one event to the next, since nothing can be preempted in between.
 internal inline fn Processor.next_event(edit self, until: Ticks) -> Event {
@@ -102,22 +113,23 @@ internal inline fn Processor.next_event(edit self, until: Ticks) -> Event {
   stop = min(@timers.next_check, u64(until) + 1)
   if work_ends < stop {
     block.ticks = 0
-    @now = Int(work_ends)
+    run_until(edit @now, edit @accounts[task], Int(work_ends))
     proof recount(old @blocks, @blocks, task)
     return :turn(task)
   }
 
   if stop > u64(until) {
     block.ticks = work_ends - u64(until)
-    @now = until
+    run_until(edit @now, edit @accounts[task], until)
     proof recount(old @blocks, @blocks, task)
     return :limit
   }
 
   block.ticks = work_ends - stop
-  @now = Int(stop)
+  run_until(edit @now, edit @accounts[task], Int(stop))
   if @timers.check(edit @blocks) is some(due) {
     activity = replace(edit @blocks[due].activity, :ready)
+    @accounts[due].end_wait(activity, @now)
     @ready.push_back(edit @blocks, due, @blocks[due].rank)
     proof recount(old @blocks, @blocks, due)
     return :timeout(due, activity)
@@ -137,12 +149,18 @@ internal inline fn Processor.work(edit self, task: u32, ticks: Ticks, until: Tic
 
   work_ends = u64(@now) + u64(ticks)
   if work_ends < min(@timers.next_check, u64(until) + 1) {
-    @now = Int(work_ends)
+    run_until(edit @now, edit @accounts[task], Int(work_ends))
     return true
   }
 
   @blocks[task].ticks = u64(ticks)
   false
+}
+
+// The clock only moves here, so each tick is booked to the task that ran in it, or to the idle one.
+inline fn run_until(edit now: Ticks, edit account: Account, time: Ticks) {
+  account.running += time - now
+  now = time
 }
 
 internal inline fn Processor.give_way(edit self, task: u32) {
@@ -171,6 +189,7 @@ internal inline fn Processor.suspend(
   @ready.pop(edit @blocks)
   @blocks[task].activity = activity
   @blocks[task].awaited = awaited
+  @accounts[task].waiting_since = @now
   if activity == :finished { @unfinished -= 1 }
   if timeout is :after(ticks) {
     @timers.start(edit @blocks, task, u64(@now) + u64(ticks))
@@ -186,6 +205,7 @@ internal inline fn Processor.wake(edit self, task: u32) {
   claim @has_woken(old self, task) and @now == old @now and @is_settled() == (old self).is_settled()
 
   if @blocks[task].has_timer { @timers.cancel(edit @blocks, task) } else { @movable += 1 }
+  @accounts[task].end_wait(@blocks[task].activity, @now)
   @blocks[task].activity = :ready
   @ready.push_back(edit @blocks, task, @blocks[task].rank)
   proof recount(old @blocks, @blocks, task)

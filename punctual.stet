@@ -5,8 +5,10 @@
 
 pub module
 
-part scheduler/ids, scheduler/locks, scheduler/deadlocks, scheduler/mailboxes, scheduler/rules
+part scheduler/ids, scheduler/locks, scheduler/deadlocks, scheduler/mailboxes
+part scheduler/figures, scheduler/rules
 
+import ./accounts
 import ./counts { counted }
 import ./kernel { Kernel, inherits_from_all, inherits_from_one }
 import ./processor { deadline_for, no_deadline }

@@ -15,11 +15,12 @@ fn model_of(workload: Workload, inheritance: Bool) -> Model {
 
 fn expect_same_state(workload: Workload, model: Model) {
   scheduler = workload.scheduler
-  expect scheduler.now == model.now
+  expect scheduler.now == model.now and scheduler.idle_ticks() == model.idle_ticks
   expect scheduler.running().map(task => Int(task.index)) == model.running()
   for task in workload.tasks {
     expect scheduler.status(task) == model.tasks[task.index].status
     expect scheduler.priority(task) == model.tasks[task.index].priority
+    expect scheduler.times(task) == model.tasks[task.index].times
   }
 
   for lock in workload.locks {

@@ -60,4 +60,6 @@ test "every turn of the control system agrees with the plain scheduler" {
     expect model.advance(until) is none
     expect plant.tasks.all(task => scheduler.priority(task) == model.tasks[task.index].priority)
   }
+
+  expect plant.tasks.all(task => scheduler.times(task) == model.tasks[task.index].times)
 }

@@ -1,7 +1,7 @@
 // A slow, plain scheduler to compare the real one with. It looks at every task to find the next
 // event, searches lists from the start, and works out every priority from scratch. It shares only
 // types with the real one.
-import punctual { Action, LockId, MailboxId, Outcome, Progress, Status, Timeout }
+import punctual { Action, LockId, MailboxId, Outcome, Progress, Status, Timeout, Times }
 
 pub data PlainTask {
   own_priority: Int,
@@ -11,6 +11,9 @@ pub data PlainTask {
   deadline: i128? = none,
   unsent: Int? = none,
   outcome: Outcome<Int> = :started,
+  times: Times = Times {},
+  // How long its latest wait has lasted.
+  waited: Int = 0,
 }
 
 pub data PlainMailbox { capacity: Int, messages: List<Int> = [] }
@@ -20,6 +23,7 @@ pub data PlainMailbox { capacity: Int, messages: List<Int> = [] }
 pub data Model {
   inheritance: Bool,
   now: Int = 0,
+  idle_ticks: Int = 0,
   tasks: List<PlainTask> = [],
   line: List<Int> = [],
   owners: List<Int?> = [],
@@ -43,10 +47,29 @@ pub fn Model.advance(edit self, until: Int) -> Int? {
       @tasks[task].work_left -= Int(next - @now)
     }
 
+    @count_ticks(Int(next) - @now, running)
     @now = Int(next)
     for task in @line.filter(task => @tasks[task].deadline == next) {
       @give_up(task)
       @recalculate()
+    }
+  }
+}
+
+fn Model.count_ticks(edit self, ticks: Int, running: Int?) {
+  if running is none { @idle_ticks += ticks }
+  for index, edit task in @tasks {
+    task.waited += ticks
+    match task.status {
+      :ready if running == index => task.times.running += ticks
+      :ready => task.times.ready += ticks
+      :locking(_) => {
+        task.times.locking += ticks
+        task.times.longest_lock_wait = max(task.times.longest_lock_wait, task.waited)
+      }
+      :sending(_) | :receiving(_) => task.times.at_mailbox += ticks
+      :sleeping => task.times.sleeping += ticks
+      :finished => task.times.finished += ticks
     }
   }
 }
@@ -185,6 +208,7 @@ fn Model.wait(edit self, task: Int, status: Status, timeout: Timeout) {
   }
 
   @tasks[task].status = status
+  @tasks[task].waited = 0
   if timeout is :after(ticks) { @tasks[task].deadline = i128(@now) + ticks }
   @send_to_back(task)
 }
