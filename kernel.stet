@@ -105,6 +105,11 @@ internal inline fn Kernel.sleep(edit self, task: u32, ticks: Ticks) {
   @processor.suspend(task, :sleeping, nobody, :after(ticks))
 }
 
+// Puts a task to sleep before any has had a turn.
+internal fn Kernel.hold_back(edit self, task: u32, ticks: Ticks) {
+  @processor.hold_back(task, ticks)
+}
+
 internal fn Kernel.finish(edit self, task: u32) {
   proved require @can_act(task)
   claim @changes_only(old self, task, nobody) and @is_waiting(task, :finished, nobody, :forever)

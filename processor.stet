@@ -200,6 +200,14 @@ internal inline fn Processor.suspend(
   proof recount(old @blocks, @blocks, task)
 }
 
+// Puts a ready task to sleep, whether or not it's the running one.
+internal fn Processor.hold_back(edit self, task: u32, ticks: Ticks) {
+  @ready.remove(edit @blocks, task, @blocks[task].rank)
+  @blocks[task].activity = :sleeping
+  @accounts[task].waiting_since = @now
+  @timers.start(edit @blocks, task, u64(@now) + u64(ticks))
+}
+
 internal inline fn Processor.wake(edit self, task: u32) {
   proved require task < @task_count() and @blocks[task].activity is not :ready | :finished
   claim @has_woken(old self, task) and @now == old @now and @is_settled() == (old self).is_settled()

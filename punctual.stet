@@ -6,10 +6,11 @@
 pub module
 
 part scheduler/ids, scheduler/locks, scheduler/deadlocks, scheduler/mailboxes
-part scheduler/figures, scheduler/rules
+part scheduler/periodic, scheduler/figures, scheduler/rules
 
 import ./accounts
 import ./counts { counted }
+import ./jobs { JobLog }
 import ./kernel { Kernel, inherits_from_all, inherits_from_one }
 import ./processor { deadline_for, no_deadline }
 import ./names { Names }
@@ -36,12 +37,13 @@ pub type Action<Message: Owned> =
   | unlock(LockId)                     // Releases a lock that the task owns.
   | send(MailboxId, Message, Timeout)  // Sends a message, waiting for room if need be.
   | receive(MailboxId, Timeout)        // Takes the oldest message, waiting for one if need be.
+  | close_job                          // Ends a periodic task's job, and sleeps until the next.
   | finish                             // Ends the task for good. It mustn't own any locks.
 
 // How a task's last action went.
 pub type Outcome<Message: Owned> =
   | started            // This is the task's first turn.
-  | done               // It has worked, slept, given way or unlocked.
+  | done               // It has worked, slept, given way, unlocked or closed a job.
   | locked             // It owns the lock.
   | timed_out          // It didn't get the lock, or a message, in time.
   | deadlock           // It didn't get the lock, because waiting would have closed a cycle.
@@ -51,7 +53,12 @@ pub type Outcome<Message: Owned> =
   | failed             // Its last turn made `run` fail, and no action was taken.
 
 // What a task is told when it's resumed.
-pub data Turn<Message: Owned> { task: TaskId, now: Ticks, outcome: Outcome<Message> }
+pub data Turn<Message: Owned> {
+  task: TaskId,
+  now: Ticks,
+  outcome: Outcome<Message>,
+  release: Ticks? = none,  // When its current job was released, if it's periodic.
+}
 
 // What a task is doing. The running task is one of the ready ones.
 pub type Status =
@@ -80,6 +87,7 @@ type Context<Task: Owned, Message: Owned> {
 pub type Setup<Task: Owned, Message: Owned> {
   contexts: List<Context<Task, Message>>,
   priorities: List<u16>,
+  job_logs: List<JobLog?>,
   mailboxes: List<Ring<Message>>,
   names: Directory,
 }
@@ -94,12 +102,13 @@ pub fn Setup.new() -> Setup<Task, Message> {
   Setup {
     contexts: [],
     priorities: [],
+    job_logs: [],
     mailboxes: [],
     names: Directory { tasks: Names.new(), locks: Names.new(), mailboxes: Names.new() },
   }
 }
 
-// Every task is ready at tick 0. Those of equal priority first run in the order they were added.
+// The task is ready at tick 0. Those of equal priority first run in the order they were added.
 pub fn Setup.add_task(edit self, take name: Text, priority: Priority, take state: Task) -> TaskId {
   claim result.index == old @priorities.size and @priorities == old @priorities + [u16(priority)]
   claim result == @names.task_id(result.index)
@@ -108,6 +117,7 @@ pub fn Setup.add_task(edit self, take name: Text, priority: Priority, take state
   id = @names.task_id(index)
   @contexts.push(Context { seal: id.seal, state })
   @priorities.push(u16(priority))
+  @job_logs.push(none)
   id
 }
 
@@ -128,12 +138,17 @@ pub fn Setup.start(take self, inheritance: Bool = true) -> Scheduler<Task, Messa
   ranked = highest_first(@priorities)
   proof ranking_fits(ranked)
   ranks = @priorities.map(priority => rank_in(ranked, priority))
+  var kernel = Kernel.new(ranks, ranked.size, lock_count, @mailboxes.size, inheritance)
+  for task, log in @job_logs {
+    if log?.schedule.first_release is some(time) and time > 0 { kernel.hold_back(u32(task), time) }
+  }
 
   Scheduler {
-    kernel: Kernel.new(ranks, ranked.size, lock_count, @mailboxes.size, inheritance),
+    kernel,
     deadlocks: DeadlockLog.new(task_count, lock_count),
     priority_of_rank: ranked,
     contexts: take @contexts,
+    job_logs: take @job_logs,
     names: take @names,
     mailboxes: take @mailboxes,
   }
@@ -164,6 +179,7 @@ pub type Scheduler<Task: Owned, Message: Owned> {
   pub readonly now: Ticks = 0,
   kernel: Kernel,
   contexts: List<Context<Task, Message>>,
+  job_logs: List<JobLog?>,  // A task only has one if it's periodic.
   names: Directory,
   // A task only ever inherits another's own priority, so these are all that can occur.
   priority_of_rank: List<u16>,
@@ -190,7 +206,7 @@ pub type Scheduler<Task: Owned, Message: Owned> {
 // Runs the tasks until the clock reads `until` and no turn is left to take at that tick. A turn
 // takes no time, so this never returns if tasks keep taking turns and none works or waits.
 //
-// The run fails if `resume` does, or if a task misuses a lock. It can be run again, and that task
+// The run fails if `resume` does, or with a task's `Misuse`. It can be run again, and that task
 // is then told `:failed`.
 pub simd fn Scheduler.run<Task: Owned, Message: Owned, E>(
   edit self,
@@ -305,10 +321,11 @@ inline fn Scheduler.take_turn<Task: Owned, Message: Owned, E>(
 
   claim ask.calls.size == 1 and if succeeds { Scheduler.act.calls.size == 1 } except [resume]
 
+  release = @release(task)
   edit context = @contexts[task]
   outcome = replace(edit context.outcome, :failed)
   id = TaskId { index: task, seal: context.seal }
-  action = ask(edit context.state, Turn { task: id, now: @now, outcome }, resume)
+  action = ask(edit context.state, Turn { task: id, now: @now, outcome, release }, resume)
   @act(task, action, until)
 }
 
@@ -352,6 +369,7 @@ inline fn Scheduler.act(edit self, task: u32, take action: Action<Message>, unti
     :unlock(lock) => return @unlock(task, @names.lock(lock))
     :send(mailbox, message, timeout) => @send(task, @names.mailbox(mailbox), message, timeout)
     :receive(mailbox, timeout) => @receive(task, @names.mailbox(mailbox), timeout)
+    :close_job => @close_job(task)
     :finish => @finish(task)
   }
 

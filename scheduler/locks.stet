@@ -2,7 +2,11 @@
 part of punctual
 
 // A mistake in a task, which makes `run` fail. The action isn't taken.
-pub type Misuse = unlocked_without_owning(TaskId, LockId) | finished_while_owning(TaskId, LockId)
+pub type Misuse =
+  | unlocked_without_owning(TaskId, LockId)
+  | finished_while_owning(TaskId, LockId)
+  | closed_while_owning(TaskId, LockId)
+  | closed_without_period(TaskId)
 
 // It holds no names, since copying one would allocate. `name` and `lock_name` look them up.
 Misuse is Shown {
@@ -12,6 +16,9 @@ Misuse is Shown {
         "task {task.index} tried to unlock lock {lock.index}, which it doesn't own"
       :finished_while_owning(task, lock) =>
         "task {task.index} tried to finish while it owned lock {lock.index}"
+      :closed_while_owning(task, lock) =>
+        "task {task.index} tried to close a job while it owned lock {lock.index}"
+      :closed_without_period(task) => "task {task.index} tried to close a job, but isn't periodic"
     }
   }
 }

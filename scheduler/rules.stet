@@ -273,6 +273,7 @@ spec fn Scheduler.keeps_deadlines(
     :lock(_, limit) | :send(_, _, limit) | :receive(_, limit) => limit
     :sleep(ticks) => :after(ticks)
     :sleep_until(time) => :after(max(time - before.now, 0))
+    :close_job => :after(max(@release_of(task) - before.now, 0))
     :work(_) | :give_way | :unlock(_) => :after(0)
     :finish => :forever
   }
@@ -304,7 +305,7 @@ spec fn Scheduler.waits_in_the_right_place(self, task: u32, action: Action<Messa
     :lock(lock, _) => @kernel.waits_for(task, :locking, lock.index)
     :send(mailbox, _, _) => @kernel.waits_for(task, :sending, mailbox.index)
     :receive(mailbox, _) => @kernel.waits_for(task, :receiving, mailbox.index)
-    :sleep(_) | :sleep_until(_) => @kernel.activity(task) == :sleeping
+    :sleep(_) | :sleep_until(_) | :close_job => @kernel.activity(task) == :sleeping
     :finish => @kernel.activity(task) == :finished
     :work(_) | :give_way | :unlock(_) => false
   }
@@ -318,7 +319,8 @@ spec fn Scheduler.is_ready_or_waits_for(self, task: u32, activity: Activity, awa
 spec fn Scheduler.is_misuse(self, task: u32, action: Action<Message>) -> Bool {
   match action {
     :unlock(id) => @kernel.owner_of(id.index) != task
-    :finish => any lock in 0..@kernel.lock_count() { @kernel.owner_of(lock) == task }
+    :close_job if @job_logs.get(task) is not some(some(_)) => true
+    :close_job | :finish => any lock in 0..@kernel.lock_count() { @kernel.owner_of(lock) == task }
     else => false
   }
 }
@@ -411,6 +413,11 @@ spec fn Scheduler.outcome(self, task: Int) -> Outcome<Message> {
   require 0 <= task < @task_count()
 
   @contexts[task].outcome
+}
+
+// When the task's current job is released, or 0 if it isn't periodic.
+spec fn Scheduler.release_of(self, task: Int) -> Int {
+  if @job_logs.get(task) is some(some(log)) { log.release } else { 0 }
 }
 
 spec fn Scheduler.received_by(self, task: u32) -> [Message?] {

@@ -4,13 +4,19 @@ import ./model { Model, PlainMailbox, PlainTask }
 import ./workload { Menu, Workload, new_workload, scales_of_any_size, stretched }
 
 fn model_of(workload: Workload, inheritance: Bool) -> Model {
-  Model {
+  var model = Model {
     inheritance,
     tasks: workload.priorities.map(priority => PlainTask { own_priority: priority, priority }),
     line: List.filled_by(workload.tasks.size, task => task),
     owners: List.filled(workload.locks.size, none),
     mailboxes: List.filled_by(workload.mailboxes.size, capacity => PlainMailbox { capacity }),
   }
+
+  for task, schedule in workload.schedules {
+    if schedule is some(periodic) { model.make_periodic(task, periodic) }
+  }
+
+  model
 }
 
 fn expect_same_state(workload: Workload, model: Model) {
@@ -50,20 +56,29 @@ fn Referee.resume(edit self, until: Int, turn: Turn<Int>) -> Action<Int> {
   task = Int(turn.task.index)
   expect @misuse is none and @model.advance(until) == task
   expect turn.now == @model.now and turn.outcome == @model.tasks[task].outcome
+  expect turn.release.map(time => i128(time))
+    == @model.tasks[task].release(@model.tasks[task].closed)
   @turns += 1
   held = @menu.locks.filter(lock => @model.owners[lock.index] == task)
   action: Action<Int> = match @rng.below(100) {
     0 => :unlock(@menu.locks[@rng.below(@menu.locks.size)])
     1..=3 if not held.is_empty() => :finish
-    else => stretched(@menu.random_action(edit @rng, held, turn.now, @turns), turn.now, @scale())
+    4 | 5 => :close_job
+    else => stretched(@menu.random_action(edit @rng, held, turn, @turns), turn.now, @scale())
   }
 
   if not @model.perform(task, action) {
     @misuse = if action is :unlock(lock) {
       :unlocked_without_owning(turn.task, lock)
+    } else if action is :close_job and @model.tasks[task].schedule is none {
+      :closed_without_period(turn.task)
     } else {
       lock = @model.lock_to_blame(task, @menu.locks) else panic("it owns a lock")
-      :finished_while_owning(turn.task, lock)
+      if action is :finish {
+        :finished_while_owning(turn.task, lock)
+      } else {
+        :closed_while_owning(turn.task, lock)
+      }
     }
   }
 
@@ -103,7 +118,7 @@ fn Referee.compare_call(edit self, edit workload: Workload) {
 fn compare(edit rng: Rng, task_count: Int, take scales: List<Int>) {
   inheritance = rng.below(5) > 0
   lock_count = rng.between(1, 8)
-  var workload = new_workload(edit rng, task_count, lock_count, inheritance)
+  var workload = new_workload(edit rng, task_count, lock_count, inheritance, scales)
   menu = Menu { locks: workload.locks, mailboxes: workload.mailboxes, patience: 16 }
   var referee = Referee { model: model_of(workload, inheritance), menu, rng, scales }
   for _ in 0..500 { referee.compare_call(edit workload) }

@@ -16,6 +16,7 @@ fn plain_action(action: Action<Reading>) -> Action<Int> {
     :unlock(lock) => :unlock(lock)
     :send(box, reading, timeout) => :send(box, number(reading), timeout)
     :receive(box, timeout) => :receive(box, timeout)
+    :close_job => :close_job
     :finish => :finish
   }
 }

@@ -1,6 +1,6 @@
 // Watches a busy system for what must never happen, going by what the tasks are told. Unlike the
 // model, this knows nothing of how ties are settled or how anything is handed over.
-import punctual { Action, LockId, Outcome, Scheduler, TaskId, Timeout, Turn, Wait }
+import punctual { Action, LockId, Outcome, Schedule, Scheduler, TaskId, Timeout, Turn, Wait }
 import random { Rng }
 import ./workload { Menu, new_workload, scales_of_any_size, stretched }
 
@@ -15,6 +15,7 @@ data Letter { sender: Int, mailbox: Int, is_accepted: Bool = false, is_received:
 data Ledger {
   // Each task's last action, and when it took it.
   actions: Map<Int, (Int, Action<Int>)> = Map(),
+  closings: Map<Int, Int> = Map(),
   locks_in_use: Set<Int> = Set(),
   letters: Map<Int, Letter> = Map(),
   // The last message on each route, by sender, mailbox and receiver.
@@ -69,6 +70,7 @@ fn timeout_of(action: Action<Int>, since: Int) -> Timeout {
     :sleep(ticks) => :after(ticks)
     :sleep_until(time) => :after(max(time - since, 0))
     :work(_) | :give_way | :unlock(_) => :after(0)
+    :close_job => panic("the ledger has a closing as the sleep that it means")
     :finish => :forever
   }
 }
@@ -77,6 +79,7 @@ fn timeout_of(action: Action<Int>, since: Int) -> Timeout {
 data Watcher {
   tasks: List<TaskId>,
   priorities: List<Int>,
+  schedules: List<Schedule?>,
   inheritance: Bool,
   menu: Menu,
   rng: Rng,
@@ -106,7 +109,7 @@ fn Watcher.resume(edit self, edit held: List<LockId>, turn: Turn<Int>) -> Action
   @turns_left -= 1
   @next_message += 1
   action: Action<Int> = if @turns_left > 0 {
-    stretched(@menu.random_action(edit @rng, held, turn.now, @next_message), turn.now, @scale())
+    stretched(@menu.random_action(edit @rng, held, turn, @next_message), turn.now, @scale())
   } else if held.first() is some(lock) {
     :unlock(lock)
   } else {
@@ -114,8 +117,25 @@ fn Watcher.resume(edit self, edit held: List<LockId>, turn: Turn<Int>) -> Action
   }
 
   if action is :unlock(lock) { held.retain(other => other != lock) }
-  @ledger.note_action(task, turn.now, action)
+  expect turn.release == @release(task) and (turn.release else 0) <= turn.now
+  if action is :close_job {
+    @ledger.closings.increment(task)
+    @note_sleep_until_release(task, turn.now)
+  } else {
+    @ledger.note_action(task, turn.now, action)
+  }
+
   action
+}
+
+// When the task's current job is released, if it's periodic.
+fn Watcher.release(self, task: Int) -> Int? {
+  schedule = try @schedules[task]
+  schedule.first_release + (@ledger.closings.get(task) else 0) * schedule.period
+}
+
+fn Watcher.note_sleep_until_release(edit self, task: Int, now: Int) {
+  if @release(task) is some(time) { @ledger.note_action(task, now, :sleep_until(time)) }
 }
 
 // A task that inherits nothing has the turn, so each more urgent one has to be in a wait that
@@ -230,13 +250,14 @@ fn watch(
   take scales: List<Int>,
 ) -> Int {
   inheritance = rng.below(4) > 0
-  workload = new_workload(edit rng, task_count, lock_count, inheritance)
+  workload = new_workload(edit rng, task_count, lock_count, inheritance, scales)
   menu = Menu { locks: workload.locks, mailboxes: workload.mailboxes, patience: task_count * 2 }
   longest_wait = task_count * 8 * (scales.max() else 1)
   var scheduler = copy workload.scheduler
   var watcher = Watcher {
     tasks: workload.tasks,
     priorities: workload.priorities,
+    schedules: workload.schedules,
     inheritance,
     menu,
     rng,
@@ -244,6 +265,7 @@ fn watch(
     turns_left: turns,
   }
 
+  for task in 0..task_count { watcher.note_sleep_until_release(task, 0) }
   for _ in 0..turns {
     if watcher.turns_left <= 0 { break }
     until = scheduler.now + watcher.rng.below(8) * watcher.scale()

@@ -1,7 +1,7 @@
 // A slow, plain scheduler to compare the real one with. It looks at every task to find the next
 // event, searches lists from the start, and works out every priority from scratch. It shares only
 // types with the real one.
-import punctual { Action, LockId, MailboxId, Outcome, Progress, Status, Timeout, Times }
+import punctual { Action, LockId, MailboxId, Outcome, Progress, Schedule, Status, Timeout, Times }
 
 pub data PlainTask {
   own_priority: Int,
@@ -11,9 +11,17 @@ pub data PlainTask {
   deadline: i128? = none,
   unsent: Int? = none,
   outcome: Outcome<Int> = :started,
+  schedule: Schedule? = none,
+  closed: Int = 0,
   times: Times = Times {},
   // How long its latest wait has lasted.
   waited: Int = 0,
+}
+
+// When job number `job` is released, if the task is periodic.
+pub fn PlainTask.release(self, job: Int) -> i128? {
+  schedule = try @schedule
+  schedule.first_release + i128(job) * schedule.period
 }
 
 pub data PlainMailbox { capacity: Int, messages: List<Int> = [] }
@@ -30,6 +38,12 @@ pub data Model {
   // The locks that have owners, in the order that they got them.
   taken: List<Int> = [],
   mailboxes: List<PlainMailbox> = [],
+}
+
+// Call this before any turn, for each periodic task in order.
+pub fn Model.make_periodic(edit self, task: Int, schedule: Schedule) {
+  @tasks[task].schedule = schedule
+  @wait_for_release(task)
 }
 
 pub fn Model.running(self) -> Int? { @most_urgent(:ready) }
@@ -78,6 +92,7 @@ fn Model.count_ticks(edit self, ticks: Int, running: Int?) {
 pub fn Model.perform(edit self, task: Int, action: Action<Int>) -> Bool {
   is_misuse = match action {
     :unlock(lock) => @owners[lock.index] != task
+    :close_job => @tasks[task].schedule is none or @owners.has(task)
     :finish => @owners.has(task)
     else => false
   }
@@ -90,6 +105,10 @@ pub fn Model.perform(edit self, task: Int, action: Action<Int>) -> Bool {
     :sleep(ticks) => @wait(task, :sleeping, :after(ticks))
     :sleep_until(time) => @wait(task, :sleeping, :after(max(time - @now, 0)))
     :give_way => @send_to_back(task)
+    :close_job => {
+      @tasks[task].closed += 1
+      @wait_for_release(task)
+    }
     :finish => @wait(task, :finished, :forever)
     :lock(lock, timeout) => if @owners[lock.index] is none {
       @owners[lock.index] = task
@@ -155,8 +174,8 @@ pub fn Model.progress(self) -> Progress {
   }
 }
 
-// The lock that's named if the task tries to finish: the one that passes it the highest priority,
-// and among those the one that it has owned longest.
+// The lock that's named if the task tries to finish or close: the one that passes it the highest
+// priority, and among those the one that it has owned longest.
 pub fn Model.lock_to_blame(self, task: Int, locks: [LockId]) -> LockId? {
   held = @taken.filter(lock => @owners[lock] == task).map(lock => locks[lock])
   try held.sorted_by(lock => -@passed_on_by(lock)).first()
@@ -213,13 +232,18 @@ fn Model.wait(edit self, task: Int, status: Status, timeout: Timeout) {
   @send_to_back(task)
 }
 
+fn Model.wait_for_release(edit self, task: Int) {
+  release = @tasks[task].release(@tasks[task].closed) else panic("it's periodic")
+  @wait(task, :sleeping, :after(Int(max(release - @now, 0))))
+}
+
 fn Model.give_up(edit self, task: Int) {
   @resume(task, @outcome_of_giving_up(task, @tasks[task].status))
 }
 
 fn Model.outcome_of_giving_up(self, task: Int, status: Status) -> Outcome<Int> {
   match status {
-    :sleeping => :done
+    :sleeping => @tasks[task].outcome
     :sending(_) => :unsent(@tasks[task].unsent else panic("no message"))
     else => :timed_out
   }

@@ -26,8 +26,8 @@ test "only the order of the priorities matters" (seed: u32) {
   levels = List.filled_by(8, _ => rng.below(3))
   numbers = [rng.between(1, 63), rng.between(64, 4094), 4095]
   inheritance = rng.below(4) > 0
-  var low = workload_of(levels, 5, inheritance)
-  var high = workload_of(levels.map(level => numbers[level]), 5, inheritance)
+  var low = workload_of(levels, List.filled(8, none), 5, inheritance)
+  var high = workload_of(levels.map(level => numbers[level]), low.schedules, 5, inheritance)
   menu = Menu { locks: low.locks, mailboxes: low.mailboxes, patience: 16 }
   for message in 0..500 {
     until = low.scheduler.now + rng.below(8)
@@ -35,7 +35,7 @@ test "only the order of the priorities matters" (seed: u32) {
     told = take_step(edit low, until, turn => {
       held = menu.locks.filter(lock => high.scheduler.owner(lock) == turn.task)
       if held.size < 2 or rng.below(4) > 0 {
-        action = menu.random_action(edit rng, held, turn.now, message)
+        action = menu.random_action(edit rng, held, turn, message)
       }
 
       action

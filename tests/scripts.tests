@@ -1,16 +1,25 @@
-// Helpers for tests whose tasks follow a fixed list of actions, and then finish.
+// Helpers for tests whose tasks follow a fixed list of actions, and then finish or repeat some.
 import punctual { Action, Outcome, Scheduler, Setup, Ticks, Turn }
 
 // `told` has the time and the outcome of each action that the task has taken.
-pub data Script { actions: List<Action<Text>>, told: List<(Int, Outcome<Text>)> = [] }
+pub data Script {
+  actions: List<Action<Text>>,
+  // These are taken over and over after the others, if there are any.
+  repeated: List<Action<Text>> = [],
+  told: List<(Int, Outcome<Text>)> = [],
+}
 
 pub fn script(take actions: List<Action<Text>>) -> Script { Script { actions } }
+
+pub fn cycle(take repeated: List<Action<Text>>) -> Script { Script { actions: [], repeated } }
 
 pub fn new_setup() -> Setup<Script, Text> { Setup<Script, Text>.new() }
 
 pub fn follow(edit task: Script, take turn: Turn<Text>) -> Action<Text> {
   if turn.outcome is not :started { task.told.push((turn.now, turn.outcome)) }
-  task.actions.get(task.told.size) else :finish
+  if task.actions.get(task.told.size) is some(action) { return action }
+  if task.repeated.is_empty() { return :finish }
+  task.repeated[(task.told.size - task.actions.size) % task.repeated.size]
 }
 
 // Runs one tick at a time, and returns the name of the task that had each, or a dot for none.

@@ -1,0 +1,35 @@
+// Periodic tasks, and closing their jobs.
+part of punctual
+
+pub type PositiveTicks = jobs.PositiveTicks
+
+pub type Schedule = jobs.Schedule
+
+// The task sleeps until its first release, as though it began that sleep before any task's turn.
+// It ends each job with `:close_job`.
+pub fn Setup.add_periodic_task(
+  edit self,
+  take name: Text,
+  priority: Priority,
+  take state: Task,
+  schedule: Schedule,
+) -> TaskId {
+  id = @add_task(name, priority, state)
+  @job_logs[id.index] = JobLog.new(schedule)
+  id
+}
+
+// A task only has a turn once its current job has been released, so that's a time on the clock.
+inline fn Scheduler.release(self, task: u32) -> Ticks? { Int(try @job_logs[task]?.release) }
+
+fn Scheduler.close_job(edit self, task: u32) fails Misuse {
+  proved require @kernel.can_act(task)
+
+  edit log = @job_logs[task] else fail Misuse.closed_without_period(@names.task_id(task))
+  if @kernel.owns_a_lock(task) {
+    fail Misuse.closed_while_owning(@names.task_id(task), @foremost_lock(task))
+  }
+
+  log.close()
+  @sleep(task, Int(max(log.release, u64(@now)) - u64(@now)))
+}

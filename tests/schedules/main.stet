@@ -1,0 +1,11 @@
+// Adds a periodic task with the period, first release and deadline that it's given, for
+// test/schedules.sh.
+import punctual { Schedule, Setup }
+
+fn main() {
+  numbers = Env.args().filter_map(arg => arg.to_int())
+  [period, first_release, deadline] = numbers else panic("give three numbers")
+  var setup = Setup<Int, Int>.new()
+  _ = setup.add_periodic_task("task", 1, 0, Schedule { period, first_release, deadline })
+  Console.print("accepted")
+}
