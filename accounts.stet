@@ -19,6 +19,8 @@ pub data Times {
 
 internal data Account {
   running: Ticks = 0,
+  // When its last work ended, which can be long before its next turn.
+  work_ended: Ticks = 0,
   // When it last stopped being ready. The totals below leave out a wait that's still going on.
   waiting_since: Ticks = 0,
   locking: Ticks = 0,

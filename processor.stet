@@ -88,6 +88,12 @@ internal fn Processor.times(self, task: u32) -> Times {
   @accounts[task].times(@blocks[task].activity, @now)
 }
 
+internal fn Processor.work_ended(self, task: u32) -> Ticks {
+  proved require task < @task_count()
+
+  @accounts[task].work_ended
+}
+
 internal fn Processor.idle_ticks(self) -> Ticks { @accounts[@ready.idle_task].running }
 
 // The clock jumps from one event to the next, since nothing can be preempted in between.
@@ -111,6 +117,10 @@ internal inline fn Processor.next_event(edit self, until: Ticks) -> Event {
   edit block = @blocks[task]
   work_ends = u64(@now) + block.ticks
   stop = min(@timers.next_check, u64(until) + 1)
+  if block.ticks > 0 and work_ends <= min(stop, u64(until)) {
+    @accounts[task].work_ended = Int(work_ends)
+  }
+
   if work_ends < stop {
     block.ticks = 0
     run_until(edit @now, edit @accounts[task], Int(work_ends))
@@ -150,6 +160,7 @@ internal inline fn Processor.work(edit self, task: u32, ticks: Ticks, until: Tic
   work_ends = u64(@now) + u64(ticks)
   if work_ends < min(@timers.next_check, u64(until) + 1) {
     run_until(edit @now, edit @accounts[task], Int(work_ends))
+    @accounts[task].work_ended = @now
     return true
   }
 

@@ -38,7 +38,7 @@ pub type Action<Message: Owned> =
   | send(MailboxId, Message, Timeout)  // Sends a message, waiting for room if need be.
   | receive(MailboxId, Timeout)        // Takes the oldest message, waiting for one if need be.
   | close_job                          // Ends a periodic task's job, and sleeps until the next.
-  | finish                             // Ends the task for good. It mustn't own any locks.
+  | finish                             // Ends the task, and any job. It mustn't own any locks.
 
 // How a task's last action went.
 pub type Outcome<Message: Owned> =
@@ -78,6 +78,8 @@ pub type Progress =
 // What a task is resumed with. Its id's seal is here too, to save looking that up on every turn.
 type Context<Task: Owned, Message: Owned> {
   seal: u32,
+  // Whether its current job has done some work, and nothing since then but unlock.
+  has_just_worked: Bool = false,
   state: Task,
   outcome: Outcome<Message> = :started,
 }
@@ -352,6 +354,11 @@ inline fn Scheduler.act(edit self, task: u32, take action: Action<Message>, unti
   claim if succeeds { @keeps_deadlines(old self, task, action) }
   claim @waits_in_the_right_place(task, action) and @charges_for_work(old self, task, action)
 
+  // A misuse has to change nothing, so `close_job` clears this for itself.
+  if action is not :unlock(_) | :close_job | :finish {
+    @contexts[task].has_just_worked = action is :work(_)
+  }
+
   match take action {
     :work(ticks) => {
       @contexts[task].outcome = :done
@@ -403,6 +410,8 @@ fn Scheduler.finish(edit self, task: u32) fails Misuse {
     fail Misuse.finished_while_owning(@names.task_id(task), @foremost_lock(task))
   }
 
+  end = @job_end(task)
+  if edit @job_logs[task] is some(log) { log.close(end) }
   @kernel.finish(task)
   @contexts[task].outcome = :done
 }

@@ -22,14 +22,24 @@ pub fn Setup.add_periodic_task(
 // A task only has a turn once its current job has been released, so that's a time on the clock.
 inline fn Scheduler.release(self, task: u32) -> Ticks? { Int(try @job_logs[task]?.release) }
 
+// When the task's job ended, if it's closed now. A task may be preempted just as its work is done,
+// or by the heir to a lock that it then releases, and that doesn't make the job any later.
+fn Scheduler.job_end(self, task: u32) -> Ticks {
+  proved require task < @task_count()
+
+  if @contexts[task].has_just_worked { @kernel.processor.work_ended(task) } else { @now }
+}
+
 fn Scheduler.close_job(edit self, task: u32) fails Misuse {
   proved require @kernel.can_act(task)
 
+  end = @job_end(task)
   edit log = @job_logs[task] else fail Misuse.closed_without_period(@names.task_id(task))
   if @kernel.owns_a_lock(task) {
     fail Misuse.closed_while_owning(@names.task_id(task), @foremost_lock(task))
   }
 
-  log.close()
+  log.close(end)
+  @contexts[task].has_just_worked = false
   @sleep(task, Int(max(log.release, u64(@now)) - u64(@now)))
 }

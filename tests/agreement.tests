@@ -27,6 +27,7 @@ fn expect_same_state(workload: Workload, model: Model) {
     expect scheduler.status(task) == model.tasks[task.index].status
     expect scheduler.priority(task) == model.tasks[task.index].priority
     expect scheduler.times(task) == model.tasks[task.index].times
+    expect scheduler.jobs(task) == model.tasks[task.index].jobs(model.now)
   }
 
   for lock in workload.locks {
@@ -57,7 +58,7 @@ fn Referee.resume(edit self, until: Int, turn: Turn<Int>) -> Action<Int> {
   expect @misuse is none and @model.advance(until) == task
   expect turn.now == @model.now and turn.outcome == @model.tasks[task].outcome
   expect turn.release.map(time => i128(time))
-    == @model.tasks[task].release(@model.tasks[task].closed)
+    == @model.tasks[task].release(@model.tasks[task].responses.size)
   @turns += 1
   held = @menu.locks.filter(lock => @model.owners[lock.index] == task)
   action: Action<Int> = match @rng.below(100) {

@@ -1,7 +1,9 @@
 // A slow, plain scheduler to compare the real one with. It looks at every task to find the next
 // event, searches lists from the start, and works out every priority from scratch. It shares only
 // types with the real one.
-import punctual { Action, LockId, MailboxId, Outcome, Progress, Schedule, Status, Timeout, Times }
+import punctual {
+  Action, Jobs, LockId, MailboxId, Outcome, Progress, Responses, Schedule, Status, Timeout, Times,
+}
 
 pub data PlainTask {
   own_priority: Int,
@@ -12,7 +14,10 @@ pub data PlainTask {
   unsent: Int? = none,
   outcome: Outcome<Int> = :started,
   schedule: Schedule? = none,
-  closed: Int = 0,
+  responses: List<Int> = [],
+  // The current job's actions, apart from misuses, and when the last work among them ended.
+  job: List<Action<Int>> = [],
+  work_ended: Int = 0,
   times: Times = Times {},
   // How long its latest wait has lasted.
   waited: Int = 0,
@@ -22,6 +27,34 @@ pub data PlainTask {
 pub fn PlainTask.release(self, job: Int) -> i128? {
   schedule = try @schedule
   schedule.first_release + i128(job) * schedule.period
+}
+
+pub fn PlainTask.jobs(self, now: Int) -> Jobs? {
+  deadline = try @schedule?.deadline
+  closed = @responses.size
+  var jobs = Jobs { closed, late: @responses.count(response => response > deadline) }
+
+  // This searches for the first job that isn't overdue, since there can be too many to count.
+  for bit in reverse 0..62 {
+    release = try @release(closed + jobs.overdue + (1 << bit) - 1)
+    if @status != :finished and release + deadline < now { jobs.overdue += 1 << bit }
+  }
+
+  if @responses.min() is some(best) and @responses.max() is some(worst) {
+    mean = F64(@responses.sum()) / F64(closed)
+    worst_release = Int(try @release(try @responses.find(worst)))
+    jobs.responses = Responses { best, worst, mean, worst_release }
+  }
+
+  jobs
+}
+
+fn PlainTask.close_job(edit self, now: Int) {
+  release = @release(@responses.size) else return
+  last = @job.last_where(action => action is not :unlock(_))
+  end = if last is some(:work(_)) { @work_ended } else { now }
+  @responses.push(Int(end - release))
+  @job = []
 }
 
 pub data PlainMailbox { capacity: Int, messages: List<Int> = [] }
@@ -59,6 +92,7 @@ pub fn Model.advance(edit self, until: Int) -> Int? {
     if running is some(task) {
       next = min(next, i128(@now) + @tasks[task].work_left)
       @tasks[task].work_left -= Int(next - @now)
+      if @tasks[task].work_left == 0 { @tasks[task].work_ended = Int(next) }
     }
 
     @count_ticks(Int(next) - @now, running)
@@ -99,16 +133,21 @@ pub fn Model.perform(edit self, task: Int, action: Action<Int>) -> Bool {
 
   @tasks[task].outcome = if is_misuse { :failed } else { :done }
   if is_misuse { return false }
+  if action is :close_job | :finish {
+    @tasks[task].close_job(@now)
+  } else if @tasks[task].schedule is not none {
+    @tasks[task].job.push(action)
+  }
 
   match action {
-    :work(ticks) => @tasks[task].work_left = ticks
+    :work(ticks) => {
+      @tasks[task].work_left = ticks
+      if ticks == 0 { @tasks[task].work_ended = @now }
+    }
     :sleep(ticks) => @wait(task, :sleeping, :after(ticks))
     :sleep_until(time) => @wait(task, :sleeping, :after(max(time - @now, 0)))
     :give_way => @send_to_back(task)
-    :close_job => {
-      @tasks[task].closed += 1
-      @wait_for_release(task)
-    }
+    :close_job => @wait_for_release(task)
     :finish => @wait(task, :finished, :forever)
     :lock(lock, timeout) => if @owners[lock.index] is none {
       @owners[lock.index] = task
@@ -233,7 +272,7 @@ fn Model.wait(edit self, task: Int, status: Status, timeout: Timeout) {
 }
 
 fn Model.wait_for_release(edit self, task: Int) {
-  release = @tasks[task].release(@tasks[task].closed) else panic("it's periodic")
+  release = @tasks[task].release(@tasks[task].responses.size) else panic("it's periodic")
   @wait(task, :sleeping, :after(Int(max(release - @now, 0))))
 }
 

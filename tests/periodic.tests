@@ -1,4 +1,4 @@
-import punctual { Misuse, Outcome, Schedule }
+import punctual { Jobs, Misuse, Outcome, Schedule }
 import ./scripts { Script, cycle, follow, new_setup, script, timeline }
 
 test "a periodic task sleeps until each release, and each turn tells it when that was" {
@@ -71,6 +71,7 @@ test "a task that isn't periodic can't close a job, whatever it owns" {
   task = setup.add_task("a", 1, script([each(:give_way, :lock(lock, :forever)), :close_job]))
   var scheduler = setup.start()
   expect scheduler.run(5, follow) fails Misuse.closed_without_period(task)
+  expect scheduler.jobs(task) is none
   expect "{Misuse.closed_without_period(task)}" == "task 0 tried to close a job, but isn't periodic"
 }
 
@@ -81,7 +82,9 @@ test "a task can't close a job while it owns a lock" {
   task = setup.add_periodic_task("p", 1, actions, Schedule { period: 10, deadline: 10 })
   var scheduler = setup.start()
   expect scheduler.run(9, follow) fails Misuse.closed_while_owning(task, lock)
+  expect scheduler.jobs(task) == Jobs {}
   expect scheduler.run(9, follow) == :ongoing and scheduler.state(task).told[2] == (3, :failed)
+  expect scheduler.jobs(task) is some(jobs) and jobs.closed == 1 and jobs.responses?.worst == 3
   expect "{Misuse.closed_while_owning(task, lock)}"
     == "task 0 tried to close a job while it owned lock 0"
 }
