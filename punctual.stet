@@ -8,6 +8,7 @@ pub module
 part scheduler/ids, scheduler/locks, scheduler/deadlocks, scheduler/mailboxes
 part scheduler/periodic, scheduler/figures, scheduler/rules
 
+import unicode { Align, format_table }
 import ./accounts
 import ./counts { counted }
 import ./jobs { JobLog }

@@ -37,7 +37,7 @@ pub fn Scheduler.last_deadlock(self) -> Deadlock? {
 }
 
 // Describes the last deadlock, and then each task that's waiting for a lock or a mailbox, a line at
-// a time. It's for people to read, and is the only method of a Scheduler that allocates.
+// a time. It's for people to read. Only this and `timing_table` allocate.
 pub fn Scheduler.report(self) -> Text {
   var text = ""
   if @last_deadlock() is some(deadlock) {
