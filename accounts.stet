@@ -43,9 +43,10 @@ internal inline fn Account.end_wait(edit self, activity: Activity, now: Ticks) {
 }
 
 // This counts what the task is doing as though it ended now.
-internal fn Account.times(take self, activity: Activity, now: Ticks) -> Times {
-  @end_wait(activity, now)
-  Account { running, locking, at_mailbox, sleeping, longest_lock_wait, .. } = self
+internal fn Account.times(self, activity: Activity, now: Ticks) -> Times {
+  var ended = self
+  ended.end_wait(activity, now)
+  Account { running, locking, at_mailbox, sleeping, longest_lock_wait, .. } = ended
   finished = if activity == :finished { now - @waiting_since } else { 0 }
   ready = now - running - locking - at_mailbox - sleeping - finished
   Times { running, ready, locking, at_mailbox, sleeping, finished, longest_lock_wait }

@@ -28,7 +28,7 @@ pub fn Scheduler.timing_table(self) -> Text {
 
   alignments =
     List.filled_by(headings.size, column => if column == 0 { Align.left } else { Align.right })
-  "{format_table(rows, alignments)}Idle for {@idle_ticks()} of {@now.with_noun("tick", "ticks")}\n"
+  "{format_table(rows, alignments)}Idle for {@idle_ticks()} of {@now} ticks\n"
 }
 
 const headings: List<Text> = [

@@ -43,6 +43,6 @@ test "a name can't break the table's rows" {
 
 test "a scheduler with no tasks has only idle ticks" {
   var scheduler = new_setup().start()
-  _ = scheduler.run(1, follow)
-  expect scheduler.timing_table().lines()[1] == "Idle for 1 of 1 tick"
+  _ = scheduler.run(1000, follow)
+  expect scheduler.timing_table().lines()[1] == "Idle for 1000 of 1000 ticks"
 }
