@@ -3,7 +3,9 @@
 // Ballast control is the most urgent task, and needs the air data. The slow chart display holds
 // that while it draws, and also needs the map store, which the logbook holds while it writes. The
 // engines and the radio need neither, but are more urgent than both.
-import punctual { Action, LockId, MailboxId, Priority, Scheduler, Setup, TaskId, Turn }
+import punctual {
+  Action, Jobs, LockId, MailboxId, Priority, Schedule, Scheduler, Setup, TaskId, Turn,
+}
 import random
 
 pub const ticks_per_second = 10
@@ -35,8 +37,9 @@ type Telegram = punctual.Ticks
 pub type Activity = running | running_boosted | preempted | blocked | idle
 
 pub data Flight {
-  // How long after it was due each trim was finished.
-  delays: List<Int> = [],
+  // Each trim is one of ballast control's jobs, and its delay is that job's response.
+  trims: Jobs = Jobs {},
+  timing_table: Text = "",
   // The furthest that the ship got from its cruising height, in meters.
   worst_drift: F64 = 0.0,
   // Each tick's activities, in the order of `Job.all`.
@@ -65,7 +68,7 @@ type Ship { air_data: LockId, map_store: LockId, aerial: MailboxId, hull: Hull, 
 fn Ship.resume(edit self, edit task: Task, turn: Turn<Telegram>) -> Action<Telegram> {
   stage = task.stage
   action = match task.job {
-    :ballast => @control_ballast(stage, turn.now)
+    :ballast => @control_ballast(stage)
     :engines => if stage == 0 { :work(7) } else { :sleep(23) }
     :radio => if turn.outcome is :received(ticks) {
       :work(ticks)
@@ -76,21 +79,19 @@ fn Ship.resume(edit self, edit task: Task, turn: Turn<Telegram>) -> Action<Teleg
     :logbook => @write_log(stage)
   }
 
-  task.stage = if action is :sleep(_) | :sleep_until(_) { 0 } else { stage + 1 }
+  task.stage = if action is :sleep(_) | :close_job { 0 } else { stage + 1 }
   action
 }
 
-fn Ship.control_ballast(edit self, stage: Int, now: Int) -> Action<Telegram> {
-  next_due = @flight.delays.size * ballast_period
+fn Ship.control_ballast(edit self, stage: Int) -> Action<Telegram> {
   match stage {
     0 => :lock(@air_data, :forever)
     1 => :work(trimming_time)
     2 => {
       @hull.trim()
-      @flight.delays.push(now - next_due)
       :unlock(@air_data)
     }
-    else => :sleep_until(next_due)
+    else => :close_job
   }
 }
 
@@ -138,7 +139,12 @@ pub fn fly(tick_count: Size, seed: Int, inheritance: Bool) -> Flight {
     flight: Flight {},
   }
 
-  tasks = Job.all.map(job => setup.add_task(job.title, job.priority, Task { job }))
+  schedule = Schedule { period: ballast_period, deadline: ballast_deadline }
+  tasks = Job.all.map(job => match job {
+    :ballast => setup.add_periodic_task(job.title, job.priority, Task { job }, schedule)
+    else => setup.add_task(job.title, job.priority, Task { job })
+  })
+
   var scheduler = setup.start(inheritance)
   var weather = random.new(seed), updraft = 0.0
   for now in 0..tick_count {
@@ -155,5 +161,9 @@ pub fn fly(tick_count: Size, seed: Int, inheritance: Bool) -> Flight {
     ship.flight.worst_drift = max(ship.flight.worst_drift, ship.hull.height.abs())
   }
 
+  // The figures have to cover the last tick too.
+  _ = scheduler.run(tick_count, (edit task, take turn) => ship.resume(edit task, turn))
+  ship.flight.trims = scheduler.jobs(tasks[Int(Job.ballast)]) else panic("it's periodic")
+  ship.flight.timing_table = scheduler.timing_table()
   ship.flight
 }

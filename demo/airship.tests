@@ -1,12 +1,12 @@
 test "with inheritance, no trim is late, whatever the radio traffic" (seed: u32) {
   flight = fly(2000, seed, true)
-  expect flight.delays.size == 2000 / ballast_period
-  expect flight.delays.all(delay => delay <= ballast_deadline)
+  expect flight.trims.closed == 2000 / ballast_period and flight.trims.late == 0
+  expect flight.trims.responses is some(delays) and delays.worst <= ballast_deadline
 }
 
 test "without inheritance, the radio and the engines hold up ballast control" {
   flight = fly(6000, each(1..=5), false)
-  expect flight.delays.any(delay => delay > 2 * ballast_deadline)
+  expect flight.trims.responses is some(delays) and delays.worst > 2 * ballast_deadline
   expect flight.ticks.any(
     tick => tick[Int(Job.ballast)] == :blocked and tick[Int(Job.radio)] == :running
   )

@@ -1,4 +1,5 @@
 // Flies the same hour twice, with and without priority inheritance, and compares the two.
+import punctual { Responses }
 import ./airship { Activity, Flight, Job, ballast_deadline, ballast_period, ticks_per_second }
 
 const flight_ticks = 3600 * ticks_per_second
@@ -15,15 +16,16 @@ table symbol(activity: Activity) -> Str {
 
 fn seconds(ticks: F64) -> Text { "{(ticks / F64(ticks_per_second)).to_fixed(2)} s" }
 
-fn worst_delay(flight: Flight) -> Int { flight.delays.max() else panic("a flight has some trims") }
+fn delays(flight: Flight) -> Responses {
+  flight.trims.responses else panic("a flight has some trims")
+}
 
 fn print_row(title: Str, flights: [Flight], cell: fn(Flight) -> Text) {
   Console.print(title.pad_end(22) + flights.map(flight => cell(flight).pad_start(14)).join(""))
 }
 
 fn print_worst_delay(title: Str, flight: Flight) {
-  trim = flight.delays.find(worst_delay(flight)) else panic("the worst delay is one of them")
-  start = max(trim * ballast_period - 5, 0)
+  start = max(delays(flight).worst_release - 5, 0)
   Console.print("\nThe worst delay {title}, from tick {start}:")
   for job in Job.all {
     row = flight.ticks[start..].first_items(chart_width).map(tick => symbol(tick[Int(job)]))
@@ -40,14 +42,10 @@ fn main() {
     "An hour aloft. Ballast is due to be trimmed every {seconds(F64(ballast_period))}.\n"
   )
   Console.print("Priority inheritance".pad_end(22) + "off".pad_start(14) + "on".pad_start(14))
-  print_row(
-    "Mean delay",
-    flights,
-    flight => seconds(F64(flight.delays.sum()) / F64(flight.delays.size)),
-  )
-  print_row("Worst delay", flights, flight => seconds(F64(worst_delay(flight))))
+  print_row("Mean delay", flights, flight => seconds(delays(flight).mean))
+  print_row("Worst delay", flights, flight => seconds(F64(delays(flight).worst)))
   print_row("Later than {seconds(F64(ballast_deadline))}", flights, flight => {
-    "{flight.delays.count(delay => delay > ballast_deadline)} of {flight.delays.size}"
+    "{flight.trims.late} of {flight.trims.closed}"
   })
 
   print_row("Worst drift in height", flights, flight => "{flight.worst_drift.to_fixed(1)} m")
@@ -57,4 +55,7 @@ fn main() {
   Console.print(
     "\n  # running   ^ running at an inherited priority   - ready   x waiting for a lock"
   )
+
+  Console.print("\nWhere the ticks went without inheritance:\n{without.timing_table.trim_end()}")
+  Console.print("\nWhere the ticks went with inheritance:\n{inheriting.timing_table.trim_end()}")
 }
