@@ -117,10 +117,6 @@ internal inline fn Processor.next_event(edit self, until: Ticks) -> Event {
   edit block = @blocks[task]
   work_ends = u64(@now) + block.ticks
   stop = min(@timers.next_check, u64(until) + 1)
-  if block.ticks > 0 and work_ends <= min(stop, u64(until)) {
-    @accounts[task].work_ended = Int(work_ends)
-  }
-
   if work_ends < stop {
     block.ticks = 0
     run_until(edit @now, edit @accounts[task], Int(work_ends))
@@ -171,6 +167,7 @@ internal inline fn Processor.work(edit self, task: u32, ticks: Ticks, until: Tic
 // The clock only moves here, so each tick is booked to the task that ran in it, or to the idle one.
 inline fn run_until(edit now: Ticks, edit account: Account, time: Ticks) {
   account.running += time - now
+  account.work_ended = if time > now { time } else { account.work_ended }
   now = time
 }
 

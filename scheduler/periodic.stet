@@ -19,8 +19,9 @@ pub fn Setup.add_periodic_task(
   id
 }
 
-// A task only has a turn once its current job has been released, so that's a time on the clock.
-inline fn Scheduler.release(self, task: u32) -> Ticks? { Int(try @job_logs[task]?.release) }
+// A task only has a turn once its job has been released, so `of` never gives none there. Unlike a
+// conversion's guard, it costs nothing if your function doesn't look at the release.
+inline fn Scheduler.release(self, task: u32) -> Ticks? { Ticks.of(try @job_logs[task]?.release) }
 
 // When the task's job ended, if it's closed now. A task may be preempted just as its work is done,
 // or by the heir to a lock that it then releases, and that doesn't make the job any later.
