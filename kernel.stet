@@ -107,6 +107,11 @@ internal inline fn Kernel.sleep(edit self, task: u32, ticks: Ticks) {
 
 // Puts a task to sleep before any has had a turn.
 internal fn Kernel.hold_back(edit self, task: u32, ticks: Ticks) {
+  proved require @is_valid() and task < @task_count() and ticks > 0
+  proved require @activity(task) == :ready and @processor.work_left(task) == 0
+  claim @changes_only(old self, task, nobody) and @activity(task) == :sleeping
+  claim @processor.deadline(task) == @processor.now + ticks
+
   @processor.hold_back(task, ticks)
 }
 

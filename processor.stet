@@ -1,5 +1,5 @@
 // The clock, and which task has the processor. It knows that tasks wait, but not what they wait in.
-import ./accounts { Account, Times }
+import ./accounts { Account, Tally, Times }
 import ./blocks { Activity, Block, are_linked, nobody }
 import ./rank_set { Rank, rank_count }
 import ./ready { ReadyLists, not_ready }
@@ -30,6 +30,8 @@ internal type Processor {
   claim 1 <= @blocks.size <= nobody and @ready.idle_task == @blocks.size - 1
   claim are_queued_right(@blocks, @ready, @timers, @now)
   claim are_counted_right(@blocks, @unfinished, @movable)
+  claim @accounts.size == @blocks.size and are_booked_right(@blocks, @accounts, @now)
+  claim every method { @has_counted_since(old self) }
   claim every method except [next_event, work] { @has_same_work(old self) and @now == old @now }
 
 // Every task is ready. Those of equal rank are in the order that they're listed.
@@ -42,6 +44,7 @@ internal fn Processor.new(ranks: [Rank], ranks_in_use: Size) -> Processor {
     result.blocks[task].rank == rank
       and result.blocks[task].activity == :ready
       and result.work_left(task) == 0
+      and result.tally(task) == Tally {}
   }
 
   var ready = ReadyLists.new(u32(ranks.size), ranks_in_use)
@@ -84,6 +87,7 @@ internal fn Processor.running(self) -> u32? {
 
 internal fn Processor.times(self, task: u32) -> Times {
   proved require task < @task_count()
+  claim @tally(task).is_shown_by(result)
 
   @accounts[task].times(@blocks[task].activity, @now)
 }
@@ -94,7 +98,11 @@ internal fn Processor.work_ended(self, task: u32) -> Ticks {
   @accounts[task].work_ended
 }
 
-internal fn Processor.idle_ticks(self) -> Ticks { @accounts[@ready.idle_task].running }
+internal fn Processor.idle_ticks(self) -> Ticks {
+  claim result + range_list(0, @task_count()).sum(task => @tally(task).running) == @now
+
+  @accounts[@ready.idle_task].running
+}
 
 // The clock jumps from one event to the next, since nothing can be preempted in between.
 internal inline fn Processor.next_event(edit self, until: Ticks) -> Event {
@@ -210,10 +218,16 @@ internal inline fn Processor.suspend(
 
 // Puts a ready task to sleep, whether or not it's the running one.
 internal fn Processor.hold_back(edit self, task: u32, ticks: Ticks) {
+  proved require task < @task_count() and @blocks[task].activity == :ready and @work_left(task) == 0
+  proved require @is_settled() and ticks > 0
+  claim @is_settled() and @keeps_all_but(old self, task) and @deadline(task) == @now + ticks
+  claim @blocks[task].has_role_of(Block { ..(old @blocks)[task], activity: :sleeping })
+
   @ready.remove(edit @blocks, task, @blocks[task].rank)
   @blocks[task].activity = :sleeping
   @accounts[task].waiting_since = @now
   @timers.start(edit @blocks, task, u64(@now) + u64(ticks))
+  proof recount(old @blocks, @blocks, task)
 }
 
 internal inline fn Processor.wake(edit self, task: u32) {
@@ -313,6 +327,29 @@ internal spec fn Processor.has_same_work(self, before: Processor) -> Bool {
   every task in 0..@task_count() { @work_left(task) == before.work_left(task) }
 }
 
+internal spec fn Processor.tally(self, task: Int) -> Tally {
+  if 0 <= task < @task_count() {
+    @accounts[task].tally(@blocks[task].activity, @now)
+  } else {
+    Tally {}
+  }
+}
+
+// Each task's times have gone up by just the ticks that have passed, under what it was doing. Every
+// method claims this, and nothing else can move the clock or change what a task is doing.
+spec fn Processor.has_counted_since(self, before: Processor) -> Bool {
+  @task_count() == before.task_count() and every task in 0..@task_count() {
+    counted = before.tally(task)
+      .after(@now - before.now, before.blocks[task].activity, task == before.current())
+    @tally(task)
+      == if @blocks[task].activity == :locking {
+        counted
+      } else {
+        Tally { ..counted, lock_wait: 0 }
+      }
+  }
+}
+
 internal const no_deadline = -1
 
 internal spec fn Processor.deadline(self, task: Int) -> Int {
@@ -375,6 +412,15 @@ spec fn are_queued_right(blocks: [Block], ready: ReadyLists, timers: Wheel, now:
 
 spec fn is_idle(block: Block, now: Int) -> Bool {
   block.activity == :ready and not block.has_timer and block.ticks <= 1 << 63 <= now + block.ticks
+}
+
+// Some task ran in each tick, if only the idle one.
+spec fn are_booked_right(blocks: [Block], accounts: [Account], now: Int) -> Bool {
+  opaque
+
+  accounts.size == blocks.size
+    and accounts.sum(account => account.running) == now
+    and every task, account in accounts { account.fits(blocks[task].activity, now) }
 }
 
 // The idle task is always ready, and isn't counted.

@@ -94,9 +94,10 @@ pub type Setup<Task: Owned, Message: Owned> {
   mailboxes: List<Ring<Message>>,
   names: Directory,
 }
-  claim @contexts.size == @priorities.size == @names.tasks.count()
+  claim @contexts.size == @priorities.size == @job_logs.size == @names.tasks.count()
   claim @mailboxes.size == @names.mailboxes.count()
   claim every task, context in @contexts { @names.tasks.has(u32(task), context.seal) }
+  claim every context in @contexts { context.outcome is :started and not context.has_just_worked }
   claim every priority in @priorities { priority < rank_count }
   claim every mailbox in @mailboxes { mailbox.size == 0 }
   claim every method { @extends(old self) }
@@ -130,7 +131,9 @@ pub fn Setup.start(take self, inheritance: Bool = true) -> Scheduler<Task, Messa
   claim result.now == 0 and result.task_count() == @priorities.size
   claim result.kernel.inheritance == inheritance
   claim every task, priority in @priorities {
-    result.own_priority(task) == priority and result.kernel.processor.work_left(task) == 0
+    result.own_priority(task) == priority
+      and result.kernel.processor.work_left(task) == 0
+      and result.kernel.sleeps_until(task, first_release(@job_logs[task]))
   }
 
   claim every mailbox in result.mailboxes { mailbox.size == 0 }
@@ -142,7 +145,18 @@ pub fn Setup.start(take self, inheritance: Bool = true) -> Scheduler<Task, Messa
   proof ranking_fits(ranked)
   ranks = @priorities.map(priority => rank_in(ranked, priority))
   var kernel = Kernel.new(ranks, ranked.size, lock_count, @mailboxes.size, inheritance)
+  spec fresh = kernel
   for task, log in @job_logs {
+    invariant kernel.is_valid() and kernel.has_setup_of(fresh) and kernel.processor.now == 0
+    invariant every other in 0..task_count {
+      kernel.processor.work_left(other) == 0
+        and if other < task {
+          kernel.sleeps_until(other, first_release(@job_logs[other]))
+        } else {
+          kernel.activity(other) == :ready
+        }
+    }
+
     if log?.schedule.first_release is some(time) and time > 0 { kernel.hold_back(u32(task), time) }
   }
 
@@ -191,6 +205,7 @@ pub type Scheduler<Task: Owned, Message: Owned> {
 }
   claim @kernel.is_valid() and @now == @kernel.processor.now
   claim @contexts.size == @kernel.task_count() and @mailboxes.size == @kernel.mailbox_count()
+  claim @job_logs.size == @contexts.size
   claim @names.fits(@kernel) and @deadlocks.fits(@kernel)
   claim every task, context in @contexts { @names.tasks.has(u32(task), context.seal) }
   claim is_ranking(@priority_of_rank) and @priority_of_rank.size == @kernel.processor.rank_limit()
@@ -198,7 +213,8 @@ pub type Scheduler<Task: Owned, Message: Owned> {
   claim every task, context in @contexts {
     match @kernel.activity(task) {
       :ready => true
-      :sleeping | :finished => context.outcome is :done
+      :sleeping => context.outcome is :started | :done
+      :finished => context.outcome is :done
       :locking => context.outcome is :timed_out
       :sending => context.outcome is :unsent(_) and @mailboxes[@kernel.awaited(task)].is_full()
       :receiving => context.outcome is :timed_out and @mailboxes[@kernel.awaited(task)].size == 0

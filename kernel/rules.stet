@@ -207,6 +207,16 @@ internal spec fn Kernel.is_waiting(
     and @processor.deadline(task) == deadline_for(timeout, @processor.now)
 }
 
+// The task is asleep until this time, unless that has come, and then it's ready.
+internal spec fn Kernel.sleeps_until(self, task: Int, time: Int) -> Bool {
+  0 <= task < @task_count()
+    and if time <= @processor.now {
+      @activity(task) == :ready
+    } else {
+      @activity(task) == :sleeping and @processor.deadline(task) == time
+    }
+}
+
 // The first of the tasks that wait in this way is a most urgent one. It's only nobody if none does.
 internal spec fn Kernel.front(self, activity: Activity, awaited: u32) -> u32 {
   opaque

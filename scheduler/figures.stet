@@ -12,10 +12,26 @@ pub fn Scheduler.jobs(self, task: TaskId) -> Jobs? {
 }
 
 // Returns where the task's time went.
-pub fn Scheduler.times(self, task: TaskId) -> Times { @kernel.processor.times(@names.task(task)) }
+pub fn Scheduler.times(self, task: TaskId) -> Times {
+  claim @kernel.processor.tally(task.index).is_shown_by(result)
+  claim result.running
+      + result.ready
+      + result.locking
+      + result.at_mailbox
+      + result.sleeping
+      + result.finished
+    == @now
+
+  @kernel.processor.times(@names.task(task))
+}
 
 // Returns for how many ticks no task was running.
-pub fn Scheduler.idle_ticks(self) -> Ticks { @kernel.processor.idle_ticks() }
+pub fn Scheduler.idle_ticks(self) -> Ticks {
+  claim result + range_list(0, @task_count()).sum(task => @kernel.processor.tally(task).running)
+    == @now
+
+  @kernel.processor.idle_ticks()
+}
 
 // Gives all the figures for people to read, with a row for each task in the order they were added.
 // It allocates the text.

@@ -420,6 +420,8 @@ spec fn Scheduler.release_of(self, task: Int) -> Int {
   if @job_logs.get(task) is some(some(log)) { log.release } else { 0 }
 }
 
+spec fn first_release(log: JobLog?) -> Int { log?.schedule.first_release else 0 }
+
 spec fn Scheduler.received_by(self, task: u32) -> [Message?] {
   if task < @task_count() and @outcome(task) is :received(message) { [some(message)] } else { [] }
 }
