@@ -19,7 +19,7 @@ pub data Times {
 
 internal data Account {
   running: Ticks = 0,
-  // When its last work ended, which can be long before its next turn.
+  // When it was last working. Once that work is done, its next turn can still be long in coming.
   work_ended: Ticks = 0,
   // When it last stopped being ready. The totals below leave out a wait that's still going on.
   waiting_since: Ticks = 0,
@@ -60,7 +60,9 @@ internal fn Account.times(self, activity: Activity, now: Ticks) -> Times {
 // No more ticks are booked than had passed when the present wait began.
 internal spec fn Account.fits(self, activity: Activity, now: Int) -> Bool {
   booked = @running + @locking + @at_mailbox + @sleeping
-  @waiting_since <= now and booked <= if activity == :ready { now } else { @waiting_since }
+  @waiting_since <= now
+    and @work_ended <= now
+    and booked <= if activity == :ready { now } else { @waiting_since }
 }
 
 // A task's Times, and how long it has been in its present wait for a lock.

@@ -37,17 +37,34 @@ internal type JobLog {
   best: Ticks = Int.max_value(),
   worst: Ticks = 0,
   worst_release: Ticks,
+  // Each closed job's response, in order. Only the proofs have this.
+  internal readonly history: ProofOnly<List<Ticks>> = proof_only([]),
 }
+  // No job is skipped, shifted, lost or counted twice.
+  claim @closed == @history.size and @release == release_of(@schedule, @closed)
+  claim @late == @history.count(response => response > @schedule.deadline)
+  claim @total == @history.sum() and 0 <= @total <= @closed * Int.max_value()
+  claim if @closed == 0 {
+    @best == Int.max_value() and @worst == 0 and @worst_release == @schedule.first_release
+  } else {
+    is_best(@history, @best) and is_first_worst(@schedule, @history, @worst, @worst_release)
+  }
 
 internal fn JobLog.new(schedule: Schedule) -> JobLog {
+  claim result.schedule == schedule and result.history.size == 0
+
   JobLog { schedule, release: u64(schedule.first_release), worst_release: schedule.first_release }
 }
 
 // Closes the current job, which ended at `end`.
 internal fn JobLog.close(edit self, end: Ticks) {
+  proved require @release <= end
+  claim @has_closed_one(old self, end)
+
   response = end - Int(@release)
   @closed = counted(@closed)
   if response > @schedule.deadline { @late += 1 }
+  @history = proof_only(@history + [response])
   @total += response
   @best = min(@best, response)
   if response > @worst {
@@ -60,18 +77,70 @@ internal fn JobLog.close(edit self, end: Ticks) {
 
 // A task that has finished has no more jobs to be overdue.
 internal fn JobLog.figures(self, now: Ticks, has_finished: Bool) -> Jobs {
+  claim @is_shown_by(result, now, has_finished)
+
   overdue = if has_finished { 0 } else { @overdue(now) }
   Jobs { closed: @closed, late: @late, overdue, responses: @responses() }
 }
 
 // It's worked out from the clock, so it grows even while the task gets no turn.
 fn JobLog.overdue(self, now: Ticks) -> Int {
+  claim @has_overdue(result, now)
+
   past_due = i128(now) - @release - @schedule.deadline
   if past_due > 0 { Int(past_due).ceil_div(@schedule.period) } else { 0 }
 }
 
 fn JobLog.responses(self) -> Responses? {
+  claim @has_responses(result)
+
   if @closed == 0 { return none }
   mean = F64(@total) / F64(@closed)
   Responses { best: @best, worst: @worst, mean, worst_release: @worst_release }
+}
+
+internal spec fn release_of(schedule: Schedule, job: Int) -> Int {
+  schedule.first_release + job * schedule.period
+}
+
+internal spec fn JobLog.has_closed_one(self, before: JobLog, end: Int) -> Bool {
+  @schedule == before.schedule
+    and @history.size == before.history.size + 1
+    and @history[..before.history.size] == before.history
+    and @history[before.history.size] == end - before.release
+    and @release == before.release + @schedule.period
+}
+
+internal spec fn JobLog.is_shown_by(self, jobs: Jobs, now: Int, has_finished: Bool) -> Bool {
+  jobs.closed == @history.size
+    and jobs.late == @history.count(response => response > @schedule.deadline)
+    and @has_responses(jobs.responses)
+    and if has_finished { jobs.overdue == 0 } else { @has_overdue(jobs.overdue, now) }
+}
+
+// Of the jobs that aren't closed, just the first `count` were due before now.
+spec fn JobLog.has_overdue(self, count: Int, now: Int) -> Bool {
+  count >= 0 and every job: Int {
+    if job >= @history.size {
+      (release_of(@schedule, job) + @schedule.deadline < now) == (job < @history.size + count)
+    }
+  }
+}
+
+spec fn JobLog.has_responses(self, figures: Responses?) -> Bool {
+  responses = figures else return @history.size == 0
+  is_best(@history, responses.best)
+    and is_first_worst(@schedule, @history, responses.worst, responses.worst_release)
+    and @total == @history.sum()
+    and identical(responses.mean, F64(@total) / F64(@closed))
+}
+
+spec fn is_best(history: [Ticks], best: Int) -> Bool {
+  history.has(best) and every response in history { best <= response }
+}
+
+spec fn is_first_worst(schedule: Schedule, history: [Ticks], worst: Int, release: Int) -> Bool {
+  (every response in history { response <= worst })
+    and history.find(worst) is some(job)
+    and release == release_of(schedule, job)
 }

@@ -64,11 +64,11 @@ internal inline fn Kernel.advance_to_next_turn(edit self, until: Ticks) -> u32? 
     @processor.now == until and not @processor.is_turn_due()
   }
 
-  claim @only_timed_out(old self)
+  claim @only_timed_out(old self) and @processor.has_only_worked_since(old @processor)
 
   loop {
     invariant @is_sound_but(nobody) and old @processor.now <= @processor.now <= until
-    invariant @only_timed_out(old self)
+    invariant @only_timed_out(old self) and @processor.has_only_worked_since(old @processor)
     decreases (@processor.waiting_count(), @processor.time_after_next_check())
 
     match @processor.next_event(until) {
@@ -86,6 +86,7 @@ internal inline fn Kernel.work(edit self, task: u32, ticks: Ticks, until: Ticks)
   claim @is_valid() and @keeps_all_but(old self, nobody, nobody)
   claim @processor.has_taken_on(old @processor, task, ticks) and if result { @can_act(task) }
   claim old @processor.now <= @processor.now <= until
+    and @processor.work_end(task) == @processor.now
 
   @processor.work(task, ticks, until)
 }

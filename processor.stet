@@ -94,6 +94,7 @@ internal fn Processor.times(self, task: u32) -> Times {
 
 internal fn Processor.work_ended(self, task: u32) -> Ticks {
   proved require task < @task_count()
+  claim result == @work_end(task) and result <= @now
 
   @accounts[task].work_ended
 }
@@ -158,13 +159,13 @@ internal inline fn Processor.next_event(edit self, until: Ticks) -> Event {
 internal inline fn Processor.work(edit self, task: u32, ticks: Ticks, until: Ticks) -> Bool {
   proved require @has_turn(task) and until >= @now
   claim @is_settled() and @keeps_all_but(old self, nobody) and @has_taken_on(old self, task, ticks)
-  claim if result { @has_turn(task) }
+  claim @work_end(task) == @now and if result { @has_turn(task) }
   claim @now == old @now + (if result { ticks } else { 0 }) and @now <= until
 
+  @accounts[task].work_ended = @now
   work_ends = u64(@now) + u64(ticks)
   if work_ends < min(@timers.next_check, u64(until) + 1) {
     run_until(edit @now, edit @accounts[task], Int(work_ends))
-    @accounts[task].work_ended = @now
     return true
   }
 
@@ -300,6 +301,10 @@ internal spec fn Processor.work_left(self, task: Int) -> Int {
   if 0 <= task < @task_count() and not @blocks[task].has_timer { @blocks[task].ticks } else { 0 }
 }
 
+internal spec fn Processor.work_end(self, task: Int) -> Int {
+  if 0 <= task < @task_count() { @accounts[task].work_ended } else { 0 }
+}
+
 internal spec fn Processor.is_turn_due(self) -> Bool {
   @current() != nobody and @work_left(@current()) == 0
 }
@@ -313,18 +318,30 @@ internal spec fn Processor.has_run_since(self, before: Processor) -> Bool {
   every task in 0..@task_count() {
     spent = if task == before.current() { @now - before.now } else { 0 }
     @work_left(task) == before.work_left(task) - spent
+      and @work_end(task) == if spent > 0 { @now } else { before.work_end(task) }
   }
 }
 
 // The task has just asked for this much work, and has done as much as the clock has moved.
 internal spec fn Processor.has_taken_on(self, before: Processor, task: u32, ticks: Int) -> Bool {
   @work_left(task) + @now - before.now == ticks and every other in 0..@task_count() {
-    other == task or @work_left(other) == before.work_left(other)
+    other == task
+      or (@work_left(other) == before.work_left(other)
+        and @work_end(other) == before.work_end(other))
   }
 }
 
 internal spec fn Processor.has_same_work(self, before: Processor) -> Bool {
-  every task in 0..@task_count() { @work_left(task) == before.work_left(task) }
+  every task in 0..@task_count() {
+    @work_left(task) == before.work_left(task) and @work_end(task) == before.work_end(task)
+  }
+}
+
+// The end of a task's last work has only moved if it's to a tick that has come since.
+internal spec fn Processor.has_only_worked_since(self, before: Processor) -> Bool {
+  every task in 0..@task_count() {
+    @work_end(task) == before.work_end(task) or @work_end(task) > before.now
+  }
 }
 
 internal spec fn Processor.tally(self, task: Int) -> Tally {

@@ -2,7 +2,8 @@
 // closures that it's given, so these functions give the scheduler some.
 import ./counts { count_is_full }
 import ./punctual {
-  Action, LockId, MailboxId, Outcome, Priority, Scheduler, Setup, TaskId, Ticks, Turn, refuse_id,
+  Action, LockId, MailboxId, Outcome, Priority, Schedule, Scheduler, Setup, TaskId, Ticks, Turn,
+  refuse_id,
 }
 import ./names { too_many_names }
 
@@ -57,6 +58,7 @@ pub fn look_without_allocating(
   _ = (scheduler.state(task).size, scheduler.owner(lock), scheduler.message_count(mailbox))
   _ = (scheduler.deadlock_count(), scheduler.last_deadlock())
   _ = (scheduler.name(task), scheduler.lock_name(lock), scheduler.mailbox_name(mailbox))
+  _ = (scheduler.times(task), scheduler.idle_ticks(), scheduler.jobs(task))
 }
 
 // With a stranger's id and a full count left aside, nothing that tasks ask for can cause a panic.
@@ -90,6 +92,7 @@ pub fn step_without_hanging(
 pub fn start_without_panicking(
   take setup: Setup<Int, Int>,
   priority: Priority,
+  schedule: Schedule,
   capacity: Size,
   inheritance: Bool,
 ) -> Scheduler<Int, Int> {
@@ -97,6 +100,7 @@ pub fn start_without_panicking(
   claim terminates
 
   _ = setup.add_task("task", priority, 0)
+  _ = setup.add_periodic_task("periodic", priority, 0, schedule)
   _ = setup.add_lock("lock")
   _ = setup.add_mailbox("mailbox", capacity)
   setup.start(inheritance)
@@ -115,7 +119,8 @@ pub fn look_without_panicking(
   _ = (scheduler.owner(lock), scheduler.message_count(mailbox))
   _ = (scheduler.deadlock_count(), scheduler.last_deadlock())
   _ = (scheduler.name(task), scheduler.lock_name(lock), scheduler.mailbox_name(mailbox))
-  _ = scheduler.report()
+  _ = (scheduler.times(task), scheduler.idle_ticks(), scheduler.jobs(task))
+  _ = (scheduler.report(), scheduler.timing_table())
 }
 
 // The laws above would hold if every id were refused. This one says that a Setup's own aren't.
@@ -128,4 +133,17 @@ pub fn use_own_ids(take setup: Setup<Int, Int>, name: Text, priority: Priority, 
   mailbox = setup.add_mailbox(name, capacity)
   scheduler = setup.start()
   _ = (scheduler.status(task), scheduler.owner(lock), scheduler.message_count(mailbox))
+}
+
+pub fn use_own_periodic_id(
+  take setup: Setup<Int, Int>,
+  name: Text,
+  priority: Priority,
+  schedule: Schedule,
+) {
+  claim never panics except [too_many_names]
+
+  task = setup.add_periodic_task(name, priority, 0, schedule)
+  scheduler = setup.start()
+  _ = scheduler.jobs(task)
 }

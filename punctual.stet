@@ -98,6 +98,9 @@ pub type Setup<Task: Owned, Message: Owned> {
   claim @mailboxes.size == @names.mailboxes.count()
   claim every task, context in @contexts { @names.tasks.has(u32(task), context.seal) }
   claim every context in @contexts { context.outcome is :started and not context.has_just_worked }
+  claim every entry in @job_logs {
+    if entry is some(log) { log.history.size == 0 }
+  }
   claim every priority in @priorities { priority < rank_count }
   claim every mailbox in @mailboxes { mailbox.size == 0 }
   claim every method { @extends(old self) }
@@ -115,7 +118,7 @@ pub fn Setup.new() -> Setup<Task, Message> {
 // The task is ready at tick 0. Those of equal priority first run in the order they were added.
 pub fn Setup.add_task(edit self, take name: Text, priority: Priority, take state: Task) -> TaskId {
   claim result.index == old @priorities.size and @priorities == old @priorities + [u16(priority)]
-  claim result == @names.task_id(result.index)
+  claim result == @names.task_id(result.index) and identical(@job_logs, old @job_logs + [none])
 
   index = @names.tasks.push(name)
   id = @names.task_id(index)
@@ -138,6 +141,7 @@ pub fn Setup.start(take self, inheritance: Bool = true) -> Scheduler<Task, Messa
 
   claim every mailbox in result.mailboxes { mailbox.size == 0 }
   claim identical(result.mailboxes, @mailboxes) and identical(result.names, @names)
+  claim identical(result.job_logs, @job_logs)
 
   task_count = @contexts.size
   lock_count = @names.locks.count()
@@ -218,6 +222,11 @@ pub type Scheduler<Task: Owned, Message: Owned> {
       :locking => context.outcome is :timed_out
       :sending => context.outcome is :unsent(_) and @mailboxes[@kernel.awaited(task)].is_full()
       :receiving => context.outcome is :timed_out and @mailboxes[@kernel.awaited(task)].size == 0
+    }
+  }
+  claim every task, entry in @job_logs {
+    if entry is some(log) {
+      is_in_step(log, @kernel, task, @contexts[task].has_just_worked)
     }
   }
   claim every method except [state] { @has_setup_of(old self) }
@@ -306,7 +315,7 @@ inline fn Scheduler.advance_to_next_turn(edit self, until: Ticks) -> u32? {
   // Time alone moves no lock or message, and ends no wait before its deadline.
   claim @kernel.only_timed_out(old @kernel)
   claim identical(@contexts, old @contexts) and identical(@mailboxes, old @mailboxes)
-  claim identical(@deadlocks, old @deadlocks)
+  claim identical(@deadlocks, old @deadlocks) and identical(@job_logs, old @job_logs)
 
   task = @kernel.advance_to_next_turn(until)
   @now = @kernel.processor.now
@@ -331,6 +340,7 @@ inline fn Scheduler.take_turn<Task: Owned, Message: Owned, E>(
     identical(state, (old @contexts)[task].state)
       and turn.task == (old @names).task_id(task)
       and turn.now == old @now
+      and (old self).is_current_release(task, turn.release)
       and identical(turn.outcome, (old self).outcome(task))
   } except [resume]
 
@@ -369,6 +379,10 @@ inline fn Scheduler.act(edit self, task: u32, take action: Action<Message>, unti
   claim @records_deadlocks(old self, task, action)
   claim @keeps_messages_in_order(old self, task, action)
   claim if succeeds { @keeps_deadlines(old self, task, action) }
+  claim if succeeds {
+    @counts_jobs(old self, task, action) and @notes_work(old self, task, action)
+  }
+
   claim @waits_in_the_right_place(task, action) and @charges_for_work(old self, task, action)
 
   // A misuse has to change nothing, so `close_job` clears this for itself.
@@ -418,6 +432,7 @@ fn Scheduler.finish(edit self, task: u32) fails Misuse {
     @outcome(task) is :done
       and @waits_as_asked(task, :forever)
       and @kernel.activity(task) == :finished
+      and @has_closed_job(old self, task)
   }
 
   claim @only_affects(old self, task, nobody, nobody, nobody)

@@ -34,7 +34,7 @@ pub fn Scheduler.message_count(self, mailbox: MailboxId) -> Size {
 // Sends a message from outside the tasks, between runs, as an interrupt would. It can't wait.
 pub fn Scheduler.post(edit self, mailbox: MailboxId, take message: Message) fails MailboxFull {
   claim @has_offered(old self, nobody, mailbox.index, message, succeeds)
-  claim identical(@deadlocks, old @deadlocks)
+  claim identical(@deadlocks, old @deadlocks) and identical(@job_logs, old @job_logs)
 
   if @offer(@names.mailbox(mailbox), message) is not none { fail MailboxFull { mailbox } }
 }

@@ -14,6 +14,10 @@ pub fn Setup.add_periodic_task(
   take state: Task,
   schedule: Schedule,
 ) -> TaskId {
+  claim result.index == old @priorities.size and @priorities == old @priorities + [u16(priority)]
+  claim @names.tasks.has(result.index, result.seal)
+    and @job_logs[result.index]?.schedule == schedule
+
   id = @add_task(name, priority, state)
   @job_logs[id.index] = JobLog.new(schedule)
   id
@@ -33,6 +37,16 @@ fn Scheduler.job_end(self, task: u32) -> Ticks {
 
 fn Scheduler.close_job(edit self, task: u32) fails Misuse {
   proved require @kernel.can_act(task)
+  claim fails == (old self).is_misuse(task, :close_job)
+  claim @only_affects(old self, task, nobody, nobody, nobody)
+  claim if fails {
+    identical(self, old self)
+  } else {
+    @outcome(task) is :done
+      and @kernel.sleeps_until(task, @release_of(task))
+      and @has_closed_job(old self, task)
+      and not @contexts[task].has_just_worked
+  }
 
   end = @job_end(task)
   edit log = @job_logs[task] else fail Misuse.closed_without_period(@names.task_id(task))
@@ -42,5 +56,6 @@ fn Scheduler.close_job(edit self, task: u32) fails Misuse {
 
   log.close(end)
   @contexts[task].has_just_worked = false
-  @sleep(task, Int(max(log.release, u64(@now)) - u64(@now)))
+  @contexts[task].outcome = :done
+  if log.release > u64(@now) { @kernel.sleep(task, Int(log.release - u64(@now))) }
 }

@@ -254,6 +254,82 @@ spec fn Scheduler.keeps_the_news(
     }
 }
 
+// Just closing and finishing count a job, and then only that task's current one. `Scheduler.act`
+// claims this of every action that succeeds.
+spec fn Scheduler.counts_jobs(
+  self,
+  before: Scheduler<Task, Message>,
+  task: u32,
+  action: Action<Message>,
+) -> Bool {
+  require @has_setup_of(before) and task < @task_count()
+
+  if action is :close_job | :finish {
+    @has_closed_job(before, task)
+  } else {
+    identical(@job_logs, before.job_logs)
+  }
+}
+
+// If the task is periodic, it has closed one more job, which ended now or else with its last work.
+spec fn Scheduler.has_closed_job(self, before: Scheduler<Task, Message>, task: u32) -> Bool {
+  if not (task < @task_count() and @task_count() == before.task_count()) { return false }
+  has_just_worked = before.contexts[task].has_just_worked
+  end = if has_just_worked { before.kernel.processor.work_end(task) } else { before.now }
+  (every other in 0..@task_count() {
+    other == task or identical(@job_logs[other], before.job_logs[other])
+  })
+    and match (@job_logs[task], before.job_logs[task]) {
+      (some(log), some(was)) => log.has_closed_one(was, end)
+      (none, none) => true
+      else => false
+    }
+}
+
+// A task has just worked from when it asks to work until it does anything but unlock.
+// `Scheduler.act` claims this of every action that succeeds.
+spec fn Scheduler.notes_work(
+  self,
+  before: Scheduler<Task, Message>,
+  task: u32,
+  action: Action<Message>,
+) -> Bool {
+  require @has_setup_of(before) and task < @task_count()
+
+  (every other in 0..@task_count() {
+    other == task or @contexts[other].has_just_worked == before.contexts[other].has_just_worked
+  })
+    and match action {
+      :work(_) => @contexts[task].has_just_worked and @kernel.processor.work_end(task) == @now
+      :unlock(_) => @contexts[task].has_just_worked == before.contexts[task].has_just_worked
+        and @kernel.processor.work_end(task) == before.kernel.processor.work_end(task)
+      :finish => true
+      else => not @contexts[task].has_just_worked
+    }
+}
+
+// A periodic task sleeps until its current job is released, so no job ends before it began.
+spec fn is_in_step(log: JobLog, kernel: Kernel, task: Int, has_just_worked: Bool) -> Bool {
+  0 <= task < kernel.task_count()
+    and (kernel.activity(task) == :finished
+      or if has_just_worked {
+        log.release <= kernel.processor.work_end(task) and log.release <= kernel.processor.now
+      } else {
+        log.release <= kernel.processor.now or kernel.sleeps_until(task, log.release)
+      })
+}
+
+// This is when the task's first job that isn't closed was released, or none if it isn't periodic.
+spec fn Scheduler.is_current_release(self, task: u32, release: Ticks?) -> Bool {
+  if @job_logs.get(task) is some(some(log)) {
+    release is some(time)
+      and time == jobs.release_of(log.schedule, log.history.size)
+      and time <= @now
+  } else {
+    release is none
+  }
+}
+
 // The clock reads `until`, and no turn is left to take at that tick.
 spec fn Scheduler.has_reached(self, until: Int) -> Bool {
   @now == until and not @kernel.processor.is_turn_due()
@@ -269,16 +345,16 @@ spec fn Scheduler.keeps_deadlines(
 ) -> Bool {
   require @has_setup_of(before) and task < @task_count()
 
-  timeout: Timeout = match action {
-    :lock(_, limit) | :send(_, _, limit) | :receive(_, limit) => limit
-    :sleep(ticks) => :after(ticks)
-    :sleep_until(time) => :after(max(time - before.now, 0))
-    :close_job => :after(max(@release_of(task) - before.now, 0))
-    :work(_) | :give_way | :unlock(_) => :after(0)
-    :finish => :forever
+  is_as_asked = match action {
+    :lock(_, limit) | :send(_, _, limit) | :receive(_, limit) => @waits_as_asked(task, limit)
+    :sleep(ticks) => @waits_as_asked(task, :after(ticks))
+    :sleep_until(time) => @waits_as_asked(task, :after(max(time - before.now, 0)))
+    :close_job => @kernel.sleeps_until(task, @release_of(task))
+    :work(_) | :give_way | :unlock(_) => @waits_as_asked(task, :after(0))
+    :finish => @waits_as_asked(task, :forever)
   }
 
-  @waits_as_asked(task, timeout) and every other in 0..@task_count() {
+  is_as_asked and every other in 0..@task_count() {
     other == task
       or @kernel.has_same_wait(before.kernel, other)
       or (@kernel.activity(other) == :ready and @outcome(other) is :locked | :sent | :received(_))
@@ -361,6 +437,9 @@ spec fn Scheduler.only_affects(
         or (@kernel.has_same_wait(before.kernel, other)
           and identical(@outcome(other), before.outcome(other)))
     })
+    and (every other in 0..@task_count() {
+      other == task or @contexts[other].has_just_worked == before.contexts[other].has_just_worked
+    })
     and (every other in 0..@kernel.lock_count() {
       other == lock or @kernel.owner_of(other) == before.kernel.owner_of(other)
     })
@@ -386,12 +465,13 @@ spec fn Scheduler.has_room(self, mailbox: u32) -> Bool {
   @mailboxes[mailbox].size < @mailboxes[mailbox].capacity()
 }
 
-// What had been added has kept its id, and its priority or its capacity.
+// What had been added has kept its id, and its priority and schedule or its capacity.
 spec fn Setup.extends(self, before: Setup<Task, Message>) -> Bool {
   @names.tasks.extends(before.names.tasks)
     and @names.locks.extends(before.names.locks)
     and @names.mailboxes.extends(before.names.mailboxes)
     and (every task, priority in before.priorities { @priorities[task] == priority })
+    and (every task, log in before.job_logs { identical(@job_logs[task], log) })
     and every index, mailbox in before.mailboxes {
       @mailboxes[index].capacity() == mailbox.capacity()
     }

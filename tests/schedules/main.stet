@@ -7,5 +7,7 @@ fn main() {
   [period, first_release, deadline] = numbers else panic("give three numbers")
   var setup = Setup<Int, Int>.new()
   _ = setup.add_periodic_task("task", 1, 0, Schedule { period, first_release, deadline })
+  var scheduler = setup.start()
+  _ = scheduler.run(3, (edit _, take _) => :close_job)
   Console.print("accepted")
 }

@@ -27,6 +27,8 @@ fn main() {
     "status" => _ = scheduler.status(other.task)
     "priority" => _ = scheduler.priority(other.task)
     "state" => _ = scheduler.state(other.task)
+    "times" => _ = scheduler.times(other.task)
+    "jobs" => _ = scheduler.jobs(other.task)
     "lock_name" => _ = scheduler.lock_name(other.lock)
     "owner" => _ = scheduler.owner(other.lock)
     "mailbox_name" => _ = scheduler.mailbox_name(other.box)
