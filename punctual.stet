@@ -348,6 +348,12 @@ inline fn Scheduler.take_turn<Task: Owned, Message: Owned, E>(
     actor == task and any ask<Task, Message> returned asked { identical(action, asked) }
   } except [resume]
 
+  // Only the action has any bearing on the task's job.
+  claim before Scheduler<Task, Message>.act(scheduler, _, _, _) {
+    identical(scheduler.job_logs, old @job_logs)
+      and scheduler.contexts[task].has_just_worked == (old @contexts)[task].has_just_worked
+  } except [resume]
+
   claim ask.calls.size == 1 and if succeeds { Scheduler.act.calls.size == 1 } except [resume]
 
   release = @release(task)
