@@ -1,5 +1,5 @@
 # punctual
-A fixed-priority preemptive scheduler on a virtual clock, for trying out control software. Tasks sleep, pass messages through bounded mailboxes and take locks with timeouts. A lock's owner inherits the priority of its most urgent waiter, through whole chains of locks. The same tasks always give the same run.
+A fixed-priority preemptive scheduler on a virtual clock, for trying out control software. Tasks sleep, pass messages through bounded mailboxes and take locks with timeouts. A lock's owner inherits the priority of its most urgent waiter, through whole chains of locks. It tells you whether periodic tasks meet their deadlines, and where the time went. The same tasks always give the same run.
 
 ## Using it
 Add it to a Stet project with `stet add PATH-TO-THIS-FOLDER local/punctual`.
@@ -46,6 +46,7 @@ Add every task, lock and mailbox to a `Setup`, and `start` it. A task is a name,
 | `:unlock(lock)` | `:done` |
 | `:send(mailbox, message, timeout)` | `:sent`, or `:unsent(message)` if there was no room in time |
 | `:receive(mailbox, timeout)` | `:received(message)` or `:timed_out` |
+| `:close_job` | `:done`, once its next job has been released |
 | `:finish` | It has no more turns |
 
 Its first turn says `:started`. A timeout is `:forever` or `:after(ticks)`, and `:after(0)` doesn't wait.
@@ -57,8 +58,33 @@ Its first turn says `:started`. A timeout is `:forever` or `:after(ticks)`, and 
 | `post(mailbox, message)` | Sends from outside, as an interrupt would. If there's no room, it fails and drops the message. |
 | `now`, `running()`, `status(task)`, `priority(task)`, `state(task)`, `owner(lock)`, `message_count(mailbox)` | Say how things stand. |
 | `deadlock_count()`, `last_deadlock()`, `report()` | Say what went wrong. |
+| `jobs(task)`, `times(task)`, `idle_ticks()`, `timing_table()` | Give the timing figures. |
 
-`run` fails if your function does, or with a `Misuse` if a task unlocks what it doesn't own or finishes while it owns a lock. You can run it again, and that task is told `:failed`.
+`run` fails if your function does, or with a `Misuse` if a task unlocks what it doesn't own, finishes or closes a job while it owns a lock, or closes a job though it isn't periodic. You can run it again, and that task is told `:failed`.
+
+## Periodic tasks
+```stet
+schedule = Schedule { period: 25, first_release: 0, deadline: 13 }
+ballast = setup.add_periodic_task("ballast", 5, state, schedule)
+```
+
+The period and the deadline are at least 1. The deadline is counted from each release, and may be longer than the period. Job k, counting from 0, is released at `first_release + k * period`, and none is skipped or shifted. The task sleeps until its first release, and on each turn `turn.release` is when its current job was released. For other tasks, that's none.
+
+`:close_job` closes the current job, and then acts as sleeping until the next release does, so a task that's behind goes straight on. A release ends no other sleep or wait. `:finish` closes the current job too, and no later one counts. So end the last job with `:finish` alone, or one more will be counted.
+
+A job ends when it's closed, unless the task has done nothing but unlock since the job's last work. Then it ended when that work did, however long the task had to wait for its next turn. Its response is its end minus its release, and it's late if that's more than the deadline.
+
+## Timing figures
+Ask for these between runs or steps. They count up to the present tick, including whatever is still going on.
+
+| Call | What it gives |
+|-|-|
+| `jobs(task)` | How many jobs are `closed`, how many of those were `late`, and how many are `overdue`. Once one is closed, `responses` has the `best`, `worst` and `mean`, and the `worst_release`, which is that of the first job to have the worst. It's none if the task isn't periodic. |
+| `times(task)` | The ticks that any task has spent `running`, `ready` but not running, `locking` (waiting for a lock), `at_mailbox`, `sleeping` and `finished`, which add up to the clock. It also has its `longest_lock_wait`, however that ended. |
+| `idle_ticks()` | The ticks in which no task ran. |
+| `timing_table()` | All of those as text, with a row for each task. The airship's is below. |
+
+A job is overdue if it isn't closed and its release plus the deadline is before the present tick, so a starved task doesn't look healthy. **An overdue job may still turn out to have ended in time.** If its task was preempted just as the work was done, the job isn't closed until that task runs again.
 
 ## Deadlocks
 A task whose wait would close a cycle of locks is told `:deadlock` at once, so it can let go of something and try again. The cycle is kept for `last_deadlock()`. Tasks that hang on a mailbox can't be refused, since anyone might yet send to it, but `run` returns `:stuck` once no task can move. `report()` puts both in words:
@@ -71,7 +97,7 @@ a is waiting for y, held by b
 ```
 
 ## The airship
-Ballast control needs the air data, which the slow chart display holds while it draws. The chart display in turn needs the map store, which the logbook holds. The engines and the radio are more urgent than both. The demo flies the same hour with and without inheritance, and draws each flight's worst moment.
+Ballast control is periodic, and needs the air data, which the slow chart display holds while it draws. The chart display in turn needs the map store, which the logbook holds. The engines and the radio are more urgent than both. The demo flies the same hour with and without inheritance, draws each flight's worst moment, and prints each one's timing table. The delays are ballast control's responses.
 
     stet build demo/main.stet -o tmp/airship && tmp/airship
 
@@ -83,6 +109,18 @@ Later than 1.30 s         92 of 1440     0 of 1440
 Worst drift in height          4.0 m         2.9 m
 ```
 
+This is the table without inheritance. A tick is a tenth of a second.
+
+```text
+task     running  ready  lock  mailbox  asleep  finished  longest lock wait  closed  late  overdue  best  mean  worst  worst's release
+ballast     1440      0  3709        0   30851         0                 67    1440    92        0     1  4.30     68            33350
+engines     8333    297     0        0   27370         0                  0
+radio       4627   1624     0    29749       0         0                  0
+chart       8072   7549  1213        0   19166         0                 62
+logbook     4144  18388     0        0   13468         0                  0
+Idle for 9384 of 36000 ticks
+```
+
 demo/airship.stet is also the place to see tasks that have several stages and take locks.
 
 ## Speed
@@ -91,7 +129,9 @@ Picking the next task takes constant time, and so does a timer (amortized, since
     stet build bench/control/main.stet -o tmp/control && tmp/control
     stet build bench/main.stet -o tmp/bench && tmp/bench
 
-The first is a control system of 300 tasks, 64 locks and 40 mailboxes. Its 100 million turns took 2.6 to 4 s on a shared machine, counting the tasks' own code, in about 0.35 MB.
+The first is a control system of 300 tasks, 64 locks and 40 mailboxes. Its 100 million turns took 2.6 to 4 s on a shared machine, counting the tasks' own code, in about 0.4 MB.
+
+Keeping the timing figures takes constant time for each turn, and has made that system about 10% slower since those times were measured.
 
 The second has harsher loads, where ten million turns among 300 tasks took 0.2 to 1.2 s. The worst case is one chain through all 300 tasks, where a turn that raises and lowers every one of them takes 6 to 12 µs.
 
@@ -108,27 +148,32 @@ These are proved for any number of tasks, locks and mailboxes, whatever the task
 - Tasks never wait in a cycle of locks. A request is only told `:deadlock` if it would close one, and `last_deadlock()` then shows that cycle until the next one.
 - A sleep or a wait has the deadline that was asked for. It never outlasts that, and only ends sooner if the lock, the room or the message comes.
 - Unless it fails, `run` ends at `until` with no turn left to take, and says truly whether the tasks are `:finished`, `:stuck` or `:ongoing`.
+- Every tick is counted once for each task, under what it was doing in that tick, and nothing else changes its times or its longest wait for a lock. Each task's six times add up to the clock, and so do all the running times and the idle ticks.
+- A periodic task starts out asleep until its first release, and closing a job puts it to sleep until the next, unless that has come. Each turn tells it when its current job was released, which is on schedule and never in the future.
+- Closing or finishing counts just that task's current job, once. No other action counts one, nor does time passing or a post, and a misuse changes no figure. The job ends then, or with its last work if the task has only unlocked since, and never before its release.
+- `jobs` is true to the responses of all the closed jobs: how many there are, how many exceeded the deadline, the best, the worst and its first release, and their total divided by their number, in floating point. It counts just the jobs that are overdue.
 - An id that a Setup returned is always accepted by its scheduler.
 - Nothing panics, apart from the checks listed below, and `step` and `post` always return if your function does (proved.stet).
-- Once it has started, a scheduler allocates nothing, apart from what your own function does and the text of `report()`. That's checked for `run` and `step` with Int and Text messages, and for the other calls with Texts (proved.stet).
+- Once it has started, a scheduler allocates nothing, apart from what your own function does and the text of `report()` and `timing_table()`. That's checked for `run` and `step` with Int and Text messages, and for the other calls with Texts (proved.stet).
 
 Where the proofs stop:
 - The kernel, which settles who runs, waits and owns, has no type parameters, so its proofs hold for every user. The layer that holds your states and messages is only proved for the types and functions that this project gives it. Its messages are Ints and Texts, among others, and the lack of panics is only proved for Ints.
-- `stet add` reports 4 calls of `panic`, about 100 unproved guards and 9 loops that may not terminate, since it doesn't count claims. proved.stet covers them, apart from `run`'s own two loops and the checks listed below. The guards stay in your program as tests at run time. `must only panic explicitly` isn't used, since users' releases then fail on guards that rest on claims.
+- `stet add` reports 4 calls of `panic`, about 130 unproved guards and 9 loops that may not terminate, since it doesn't count claims. proved.stet covers them, apart from `run`'s own two loops and the checks listed below. The guards stay in your program as tests at run time. `must only panic explicitly` isn't used, since users' releases then fail on guards that rest on claims.
 
 Only tested:
-- How ties are settled: among ready tasks, among waiters, and among timers that end at the same tick.
-- That `:give_way` goes behind its equals.
+- How ties are settled: among ready tasks, among waiters, and among timers that end at the same tick, including first releases.
+- That `:give_way` goes behind its equals, and that a task that's behind with its jobs doesn't.
+- That the figures are the same after one run, many runs or steps. The proofs say how each tick is counted, but don't compare two runs.
 - That only your function changes a task's state, and that the ids in a deadlock's record are accepted.
-- What `name`, `report` and `deadlock_count` say, and which lock a misuse names.
+- What `name`, `report`, `timing_table` and `deadlock_count` say, and which misuse is reported and which lock it names.
 - The times under Speed, including that picking a task takes constant time.
 
-Random systems of tasks are compared, turn by turn, with a plain scheduler (tests/agreement.tests), and so is the start of the control system's run (tests/control.tests). Others, of up to 300 tasks, are watched for the rules directly, through steps, runs and posts, with and without inheritance, and with waits of up to 2^47 ticks (tests/harm.tests). Pairs of them are compared to see that only the order of the priorities matters (tests/priorities.tests).
+Random systems of tasks are compared, turn by turn, with a plain scheduler (tests/agreement.tests), and so is the start of the control system's run (tests/control.tests). Others, of up to 300 tasks, are watched for the rules directly, through steps, runs and posts, with and without inheritance, and with waits of up to 2^47 ticks (tests/harm.tests). Pairs of them are compared to see that only the order of the priorities matters (tests/priorities.tests). Half of the systems that are compared with the plain scheduler or watched have periodic tasks, and the comparison covers every figure. tests/figures.tests takes one system to the same tick in three ways.
 
 Checked at run time, with a panic:
-- A priority or a number of ticks that's out of range, and an `until` that has already passed.
+- A priority or a number of ticks that's out of range, and an `until` that has already passed. That includes a period, a first release and a deadline (test/schedules.sh).
 - An id from another scheduler (test/strangers.sh). An id carries a 32-bit hash of the names of its kind up to its own, so it does still work in a scheduler that was given the same names in the same order, or names whose hash is the same.
-- More than about 4 billion tasks, locks or mailboxes, or more than 2^56 waits, grants or deadlocks.
+- More than about 4 billion tasks, locks or mailboxes, or more than 2^56 waits, grants, deadlocks or jobs of one task.
 
 The proofs assume that memory doesn't run out. `add_mailbox` sets aside the whole capacity at once, so a huge one stops the program there.
 
