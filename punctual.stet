@@ -245,8 +245,6 @@ pub simd fn Scheduler.run<Task: Owned, Message: Owned, E>(
   claim if succeeds { @has_reached(until) and @is_described_by(result) }
 
   while @advance_to_next_turn(until) is some(task) {
-    invariant @now <= until and @has_setup_of(old self)
-
     // Most actions leave the same task running, and then there's no need to look for the next one.
     while @take_turn(task, until, resume) {
       // This is why the shortcut is safe: the task is still running, and no timer is due.
