@@ -1,7 +1,7 @@
 # Notes
 
 ## Open questions about the spec
-- **Is `:work(0)` work, when it comes to a job's end?** It's taken to be, and it ends at the tick when it's asked for. So a job that works 0, unlocks and is then preempted ended before that.
+- **Should a task be stopped while it holds a message that it hasn't been told of?** A mailbox hands a message over before the receiver's next turn, and the ticket says that a stop strikes whatever the task was doing. But that would lose an accepted message, against rule 4, and putting it back could overfill the mailbox or reorder it. So the stop is refused until the task has had that turn, however long it's kept from running. The other way would be to stop it and give the message to the caller.
 
 ## What must always hold
 1. The task that runs is always a most urgent ready one.
@@ -13,6 +13,8 @@
 7. Every tick is counted exactly once. Each task's six times add up to the clock, and so do all the running times plus the idle time.
 8. No job is lost or counted twice, and each one closed is late just if its response exceeds its deadline.
 9. The figures are the same whether the clock got there in one run, in many, or by steps.
+10. A stopped task never has another turn.
+11. A refused stop changes nothing.
 
 ## Other rules
 - Equal priorities aren't time-sliced. A task that wakes or gives way goes behind its equals, and one that's preempted keeps its place.
@@ -23,7 +25,7 @@
 - `:sleep(0)`, and `:sleep_until` a tick that has come, don't give way.
 - A request for a lock that would close a cycle is refused at once and reported, even if a timeout would have broken the cycle.
 - Locks aren't recursive, so asking for one that you own is a deadlock. A request with `:after(0)` never waits, so it's told `:timed_out`, and never `:deadlock`.
-- If a task tries to finish or to close a job while it owns several locks, the misuse names the one with the most urgent waiter, or among equals the one that it has owned longest. Any waiter counts for more than none, and with inheritance off, none counts.
+- If a task tries to finish or to close a job while it owns several locks, or a stop is refused for them, the failure names the one with the most urgent waiter, or among equals the one that it has owned longest. Any waiter counts for more than none, and with inheritance off, none counts.
 - Only locks pass on priority. Waiting on a mailbox raises nobody's.
 - Messages leave a mailbox in the order it accepted them, so each of several receivers sees its own in that order. A receiver can be preempted after it has taken a message, so a more urgent one may act on a later message first.
 - A refused `post` drops its message, though a refused `:send` hands it back. A caller that wants to try again has to keep a copy, so a message of a `unique` type is gone.
@@ -35,6 +37,9 @@
 - The ten million events that take seconds are turns under a busy load. Ten million that each raise and lower a chain of 300 tasks may take a minute or two.
 - A periodic task's sleep until its first release begins before any turn, in the order added. With a first release of 0 it doesn't sleep, and keeps its place among the tasks that aren't periodic.
 - A job ends when it's closed, unless the task has done nothing but unlock since that job's last work, and then it ended when the work did. Every other action counts as doing something, even `:sleep(0)` or a refused request. A misuse doesn't, and nor does a turn in which your function fails.
+- `:work(0)` counts as a job's last work, and ends at the tick when it's asked for. So a job that works 0, unlocks and is then preempted ended before that.
 - A task that isn't periodic and tries to close a job is blamed for that, whatever locks it owns.
-- A periodic task that has finished has no overdue jobs, however far behind it was.
+- A periodic task that has finished by itself has no overdue jobs, however far behind it was. One that was stopped goes on falling behind, even if its job's work was done or its first release hadn't come.
 - A wait for a lock ends when the lock is handed over or the timeout comes. From then until the task runs, it counts as ready.
+- A task owns a lock that was handed to it before it's told so, and can't be stopped until it unlocks. If it also holds a message, the refusal names the lock.
+- A stopped task's message stays in the mailbox if it had been accepted. One that hadn't is dropped, even if the send had timed out and the task was about to get it back.
