@@ -31,6 +31,8 @@ internal type JobLog {
   internal readonly schedule: Schedule,
   // The current job is the first that isn't closed. Its release may be past the clock's last tick.
   internal readonly release: u64,
+  // Whether the task has closed its last job, by finishing, so that no later one counts.
+  internal readonly is_complete: Bool = false,
   closed: Size = 0,
   late: Size = 0,
   total: i128 = 0,  // The responses of a task that's behind overlap, so they can outgrow the clock.
@@ -51,15 +53,15 @@ internal type JobLog {
   }
 
 internal fn JobLog.new(schedule: Schedule) -> JobLog {
-  claim result.schedule == schedule and result.history.size == 0
+  claim result.schedule == schedule and result.history.size == 0 and not result.is_complete
 
   JobLog { schedule, release: u64(schedule.first_release), worst_release: schedule.first_release }
 }
 
 // Closes the current job, which ended at `end`.
-internal fn JobLog.close(edit self, end: Ticks) {
+internal fn JobLog.close(edit self, end: Ticks, is_last: Bool) {
   proved require @release <= end
-  claim @has_closed_one(old self, end)
+  claim @has_closed_one(old self, end, is_last)
 
   response = end - Int(@release)
   @closed = counted(@closed)
@@ -73,13 +75,13 @@ internal fn JobLog.close(edit self, end: Ticks) {
   }
 
   @release += u64(@schedule.period)
+  @is_complete = is_last
 }
 
-// A task that has finished has no more jobs to be overdue.
-internal fn JobLog.figures(self, now: Ticks, has_finished: Bool) -> Jobs {
-  claim @is_shown_by(result, now, has_finished)
+internal fn JobLog.figures(self, now: Ticks) -> Jobs {
+  claim @is_shown_by(result, now)
 
-  overdue = if has_finished { 0 } else { @overdue(now) }
+  overdue = if @is_complete { 0 } else { @overdue(now) }
   Jobs { closed: @closed, late: @late, overdue, responses: @responses() }
 }
 
@@ -103,19 +105,20 @@ internal spec fn release_of(schedule: Schedule, job: Int) -> Int {
   schedule.first_release + job * schedule.period
 }
 
-internal spec fn JobLog.has_closed_one(self, before: JobLog, end: Int) -> Bool {
+internal spec fn JobLog.has_closed_one(self, before: JobLog, end: Int, is_last: Bool) -> Bool {
   @schedule == before.schedule
     and @history.size == before.history.size + 1
     and @history[..before.history.size] == before.history
     and @history[before.history.size] == end - before.release
     and @release == before.release + @schedule.period
+    and @is_complete == is_last
 }
 
-internal spec fn JobLog.is_shown_by(self, jobs: Jobs, now: Int, has_finished: Bool) -> Bool {
+internal spec fn JobLog.is_shown_by(self, jobs: Jobs, now: Int) -> Bool {
   jobs.closed == @history.size
     and jobs.late == @history.count(response => response > @schedule.deadline)
     and @has_responses(jobs.responses)
-    and if has_finished { jobs.overdue == 0 } else { @has_overdue(jobs.overdue, now) }
+    and if @is_complete { jobs.overdue == 0 } else { @has_overdue(jobs.overdue, now) }
 }
 
 // Of the jobs that aren't closed, just the first `count` were due before now.

@@ -99,7 +99,7 @@ pub type Setup<Task: Owned, Message: Owned> {
   claim every task, context in @contexts { @names.tasks.has(u32(task), context.seal) }
   claim every context in @contexts { context.outcome is :started and not context.has_just_worked }
   claim every entry in @job_logs {
-    if entry is some(log) { log.history.size == 0 }
+    if entry is some(log) { log.history.size == 0 and not log.is_complete }
   }
   claim every priority in @priorities { priority < rank_count }
   claim every mailbox in @mailboxes { mailbox.size == 0 }
@@ -436,7 +436,7 @@ fn Scheduler.finish(edit self, task: u32) fails Misuse {
     @outcome(task) is :done
       and @waits_as_asked(task, :forever)
       and @kernel.activity(task) == :finished
-      and @has_closed_job(old self, task)
+      and @has_closed_job(old self, task, is_last: true)
   }
 
   claim @only_affects(old self, task, nobody, nobody, nobody)
@@ -447,7 +447,7 @@ fn Scheduler.finish(edit self, task: u32) fails Misuse {
   }
 
   end = @job_end(task)
-  if edit @job_logs[task] is some(log) { log.close(end) }
+  if edit @job_logs[task] is some(log) { log.close(end, is_last: true) }
   @kernel.finish(task)
   @contexts[task].outcome = :done
 }

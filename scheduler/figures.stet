@@ -8,15 +8,13 @@ pub type Responses = jobs.Responses
 // Returns how the task's jobs have gone, or none if it isn't periodic.
 pub fn Scheduler.jobs(self, task: TaskId) -> Jobs? {
   claim match (@job_logs[task.index], result) {
-    (some(log), some(figures)) =>
-      log.is_shown_by(figures, @now, @kernel.activity(task.index) == :finished)
+    (some(log), some(figures)) => log.is_shown_by(figures, @now)
     (none, none) => true
     else => false
   }
 
-  index = @names.task(task)
-  log = try @job_logs[index]
-  log.figures(@now, has_finished: @kernel.processor.blocks[index].activity == :finished)
+  log = try @job_logs[@names.task(task)]
+  log.figures(@now)
 }
 
 // Returns where the task's time went.

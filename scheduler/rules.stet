@@ -265,14 +265,19 @@ spec fn Scheduler.counts_jobs(
   require @has_setup_of(before) and task < @task_count()
 
   if action is :close_job | :finish {
-    @has_closed_job(before, task)
+    @has_closed_job(before, task, is_last: action is :finish)
   } else {
     identical(@job_logs, before.job_logs)
   }
 }
 
 // If the task is periodic, it has closed one more job, which ended now or else with its last work.
-spec fn Scheduler.has_closed_job(self, before: Scheduler<Task, Message>, task: u32) -> Bool {
+spec fn Scheduler.has_closed_job(
+  self,
+  before: Scheduler<Task, Message>,
+  task: u32,
+  is_last: Bool,
+) -> Bool {
   if not (task < @task_count() and @task_count() == before.task_count()) { return false }
   has_just_worked = before.contexts[task].has_just_worked
   end = if has_just_worked { before.kernel.processor.work_end(task) } else { before.now }
@@ -280,7 +285,7 @@ spec fn Scheduler.has_closed_job(self, before: Scheduler<Task, Message>, task: u
     other == task or identical(@job_logs[other], before.job_logs[other])
   })
     and match (@job_logs[task], before.job_logs[task]) {
-      (some(log), some(was)) => log.has_closed_one(was, end)
+      (some(log), some(was)) => log.has_closed_one(was, end, is_last)
       (none, none) => true
       else => false
     }
@@ -308,15 +313,17 @@ spec fn Scheduler.notes_work(
     }
 }
 
-// A periodic task sleeps until its current job is released, so no job ends before it began.
+// A periodic task sleeps until its current job is released, so no job ends before it began. Its log
+// is only complete once it has finished.
 spec fn is_in_step(log: JobLog, kernel: Kernel, task: Int, has_just_worked: Bool) -> Bool {
   0 <= task < kernel.task_count()
     and (kernel.activity(task) == :finished
-      or if has_just_worked {
-        log.release <= kernel.processor.work_end(task) and log.release <= kernel.processor.now
-      } else {
-        log.release <= kernel.processor.now or kernel.sleeps_until(task, log.release)
-      })
+      or (not log.is_complete
+        and if has_just_worked {
+          log.release <= kernel.processor.work_end(task) and log.release <= kernel.processor.now
+        } else {
+          log.release <= kernel.processor.now or kernel.sleeps_until(task, log.release)
+        }))
 }
 
 // This is when the task's first job that isn't closed was released, or none if it isn't periodic.
