@@ -123,6 +123,16 @@ internal fn Kernel.finish(edit self, task: u32) {
   @processor.suspend(task, :finished, nobody, :forever)
 }
 
+// Finishes a task, whatever it's doing. Any wait ends first, as it would at a timeout.
+internal fn Kernel.stop(edit self, task: u32) {
+  proved require @is_valid() and task < @task_count() and @activity(task) != :finished
+
+  activity = @processor.blocks[task].activity
+  if activity != :ready { @processor.wake(task) }
+  if activity is :locking | :sending | :receiving { @stop_waiting(task, activity) }
+  @processor.stop(task)
+}
+
 // Makes the running task wait to send or to receive.
 internal inline fn Kernel.wait_at_mailbox(
   edit self,
@@ -170,7 +180,7 @@ inline fn Kernel.wait(edit self, task: u32, activity: Activity, awaited: u32, ti
   @waits.insert(@wait_queue(activity, awaited), task, @processor.blocks[task].rank)
 }
 
-// Takes a task that has timed out from the queue that it was in.
+// Takes a task that has timed out, or is being stopped, from the queue that it was in.
 fn Kernel.stop_waiting(edit self, task: u32, activity: Activity) {
   proved require @has_shape() and @are_waits_right(task) and @are_locks_right(nobody)
   proved require task < @task_count() and @activity(task) == :ready

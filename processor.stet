@@ -32,7 +32,9 @@ internal type Processor {
   claim are_counted_right(@blocks, @unfinished, @movable)
   claim @accounts.size == @blocks.size and are_booked_right(@blocks, @accounts, @now)
   claim every method { @has_counted_since(old self) }
-  claim every method except [next_event, work] { @has_same_work(old self) and @now == old @now }
+  claim every method except [next_event, work, stop] {
+    @has_same_work(old self) and @now == old @now
+  }
 
 // Every task is ready. Those of equal rank are in the order that they're listed.
 internal fn Processor.new(ranks: [Rank], ranks_in_use: Size) -> Processor {
@@ -229,6 +231,18 @@ internal fn Processor.hold_back(edit self, task: u32, ticks: Ticks) {
   @accounts[task].waiting_since = @now
   @timers.start(edit @blocks, task, u64(@now) + u64(ticks))
   proof recount(old @blocks, @blocks, task)
+}
+
+// Finishes a ready task, whether or not it's the running one, and drops the rest of its work.
+internal fn Processor.stop(edit self, task: u32) {
+  proved require task < @task_count() and @blocks[task].activity == :ready
+
+  @ready.remove(edit @blocks, task, @blocks[task].rank)
+  @blocks[task].activity = :finished
+  @blocks[task].ticks = 0
+  @accounts[task].waiting_since = @now
+  @unfinished -= 1
+  @movable -= 1
 }
 
 internal inline fn Processor.wake(edit self, task: u32) {

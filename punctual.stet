@@ -6,7 +6,7 @@
 pub module
 
 part scheduler/ids, scheduler/locks, scheduler/deadlocks, scheduler/mailboxes
-part scheduler/periodic, scheduler/figures, scheduler/rules
+part scheduler/periodic, scheduler/stopping, scheduler/figures, scheduler/rules
 
 import unicode { Align, format_table }
 import ./accounts
@@ -61,7 +61,7 @@ pub data Turn<Message: Owned> {
   release: Ticks? = none,  // When its current job was released, if it's periodic.
 }
 
-// What a task is doing. The running task is one of the ready ones.
+// What a task is doing. The running task is one of the ready ones, and a stopped one is finished.
 pub type Status =
   | ready
   | sleeping
@@ -74,7 +74,7 @@ pub type Status =
 pub type Progress =
   | ongoing   // Some task is ready, or will be when its time comes.
   | stuck     // The tasks that are left are all waiting, with no timeout. Only `post` can help.
-  | finished  // Every task has finished.
+  | finished  // Every task has finished or been stopped.
 
 // What a task is resumed with. Its id's seal is here too, to save looking that up on every turn.
 type Context<Task: Owned, Message: Owned> {

@@ -105,7 +105,7 @@ inline fn Scheduler.unlock(edit self, task: u32, lock: u32) -> Bool fails Misuse
 }
 
 // Of the locks that a task owns, returns the one with the most urgent waiter to inherit from, or
-// among equals the oldest. It's only for reporting a misuse, so it can afford to search them all.
+// among equals the oldest. It's only for reporting a failure, so it can afford to search them all.
 fn Scheduler.foremost_lock(self, task: u32) -> LockId {
   proved require @kernel.lock_count() > 0
 

@@ -34,6 +34,7 @@ fn main() {
     "mailbox_name" => _ = scheduler.mailbox_name(other.box)
     "message_count" => _ = scheduler.message_count(other.box)
     "post" => scheduler.post(other.box, 1)
+    "stop" => scheduler.stop(other.task) catch _ {}  // It owns a lock, so it's refused.
     "lock" => take_action(edit scheduler, :lock(other.lock, :forever))
     "unlock" => take_action(edit scheduler, :unlock(other.lock))
     "send" => take_action(edit scheduler, :send(other.box, 1, :forever))

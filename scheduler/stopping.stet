@@ -1,0 +1,32 @@
+// Stopping a task from outside, to see how the others cope.
+part of punctual
+
+// Why a task can't be stopped yet.
+pub type StopRefused =
+  | owns_lock(TaskId, LockId)  // What the lock guards may be half changed.
+  | holds_message(TaskId)      // It has taken a message, which only its next turn can deliver.
+
+StopRefused is Shown {
+  fn text(self) -> Text {
+    match self {
+      :owns_lock(task, lock) => "task {task.index} can't be stopped while it owns lock {lock.index}"
+      :holds_message(task) =>
+        "task {task.index} can't be stopped until it's told of the message that it has taken"
+    }
+  }
+}
+
+// Finishes a task from outside, between runs or steps, unless it has finished already. Its work,
+// its wait and any message that it's still trying to send are dropped. No job is closed, so a
+// periodic task's go on falling overdue.
+pub fn Scheduler.stop(edit self, task: TaskId) fails StopRefused {
+  index = @names.task(task)
+  if @kernel.processor.blocks[index].activity == :finished { return }
+  if @kernel.owns_a_lock(index) { fail StopRefused.owns_lock(task, @foremost_lock(index)) }
+
+  // The message can't go back, since its mailbox may have filled up or given out a later one.
+  if @contexts[index].outcome is :received(_) { fail StopRefused.holds_message(task) }
+
+  @kernel.stop(index)
+  @contexts[index].outcome = :done  // This drops a message that was unsent.
+}
