@@ -1,4 +1,4 @@
-import punctual { Action, Misuse, Timeout, Turn }
+import punctual { Action, Misuse, StopRefused, Timeout, Turn }
 import random { Rng }
 import ./model { Model, PlainMailbox, PlainTask }
 import ./workload { Menu, Workload, new_workload, scales_of_any_size, stretched }
@@ -116,13 +116,29 @@ fn Referee.compare_call(edit self, edit workload: Workload) {
   expect_same_state(workload, @model)
 }
 
-fn compare(edit rng: Rng, task_count: Int, take scales: List<Int>) {
+fn Referee.compare_stop(edit self, edit workload: Workload) {
+  task = workload.tasks[@rng.below(workload.tasks.size)]
+  if @model.stop(task.index) {
+    workload.scheduler.stop(task)
+  } else if @model.lock_to_blame(task.index, @menu.locks) is some(lock) {
+    expect workload.scheduler.stop(task) fails StopRefused.owns_lock(task, lock)
+  } else {
+    expect workload.scheduler.stop(task) fails StopRefused.holds_message(task)
+  }
+
+  expect_same_state(workload, @model)
+}
+
+fn compare(edit rng: Rng, task_count: Int, take scales: List<Int>, has_stops: Bool = false) {
   inheritance = rng.below(5) > 0
   lock_count = rng.between(1, 8)
   var workload = new_workload(edit rng, task_count, lock_count, inheritance, scales)
   menu = Menu { locks: workload.locks, mailboxes: workload.mailboxes, patience: 16 }
   var referee = Referee { model: model_of(workload, inheritance), menu, rng, scales }
-  for _ in 0..500 { referee.compare_call(edit workload) }
+  for _ in 0..500 {
+    if has_stops and rng.below(300) < task_count { referee.compare_stop(edit workload) }
+    referee.compare_call(edit workload)
+  }
 }
 
 test "every turn agrees with the plain scheduler" (seed: u32) {
@@ -140,5 +156,12 @@ test "every turn agrees when times are of very different sizes" (seed: u32) {
 
 test "every turn agrees among a hundred tasks" {
   var rng = random.new(each(1..=6))
-  compare(edit rng, 100, [1, 50])
+  compare(edit rng, 100, [1, 50], has_stops: each(false, true))
+}
+
+test "every turn agrees when tasks are stopped" (seed: u32) {
+  var rng = random.new(seed)
+  task_count = rng.between(2, 20)
+  scales: List<Int> = if rng.below(2) == 0 { [1] } else { scales_of_any_size(edit rng) }
+  compare(edit rng, task_count, scales, has_stops: true)
 }

@@ -12,6 +12,7 @@ data Crew {
   // By task, the ticks of work that it has asked for, and the jobs that it has closed.
   work: Map<Int, Int> = Map(),
   closings: Map<Int, Int> = Map(),
+  stopped: Set<Int> = Set(),
 }
 
 fn Crew.resume(edit self, edit held: List<LockId>, turn: Turn<Int>) -> Action<Int> {
@@ -41,6 +42,14 @@ fn run_to(edit workload: Workload, edit crew: Crew, until: Int) {
   _ = workload.scheduler.run(until, (edit held, take turn) => crew.resume(edit held, turn))
 }
 
+fn try_to_stop(edit workload: Workload, edit crew: Crew, index: Int) {
+  task = workload.tasks[index]
+  if workload.scheduler.status(task) != :finished {
+    workload.scheduler.stop(task) catch _ { return }
+    crew.stopped.add(index)
+  }
+}
+
 // This also checks that they add up.
 fn figures(workload: Workload, crew: Crew) -> (Int, List<(Times, Jobs?)>) {
   scheduler = workload.scheduler
@@ -52,7 +61,8 @@ fn figures(workload: Workload, crew: Crew) -> (Int, List<(Times, Jobs?)>) {
     expect longest_lock_wait <= locking
 
     // Only its latest work can be unfinished, and that's at most 3 ticks.
-    expect 0 <= (crew.work.get(task) else 0) - running <= if finished > 0 { 0 } else { 3 }
+    is_all_done = finished > 0 and not crew.stopped.has(task)
+    expect 0 <= (crew.work.get(task) else 0) - running <= if is_all_done { 0 } else { 3 }
     if jobs is some(periodic) { expect periodic.closed == (crew.closings.get(task) else 0) }
   }
 
@@ -62,6 +72,23 @@ fn figures(workload: Workload, crew: Crew) -> (Int, List<(Times, Jobs?)>) {
 test "the figures add up, and are the same after one run, many runs or steps" (seed: u32) {
   var rng = random.new(seed)
   (workload, crew) = new_system(edit rng)
+  compare_ways(edit rng, workload, crew)
+}
+
+test "the figures still add up, and are still the same, once tasks have been stopped" (seed: u32) {
+  var rng = random.new(seed)
+  var (workload, crew) = new_system(edit rng)
+  for _ in 0..3 {
+    until = workload.scheduler.now + rng.below(30)
+    run_to(edit workload, edit crew, until)
+    index = rng.below(workload.tasks.size)
+    try_to_stop(edit workload, edit crew, index)
+  }
+
+  compare_ways(edit rng, workload, crew)
+}
+
+fn compare_ways(edit rng: Rng, workload: Workload, crew: Crew) {
   var many = copy workload, many_crew = copy crew
   var stepped = copy workload, stepped_crew = copy crew
   for _ in 0..4 {

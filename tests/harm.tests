@@ -87,6 +87,7 @@ data Watcher {
   scales: List<Int>,
   turns_left: Int,
   next_message: Int = 0,
+  stopped: Set<Int> = Set(),
   ledger: Ledger = Ledger {},
   // The deadlocks that tasks have been told of, and those that the scheduler has counted.
   deadlocks_told: Int = 0,
@@ -99,6 +100,7 @@ fn Watcher.scale(edit self) -> Int { @scales[@rng.below(@scales.size)] }
 // In the end the tasks let go of their locks and finish, so each hears how its last action went.
 fn Watcher.resume(edit self, edit held: List<LockId>, turn: Turn<Int>) -> Action<Int> {
   task = turn.task.index
+  expect not @stopped.has(task)
   @ledger.note_outcome(task, turn.now, turn.outcome)
   if turn.outcome is :deadlock { @deadlocks_told += 1 }
   if turn.outcome is :locked and @ledger.actions.get(task) is some((_, :lock(lock, _))) {
@@ -241,6 +243,48 @@ fn Watcher.watch_post(edit self, edit scheduler: System) {
   @expect_sound(scheduler)
 }
 
+// A stopped task never hears how its last action went, so the ledger finds that out from a copy.
+fn Watcher.watch_stop(edit self, edit scheduler: System) {
+  task = @tasks[@rng.below(@tasks.size)]
+  before = copy scheduler
+  news = next_news(before, task)
+  scheduler.stop(task) catch _ {
+    expect news is some(:received(_)) or @menu.locks.any(lock => before.owner(lock) == task)
+    expect scheduler.timing_table() == before.timing_table() and next_news(scheduler, task) == news
+    @expect_sound(scheduler)
+    return
+  }
+
+  expect news is not some(:received(_)) and @menu.locks.all(lock => scheduler.owner(lock) != task)
+  expect scheduler.state(task) == before.state(task) and scheduler.jobs(task) == before.jobs(task)
+  expect @tasks.all(other => scheduler.times(other) == before.times(other))
+  if news is some(:deadlock) { @deadlocks_told += 1 }
+  if @ledger.actions.get(task.index) is some((_, :send(_, message, _))) {
+    if news is some(:sent) {
+      @ledger.letter(message).is_accepted = true
+    } else {
+      expect @ledger.letters.swap_remove(message) is some(letter) and not letter.is_received
+    }
+  }
+
+  @stopped.add(task.index)
+  @ledger.note_action(task.index, scheduler.now, :finish)
+  @expect_sound(scheduler)
+}
+
+// What a ready task would be told on its next turn. All the others go to sleep to let it have that.
+fn next_news(take twin: System, task: TaskId) -> Outcome<Int>? {
+  var news: Outcome<Int>? = none
+  while twin.status(task) == :ready {
+    _ = twin.step(Int.max_value(), (edit _, take turn) => {
+      if turn.task == task { news = turn.outcome }
+      :sleep(Int.max_value())
+    })
+  }
+
+  news
+}
+
 // Returns how many deadlocks there were.
 fn watch(
   take rng: Rng,
@@ -248,6 +292,7 @@ fn watch(
   lock_count: Int,
   turns: Int,
   take scales: List<Int>,
+  has_stops: Bool = false,
 ) -> Int {
   inheritance = rng.below(4) > 0
   workload = new_workload(edit rng, task_count, lock_count, inheritance, scales)
@@ -268,6 +313,7 @@ fn watch(
   for task in 0..task_count { watcher.note_sleep_until_release(task, 0) }
   for _ in 0..turns {
     if watcher.turns_left <= 0 { break }
+    if has_stops and watcher.rng.below(20) == 0 { watcher.watch_stop(edit scheduler) }
     until = scheduler.now + watcher.rng.below(8) * watcher.scale()
     match watcher.rng.below(8) {
       0 => watcher.watch_post(edit scheduler)
@@ -299,6 +345,10 @@ test "no rule is broken when times are of very different sizes" (seed: u32) {
   var rng = random.new(seed)
   scales = scales_of_any_size(edit rng)
   _ = watch(rng, 10, 5, 500, scales)
+}
+
+test "no rule is broken when tasks are stopped" (seed: u32) {
+  _ = watch(random.new(seed), 20, 5, 300, [1], has_stops: true)
 }
 
 test "no rule is broken among a few hundred tasks" {

@@ -9,6 +9,7 @@ pub data PlainTask {
   own_priority: Int,
   priority: Int,
   status: Status = :ready,
+  is_stopped: Bool = false,
   work_left: Int = 0,
   deadline: i128? = none,
   unsent: Int? = none,
@@ -34,10 +35,12 @@ pub fn PlainTask.jobs(self, now: Int) -> Jobs? {
   closed = @responses.size
   var jobs = Jobs { closed, late: @responses.count(response => response > deadline) }
 
+  has_more_jobs = @is_stopped or @status != :finished
+
   // This searches for the first job that isn't overdue, since there can be too many to count.
   for bit in reverse 0..62 {
     release = try @release(closed + jobs.overdue + (1 << bit) - 1)
-    if @status != :finished and release + deadline < now { jobs.overdue += 1 << bit }
+    if has_more_jobs and release + deadline < now { jobs.overdue += 1 << bit }
   }
 
   if @responses.min() is some(best) and @responses.max() is some(worst) {
@@ -204,6 +207,15 @@ pub fn Model.post(edit self, box: MailboxId, message: Int) -> Bool {
   true
 }
 
+// Returns false if it's refused.
+pub fn Model.stop(edit self, task: Int) -> Bool {
+  if @tasks[task].status == :finished { return true }
+  if @owners.has(task) or @tasks[task].outcome is :received(_) { return false }
+  @tasks[task] = PlainTask { ..@tasks[task], status: :finished, deadline: none, is_stopped: true }
+  @recalculate()
+  true
+}
+
 pub fn Model.progress(self) -> Progress {
   if @tasks.all(task => task.status == :finished) { return :finished }
   if @tasks.any(task => task.status == :ready or task.deadline is not none) {
@@ -213,8 +225,8 @@ pub fn Model.progress(self) -> Progress {
   }
 }
 
-// The lock that's named if the task tries to finish or close: the one that passes it the highest
-// priority, and among those the one that it has owned longest.
+// The lock that's named if the task tries to finish or close, or can't be stopped: the one that
+// passes it the highest priority, and among those the one that it has owned longest.
 pub fn Model.lock_to_blame(self, task: Int, locks: [LockId]) -> LockId? {
   held = @taken.filter(lock => @owners[lock] == task).map(lock => locks[lock])
   try held.sorted_by(lock => -@passed_on_by(lock)).first()
