@@ -126,6 +126,10 @@ internal fn Kernel.finish(edit self, task: u32) {
 // Finishes a task, whatever it's doing. Any wait ends first, as it would at a timeout.
 internal fn Kernel.stop(edit self, task: u32) {
   proved require @is_valid() and task < @task_count() and @activity(task) != :finished
+  claim @is_valid() and @keeps_all_but(old self, task, nobody)
+  claim @activity(task) == :finished and @processor.deadline(task) == no_deadline
+  claim @processor.has_dropped_work(old @processor, task)
+  claim @processor.has_counted_since(old @processor)
 
   activity = @processor.blocks[task].activity
   if activity != :ready { @processor.wake(task) }

@@ -236,6 +236,9 @@ internal fn Processor.hold_back(edit self, task: u32, ticks: Ticks) {
 // Finishes a ready task, whether or not it's the running one, and drops the rest of its work.
 internal fn Processor.stop(edit self, task: u32) {
   proved require task < @task_count() and @blocks[task].activity == :ready
+  claim @is_settled() == (old self).is_settled() and @keeps_all_but(old self, task)
+  claim @blocks[task].has_role_of(Block { ..(old @blocks)[task], activity: :finished })
+  claim @has_dropped_work(old self, task) and @deadline(task) == no_deadline
 
   @ready.remove(edit @blocks, task, @blocks[task].rank)
   @blocks[task].activity = :finished
@@ -243,6 +246,7 @@ internal fn Processor.stop(edit self, task: u32) {
   @accounts[task].waiting_since = @now
   @unfinished -= 1
   @movable -= 1
+  proof recount(old @blocks, @blocks, task)
 }
 
 internal inline fn Processor.wake(edit self, task: u32) {
@@ -345,6 +349,11 @@ internal spec fn Processor.has_taken_on(self, before: Processor, task: u32, tick
   }
 }
 
+// No time has passed, the task has no work left, and every other has what it had.
+internal spec fn Processor.has_dropped_work(self, before: Processor, task: u32) -> Bool {
+  @now == before.now and @has_taken_on(before, task, 0)
+}
+
 internal spec fn Processor.has_same_work(self, before: Processor) -> Bool {
   every task in 0..@task_count() {
     @work_left(task) == before.work_left(task) and @work_end(task) == before.work_end(task)
@@ -368,7 +377,7 @@ internal spec fn Processor.tally(self, task: Int) -> Tally {
 
 // Each task's times have gone up by just the ticks that have passed, under what it was doing. Every
 // method claims this, and nothing else can move the clock or change what a task is doing.
-spec fn Processor.has_counted_since(self, before: Processor) -> Bool {
+internal spec fn Processor.has_counted_since(self, before: Processor) -> Bool {
   @task_count() == before.task_count() and every task in 0..@task_count() {
     counted = before.tally(task)
       .after(@now - before.now, before.blocks[task].activity, task == before.current())

@@ -46,6 +46,12 @@ fn relay(inbox: MailboxId, onward: MailboxId, take turn: Turn<Text>) -> Action<T
   }
 }
 
+pub fn stop_without_allocating(edit scheduler: Scheduler<Text, Text>, task: TaskId) {
+  claim never allocates
+
+  scheduler.stop(task)
+}
+
 pub fn look_without_allocating(
   scheduler: Scheduler<Text, Text>,
   task: TaskId,
@@ -87,6 +93,13 @@ pub fn step_without_hanging(
 
   _ = scheduler.step(until, (edit told, take turn) => replay(actions, edit told, turn))
   scheduler.post(mailbox, message)
+}
+
+pub fn stop_without_panicking(edit scheduler: Scheduler<Int, Int>, task: TaskId) {
+  claim never panics except [refuse_id, count_is_full]
+  claim terminates
+
+  scheduler.stop(task)
 }
 
 pub fn start_without_panicking(

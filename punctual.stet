@@ -229,7 +229,7 @@ pub type Scheduler<Task: Owned, Message: Owned> {
       is_in_step(log, @kernel, task, @contexts[task].has_just_worked)
     }
   }
-  claim every method except [state] { @has_setup_of(old self) }
+  claim every method except [state] { @has_setup_of(old self) and @revives_nobody(old self) }
 
 // Runs the tasks until the clock reads `until` and no turn is left to take at that tick. A turn
 // takes no time, so this never returns if tasks keep taking turns and none works or waits.
@@ -249,6 +249,7 @@ pub simd fn Scheduler.run<Task: Owned, Message: Owned, E>(
     while @take_turn(task, until, resume) {
       // This is why the shortcut is safe: the task is still running, and no timer is due.
       invariant @kernel.can_act(task) and @now <= until and @has_setup_of(old self)
+      invariant @revives_nobody(old self)
     }
   }
 

@@ -20,6 +20,22 @@ StopRefused is Shown {
 // its wait and any message that it's still trying to send are dropped. No job is closed, so a
 // periodic task's go on falling overdue.
 pub fn Scheduler.stop(edit self, task: TaskId) fails StopRefused {
+  spec had_finished = (old @kernel).activity(task.index) == :finished
+
+  claim fails == (not had_finished and (old self).holds_something(task.index))
+  claim if fails or had_finished { identical(self, old self) }
+  claim if succeeds and not had_finished { @has_stopped(old self, task.index) }
+
+  // Whatever the reasons to refuse, no accepted message is lost, and no stopped task keeps a lock.
+  claim identical(@mailboxes, old @mailboxes) and every other in 0..@task_count() {
+    identical(@received_by(u32(other)), (old self).received_by(u32(other)))
+  }
+
+  claim every lock in 0..@kernel.lock_count() {
+    @kernel.owner_of(lock) == (old @kernel).owner_of(lock)
+      and (fails or had_finished or @kernel.owner_of(lock) != task.index)
+  }
+
   index = @names.task(task)
   if @kernel.processor.blocks[index].activity == :finished { return }
   if @kernel.owns_a_lock(index) { fail StopRefused.owns_lock(task, @foremost_lock(index)) }
