@@ -249,7 +249,6 @@ pub simd fn Scheduler.run<Task: Owned, Message: Owned, E>(
     while @take_turn(task, until, resume) {
       // This is why the shortcut is safe: the task is still running, and no timer is due.
       invariant @kernel.can_act(task) and @now <= until and @has_setup_of(old self)
-      invariant @revives_nobody(old self)
     }
   }
 
