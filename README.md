@@ -1,5 +1,5 @@
 # punctual
-A fixed-priority preemptive scheduler on a virtual clock, for trying out control software. Tasks sleep, pass messages through bounded mailboxes and take locks with timeouts. A lock's owner inherits the priority of its most urgent waiter, through whole chains of locks. It tells you whether periodic tasks meet their deadlines, and where the time went. The same tasks always give the same run.
+A fixed-priority preemptive scheduler on a virtual clock, for trying out control software. Tasks sleep, pass messages through bounded mailboxes and take locks with timeouts. A lock's owner inherits the priority of its most urgent waiter, through whole chains of locks. It tells you whether periodic tasks meet their deadlines, and where the time went, and you can stop a task to see how the others cope. The same tasks always give the same run.
 
 ## Using it
 Add it to a Stet project with `stet add PATH-TO-THIS-FOLDER local/punctual`.
@@ -56,6 +56,7 @@ Its first turn says `:started`. A timeout is `:forever` or `:after(ticks)`, and 
 | `run(until, resume)` | Runs to that tick, and returns `:ongoing`, `:stuck` or `:finished`. It never returns if tasks take turns endlessly without working or waiting. |
 | `step(until, resume)` | Takes at most one turn. |
 | `post(mailbox, message)` | Sends from outside, as an interrupt would. If there's no room, it fails and drops the message. |
+| `stop(task)` | Finishes a task from outside, whatever it's doing. It can be refused. |
 | `now`, `running()`, `status(task)`, `priority(task)`, `state(task)`, `owner(lock)`, `message_count(mailbox)` | Say how things stand. |
 | `deadlock_count()`, `last_deadlock()`, `report()` | Say what went wrong. |
 | `jobs(task)`, `times(task)`, `idle_ticks()`, `timing_table()` | Give the timing figures. |
@@ -85,6 +86,26 @@ Ask for these between runs or steps. They count up to the present tick, includin
 | `timing_table()` | All of those as text, with a row for each task. The airship's is below. |
 
 A job is overdue if it isn't closed and its release plus the deadline is before the present tick, so a starved task doesn't look healthy. **An overdue job may still turn out to have ended in time.** If its task was preempted just as the work was done, the job isn't closed until that task runs again.
+
+## Stopping a task
+Does ballast control stay on time if the radio goes silent? Stop it between runs or steps, and see.
+
+```stet
+_ = scheduler.run(600, resume)
+scheduler.stop(radio)
+_ = scheduler.run(36_000, resume)
+```
+
+The task is `:finished` from that tick on, and never has another turn. The rest of its work is dropped, any sleep or wait ends there, and a message that it was still trying to send is dropped. It keeps its state and its times so far. Stopping a task that has finished or been stopped does nothing.
+
+Stopping closes no job, so a periodic task's jobs go on falling overdue, as a hung task's do. They don't keep a run from being `:finished` or `:stuck`.
+
+A stop that's refused changes nothing, and fails with a `StopRefused`. You can run on, and try again.
+
+| It fails with | If the task |
+|-|-|
+| `:owns_lock(task, lock)` | Owns a lock. It names the one that finishing would. |
+| `:holds_message(task)` | Has taken a message, and hasn't yet had the turn that tells it so. That message would be lost. |
 
 ## Deadlocks
 A task whose wait would close a cycle of locks is told `:deadlock` at once, so it can let go of something and try again. The cycle is kept for `last_deadlock()`. Tasks that hang on a mailbox can't be refused, since anyone might yet send to it, but `run` returns `:stuck` once no task can move. `report()` puts both in words:
@@ -124,7 +145,7 @@ Idle for 9384 of 36000 ticks
 demo/airship.stet is also the place to see tasks that have several stages and take locks.
 
 ## Speed
-Picking the next task takes constant time, and so does a timer (amortized, since distant ones are moved closer in batches). Joining or leaving the queue for a lock or a mailbox takes logarithmic time (amortized), and on a lock it also follows the chain of owners.
+Picking the next task takes constant time, and so does a timer (amortized, since distant ones are moved closer in batches). Joining or leaving the queue for a lock or a mailbox takes logarithmic time (amortized), and on a lock it also follows the chain of owners. A stop costs as much as a timeout, but one that's refused for a lock looks at every lock.
 
     stet build bench/control/main.stet -o tmp/control && tmp/control
     stet build bench/main.stet -o tmp/bench && tmp/bench
@@ -138,37 +159,40 @@ The second has harsher loads, where ten million turns among 300 tasks took 0.2 t
 `run` is compiled once for each place that calls it, so calling it from one place makes a program smaller, and usually a little faster.
 
 ## What's proved, and what's tested
-These are proved for any number of tasks, locks and mailboxes, whatever the tasks ask for, through `run`, `step` and `post`. scheduler/rules.stet states most of them.
+These are proved for any number of tasks, locks and mailboxes, whatever the tasks ask for, through `run`, `step`, `post` and `stop`. scheduler/rules.stet states most of them.
 - A turn only goes to the running task, and that's always a most urgent ready one.
-- Each tick that passes comes off the running task's work, and off no other's. The running task has its turn just when that work is done, and the clock can't move on until it has. So `:work` takes exactly as many ticks as it asked for, and no turn is skipped or late.
+- Each tick that passes comes off the running task's work, and off no other's. The running task has its turn just when that work is done, and the clock can't move on until it has. So unless the task is stopped, `:work` takes exactly as many ticks as it asked for, and no turn is skipped or late.
 - On each turn, your function is called once, with that task's state and id, the time and how its last action went. The action that it returns is the one that's taken.
 - A task's priority is the highest of its own and those of all the tasks that wait on it, through any chain of locks. With inheritance off, it's always its own.
 - No lock has two owners. A task is only told `:locked` if it owns the lock that it asked for, and it stays the owner until it unlocks. A free lock is always granted, and a released one goes to a most urgent waiter.
-- No action or post loses, duplicates or reorders an accepted message, and nor does time passing. A message is accepted just if there's a receiver, or the mailbox holds fewer than the capacity it was added with, and a task whose message isn't accepted has it back.
+- No action, post or stop loses, duplicates or reorders an accepted message, and nor does time passing. A message is accepted just if there's a receiver, or the mailbox holds fewer than the capacity it was added with, and a task whose message isn't accepted has it back, unless it's stopped first.
 - Tasks never wait in a cycle of locks. A request is only told `:deadlock` if it would close one, and `last_deadlock()` then shows that cycle until the next one.
-- A sleep or a wait has the deadline that was asked for. It never outlasts that, and only ends sooner if the lock, the room or the message comes.
+- A sleep or a wait has the deadline that was asked for. It never outlasts that, and only ends sooner if the lock, the room or the message comes, or the task is stopped.
 - Unless it fails, `run` ends at `until` with no turn left to take, and says truly whether the tasks are `:finished`, `:stuck` or `:ongoing`.
 - Every tick is counted once for each task, under what it was doing in that tick, and nothing else changes its times or its longest wait for a lock. Each task's six times add up to the clock, and so do all the running times and the idle ticks.
 - A periodic task starts out asleep until its first release, and closing a job puts it to sleep until the next, unless that has come. Each turn tells it when its current job was released, which is on schedule and never in the future.
-- Closing or finishing counts just that task's current job, once. No other action counts one, nor does time passing or a post, and a misuse changes no figure. The job ends then, or with its last work if the task has only unlocked since, and never before its release.
-- `jobs` is true to the responses of all the closed jobs: how many there are, how many exceeded the deadline, the best, the worst and its first release, and their total divided by their number, in floating point. It counts just the jobs that are overdue.
+- Closing or finishing counts just that task's current job, once. No other action counts one, nor does time passing, a post or a stop, and a misuse changes no figure. The job ends then, or with its last work if the task has only unlocked since, and never before its release.
+- `jobs` is true to the responses of all the closed jobs: how many there are, how many exceeded the deadline, the best, the worst and its first release, and their total divided by their number, in floating point. It counts just the jobs that are overdue, of which there are none after `:finish`.
+- A stop is refused just if the task hasn't finished, and owns a lock or holds a message that it hasn't been told of. A refused stop changes nothing, and nor does stopping a finished task.
+- Any other stop leaves the task finished, with no work or timer left, and with its state, times and jobs as they were. No other task's work, wait, state or news changes, and no lock changes hands.
+- A task that has finished or been stopped stays finished, so it never has another turn.
 - An id that a Setup returned is always accepted by its scheduler.
-- Nothing panics, apart from the checks listed below, and `step` and `post` always return if your function does (proved.stet).
+- Nothing panics, apart from the checks listed below, and `step`, `post` and `stop` always return if your function does (proved.stet).
 - Once it has started, a scheduler allocates nothing, apart from what your own function does and the text of `report()` and `timing_table()`. That's checked for `run` and `step` with Int and Text messages, and for the other calls with Texts (proved.stet).
 
 Where the proofs stop:
 - The kernel, which settles who runs, waits and owns, has no type parameters, so its proofs hold for every user. The layer that holds your states and messages is only proved for the types and functions that this project gives it. Its messages are Ints and Texts, among others, and the lack of panics is only proved for Ints.
-- `stet add` reports 4 calls of `panic`, about 130 unproved guards and 9 loops that may not terminate, since it doesn't count claims. proved.stet covers them, apart from `run`'s own two loops and the checks listed below. The guards stay in your program as tests at run time. `must only panic explicitly` isn't used, since users' releases then fail on guards that rest on claims.
+- `stet add` reports 4 calls of `panic`, about 140 unproved guards and 9 loops that may not terminate, since it doesn't count claims. proved.stet covers them, apart from `run`'s own two loops and the checks listed below. The guards stay in your program as tests at run time. `must only panic explicitly` isn't used, since users' releases then fail on guards that rest on claims.
 
 Only tested:
-- How ties are settled: among ready tasks, among waiters, and among timers that end at the same tick, including first releases.
+- How ties are settled: among ready tasks, among waiters, and among timers that end at the same tick, including first releases, and that a stop leaves the others in their order.
 - That `:give_way` goes behind its equals, and that a task that's behind with its jobs doesn't.
 - That the figures are the same after one run, many runs or steps. The proofs say how each tick is counted, but don't compare two runs.
 - That only your function changes a task's state, and that the ids in a deadlock's record are accepted.
-- What `name`, `report`, `timing_table` and `deadlock_count` say, and which misuse is reported and which lock it names.
+- What `name`, `report`, `timing_table` and `deadlock_count` say, which misuse or reason for refusing a stop is reported, and which lock it names.
 - The times under Speed, including that picking a task takes constant time.
 
-Random systems of tasks are compared, turn by turn, with a plain scheduler (tests/agreement.tests), and so is the start of the control system's run (tests/control.tests). Others, of up to 300 tasks, are watched for the rules directly, through steps, runs and posts, with and without inheritance, and with waits of up to 2^47 ticks (tests/harm.tests). Pairs of them are compared to see that only the order of the priorities matters (tests/priorities.tests). Half of the systems that are compared with the plain scheduler or watched have periodic tasks, and the comparison covers every figure. tests/figures.tests takes one system to the same tick in three ways.
+Random systems of tasks are compared, turn by turn, with a plain scheduler (tests/agreement.tests), and so is the start of the control system's run (tests/control.tests). Others, of up to 300 tasks, are watched for the rules directly, through steps, runs and posts, with and without inheritance, and with waits of up to 2^47 ticks (tests/harm.tests). Pairs of them are compared to see that only the order of the priorities matters (tests/priorities.tests). Half of the systems that are compared with the plain scheduler or watched have periodic tasks, and the comparison covers every figure. tests/figures.tests takes one system to the same tick in three ways. The comparison with the plain scheduler, the watch and that test are each also run with tasks stopped at random.
 
 Checked at run time, with a panic:
 - A priority or a number of ticks that's out of range, and an `until` that has already passed. That includes a period, a first release and a deadline (test/schedules.sh).
