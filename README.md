@@ -185,7 +185,7 @@ Where the proofs stop:
 - `stet add` reports 4 calls of `panic`, about 140 unproved guards and 9 loops that may not terminate, since it doesn't count claims. proved.stet covers them, apart from `run`'s own two loops and the checks listed below. The guards stay in your program as tests at run time. `must only panic explicitly` isn't used, since users' releases then fail on guards that rest on claims.
 
 Only tested:
-- How ties are settled: among ready tasks, among waiters, and among timers that end at the same tick, including first releases, and that a stop leaves the others in their order.
+- How ties are settled: among ready tasks, among waiters, and among timers that end at the same tick, including first releases. That goes for after a stop too.
 - That `:give_way` goes behind its equals, and that a task that's behind with its jobs doesn't.
 - That the figures are the same after one run, many runs or steps. The proofs say how each tick is counted, but don't compare two runs.
 - That only your function changes a task's state, and that the ids in a deadlock's record are accepted.
