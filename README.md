@@ -159,28 +159,31 @@ The second has harsher loads, where ten million turns among 300 tasks took 0.2 t
 `run` is compiled once for each place that calls it, so calling it from one place makes a program smaller, and usually a little faster.
 
 ## What's proved, and what's tested
-These are proved for any number of tasks, locks and mailboxes, whatever the tasks ask for, through `run`, `step`, `post` and `stop`. scheduler/rules.stet states most of them.
+These are proved for any number of tasks, locks and mailboxes, whatever the tasks ask for, within the limits under "Where the proofs stop". scheduler/rules.stet states most of them.
 - A turn only goes to the running task, and that's always a most urgent ready one.
 - Each tick that passes comes off the running task's work, and off no other's. The running task has its turn just when that work is done, and the clock can't move on until it has. So unless the task is stopped, `:work` takes exactly as many ticks as it asked for, and no turn is skipped or late.
 - On each turn, your function is called once, with that task's state and id, the time and how its last action went. The action that it returns is the one that's taken.
 - A task's priority is the highest of its own and those of all the tasks that wait on it, through any chain of locks. With inheritance off, it's always its own.
 - No lock has two owners. A task is only told `:locked` if it owns the lock that it asked for, and it stays the owner until it unlocks. A free lock is always granted, and a released one goes to a most urgent waiter.
-- No action, post or stop loses, duplicates or reorders an accepted message, and nor does time passing. A message is accepted just if there's a receiver, or the mailbox holds fewer than the capacity it was added with, and a task whose message isn't accepted has it back, unless it's stopped first.
+- No action, post or stop loses, duplicates or reorders an accepted message, and nor does time passing.
+- A message is accepted just if a receiver is waiting or the mailbox is below its capacity. A task whose message isn't accepted gets it back, unless it's stopped first.
 - Tasks never wait in a cycle of locks. A request is only told `:deadlock` if it would close one, and `last_deadlock()` then shows that cycle until the next one.
-- A sleep or a wait has the deadline that was asked for. It never outlasts that, and only ends sooner if the lock, the room or the message comes, or the task is stopped.
+- A sleep or a wait never lasts longer than the task asked for. It only ends sooner if the lock, the room or the message comes, or the task is stopped.
 - Unless it fails, `run` ends at `until` with no turn left to take, and says truly whether the tasks are `:finished`, `:stuck` or `:ongoing`.
 - Every tick is counted once for each task, under what it was doing in that tick, and nothing else changes its times or its longest wait for a lock. Each task's six times add up to the clock, and so do all the running times and the idle ticks.
 - A periodic task starts out asleep until its first release, and closing a job puts it to sleep until the next, unless that has come. Each turn tells it when its current job was released, which is on schedule and never in the future.
-- Closing or finishing counts just that task's current job, once. No other action counts one, nor does time passing, a post or a stop, and a misuse changes no figure. The job ends then, or with its last work if the task has only unlocked since, and never before its release.
-- `jobs` is true to the responses of all the closed jobs: how many there are, how many exceeded the deadline, the best, the worst and its first release, and their total divided by their number, in floating point. It counts just the jobs that are overdue, of which there are none after `:finish`.
+- Closing or finishing counts just that task's current job, once. No other action counts one, nor does time passing, a post or a stop. A misuse changes no figure.
+- A job ends when it's closed, or with its last work if the task has only unlocked since. It never ends before its release.
+- `jobs` gives the right numbers of closed, late and overdue jobs, the best, worst and mean response (in floating point), and the release of the first job to have the worst. No job is overdue after `:finish`.
 - A stop is refused just if the task hasn't finished, and owns a lock or holds a message that it hasn't been told of. A refused stop changes nothing, and nor does stopping a finished task.
-- Any other stop leaves the task finished, with no work or timer left, and with its state, times and jobs as they were. No other task's work, wait, state or news changes, and no lock changes hands.
+- Any other stop leaves the task finished, with no work or timer left, and with its state, times and jobs as they were. Every other task keeps its work, its wait, its state and what it's about to be told, and no lock changes hands.
 - A task that has finished or been stopped stays finished, so it never has another turn.
-- An id that a Setup returned is always accepted by its scheduler.
+- A scheduler accepts every id that its Setup returned before `start`.
 - Nothing panics, apart from the checks listed below, and `step`, `post` and `stop` always return if your function does (proved.stet).
 - Once it has started, a scheduler allocates nothing, apart from what your own function does and the text of `report()` and `timing_table()`. That's checked for `run` and `step` with Int and Text messages, and for the other calls with Texts (proved.stet).
 
 Where the proofs stop:
+- The rules for locks, messages, waits, work and jobs are proved for one event at a time: an action, a move of the clock, a post or a stop. That `run` and `step` change nothing between those events is only tested. So it's only tested that a message which a task has taken is still there on its next turn. Who runs, the priorities, the lack of cycles and the sums of the times are proved through whole runs.
 - The kernel, which settles who runs, waits and owns, has no type parameters, so its proofs hold for every user. The layer that holds your states and messages is only proved for the types and functions that this project gives it. Its messages are Ints and Texts, among others, and the lack of panics is only proved for Ints.
 - `stet add` reports 4 calls of `panic`, about 140 unproved guards and 9 loops that may not terminate, since it doesn't count claims. proved.stet covers them, apart from `run`'s own two loops and the checks listed below. The guards stay in your program as tests at run time. `must only panic explicitly` isn't used, since users' releases then fail on guards that rest on claims.
 
@@ -188,7 +191,10 @@ Only tested:
 - How ties are settled: among ready tasks, among waiters, and among timers that end at the same tick, including first releases. That goes for after a stop too.
 - That `:give_way` goes behind its equals, and that a task that's behind with its jobs doesn't.
 - That the figures are the same after one run, many runs or steps. The proofs say how each tick is counted, but don't compare two runs.
-- That only your function changes a task's state, and that the ids in a deadlock's record are accepted.
+- That a task begins with the state that you gave it, and that the scheduler never changes that state itself.
+- That a task is told `:started` on its first turn, and `:failed` after your function fails.
+- That the ids in a deadlock's record are accepted.
+- That `status` tells sleeping, sending, receiving and finished apart, and names the right mailbox.
 - What `name`, `report`, `timing_table` and `deadlock_count` say, which misuse or reason for refusing a stop is reported, and which lock it names.
 - The times under Speed, including that picking a task takes constant time.
 
