@@ -87,7 +87,7 @@ internal fn JobLog.figures(self, now: Ticks) -> Jobs {
 
 // It's worked out from the clock, so it grows even while the task gets no turn.
 fn JobLog.overdue(self, now: Ticks) -> Int {
-  claim @has_overdue(result, now)
+  claim @is_complete or @has_overdue(result, now)
 
   past_due = i128(now) - @release - @schedule.deadline
   if past_due > 0 { Int(past_due).ceil_div(@schedule.period) } else { 0 }
@@ -118,16 +118,26 @@ internal spec fn JobLog.is_shown_by(self, jobs: Jobs, now: Int) -> Bool {
   jobs.closed == @history.size
     and jobs.late == @history.count(response => response > @schedule.deadline)
     and @has_responses(jobs.responses)
-    and if @is_complete { jobs.overdue == 0 } else { @has_overdue(jobs.overdue, now) }
+    and @has_overdue(jobs.overdue, now)
 }
 
-// Of the jobs that aren't closed, just the first `count` were due before now.
+// Of the jobs that aren't closed, just the first `count` are overdue.
 spec fn JobLog.has_overdue(self, count: Int, now: Int) -> Bool {
   count >= 0 and every job: Int {
-    if job >= @history.size {
-      (release_of(@schedule, job) + @schedule.deadline < now) == (job < @history.size + count)
-    }
+    @is_overdue(job, now) == (@history.size <= job < @history.size + count)
   }
+}
+
+// Each job that was overdue then still is, or has been closed, and no closed job has been reopened.
+internal spec fn JobLog.keeps_overdue(self, before: JobLog, then: Int, now: Int) -> Bool {
+  @history.size >= before.history.size and every job: Int {
+    if before.is_overdue(job, then) { @is_overdue(job, now) or job < @history.size }
+  }
+}
+
+spec fn JobLog.is_overdue(self, job: Int, now: Int) -> Bool {
+  due = release_of(@schedule, job) + @schedule.deadline
+  job >= @history.size and due < now and not @is_complete
 }
 
 spec fn JobLog.has_responses(self, figures: Responses?) -> Bool {

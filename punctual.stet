@@ -230,6 +230,7 @@ pub type Scheduler<Task: Owned, Message: Owned> {
     }
   }
   claim every method except [state] { @has_setup_of(old self) and @revives_nobody(old self) }
+  claim every method except [state] { @keeps_overdue_jobs(old self) }
 
 // Runs the tasks until the clock reads `until` and no turn is left to take at that tick. A turn
 // takes no time, so this never returns if tasks keep taking turns and none works or waits.

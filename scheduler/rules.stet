@@ -443,6 +443,15 @@ spec fn Scheduler.revives_nobody(self, before: Scheduler<Task, Message>) -> Bool
   }
 }
 
+// An overdue job only stops being counted as overdue by being closed. Every method claims this.
+spec fn Scheduler.keeps_overdue_jobs(self, before: Scheduler<Task, Message>) -> Bool {
+  every task, entry in before.job_logs {
+    if entry is some(was) {
+      @job_logs.get(task) is some(some(log)) and log.keeps_overdue(was, before.now, @now)
+    }
+  }
+}
+
 spec fn Scheduler.is_described_by(self, progress: Progress) -> Bool {
   is_finished = every task in 0..@task_count() { @kernel.activity(task) == :finished }
   can_move = any task in 0..@task_count() {

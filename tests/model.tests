@@ -9,7 +9,7 @@ pub data PlainTask {
   own_priority: Int,
   priority: Int,
   status: Status = :ready,
-  is_stopped: Bool = false,
+  finished_at: Int? = none,  // A task that was stopped has none.
   work_left: Int = 0,
   deadline: i128? = none,
   unsent: Int? = none,
@@ -35,12 +35,10 @@ pub fn PlainTask.jobs(self, now: Int) -> Jobs? {
   closed = @responses.size
   var jobs = Jobs { closed, late: @responses.count(response => response > deadline) }
 
-  has_more_jobs = @is_stopped or @status != :finished
-
   // This searches for the first job that isn't overdue, since there can be too many to count.
   for bit in reverse 0..62 {
     release = try @release(closed + jobs.overdue + (1 << bit) - 1)
-    if has_more_jobs and release + deadline < now { jobs.overdue += 1 << bit }
+    if release + deadline < (@finished_at else now) { jobs.overdue += 1 << bit }
   }
 
   if @responses.min() is some(best) and @responses.max() is some(worst) {
@@ -151,7 +149,10 @@ pub fn Model.perform(edit self, task: Int, action: Action<Int>) -> Bool {
     :sleep_until(time) => @wait(task, :sleeping, :after(max(time - @now, 0)))
     :give_way => @send_to_back(task)
     :close_job => @wait_for_release(task)
-    :finish => @wait(task, :finished, :forever)
+    :finish => {
+      @tasks[task].finished_at = @now
+      @wait(task, :finished, :forever)
+    }
     :lock(lock, timeout) => if @owners[lock.index] is none {
       @owners[lock.index] = task
       @taken.push(lock.index)
@@ -211,7 +212,7 @@ pub fn Model.post(edit self, box: MailboxId, message: Int) -> Bool {
 pub fn Model.stop(edit self, task: Int) -> Bool {
   if @tasks[task].status == :finished { return true }
   if @owners.has(task) or @tasks[task].outcome is :received(_) { return false }
-  @tasks[task] = PlainTask { ..@tasks[task], status: :finished, deadline: none, is_stopped: true }
+  @tasks[task] = PlainTask { ..@tasks[task], status: :finished, deadline: none }
   @recalculate()
   true
 }
