@@ -15,6 +15,7 @@
 9. The figures are the same whether the clock got there in one run, in many, or by steps.
 10. A stopped task never has another turn.
 11. A refused stop changes nothing.
+12. An overdue job only stops being counted as overdue by being closed.
 
 ## Other rules
 - Equal priorities aren't time-sliced. A task that wakes or gives way goes behind its equals, and one that's preempted keeps its place.
@@ -39,7 +40,7 @@
 - A job ends when it's closed, unless the task has done nothing but unlock since that job's last work, and then it ended when the work did. Every other action counts as doing something, even `:sleep(0)` or a refused request. A misuse doesn't, and nor does a turn in which your function fails.
 - `:work(0)` counts as a job's last work, and ends at the tick when it's asked for. So a job that works 0, unlocks and is then preempted ended before that.
 - A task that isn't periodic and tries to close a job is blamed for that, whatever locks it owns.
-- A periodic task that has finished by itself has no overdue jobs, however far behind it was. One that was stopped goes on falling behind, even if its job's work was done or its first release hadn't come.
+- A periodic task that's stopped before it finishes goes on falling behind, even if its job's work was done or its first release hadn't come.
 - A wait for a lock ends when the lock is handed over or the timeout comes. From then until the task runs, it counts as ready.
 - A task owns a lock that was handed to it before it's told so, and can't be stopped until it unlocks. If it also holds a message, the refusal names the lock.
 - A stopped task's message stays in the mailbox if it had been accepted. One that hadn't is dropped, even if the send had timed out and the task was about to get it back.

@@ -71,7 +71,7 @@ ballast = setup.add_periodic_task("ballast", 5, state, schedule)
 
 The period and the deadline are at least 1. The deadline is counted from each release, and may be longer than the period. Job k, counting from 0, is released at `first_release + k * period`, and none is skipped or shifted. The task sleeps until its first release, and on each turn `turn.release` is when its current job was released. For other tasks, that's none.
 
-`:close_job` closes the current job, and then acts as sleeping until the next release does, so a task that's behind goes straight on. A release ends no other sleep or wait. `:finish` closes the current job too, and no later one counts. So end the last job with `:finish` alone, or one more will be counted.
+`:close_job` closes the current job, and then acts as sleeping until the next release does, so a task that's behind goes straight on. A release ends no other sleep or wait. `:finish` closes the current job too, and no other. So end the last job with `:finish` alone, or one more will be counted.
 
 A job ends when it's closed, unless the task has done nothing but unlock since the job's last work. Then it ended when that work did, however long the task had to wait for its next turn. Its response is its end minus its release, and it's late if that's more than the deadline.
 
@@ -86,6 +86,8 @@ Ask for these between runs or steps. They count up to the present tick, includin
 | `timing_table()` | All of those as text, with a row for each task. The airship's is below. |
 
 A job is overdue if it isn't closed and its release plus the deadline is before the present tick, so a starved task doesn't look healthy. **An overdue job may still turn out to have ended in time.** If its task was preempted just as the work was done, the job isn't closed until that task runs again.
+
+Finishing doesn't wipe out missed deadlines. Each later job whose release plus the deadline is before the tick when the task finishes stays overdue for good, and no other ever becomes overdue. That's the tick of the turn in which it returns `:finish`, even if its job ended earlier. So a task with a period and a deadline of 10 that works 100 and finishes has 1 job late and 8 overdue.
 
 ## Stopping a task
 Does ballast control stay on time if the radio goes silent? Stop it between runs or steps, and see.
@@ -174,7 +176,8 @@ These are proved for any number of tasks, locks and mailboxes, whatever the task
 - A periodic task starts out asleep until its first release, and closing a job puts it to sleep until the next, unless that has come. Each turn tells it when its current job was released, which is on schedule and never in the future.
 - Closing or finishing counts just that task's current job, once. No other action counts one, nor does time passing, a post or a stop. A misuse changes no figure.
 - A job ends when it's closed, or with its last work if the task has only unlocked since. It never ends before its release.
-- `jobs` gives the right numbers of closed, late and overdue jobs, the best, worst and mean response (in floating point), and the release of the first job to have the worst. No job is overdue after `:finish`.
+- `jobs` gives the right numbers of closed, late and overdue jobs, the best, worst and mean response (in floating point), and the release of the first job to have the worst. After `:finish`, the overdue jobs are just those that aren't closed and were due before the tick of that turn.
+- An overdue job only stops being counted as overdue by being closed.
 - A stop is refused just if the task hasn't finished, and owns a lock or holds a message that it hasn't been told of. A refused stop changes nothing, and nor does stopping a finished task.
 - Any other stop leaves the task finished, with no work or timer left, and with its state, times and jobs as they were. Every other task keeps its work, its wait, its state and what it's about to be told, and no lock changes hands.
 - A task that has finished or been stopped stays finished, so it never has another turn.
@@ -183,7 +186,7 @@ These are proved for any number of tasks, locks and mailboxes, whatever the task
 - Once it has started, a scheduler allocates nothing, apart from what your own function does and the text of `report()` and `timing_table()`. That's checked for `run` and `step` with Int and Text messages, and for the other calls with Texts (proved.stet).
 
 Where the proofs stop:
-- The rules for locks, messages, waits, work and jobs are proved for one event at a time: an action, a move of the clock, a post or a stop. That `run` and `step` change nothing between those events is only tested. So it's only tested that a message which a task has taken is still there on its next turn. Who runs, the priorities, the lack of cycles and the sums of the times are proved through whole runs.
+- The rules for locks, messages, waits, work and jobs are proved for one event at a time: an action, a move of the clock, a post or a stop. That `run` and `step` change nothing between those events is only tested. So it's only tested that a message which a task has taken is still there on its next turn. Who runs, the priorities, the lack of cycles, the sums of the times and that a job stays overdue until it's closed are proved through whole runs.
 - The kernel, which settles who runs, waits and owns, has no type parameters, so its proofs hold for every user. The layer that holds your states and messages is only proved for the types and functions that this project gives it. Its messages are Ints and Texts, among others, and the lack of panics is only proved for Ints.
 - `stet add` reports 4 calls of `panic`, about 140 unproved guards and 9 loops that may not terminate, since it doesn't count claims. proved.stet covers them, apart from `run`'s own two loops and the checks listed below. The guards stay in your program as tests at run time. `must only panic explicitly` isn't used, since users' releases then fail on guards that rest on claims.
 

@@ -14,7 +14,8 @@ pub data Jobs {
   // How many of those had a response that was more than the deadline.
   late: Int = 0,
   // How many aren't closed, though their deadline is before the present tick. One of them may still
-  // turn out to have ended in time, if the task was preempted just as its work was done.
+  // turn out to have ended in time, if the task was preempted just as its work was done. After
+  // `:finish`, this stays as it was at that tick.
   overdue: Int = 0,
   responses: Responses? = none,  // There are none until a job is closed.
 }
@@ -31,8 +32,9 @@ internal type JobLog {
   internal readonly schedule: Schedule,
   // The current job is the first that isn't closed. Its release may be past the clock's last tick.
   internal readonly release: u64,
-  // Whether the task has closed its last job, by finishing, so that no later one counts.
-  internal readonly is_complete: Bool = false,
+  // The tick of the turn in which the task finished, after which no more jobs fall overdue. A task
+  // that was stopped has none.
+  internal readonly finished_at: Ticks? = none,
   closed: Size = 0,
   late: Size = 0,
   total: i128 = 0,  // The responses of a task that's behind overlap, so they can outgrow the clock.
@@ -53,15 +55,15 @@ internal type JobLog {
   }
 
 internal fn JobLog.new(schedule: Schedule) -> JobLog {
-  claim result.schedule == schedule and result.history.size == 0 and not result.is_complete
+  claim result.schedule == schedule and result.history.size == 0 and result.finished_at is none
 
   JobLog { schedule, release: u64(schedule.first_release), worst_release: schedule.first_release }
 }
 
-// Closes the current job, which ended at `end`.
-internal fn JobLog.close(edit self, end: Ticks, is_last: Bool) {
+// Closes the current job, which ended at `end`. It's the last, unless `finished_at` is none.
+internal fn JobLog.close(edit self, end: Ticks, finished_at: Ticks?) {
   proved require @release <= end
-  claim @has_closed_one(old self, end, is_last)
+  claim @has_closed_one(old self, end, finished_at)
 
   response = end - Int(@release)
   @closed = counted(@closed)
@@ -75,21 +77,20 @@ internal fn JobLog.close(edit self, end: Ticks, is_last: Bool) {
   }
 
   @release += u64(@schedule.period)
-  @is_complete = is_last
+  @finished_at = finished_at
 }
 
 internal fn JobLog.figures(self, now: Ticks) -> Jobs {
   claim @is_shown_by(result, now)
 
-  overdue = if @is_complete { 0 } else { @overdue(now) }
-  Jobs { closed: @closed, late: @late, overdue, responses: @responses() }
+  Jobs { closed: @closed, late: @late, overdue: @overdue(now), responses: @responses() }
 }
 
 // It's worked out from the clock, so it grows even while the task gets no turn.
 fn JobLog.overdue(self, now: Ticks) -> Int {
-  claim @is_complete or @has_overdue(result, now)
+  claim @has_overdue(result, now)
 
-  past_due = i128(now) - @release - @schedule.deadline
+  past_due = i128(@finished_at else now) - @release - @schedule.deadline
   if past_due > 0 { Int(past_due).ceil_div(@schedule.period) } else { 0 }
 }
 
@@ -105,13 +106,18 @@ internal spec fn release_of(schedule: Schedule, job: Int) -> Int {
   schedule.first_release + job * schedule.period
 }
 
-internal spec fn JobLog.has_closed_one(self, before: JobLog, end: Int, is_last: Bool) -> Bool {
+internal spec fn JobLog.has_closed_one(
+  self,
+  before: JobLog,
+  end: Int,
+  finished_at: Ticks?,
+) -> Bool {
   @schedule == before.schedule
     and @history.size == before.history.size + 1
     and @history[..before.history.size] == before.history
     and @history[before.history.size] == end - before.release
     and @release == before.release + @schedule.period
-    and @is_complete == is_last
+    and @finished_at == finished_at
 }
 
 internal spec fn JobLog.is_shown_by(self, jobs: Jobs, now: Int) -> Bool {
@@ -137,7 +143,7 @@ internal spec fn JobLog.keeps_overdue(self, before: JobLog, then: Int, now: Int)
 
 spec fn JobLog.is_overdue(self, job: Int, now: Int) -> Bool {
   due = release_of(@schedule, job) + @schedule.deadline
-  job >= @history.size and due < now and not @is_complete
+  job >= @history.size and due < (@finished_at else now)
 }
 
 spec fn JobLog.has_responses(self, figures: Responses?) -> Bool {

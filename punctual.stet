@@ -99,7 +99,7 @@ pub type Setup<Task: Owned, Message: Owned> {
   claim every task, context in @contexts { @names.tasks.has(u32(task), context.seal) }
   claim every context in @contexts { context.outcome is :started and not context.has_just_worked }
   claim every entry in @job_logs {
-    if entry is some(log) { log.history.size == 0 and not log.is_complete }
+    if entry is some(log) { log.history.size == 0 and log.finished_at is none }
   }
   claim every priority in @priorities { priority < rank_count }
   claim every mailbox in @mailboxes { mailbox.size == 0 }
@@ -437,7 +437,7 @@ fn Scheduler.finish(edit self, task: u32) fails Misuse {
     @outcome(task) is :done
       and @waits_as_asked(task, :forever)
       and @kernel.activity(task) == :finished
-      and @has_closed_job(old self, task, is_last: true)
+      and @has_closed_job(old self, task, finished_at: @now)
   }
 
   claim @only_affects(old self, task, nobody, nobody, nobody)
@@ -448,7 +448,7 @@ fn Scheduler.finish(edit self, task: u32) fails Misuse {
   }
 
   end = @job_end(task)
-  if edit @job_logs[task] is some(log) { log.close(end, is_last: true) }
+  if edit @job_logs[task] is some(log) { log.close(end, finished_at: @now) }
   @kernel.finish(task)
   @contexts[task].outcome = :done
 }

@@ -44,7 +44,7 @@ fn Scheduler.close_job(edit self, task: u32) fails Misuse {
   } else {
     @outcome(task) is :done
       and @kernel.sleeps_until(task, @release_of(task))
-      and @has_closed_job(old self, task, is_last: false)
+      and @has_closed_job(old self, task, finished_at: none)
       and not @contexts[task].has_just_worked
   }
 
@@ -54,7 +54,7 @@ fn Scheduler.close_job(edit self, task: u32) fails Misuse {
     fail Misuse.closed_while_owning(@names.task_id(task), @foremost_lock(task))
   }
 
-  log.close(end, is_last: false)
+  log.close(end, finished_at: none)
   @contexts[task].has_just_worked = false
   @contexts[task].outcome = :done
   if log.release > u64(@now) { @kernel.sleep(task, Int(log.release - u64(@now))) }

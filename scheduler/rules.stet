@@ -264,10 +264,10 @@ spec fn Scheduler.counts_jobs(
 ) -> Bool {
   require @has_setup_of(before) and task < @task_count()
 
-  if action is :close_job | :finish {
-    @has_closed_job(before, task, is_last: action is :finish)
-  } else {
-    identical(@job_logs, before.job_logs)
+  match action {
+    :close_job => @has_closed_job(before, task, finished_at: none)
+    :finish => @has_closed_job(before, task, finished_at: before.now)
+    else => identical(@job_logs, before.job_logs)
   }
 }
 
@@ -276,7 +276,7 @@ spec fn Scheduler.has_closed_job(
   self,
   before: Scheduler<Task, Message>,
   task: u32,
-  is_last: Bool,
+  finished_at: Ticks?,
 ) -> Bool {
   if not (task < @task_count() and @task_count() == before.task_count()) { return false }
   has_just_worked = before.contexts[task].has_just_worked
@@ -285,7 +285,7 @@ spec fn Scheduler.has_closed_job(
     other == task or identical(@job_logs[other], before.job_logs[other])
   })
     and match (@job_logs[task], before.job_logs[task]) {
-      (some(log), some(was)) => log.has_closed_one(was, end, is_last)
+      (some(log), some(was)) => log.has_closed_one(was, end, finished_at)
       (none, none) => true
       else => false
     }
@@ -314,11 +314,11 @@ spec fn Scheduler.notes_work(
 }
 
 // A periodic task sleeps until its current job is released, so no job ends before it began. Its log
-// is only complete once it has finished.
+// only says that it has finished once it has.
 spec fn is_in_step(log: JobLog, kernel: Kernel, task: Int, has_just_worked: Bool) -> Bool {
   0 <= task < kernel.task_count()
     and (kernel.activity(task) == :finished
-      or (not log.is_complete
+      or (log.finished_at is none
         and if has_just_worked {
           log.release <= kernel.processor.work_end(task) and log.release <= kernel.processor.now
         } else {

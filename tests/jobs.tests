@@ -120,7 +120,7 @@ test "a job with no work of its own ends when it's closed" {
   var scheduler = setup.start()
   _ = scheduler.run(20, follow)
   responses = Responses { best: 5, worst: 10, mean: 7.5, worst_release: 4 }
-  expect scheduler.jobs(a) == Jobs { closed: 2, late: 2, responses }
+  expect scheduler.jobs(a) == Jobs { closed: 2, late: 2, overdue: 1, responses }
 }
 
 test "a starved task doesn't look healthy" {
@@ -133,7 +133,7 @@ test "a starved task doesn't look healthy" {
   expect scheduler.times(task) == Times { at_mailbox: until } and scheduler.idle_ticks() == until
 }
 
-test "finishing closes the current job, and no later one counts" {
+test "finishing closes the current job, and no later one falls overdue afterward" {
   var setup = new_setup()
   schedule = Schedule { period: 10, first_release: 5, deadline: 20 }
   a = setup.add_periodic_task("a", 1, script([:work(12), :close_job, :work(1)]), schedule)
@@ -164,5 +164,5 @@ test "the mean is right when the responses add up to more than the clock can cou
   var scheduler = setup.start()
   _ = scheduler.run(Int.max_value(), follow)
   responses = Responses { best: long, worst: long, mean: F64(long), worst_release: 0 }
-  expect scheduler.jobs(task) == Jobs { closed: 3, late: 3, responses }
+  expect scheduler.jobs(task) == Jobs { closed: 3, late: 3, overdue: long - 2, responses }
 }
