@@ -20,3 +20,20 @@ test "the logbook inherits from ballast control, through the chart display" {
       and tick[Int(Job.logbook)] == :running_boosted
   })
 }
+
+fn Flight.ticks_spent(self, job: Job, activities: [Activity]) -> Int {
+  @ticks.count(tick => activities.has(tick[Int(job)]))
+}
+
+test "the hour's records have each task running and ready for as long as it was" {
+  (inheritance, expected) = each(
+    (false, [(4627, 1624), (8072, 7549), (4144, 18388)]),
+    (true, [(4627, 2079), (8120, 7627), (4168, 18286)]),
+  )
+
+  flight = fly(36_000, 1, inheritance)
+  for index, job in [Job.radio, Job.chart, Job.logbook] {
+    running = flight.ticks_spent(job, [:running, :running_boosted])
+    expect (running, flight.ticks_spent(job, [:preempted])) == expected[index]
+  }
+}
