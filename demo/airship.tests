@@ -37,3 +37,37 @@ test "the hour's records have each task running and ready for as long as it was"
     expect (running, flight.ticks_spent(job, [:preempted])) == expected[index]
   }
 }
+
+// The scheduler counts the table's ticks itself, so they owe nothing to the flight's record.
+fn Flight.expect_to_add_up(self) {
+  for job in Job.all {
+    row = @timing_table.lines()[1 + Int(job)].words().filter_map(cell => cell.to_int())
+    [running, ready, locking, at_mailbox, asleep, ..] = row else panic("a row has every time")
+    expect @ticks_spent(job, [:running, :running_boosted]) == running
+    expect @ticks_spent(job, [:preempted]) == ready
+    expect @ticks_spent(job, [:blocked]) == locking
+    expect @ticks_spent(job, [:idle]) == at_mailbox + asleep
+  }
+}
+
+test "any flight's record adds up to its timing table" (seed: u32, inheritance: Bool) {
+  fly(2000, seed, inheritance).expect_to_add_up()
+}
+
+// Two wrong ticks could cancel out in one total, but not in the totals up to each tick.
+test "a record adds up whichever tick the flight ends at" {
+  seed = each(1..=3)
+  inheritance = each(false, true)
+  for tick_count in 0..500 { fly(tick_count, seed, inheritance).expect_to_add_up() }
+}
+
+// The table doesn't say at what priority a task ran.
+test "a task is recorded as inheriting just while a more urgent one waits" (
+  seed: u32,
+  inheritance: Bool,
+) {
+  for tick in fly(2000, seed, inheritance).ticks {
+    runner = tick.find_where(doing => doing is :running | :running_boosted) else continue
+    expect (tick[runner] == :running_boosted) == (inheritance and tick[..runner].has(:blocked))
+  }
+}
