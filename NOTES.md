@@ -16,6 +16,7 @@
 10. A stopped task never has another turn.
 11. A refused stop changes nothing.
 12. An overdue job only stops being counted as overdue by being closed.
+13. What the demo records of each tick is what the tasks did in that tick, so it adds up to the timing table.
 
 ## Other rules
 - Equal priorities aren't time-sliced. A task that wakes or gives way goes behind its equals, and one that's preempted keeps its place.

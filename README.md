@@ -199,6 +199,7 @@ Only tested:
 - That the ids in a deadlock's record are accepted.
 - That `status` tells sleeping, sending, receiving and finished apart, and names the right mailbox.
 - What `name`, `report`, `timing_table` and `deadlock_count` say, which misuse or reason for refusing a stop is reported, and which lock it names.
+- That the demo's pictures are drawn from a true record of each tick, which adds up to its timing table.
 - The times under Speed, including that picking a task takes constant time.
 
 Random systems of tasks are compared, turn by turn, with a plain scheduler (tests/agreement.tests), and so is the start of the control system's run (tests/control.tests). Others, of up to 300 tasks, are watched for the rules directly, through steps, runs and posts, with and without inheritance, and with waits of up to 2^47 ticks (tests/harm.tests). Pairs of them are compared to see that only the order of the priorities matters (tests/priorities.tests). Half of the systems that are compared with the plain scheduler or watched have periodic tasks, and the comparison covers every figure. tests/figures.tests takes one system to the same tick in three ways. The comparison with the plain scheduler, the watch and that test are each also run with tasks stopped at random.

@@ -128,6 +128,18 @@ fn activity(scheduler: Scheduler<Task, Telegram>, task: TaskId) -> Activity {
   }
 }
 
+// Takes the turns that are due at `until`, which is the present tick or the next. A tick is only
+// recorded as the clock leaves it, since until then a telegram can change who has it.
+fn Ship.run_to(edit self, edit scheduler: Scheduler<Task, Telegram>, tasks: [TaskId], until: Int) {
+  require scheduler.now <= until <= scheduler.now + 1
+
+  if until > scheduler.now {
+    @flight.ticks.push(tasks.map(task => activity(scheduler, task)))
+  }
+
+  _ = scheduler.run(until, (edit task, take turn) => @resume(edit task, turn))
+}
+
 // The seed alone decides the weather and the radio traffic, so two flights can be compared.
 pub fn fly(tick_count: Size, seed: Int, inheritance: Bool) -> Flight {
   var setup = Setup<Task, Telegram>.new()
@@ -153,16 +165,18 @@ pub fn fly(tick_count: Size, seed: Int, inheritance: Bool) -> Flight {
     // The radio gets through each burst before the next, so the mailbox has room.
     if now % 230 == 0 {
       for _ in 0..weather.between(2, 10) { scheduler.post(ship.aerial, weather.between(3, 7)) }
+
+      // The burst comes before the clock moves on, so the radio may have a turn to take first.
+      ship.run_to(edit scheduler, tasks, scheduler.now)
     }
 
-    _ = scheduler.run(now, (edit task, take turn) => ship.resume(edit task, turn))
-    ship.flight.ticks.push(tasks.map(task => activity(scheduler, task)))
+    ship.run_to(edit scheduler, tasks, now)
     ship.hull.drift(updraft)
     ship.flight.worst_drift = max(ship.flight.worst_drift, ship.hull.height.abs())
   }
 
-  // The figures have to cover the last tick too.
-  _ = scheduler.run(tick_count, (edit task, take turn) => ship.resume(edit task, turn))
+  // The record and the figures have to cover the last tick too.
+  ship.run_to(edit scheduler, tasks, tick_count)
   ship.flight.trims = scheduler.jobs(tasks[Int(Job.ballast)]) else panic("it's periodic")
   ship.flight.timing_table = scheduler.timing_table()
   ship.flight
