@@ -28,6 +28,7 @@ fn main() {
     (:display, _) => :receive(readings, :forever)
   })
 
+  // A run is only stuck if no task can move. `report()` also shows who waits while others run.
   if progress == :stuck { Console.print(scheduler.report()) }
 }
 ```
@@ -118,6 +119,11 @@ Deadlock 1 was refused at tick 2:
   a wanted y, held by b
 a is waiting for y, held by b
 ```
+
+**One healthy task hides a hang on mailboxes.** If two tasks each wait for ever for the other's message while a periodic task carries on, `run` returns `:ongoing`, and never `:stuck`. The scheduler can't know that no message will come. To find such tasks while others still run:
+- Call `report()` after a run that's `:ongoing` too. It names every task that's waiting for a mailbox or a lock, and what it's waiting for. `status(task)` tells your code the same.
+- A healthy task that's between messages is listed as well. To tell them apart, have your function note `turn.now` for each task, and look for a waiting one whose last turn was longer ago than it should be.
+- Or give each send and receive a timeout, so that the task itself is told `:unsent` or `:timed_out`.
 
 ## The airship
 Ballast control is periodic, and needs the air data, which the slow chart display holds while it draws. The chart display in turn needs the map store, which the logbook holds. The engines and the radio are more urgent than both. The demo flies the same hour with and without inheritance, draws each flight's worst moment, and prints each one's timing table. The delays are ballast control's responses.

@@ -21,5 +21,6 @@ fn main() {
     (:display, _) => :receive(readings, :forever)
   })
 
+  // A run is only stuck if no task can move. `report()` also shows who waits while others run.
   if progress == :stuck { Console.print(scheduler.report()) }
 }

@@ -1,5 +1,5 @@
-import punctual { Wait }
-import ./scripts { follow, new_setup, script }
+import punctual { Schedule, Wait }
+import ./scripts { cycle, follow, new_setup, script }
 
 test "a cycle through every task and lock is still on record after it has cleared" {
   size = each(1, 2, 300)
@@ -64,4 +64,23 @@ test "tasks that hang on mailboxes are stuck, and the report says on what" {
     "b is waiting for helm, held by a",
     "c is waiting to send to replies",
   ]
+}
+
+test "one healthy task keeps a hang on mailboxes from being stuck, but the hang can be found" {
+  var setup = new_setup()
+  for_a = setup.add_mailbox("a's inbox", 1)
+  for_b = setup.add_mailbox("b's inbox", 1)
+  a = setup.add_task("a", 1, script([:receive(for_a, :forever), :send(for_b, "go", :forever)]))
+  b = setup.add_task("b", 1, script([:receive(for_b, :forever), :send(for_a, "go", :forever)]))
+  _ = setup.add_periodic_task("p", 2, cycle([:close_job]), Schedule { period: 10, deadline: 10 })
+  var scheduler = setup.start(), last_turns = [0, 0, 0]
+  progress = scheduler.run(100_000, (edit task, take turn) => {
+    last_turns[turn.task.index] = turn.now
+    follow(edit task, turn)
+  })
+
+  expect progress == :ongoing and last_turns == [0, 0, 100_000]
+  expect scheduler.status(a) == :receiving(for_a) and scheduler.status(b) == :receiving(for_b)
+  expect scheduler.report().lines()
+    == ["a is waiting to receive from a's inbox", "b is waiting to receive from b's inbox"]
 }
