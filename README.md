@@ -138,6 +138,8 @@ Later than 1.30 s         92 of 1440     0 of 1440
 Worst drift in height          4.0 m         2.9 m
 ```
 
+The drift is this one flight's, and can go either way: for 71 of the seeds 0 to 299, the worst drift is larger with inheritance. What inheritance ensures here is that no trim is late.
+
 This is the table without inheritance. A tick is a tenth of a second.
 
 ```text
@@ -205,6 +207,7 @@ Only tested:
 - That the ids in a deadlock's record are accepted.
 - That `status` tells sleeping, sending, receiving and finished apart, and names the right mailbox.
 - What `name`, `report`, `timing_table` and `deadlock_count` say, which misuse or reason for refusing a stop is reported, and which lock it names.
+- That none of the airship's trims is late with inheritance.
 - That the demo's pictures are drawn from a true record of each tick, which adds up to its timing table.
 - The times under Speed, including that picking a task takes constant time.
 

@@ -12,6 +12,13 @@ test "without inheritance, the radio and the engines hold up ballast control" {
   )
 }
 
+test "the worst drift can go either way, though no trim is late with inheritance" {
+  (seed, is_larger) = each((1, false), (4, true))
+  inheriting = fly(36_000, seed, true)
+  expect inheriting.trims.late == 0
+  expect (inheriting.worst_drift > fly(36_000, seed, false).worst_drift) == is_larger
+}
+
 test "the logbook inherits from ballast control, through the chart display" {
   expect fly(6000, 1, true).ticks.any(tick => {
     tick[Int(Job.ballast)] == :blocked
