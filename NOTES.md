@@ -1,7 +1,7 @@
 # Notes
 
 ## Open questions about the spec
-- **Should a task be stopped while it holds a message that it hasn't been told of?** A mailbox hands a message over before the receiver's next turn, and the ticket says that a stop strikes whatever the task was doing. But that would lose an accepted message, against rule 4, and putting it back could overfill the mailbox or reorder it. So the stop is refused until the task has had that turn, however long it's kept from running. The other way would be to stop it and give the message to the caller.
+None.
 
 ## What must always hold
 1. The task that runs is always a most urgent ready one.
@@ -43,5 +43,6 @@
 - A task that isn't periodic and tries to close a job is blamed for that, whatever locks it owns.
 - A periodic task that's stopped before it finishes goes on falling behind, even if its job's work was done or its first release hadn't come.
 - A wait for a lock ends when the lock is handed over or the timeout comes. From then until the task runs, it counts as ready.
+- A stop is refused while the task holds a message that it hasn't been told of, however long it's kept from the turn that would tell it.
 - A task owns a lock that was handed to it before it's told so, and can't be stopped until it unlocks. If it also holds a message, the refusal names the lock.
 - A stopped task's message stays in the mailbox if it had been accepted. One that hadn't is dropped, even if the send had timed out and the task was about to get it back.
