@@ -19,30 +19,27 @@ None.
 13. What the demo records of each tick is what the tasks did in that tick, so it adds up to the timing table.
 
 ## Other rules
-- Equal priorities aren't time-sliced. A task that wakes or gives way goes behind its equals, and one that's preempted keeps its place.
-- A ready task whose priority rises or falls goes in front of its new equals.
-- Locks and mailboxes serve their most urgent waiter, counting what it inherits. Among equals, they serve the one that has waited longest.
-- A released lock belongs to that waiter at once, even before it runs.
+### Who runs
+- Equal priorities aren't time-sliced. A task that wakes or gives way goes behind its equals, one that's preempted keeps its place, and a ready one whose priority rises or falls goes in front of its new equals. `:sleep(0)`, and `:sleep_until` a tick that has come, don't give way.
 - Sleeps and timeouts that end at a tick do so before any turn at that tick, in the order they began. So a lock or a message that comes exactly at a timeout is too late.
-- `:sleep(0)`, and `:sleep_until` a tick that has come, don't give way.
-- A request for a lock that would close a cycle is refused at once and reported, even if a timeout would have broken the cycle.
-- Locks aren't recursive, so asking for one that you own is a deadlock. A request with `:after(0)` never waits, so it's told `:timed_out`, and never `:deadlock`.
-- If a task tries to finish or to close a job while it owns several locks, or a stop is refused for them, the failure names the one with the most urgent waiter, or among equals the one that it has owned longest. Any waiter counts for more than none, and with inheritance off, none counts.
-- Only locks pass on priority. Waiting on a mailbox raises nobody's.
-- Messages leave a mailbox in the order it accepted them, so each of several receivers sees its own in that order. A receiver can be preempted after it has taken a message, so a more urgent one may act on a later message first.
-- A refused `post` drops its message, though a refused `:send` hands it back. A caller that wants to try again has to keep a copy, so a message of a `unique` type is gone.
-- A mailbox with a capacity of 0 passes a message only when a sender and a receiver meet.
-- `run` always leaves the clock at `until`, even if the tasks finished or got stuck earlier, unless it fails.
-- A task whose deadline or next release is past the clock's last tick isn't stuck. `run` says `:ongoing`, where `:forever` gives `:stuck`.
-- An id is refused unless the names of its kind, up to its own, were the same or have the same 32-bit hash, as "costarring" and "liquid" do. So a twin scheduler accepts it.
-- `start` doesn't use its Setup up, so one Setup can be started both with and without inheritance. What's added to it afterward isn't in the scheduler that has started, which refuses its id.
-- The ten million events that take seconds are turns under a busy load. Ten million that each raise and lower a chain of 300 tasks may take a minute or two.
 - A periodic task's sleep until its first release begins before any turn, in the order added. With a first release of 0 it doesn't sleep, and keeps its place among the tasks that aren't periodic.
-- A job ends when it's closed, unless the task has done nothing but unlock since that job's last work, and then it ended when the work did. Every other action counts as doing something, even `:sleep(0)` or a refused request. A misuse doesn't, and nor does a turn in which your function fails.
-- `:work(0)` counts as a job's last work, and ends at the tick when it's asked for. So a job that works 0, unlocks and is then preempted ended before that.
+
+### Locks and mailboxes
+- Locks and mailboxes serve their most urgent waiter, counting what it inherits, and among equals the one that has waited longest. Waiting on a mailbox raises nobody's priority.
+- A lock that's unlocked belongs to its next owner at once, before that task is told so. A wait for a lock ends there or at its timeout, and the task counts as ready from then until it runs.
+- A request for a lock is a deadlock even if a timeout would have broken the cycle, and so is one for a lock that the task owns. A request with `:after(0)` never waits, so it's told `:timed_out`, and never `:deadlock`.
+- If a task tries to finish or to close a job while it owns several locks, or a stop is refused for them, the failure names the one with the most urgent waiter, or among equals the one that it has owned longest. Any waiter counts for more than none, and with inheritance off, none counts.
+- Messages leave a mailbox in the order it accepted them, so each of several receivers sees its own in that order. A receiver can be preempted after it has taken a message, so a more urgent one may act on a later message first.
+- A mailbox with a capacity of 0 passes a message only when a sender and a receiver meet.
+
+### Jobs
+- In deciding when a job ended, even `:sleep(0)` or a refused request counts as doing something since its last work. A misuse doesn't, and nor does a turn in which your function fails. `:work(0)` counts as work that ends at the tick when it's asked for.
 - A task that isn't periodic and tries to close a job is blamed for that, whatever locks it owns.
-- A periodic task that's stopped before it finishes goes on falling behind, even if its job's work was done or its first release hadn't come.
-- A wait for a lock ends when the lock is handed over or the timeout comes. From then until the task runs, it counts as ready.
-- A stop is refused while the task holds a message that it hasn't been told of, however long it's kept from the turn that would tell it.
-- A task owns a lock that was handed to it before it's told so, and can't be stopped until it unlocks. If it also holds a message, the refusal names the lock.
-- A stopped task's message stays in the mailbox if it had been accepted. One that hadn't is dropped, even if the send had timed out and the task was about to get it back.
+
+### Stopping
+- A stop takes the task as it stands, even if its next turn would have changed that. A job whose work is done stays open, and falls overdue like those that aren't released yet. A message whose send has timed out is dropped, though one that was accepted stays in the mailbox. If the task both owns a lock and holds a message, the refusal names the lock.
+
+### Setups and runs
+- `start` doesn't use its Setup up. What's added to the Setup afterward isn't in the scheduler that has started, which refuses its id.
+- A task whose sleep, timeout or wait for its next release ends past the clock's last tick isn't stuck. `run` says `:ongoing`, where `:forever` gives `:stuck`.
+- The ten million events that take seconds are turns under a busy load. Ten million that each raise and lower a chain of 300 tasks may take a minute or two.

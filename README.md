@@ -54,9 +54,9 @@ Its first turn says `:started`. A timeout is `:forever` or `:after(ticks)`, and 
 
 | Call | What it does |
 |-|-|
-| `run(until, resume)` | Runs to that tick, and returns `:ongoing`, `:stuck` or `:finished`. It never returns if tasks take turns endlessly without working or waiting. |
+| `run(until, resume)` | Runs to that tick, even if the tasks finish or get stuck earlier, and returns `:ongoing`, `:stuck` or `:finished`. It never returns if tasks take turns endlessly without working or waiting. |
 | `step(until, resume)` | Takes at most one turn. |
-| `post(mailbox, message)` | Sends from outside, as an interrupt would. If there's no room, it fails and drops the message. |
+| `post(mailbox, message)` | Sends from outside, as an interrupt would. If there's no room, it fails and drops the message. To try again you need a copy, so one of a `unique` type is gone. |
 | `stop(task)` | Finishes a task from outside, whatever it's doing. It can be refused. |
 | `now`, `running()`, `status(task)`, `priority(task)`, `state(task)`, `owner(lock)`, `message_count(mailbox)` | Say how things stand. |
 | `deadlock_count()`, `last_deadlock()`, `report()` | Say what went wrong. |
@@ -108,7 +108,7 @@ A stop that's refused changes nothing, and fails with a `StopRefused`. You can r
 | It fails with | If the task |
 |-|-|
 | `:owns_lock(task, lock)` | Owns a lock. It names the one that finishing would. |
-| `:holds_message(task)` | Has taken a message, and hasn't yet had the turn that tells it so. That message would be lost. |
+| `:holds_message(task)` | Has taken a message, and hasn't yet had the turn that tells it so, however long that takes to come. That message would be lost. |
 
 ## Deadlocks
 A task whose wait would close a cycle of locks is told `:deadlock` at once, so it can let go of something and try again. The cycle is kept for `last_deadlock()`. Tasks that hang on a mailbox can't be refused, since anyone might yet send to it, but `run` returns `:stuck` once no task can move. `report()` puts both in words:
