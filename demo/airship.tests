@@ -19,6 +19,21 @@ test "the worst drift can go either way, though no trim is late with inheritance
   expect (inheriting.worst_drift > fly(36_000, seed, false).worst_drift) == is_larger
 }
 
+// These would move if a burst of telegrams or a gust came one tick sooner or later.
+test "the hour's drift, late trims and idle ticks follow from its seed" {
+  (seed, inheritance, drift, late, idle) = each(
+    (1, false, "4.031670", 92, 9384),
+    (1, true, "2.892859", 0, 9350),
+    (4, false, "3.036972", 73, 9165),
+    (4, true, "3.069056", 0, 9256),
+  )
+
+  flight = fly(36_000, seed, inheritance)
+  expect flight.worst_drift.to_fixed(6) == drift
+  expect flight.trims.closed == 1440 and flight.trims.late == late
+  expect flight.timing_table.ends_with("Idle for {idle} of 36000 ticks\n")
+}
+
 test "the logbook inherits from ballast control, through the chart display" {
   expect fly(6000, 1, true).ticks.any(tick => {
     tick[Int(Job.ballast)] == :blocked

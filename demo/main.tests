@@ -32,3 +32,14 @@ test "the picture of the worst delay shows the radio preempting the chart displa
     "  logbook |---------------------------------------------------------------------------#### |",
   ]
 }
+
+test "the picture with inheritance shows the logbook and the chart display inheriting in turn" {
+  expect printed_lines()[15..21] == [
+    "The worst delay with inheritance, from tick 5345:",
+    "  ballast |     xxxxxxxxxx#              #                        #                        |",
+    "  engines |#####-----------                       #######                       #######    |",
+    "    radio |                                                                                |",
+    "    chart |xxxxxxx^^^^^^^^-                   ####-------####                   -------xx##|",
+    "  logbook |-----^^---------             #-###             ---####             ##-------^^--|",
+  ]
+}

@@ -96,6 +96,32 @@ test "a job ended with its work if the task has only unlocked since" {
   expect scheduler.jobs(a) == if extra is none { one_job(5, false) } else { one_job(8, true) }
 }
 
+test "work of no length is a job's last work too" {
+  has_work = each(true, false)
+  var setup = new_setup()
+  lock = setup.add_lock("lock")
+  var job: List<Action<Text>> = [:lock(lock, :forever), :sleep(3), :unlock(lock), :close_job]
+  if has_work { job.insert(2, :work(0)) }
+  a = setup.add_periodic_task("a", 1, cycle(job), Schedule { period: 20, deadline: 5 })
+  _ = setup.add_task("b", 2, script([:sleep(1), :lock(lock, :forever), :work(6), :unlock(lock)]))
+  var scheduler = setup.start()
+  _ = scheduler.run(8, follow)
+  expect scheduler.jobs(a) == Jobs { overdue: 1 }
+  _ = scheduler.run(9, follow)
+  expect scheduler.jobs(a) == if has_work { one_job(3, false) } else { one_job(9, true) }
+}
+
+test "a refused request after a job's last work makes it end when it's closed" {
+  var setup = new_setup()
+  lock = setup.add_lock("lock")
+  job = cycle([:lock(lock, :forever), :work(5), :lock(lock, :after(0)), :unlock(lock), :close_job])
+  a = setup.add_periodic_task("a", 1, job, Schedule { period: 20, deadline: 5 })
+  _ = setup.add_task("b", 2, script([:sleep(5), :work(3)]))
+  var scheduler = setup.start()
+  _ = scheduler.run(8, follow)
+  expect scheduler.jobs(a) == one_job(8, true) and scheduler.deadlock_count() == 0
+}
+
 test "neither a misuse nor a turn that fails moves a job's end" {
   var setup = new_setup()
   lock = setup.add_lock("lock")

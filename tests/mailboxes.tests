@@ -72,3 +72,18 @@ test "a post from outside frees a stuck task, and is refused if there's no room"
   expect scheduler.run(7, follow) == :finished and scheduler.message_count(box) == 1
   expect scheduler.state(task).told == [(7, :received("a"))]
 }
+
+test "a mailbox with a capacity of 0 only accepts a post while a receiver waits" {
+  var setup = new_setup()
+  box = setup.add_mailbox("box", 0)
+  task = setup.add_task("r", 1, script([:sleep(2), :receive(box, :forever)]))
+  var scheduler = setup.start()
+  _ = scheduler.run(1, follow)
+  expect scheduler.post(box, "7") fails MailboxFull { mailbox: box }
+  expect scheduler.run(2, follow) == :stuck and scheduler.message_count(box) == 0
+  scheduler.post(box, "8")
+  expect scheduler.post(box, "9") fails MailboxFull { mailbox: box }
+  expect scheduler.message_count(box) == 0
+  expect scheduler.run(3, follow) == :finished and scheduler.message_count(box) == 0
+  expect scheduler.state(task).told == [(2, :done), (2, :received("8"))]
+}

@@ -67,6 +67,19 @@ test "a lock's owner can't be stopped, but its waiter can" {
   expect "{StopRefused.owns_lock(a, lock)}" == "task 0 can't be stopped while it owns lock 0"
 }
 
+test "a refusal names the lock that has a waiter, or without inheritance the oldest" {
+  inheritance = each(true, false)
+  var setup = new_setup()
+  x = setup.add_lock("x")
+  y = setup.add_lock("y")
+  a = setup.add_task("a", 5, script([:lock(y, :forever), :lock(x, :forever), :sleep(9)]))
+  _ = setup.add_task("b", 1, script([:lock(x, :forever)]))
+  var scheduler = setup.start(inheritance)
+  _ = scheduler.run(1, follow)
+  named = if inheritance { x } else { y }
+  expect scheduler.stop(a) fails StopRefused.owns_lock(a, named)
+}
+
 test "a message goes past a stopped receiver to the next" {
   var setup = new_setup()
   box = setup.add_mailbox("box", 1)
@@ -95,6 +108,20 @@ test "a stopped sender's accepted message is kept, and the one that had no room 
   scheduler.stop(a)
   expect scheduler.run(20, follow) == :finished
   expect scheduler.state(b).told == [(10, :done), (10, :received("1")), (15, :timed_out)]
+}
+
+test "a sender that has timed out can be stopped before it gets its message back" {
+  var setup = new_setup()
+  box = setup.add_mailbox("box", 0)
+  a = setup.add_task("a", 1, script([:send(box, "1", :after(3))]))
+  b = setup.add_task("b", 2, script([:sleep(1), :work(9), :receive(box, :after(0))]))
+  var scheduler = setup.start()
+  _ = scheduler.run(5, follow)
+  expect scheduler.status(a) == :ready
+  scheduler.stop(a)
+  expect scheduler.run(20, follow) == :finished
+  expect scheduler.state(b).told == [(1, :done), (10, :done), (10, :timed_out)]
+  expect scheduler.times(a) == Times { at_mailbox: 3, ready: 2, finished: 15 }
 }
 
 test "stopping a periodic task that has finished makes no job overdue" {
