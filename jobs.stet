@@ -60,10 +60,10 @@ internal fn JobLog.new(schedule: Schedule) -> JobLog {
   JobLog { schedule, release: u64(schedule.first_release), worst_release: schedule.first_release }
 }
 
-// Closes the current job, which ended at `end`. It's the last, unless `finished_at` is none.
-internal fn JobLog.close(edit self, end: Ticks, finished_at: Ticks?) {
+// Closes the current job, which ended at `end`.
+internal fn JobLog.close(edit self, end: Ticks) {
   proved require @release <= end
-  claim @has_closed_one(old self, end, finished_at)
+  claim @has_closed_one(old self, end, old @finished_at)
 
   response = end - Int(@release)
   @closed = counted(@closed)
@@ -77,8 +77,10 @@ internal fn JobLog.close(edit self, end: Ticks, finished_at: Ticks?) {
   }
 
   @release += u64(@schedule.period)
-  @finished_at = finished_at
 }
+
+// Records that the task has finished, so that no more of its jobs fall overdue.
+internal fn JobLog.finish(edit self, now: Ticks) { @finished_at = now }
 
 internal fn JobLog.figures(self, now: Ticks) -> Jobs {
   claim @is_shown_by(result, now)

@@ -5,7 +5,7 @@
 
 pub module
 
-part scheduler/ids, scheduler/locks, scheduler/deadlocks, scheduler/mailboxes
+part scheduler/ids, scheduler/locks, scheduler/deadlocks, scheduler/mailboxes, scheduler/misuse
 part scheduler/periodic, scheduler/stopping, scheduler/figures, scheduler/rules
 
 import unicode { Align, format_table }
@@ -79,7 +79,8 @@ pub type Progress =
 // What a task is resumed with. Its id's seal is here too, to save looking that up on every turn.
 type Context<Task: Owned, Message: Owned> {
   seal: u32,
-  // Whether its current job has done some work, and nothing since then but unlock.
+  // Whether its current job has done some work, and nothing since then but unlock. Only
+  // `note_work` changes it.
   has_just_worked: Bool = false,
   state: Task,
   outcome: Outcome<Message> = :started,
@@ -390,10 +391,11 @@ inline fn Scheduler.act(edit self, task: u32, take action: Action<Message>, unti
 
   claim @waits_in_the_right_place(task, action) and @charges_for_work(old self, task, action)
 
-  // A misuse has to change nothing, so `close_job` clears this for itself.
-  if action is not :unlock(_) | :close_job | :finish {
-    @contexts[task].has_just_worked = action is :work(_)
-  }
+  @refuse_misuse(task, action)
+
+  // A job's end depends on what the task did before the action that closes it.
+  had_just_worked = @contexts[task].has_just_worked
+  @contexts[task].note_work(action)
 
   match take action {
     :work(ticks) => {
@@ -412,8 +414,8 @@ inline fn Scheduler.act(edit self, task: u32, take action: Action<Message>, unti
     :unlock(lock) => return @unlock(task, @names.lock(lock))
     :send(mailbox, message, timeout) => @send(task, @names.mailbox(mailbox), message, timeout)
     :receive(mailbox, timeout) => @receive(task, @names.mailbox(mailbox), timeout)
-    :close_job => @close_job(task)
-    :finish => @finish(task)
+    :close_job => @close_job(task, @job_end(task, had_just_worked))
+    :finish => @finish(task, @job_end(task, had_just_worked))
   }
 
   false
@@ -426,29 +428,4 @@ inline fn Scheduler.sleep(edit self, task: u32, ticks: Ticks) {
 
   @contexts[task].outcome = :done
   if ticks > 0 { @kernel.sleep(task, ticks) }
-}
-
-fn Scheduler.finish(edit self, task: u32) fails Misuse {
-  proved require @kernel.can_act(task)
-  claim fails == (old self).is_misuse(task, :finish)
-  claim if fails {
-    identical(self, old self)
-  } else {
-    @outcome(task) is :done
-      and @waits_as_asked(task, :forever)
-      and @kernel.activity(task) == :finished
-      and @has_closed_job(old self, task, finished_at: @now)
-  }
-
-  claim @only_affects(old self, task, nobody, nobody, nobody)
-
-  // Releasing the lock for it would hand on whatever the lock guards, perhaps half changed.
-  if @kernel.owns_a_lock(task) {
-    fail Misuse.finished_while_owning(@names.task_id(task), @foremost_lock(task))
-  }
-
-  end = @job_end(task)
-  if edit @job_logs[task] is some(log) { log.close(end, finished_at: @now) }
-  @kernel.finish(task)
-  @contexts[task].outcome = :done
 }

@@ -1,28 +1,6 @@
 // What a task is told when it takes or releases a lock.
 part of punctual
 
-// A mistake in a task, which makes `run` fail. The action isn't taken.
-pub type Misuse =
-  | unlocked_without_owning(TaskId, LockId)
-  | finished_while_owning(TaskId, LockId)
-  | closed_while_owning(TaskId, LockId)
-  | closed_without_period(TaskId)
-
-// It holds no names, since copying one would allocate. `name` and `lock_name` look them up.
-Misuse is Shown {
-  fn text(self) -> Text {
-    match self {
-      :unlocked_without_owning(task, lock) =>
-        "task {task.index} tried to unlock lock {lock.index}, which it doesn't own"
-      :finished_while_owning(task, lock) =>
-        "task {task.index} tried to finish while it owned lock {lock.index}"
-      :closed_while_owning(task, lock) =>
-        "task {task.index} tried to close a job while it owned lock {lock.index}"
-      :closed_without_period(task) => "task {task.index} tried to close a job, but isn't periodic"
-    }
-  }
-}
-
 pub fn Setup.add_lock(edit self, take name: Text) -> LockId {
   claim result.index == (old @names).locks.count() and result == @names.lock_id(result.index)
 
@@ -79,24 +57,17 @@ inline fn Scheduler.lock(edit self, task: u32, lock: u32, timeout: Timeout) -> B
 }
 
 // Returns true if no task was waiting for the lock.
-inline fn Scheduler.unlock(edit self, task: u32, lock: u32) -> Bool fails Misuse {
+inline fn Scheduler.unlock(edit self, task: u32, lock: u32) -> Bool {
   spec first = (old @kernel).front(:locking, lock)
 
   proved require @kernel.can_act(task) and lock < @kernel.lock_count()
-  claim fails == ((old @kernel).owner_of(lock) != task)
-  claim if fails { identical(self, old self) }
-  claim if succeeds {
-    @only_affects(old self, task, first, lock, nobody)
-      and @kernel.owner_of(lock) == first
-      and @kernel.activity(task) == :ready
-      and @outcome(task) is :done
-      and (first == nobody or @outcome(first) is :locked)
-      and (not result or @kernel.can_act(task))
-  }
-
-  if @kernel.owner(lock) != task {
-    fail Misuse.unlocked_without_owning(@names.task_id(task), @names.lock_id(lock))
-  }
+  proved require @kernel.owner_of(lock) == task
+  claim @only_affects(old self, task, first, lock, nobody)
+    and @kernel.owner_of(lock) == first
+    and @kernel.activity(task) == :ready
+    and @outcome(task) is :done
+    and (first == nobody or @outcome(first) is :locked)
+    and (not result or @kernel.can_act(task))
 
   @contexts[task].outcome = :done
   heir = @kernel.release(task, lock) else return true

@@ -1,4 +1,4 @@
-// Periodic tasks, and closing their jobs.
+// Periodic tasks, and how their jobs end.
 part of punctual
 
 pub type PositiveTicks = jobs.PositiveTicks
@@ -27,35 +27,49 @@ pub fn Setup.add_periodic_task(
 // conversion's guard, it costs nothing if your function doesn't look at the release.
 inline fn Scheduler.release(self, task: u32) -> Ticks? { Ticks.of(try @job_logs[task]?.release) }
 
-// When the task's job ended, if it's closed now. A task may be preempted just as its work is done,
-// or by the heir to a lock that it then releases, and that doesn't make the job any later.
-fn Scheduler.job_end(self, task: u32) -> Ticks {
+// A job ends when it's closed, unless the task has only unlocked since the job's last work. Then it
+// ended when that work did, which is the last tick that the processor booked to the task, or for
+// work of 0 the tick when it was asked for. A task may be preempted just as its work is done, or by
+// the heir to a lock that it then unlocks, and that doesn't make the job any later.
+inline fn Scheduler.job_end(self, task: u32, had_just_worked: Bool) -> Ticks {
   proved require task < @task_count()
 
-  if @contexts[task].has_just_worked { @kernel.processor.work_ended(task) } else { @now }
+  if had_just_worked { @kernel.processor.work_ended(task) } else { @now }
 }
 
-fn Scheduler.close_job(edit self, task: u32) fails Misuse {
-  proved require @kernel.can_act(task)
-  claim fails == (old self).is_misuse(task, :close_job)
-  claim @only_affects(old self, task, nobody, nobody, nobody)
-  claim if fails {
-    identical(self, old self)
-  } else {
-    @outcome(task) is :done
-      and @kernel.sleeps_until(task, @release_of(task))
-      and @has_closed_job(old self, task, finished_at: none)
-      and not @contexts[task].has_just_worked
-  }
+// A task has just worked from when it asks to work until it does anything but unlock. That includes
+// closing a job, so one job's work never counts for the next.
+inline fn Context.note_work(edit self, action: Action<Message>) {
+  if action is not :unlock(_) { @has_just_worked = action is :work(_) }
+}
 
-  end = @job_end(task)
-  edit log = @job_logs[task] else fail Misuse.closed_without_period(@names.task_id(task))
-  if @kernel.owns_a_lock(task) {
-    fail Misuse.closed_while_owning(@names.task_id(task), @foremost_lock(task))
-  }
+// Counts the job, and sleeps until the next one's release unless that has come.
+fn Scheduler.close_job(edit self, task: u32, job_end: Ticks) {
+  proved require @can_close_job(task, job_end) and @job_logs[task] is not none
+  claim @only_affects(old self, task, nobody, nobody, nobody) and @outcome(task) is :done
+  claim @kernel.sleeps_until(task, @release_of(task))
+  claim @has_closed_job(old self, task, job_end, finished_at: none)
+  claim not @contexts[task].has_just_worked
 
-  log.close(end, finished_at: none)
-  @contexts[task].has_just_worked = false
-  @contexts[task].outcome = :done
+  edit log = @job_logs[task] else panic("only a periodic task may close a job")
+  log.close(job_end)
   if log.release > u64(@now) { @kernel.sleep(task, Int(log.release - u64(@now))) }
+  @contexts[task].outcome = :done
+}
+
+// Ends the task, whether or not it's periodic. If it is, its current job is its last.
+fn Scheduler.finish(edit self, task: u32, job_end: Ticks) {
+  proved require @can_close_job(task, job_end)
+  claim @only_affects(old self, task, nobody, nobody, nobody) and @outcome(task) is :done
+  claim @kernel.activity(task) == :finished and @waits_as_asked(task, :forever)
+  claim @has_closed_job(old self, task, job_end, finished_at: @now)
+  claim not @contexts[task].has_just_worked
+
+  if edit @job_logs[task] is some(log) {
+    log.close(job_end)
+    log.finish(@now)
+  }
+
+  @kernel.finish(task)
+  @contexts[task].outcome = :done
 }

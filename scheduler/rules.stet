@@ -254,8 +254,8 @@ spec fn Scheduler.keeps_the_news(
     }
 }
 
-// Just closing and finishing count a job, and then only that task's current one. `Scheduler.act`
-// claims this of every action that succeeds.
+// Just closing and finishing count a job, and then only that task's current one, which ended now or
+// else with its last work. `Scheduler.act` claims this of every action that succeeds.
 spec fn Scheduler.counts_jobs(
   self,
   before: Scheduler<Task, Message>,
@@ -264,23 +264,24 @@ spec fn Scheduler.counts_jobs(
 ) -> Bool {
   require @has_setup_of(before) and task < @task_count()
 
+  has_just_worked = before.contexts[task].has_just_worked
+  end = if has_just_worked { before.kernel.processor.work_end(task) } else { before.now }
   match action {
-    :close_job => @has_closed_job(before, task, finished_at: none)
-    :finish => @has_closed_job(before, task, finished_at: before.now)
+    :close_job => @has_closed_job(before, task, end, finished_at: none)
+    :finish => @has_closed_job(before, task, end, finished_at: before.now)
     else => identical(@job_logs, before.job_logs)
   }
 }
 
-// If the task is periodic, it has closed one more job, which ended now or else with its last work.
+// If the task is periodic, it has closed one more job, which ended at `end`.
 spec fn Scheduler.has_closed_job(
   self,
   before: Scheduler<Task, Message>,
   task: u32,
+  end: Int,
   finished_at: Ticks?,
 ) -> Bool {
   if not (task < @task_count() and @task_count() == before.task_count()) { return false }
-  has_just_worked = before.contexts[task].has_just_worked
-  end = if has_just_worked { before.kernel.processor.work_end(task) } else { before.now }
   (every other in 0..@task_count() {
     other == task or identical(@job_logs[other], before.job_logs[other])
   })
@@ -289,6 +290,11 @@ spec fn Scheduler.has_closed_job(
       (none, none) => true
       else => false
     }
+}
+
+// It's the task's turn, its next job has no work noted, and `end` isn't before this one's release.
+spec fn Scheduler.can_close_job(self, task: u32, end: Int) -> Bool {
+  @kernel.can_act(task) and not @contexts[task].has_just_worked and @release_of(task) <= end
 }
 
 // A task has just worked from when it asks to work until it does anything but unlock.
@@ -308,7 +314,6 @@ spec fn Scheduler.notes_work(
       :work(_) => @contexts[task].has_just_worked and @kernel.processor.work_end(task) == @now
       :unlock(_) => @contexts[task].has_just_worked == before.contexts[task].has_just_worked
         and @kernel.processor.work_end(task) == before.kernel.processor.work_end(task)
-      :finish => true
       else => not @contexts[task].has_just_worked
     }
 }
