@@ -3,10 +3,11 @@
 // Ballast control is the most urgent task, and needs the air data. The slow chart display holds
 // that while it draws, and also needs the map store, which the logbook holds while it writes. The
 // engines and the radio need neither, but are more urgent than both.
+import arrays
 import punctual {
-  Action, Jobs, LockId, MailboxId, Priority, Schedule, Scheduler, Setup, TaskId, Turn,
+  Action, Jobs, LockId, MailboxId, Priority, Schedule, Scheduler, Setup, TaskId, Ticks, Turn,
 }
-import random
+import ./forecast { Forecast, Telegram }
 
 pub const ticks_per_second = 10
 pub const ballast_period = 25
@@ -27,23 +28,24 @@ pub table Job | title: Str | priority: Priority {
   logbook     | "logbook"  | 1
 }
 
+const task_count = Job.all.size
+
 // `stage` is where in its cycle the task resumes.
 type Task { job: Job, stage: Int = 0 }
-
-// A message's value is how many ticks it takes to decode.
-type Telegram = punctual.Ticks
 
 // What a task was doing during one tick.
 pub type Activity = running | running_boosted | preempted | blocked | idle
 
+// What each task was doing during one tick, in the order of `Job.all`.
+pub type Activities = [Activity; task_count]
+
 pub data Flight {
   // Each trim is one of ballast control's jobs, and its delay is that job's response.
-  trims: Jobs = Jobs {},
-  timing_table: Text = "",
+  trims: Jobs,
+  timing_table: Text,
   // The furthest that the ship got from its cruising height, in meters.
-  worst_drift: F64 = 0.0,
-  // Each tick's activities, in the order of `Job.all`.
-  ticks: List<List<Activity>> = [],
+  worst_drift: F64,
+  ticks: List<Activities>,
 }
 
 // Heights are in meters from the cruising height, and weights are given as the acceleration that
@@ -63,7 +65,8 @@ fn Hull.trim(edit self) {
   @pump_rate = (wanted - @ballast) * F64(ticks_per_second) / F64(ballast_period)
 }
 
-type Ship { air_data: LockId, map_store: LockId, aerial: MailboxId, hull: Hull, flight: Flight }
+// What the tasks share.
+type Ship { air_data: LockId, map_store: LockId, aerial: MailboxId, hull: Hull }
 
 fn Ship.resume(edit self, edit task: Task, turn: Turn<Telegram>) -> Action<Telegram> {
   stage = task.stage
@@ -115,69 +118,71 @@ fn Ship.write_log(self, stage: Int) -> Action<Telegram> {
   }
 }
 
-fn activity(scheduler: Scheduler<Task, Telegram>, task: TaskId) -> Activity {
-  if scheduler.running() == task {
-    is_boosted = scheduler.priority(task) > scheduler.state(task).job.priority
-    return if is_boosted { :running_boosted } else { :running }
-  }
+// The flight computer, which runs the ship's tasks. They're in the order of `Job.all`.
+type Computer { ship: Ship, scheduler: Scheduler<Task, Telegram>, tasks: [TaskId; task_count] }
 
-  match scheduler.status(task) {
-    :ready => :preempted
-    :locking(_) => :blocked
-    else => :idle
-  }
-}
-
-// Takes the turns that are due at `until`, which is the present tick or the next. A tick is only
-// recorded as the clock leaves it, since until then a telegram can change who has it.
-fn Ship.run_to(edit self, edit scheduler: Scheduler<Task, Telegram>, tasks: [TaskId], until: Int) {
-  require scheduler.now <= until <= scheduler.now + 1
-
-  if until > scheduler.now {
-    @flight.ticks.push(tasks.map(task => activity(scheduler, task)))
-  }
-
-  _ = scheduler.run(until, (edit task, take turn) => @resume(edit task, turn))
-}
-
-// The seed alone decides the weather and the radio traffic, so two flights can be compared.
-pub fn fly(tick_count: Size, seed: Int, inheritance: Bool) -> Flight {
+fn Computer.new(inheritance: Bool) -> Computer {
   var setup = Setup<Task, Telegram>.new()
-  var ship = Ship {
+  ship = Ship {
     air_data: setup.add_lock("air data"),
     map_store: setup.add_lock("map store"),
     aerial: setup.add_mailbox("aerial", 16),
     hull: Hull {},
-    flight: Flight {},
   }
 
   schedule = Schedule { period: ballast_period, deadline: ballast_deadline }
-  tasks = Job.all.map(job => match job {
+  tasks = arrays.map(Job.all, job => match job {
     :ballast => setup.add_periodic_task(job.title, job.priority, Task { job }, schedule)
     else => setup.add_task(job.title, job.priority, Task { job })
   })
 
-  var scheduler = setup.start(inheritance)
-  var weather = random.new(seed), updraft = 0.0
+  Computer { ship, scheduler: setup.start(inheritance), tasks }
+}
+
+fn Computer.run_to(edit self, until: Ticks) {
+  _ = @scheduler.run(until, (edit task, take turn) => @ship.resume(edit task, turn))
+}
+
+// Posts a burst at the present tick, and takes any turn that it gives the radio. The radio gets
+// through each burst before the next, so the mailbox has room.
+fn Computer.receive(edit self, burst: [Telegram]) {
+  for telegram in burst { @scheduler.post(@ship.aerial, telegram) }
+  @run_to(@scheduler.now)
+}
+
+fn Computer.activities(self) -> Activities {
+  running = @scheduler.running()
+  arrays.map(@tasks, task => match @scheduler.status(task) {
+    :ready if running == task => if @is_boosted(task) { :running_boosted } else { :running }
+    :ready => :preempted
+    :locking(_) => :blocked
+    else => :idle
+  })
+}
+
+fn Computer.is_boosted(self, task: TaskId) -> Bool {
+  @scheduler.priority(task) > @scheduler.state(task).job.priority
+}
+
+fn Computer.trims(self) -> Jobs {
+  @scheduler.jobs(@tasks[Int(Job.ballast)]) else panic("it's periodic")
+}
+
+pub fn fly(tick_count: Size, seed: Int, inheritance: Bool) -> Flight {
+  forecast = Forecast.new(tick_count, seed)
+  var computer = Computer.new(inheritance), ticks = List<Activities>(), worst_drift = 0.0
+  computer.run_to(0)
+
+  // Each pass begins with the clock at `now`, and that tick's turns taken.
   for now in 0..tick_count {
-    if now % 170 == 0 { updraft = (weather.float() - 0.5) * 0.2 }
-
-    // The radio gets through each burst before the next, so the mailbox has room.
-    if now % 230 == 0 {
-      for _ in 0..weather.between(2, 10) { scheduler.post(ship.aerial, weather.between(3, 7)) }
-
-      // The burst comes before the clock moves on, so the radio may have a turn to take first.
-      ship.run_to(edit scheduler, tasks, scheduler.now)
-    }
-
-    ship.run_to(edit scheduler, tasks, now)
-    ship.hull.drift(updraft)
-    ship.flight.worst_drift = max(ship.flight.worst_drift, ship.hull.height.abs())
+    // A burst can change who has this tick, so it comes before the record.
+    if forecast.burst_at(now) is some(burst) { computer.receive(burst) }
+    ticks.push(computer.activities())
+    computer.ship.hull.drift(forecast.updraft_at(now))
+    worst_drift = max(worst_drift, computer.ship.hull.height.abs())
+    computer.run_to(now + 1)
   }
 
-  // The record and the figures have to cover the last tick too.
-  ship.run_to(edit scheduler, tasks, tick_count)
-  ship.flight.trims = scheduler.jobs(tasks[Int(Job.ballast)]) else panic("it's periodic")
-  ship.flight.timing_table = scheduler.timing_table()
-  ship.flight
+  timing_table = computer.scheduler.timing_table()
+  Flight { trims: computer.trims(), timing_table, worst_drift, ticks }
 }
