@@ -7,18 +7,18 @@ Add it to a Stet project with `stet add PATH-TO-THIS-FOLDER local/punctual`.
 ```stet
 import local/punctual { Setup }
 
-type Job = sensor | display
+type Role = sensor | display
 
 fn main() {
-  // A task's state is a Job here, and a message is an Int.
-  var setup = Setup<Job, Int>.new()
+  // A task's state is a Role here, and a message is an Int.
+  var setup = Setup<Role, Int>.new()
   readings = setup.add_mailbox("readings", 4)
   _ = setup.add_task("sensor", 2, :sensor)
   _ = setup.add_task("display", 1, :display)
   var scheduler = setup.start()
 
   // On each turn, a task hears how its last action went, and returns its next one.
-  progress = scheduler.run(35, (edit job, take turn) => match (job, turn.outcome) {
+  progress = scheduler.run(35, (edit role, take turn) => match (role, turn.outcome) {
     (:sensor, :done) => :send(readings, 900 + turn.now, :forever)
     (:sensor, _) => :sleep(10)
     (:display, :received(height)) => {

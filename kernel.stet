@@ -12,7 +12,7 @@ import ./processor { Processor, Ticks, Timeout, deadline_for, no_deadline }
 internal type Kernel {
   internal readonly processor: Processor,
   internal readonly inheritance: Bool,
-  heirs: List<Heir>,
+  belongings: List<Belongings>,
   locks: List<Lock>,
   grant_count: Size = 0,
   // Tasks by rank, in the queues of the things that they're waiting for.
@@ -46,7 +46,7 @@ internal fn Kernel.new(
   Kernel {
     processor: Processor.new(ranks, ranks_in_use),
     inheritance,
-    heirs: ranks.map(own_rank => Heir { own_rank }),
+    belongings: ranks.map(own_rank => Belongings { own_rank }),
     locks: List.filled(lock_count, Lock {}),
     waits: Forest.new(ranks.size, lock_count + 2 * mailbox_count),
     donations: Forest.new(lock_count, ranks.size),

@@ -35,7 +35,7 @@ pub type Action<Message: Owned> =
   | sleep_until(Ticks)                 // Waits for this time, unless it has already come.
   | give_way                           // Goes behind the other ready tasks of its priority.
   | lock(LockId, Timeout)              // Takes a lock, waiting for it if another task owns it.
-  | unlock(LockId)                     // Releases a lock that the task owns.
+  | unlock(LockId)                     // Lets go of a lock that the task owns.
   | send(MailboxId, Message, Timeout)  // Sends a message, waiting for room if need be.
   | receive(MailboxId, Timeout)        // Takes the oldest message, waiting for one if need be.
   | close_job                          // Ends a periodic task's job, and sleeps until the next.
@@ -322,8 +322,8 @@ inline fn Scheduler.advance_to_next_turn(edit self, until: Ticks) -> u32? {
   task
 }
 
-// Resumes the running task, and takes its action. Returns true if it's sure to have the next turn
-// too, in which case the clock may have moved on to that turn, though not past `until`.
+// Resumes the running task, and takes its action. Like `act`, returns true if the task is sure to
+// have the next turn.
 inline fn Scheduler.take_turn<Task: Owned, Message: Owned, E>(
   edit self,
   task: u32,
@@ -356,7 +356,7 @@ inline fn Scheduler.take_turn<Task: Owned, Message: Owned, E>(
 
   claim ask.calls.size == 1 and if succeeds { Scheduler.act.calls.size == 1 } except [resume]
 
-  release = @release(task)
+  release = @current_release(task)
   edit context = @contexts[task]
   outcome = replace(edit context.outcome, :failed)
   id = TaskId { index: task, seal: context.seal }
@@ -373,6 +373,9 @@ inline fn ask<Task: Owned, Message: Owned, E>(
   resume(edit state, turn)
 }
 
+// Takes the running task's action. Returns true if that task is sure to have the next turn too, in
+// which case the clock may have moved on to that turn, though not past `until`. False only means
+// that the caller has to find out whose turn is next.
 inline fn Scheduler.act(edit self, task: u32, take action: Action<Message>, until: Ticks) -> Bool
     fails Misuse {
   proved require @kernel.can_act(task) and until >= @now and @outcome(task) is :failed
@@ -400,9 +403,9 @@ inline fn Scheduler.act(edit self, task: u32, take action: Action<Message>, unti
   match take action {
     :work(ticks) => {
       @contexts[task].outcome = :done
-      is_done = @kernel.work(task, ticks, until)
+      has_next_turn = @kernel.work(task, ticks, until)
       @now = @kernel.processor.now
-      return is_done
+      return has_next_turn
     }
     :sleep(ticks) => @sleep(task, ticks)
     :sleep_until(time) => @sleep(task, max(time - @now, 0))

@@ -16,7 +16,7 @@ table Load   | lock_count: Int | lock_timeout: Int {
   contention | 256             | 1000
 }
 
-// A task holds up to four locks, and releases the latest first.
+// A task holds up to four locks, and unlocks the latest first.
 type Worker { held: [LockId?; 4] = [none; 4], depth: Size = 0, wanted: LockId? = none }
 
 data Tally { locked: Int = 0, received: Int = 0, timed_out: Int = 0 }

@@ -20,23 +20,23 @@ const writing_time = 4
 // With inheritance, ballast control waits for one drawing and one entry in the log at most.
 pub const ballast_deadline = trimming_time + drawing_time + writing_time
 
-pub table Job | title: Str | priority: Priority {
-  ballast     | "ballast"  | 5
-  engines     | "engines"  | 4
-  radio       | "radio"    | 3
-  chart       | "chart"    | 2
-  logbook     | "logbook"  | 1
+pub table Role | title: Str | priority: Priority {
+  ballast      | "ballast"  | 5
+  engines      | "engines"  | 4
+  radio        | "radio"    | 3
+  chart        | "chart"    | 2
+  logbook      | "logbook"  | 1
 }
 
-const task_count = Job.all.size
+const task_count = Role.all.size
 
 // `stage` is where in its cycle the task resumes.
-type Task { job: Job, stage: Int = 0 }
+type Task { role: Role, stage: Int = 0 }
 
 // What a task was doing during one tick.
 pub type Activity = running | running_boosted | preempted | blocked | idle
 
-// What each task was doing during one tick, in the order of `Job.all`.
+// What each task was doing during one tick, in the order of `Role.all`.
 pub type Activities = [Activity; task_count]
 
 pub data Flight {
@@ -70,7 +70,7 @@ type Ship { air_data: LockId, map_store: LockId, aerial: MailboxId, hull: Hull }
 
 fn Ship.resume(edit self, edit task: Task, turn: Turn<Telegram>) -> Action<Telegram> {
   stage = task.stage
-  action = match task.job {
+  action = match task.role {
     :ballast => @control_ballast(stage)
     :engines => if stage == 0 { :work(7) } else { :sleep(23) }
     :radio => if turn.outcome is :received(ticks) {
@@ -118,7 +118,7 @@ fn Ship.write_log(self, stage: Int) -> Action<Telegram> {
   }
 }
 
-// The flight computer, which runs the ship's tasks. They're in the order of `Job.all`.
+// The flight computer, which runs the ship's tasks. They're in the order of `Role.all`.
 type Computer { ship: Ship, scheduler: Scheduler<Task, Telegram>, tasks: [TaskId; task_count] }
 
 fn Computer.new(inheritance: Bool) -> Computer {
@@ -131,9 +131,9 @@ fn Computer.new(inheritance: Bool) -> Computer {
   }
 
   schedule = Schedule { period: ballast_period, deadline: ballast_deadline }
-  tasks = arrays.map(Job.all, job => match job {
-    :ballast => setup.add_periodic_task(job.title, job.priority, Task { job }, schedule)
-    else => setup.add_task(job.title, job.priority, Task { job })
+  tasks = arrays.map(Role.all, role => match role {
+    :ballast => setup.add_periodic_task(role.title, role.priority, Task { role }, schedule)
+    else => setup.add_task(role.title, role.priority, Task { role })
   })
 
   Computer { ship, scheduler: setup.start(inheritance), tasks }
@@ -161,11 +161,11 @@ fn Computer.activities(self) -> Activities {
 }
 
 fn Computer.is_boosted(self, task: TaskId) -> Bool {
-  @scheduler.priority(task) > @scheduler.state(task).job.priority
+  @scheduler.priority(task) > @scheduler.state(task).role.priority
 }
 
 fn Computer.trims(self) -> Jobs {
-  @scheduler.jobs(@tasks[Int(Job.ballast)]) else panic("it's periodic")
+  @scheduler.jobs(@tasks[Int(Role.ballast)]) else panic("it's periodic")
 }
 
 pub fn fly(tick_count: Size, seed: Int, inheritance: Bool) -> Flight {

@@ -8,7 +8,7 @@ test "without inheritance, the radio and the engines hold up ballast control" {
   flight = fly(6000, each(1..=5), false)
   expect flight.trims.responses is some(delays) and delays.worst > 2 * ballast_deadline
   expect flight.ticks.any(
-    tick => tick[Int(Job.ballast)] == :blocked and tick[Int(Job.radio)] == :running
+    tick => tick[Int(Role.ballast)] == :blocked and tick[Int(Role.radio)] == :running
   )
 }
 
@@ -36,15 +36,15 @@ test "the hour's drift, late trims and idle ticks follow from its seed" {
 
 test "the logbook inherits from ballast control, through the chart display" {
   expect fly(6000, 1, true).ticks.any(tick => {
-    tick[Int(Job.ballast)] == :blocked
-      and tick[Int(Job.chart)] == :blocked
-      and tick[Int(Job.radio)] == :preempted
-      and tick[Int(Job.logbook)] == :running_boosted
+    tick[Int(Role.ballast)] == :blocked
+      and tick[Int(Role.chart)] == :blocked
+      and tick[Int(Role.radio)] == :preempted
+      and tick[Int(Role.logbook)] == :running_boosted
   })
 }
 
-fn Flight.ticks_spent(self, job: Job, activities: [Activity]) -> Int {
-  @ticks.count(tick => activities.has(tick[Int(job)]))
+fn Flight.ticks_spent(self, role: Role, activities: [Activity]) -> Int {
+  @ticks.count(tick => activities.has(tick[Int(role)]))
 }
 
 test "the hour's records have each task running and ready for as long as it was" {
@@ -54,21 +54,21 @@ test "the hour's records have each task running and ready for as long as it was"
   )
 
   flight = fly(36_000, 1, inheritance)
-  for index, job in [Job.radio, Job.chart, Job.logbook] {
-    running = flight.ticks_spent(job, [:running, :running_boosted])
-    expect (running, flight.ticks_spent(job, [:preempted])) == expected[index]
+  for index, role in [Role.radio, Role.chart, Role.logbook] {
+    running = flight.ticks_spent(role, [:running, :running_boosted])
+    expect (running, flight.ticks_spent(role, [:preempted])) == expected[index]
   }
 }
 
 // The scheduler counts the table's ticks itself, so they owe nothing to the flight's record.
 fn Flight.expect_to_add_up(self) {
-  for job in Job.all {
-    row = @timing_table.lines()[1 + Int(job)].words().filter_map(cell => cell.to_int())
+  for role in Role.all {
+    row = @timing_table.lines()[1 + Int(role)].words().filter_map(cell => cell.to_int())
     [running, ready, locking, at_mailbox, asleep, ..] = row else panic("a row has every time")
-    expect @ticks_spent(job, [:running, :running_boosted]) == running
-    expect @ticks_spent(job, [:preempted]) == ready
-    expect @ticks_spent(job, [:blocked]) == locking
-    expect @ticks_spent(job, [:idle]) == at_mailbox + asleep
+    expect @ticks_spent(role, [:running, :running_boosted]) == running
+    expect @ticks_spent(role, [:preempted]) == ready
+    expect @ticks_spent(role, [:blocked]) == locking
+    expect @ticks_spent(role, [:idle]) == at_mailbox + asleep
   }
 }
 

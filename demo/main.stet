@@ -1,6 +1,6 @@
 // Flies the same hour twice, with and without priority inheritance, and compares the two.
 import punctual { Responses }
-import ./airship { Activity, Flight, Job, ballast_deadline, ballast_period, ticks_per_second }
+import ./airship { Activity, Flight, Role, ballast_deadline, ballast_period, ticks_per_second }
 
 const flight_ticks = 3600 * ticks_per_second
 const seed = 1
@@ -27,9 +27,9 @@ fn print_row(title: Str, flights: [Flight], cell: fn(Flight) -> Text) {
 fn print_worst_delay(title: Str, flight: Flight) {
   start = max(delays(flight).worst_release - 5, 0)
   Console.print("\nThe worst delay {title}, from tick {start}:")
-  for job in Job.all {
-    row = flight.ticks[start..].first_items(chart_width).map(tick => symbol(tick[Int(job)]))
-    Console.print("{job.title.pad_start(9)} |{row.join("")}|")
+  for role in Role.all {
+    row = flight.ticks[start..].first_items(chart_width).map(tick => symbol(tick[Int(role)]))
+    Console.print("{role.title.pad_start(9)} |{row.join("")}|")
   }
 }
 

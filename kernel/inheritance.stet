@@ -6,7 +6,7 @@
 part of kernel
 
 // What a task has of its own.
-type Heir { own_rank: Rank, held_count: u32 = 0 }
+type Belongings { own_rank: Rank, held_count: u32 = 0 }
 
 // The rank that a lock should pass to its owner, if any.
 inline fn Kernel.donation(self, lock: u32, owner: u32) -> Rank? {
@@ -16,7 +16,7 @@ inline fn Kernel.donation(self, lock: u32, owner: u32) -> Rank? {
 
   if not @inheritance { return none }
   rank = @waits.key(try @waits.first(lock))
-  if rank < @heirs[owner].own_rank { rank } else { none }
+  if rank < @belongings[owner].own_rank { rank } else { none }
 }
 
 inline fn Kernel.set_donation(edit self, lock: u32, owner: u32, donation: Rank?) {
@@ -82,7 +82,7 @@ inline fn Kernel.update_rank(edit self, task: u32) -> Bool {
   rank = if @donations.first(task) is some(lock) {
     @donations.key(lock)
   } else {
-    @heirs[task].own_rank
+    @belongings[task].own_rank
   }
 
   Block { rank: old_rank, activity, awaited, .. } = @processor.blocks[task]

@@ -1,4 +1,5 @@
-// Locks, which go straight to their most urgent waiter when they're released.
+// Locks, which go straight to their most urgent waiter when they're unlocked. That
+// waiter is the lock's heir.
 //
 // Tasks never wait for each other's locks in a cycle, since the request that would close one is
 // refused. So every walk along a chain of locks comes to an end.
@@ -30,7 +31,7 @@ internal inline fn Kernel.owns_a_lock(self, task: u32) -> Bool {
   proved require @is_valid() and task < @task_count()
   claim result == any lock in 0..@lock_count() { @owner_of(lock) == task }
 
-  @heirs[task].held_count > 0
+  @belongings[task].held_count > 0
 }
 
 // Gives the running task a free lock.
@@ -68,8 +69,8 @@ internal inline fn Kernel.wait_for_lock(edit self, task: u32, lock: u32, timeout
   @update_chain(lock)
 }
 
-// Returns the waiter that owns the lock now, if there was one.
-internal inline fn Kernel.release(edit self, task: u32, lock: u32) -> u32? {
+// Returns the heir, which owns the lock now, if there was one.
+internal inline fn Kernel.unlock(edit self, task: u32, lock: u32) -> u32? {
   spec first = (old self).front(:locking, lock)
 
   proved require @can_act(task) and lock < @lock_count() and @owner_of(lock) == task
@@ -135,7 +136,7 @@ inline fn Kernel.grant(edit self, lock: u32, task: u32) {
   @locks[lock].owner = task
   @locks[lock].grant_number = @grant_count
   @grant_count = counted(@grant_count)
-  @heirs[task].held_count += 1
+  @belongings[task].held_count += 1
 }
 
 inline fn Kernel.revoke(edit self, lock: u32, task: u32) {
@@ -147,7 +148,7 @@ inline fn Kernel.revoke(edit self, lock: u32, task: u32) {
     and @only_reowned(old self, lock)
 
   @locks[lock].owner = nobody
-  @heirs[task].held_count -= 1
+  @belongings[task].held_count -= 1
 }
 
 internal inline fn Kernel.awaited_lock(self, task: u32) -> u32? {

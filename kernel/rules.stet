@@ -45,14 +45,14 @@ spec fn Kernel.are_locks_right(self, stale_lock: Int) -> Bool {
 }
 
 spec fn Kernel.has_shape(self) -> Bool {
-  @heirs.size == @task_count()
+  @belongings.size == @task_count()
     and @depths.of.size == @task_count()
     and @locks.size <= nobody
     and @waits.item_count() == @task_count()
     and @waits.queue_count() >= @locks.size
     and @donations.item_count() == @locks.size
     and @donations.queue_count() == @task_count()
-    and (every heir in @heirs { heir.own_rank < @processor.rank_limit() })
+    and (every belongings in @belongings { belongings.own_rank < @processor.rank_limit() })
     and every lock in @locks { lock.owner == nobody or lock.owner < @task_count() }
 }
 
@@ -83,7 +83,9 @@ spec fn Kernel.are_chains_right(self) -> Bool {
 }
 
 spec fn Kernel.are_counts_right(self) -> Bool {
-  every task, heir in @heirs { heir.held_count == @locks.count(lock => lock.owner == task) }
+  every task, belongings in @belongings {
+    belongings.held_count == @locks.count(lock => lock.owner == task)
+  }
 }
 
 // A donor is in its owner's queue, and outranks that task's own rank.
@@ -138,7 +140,7 @@ internal spec fn Kernel.rank(self, task: Int) -> Int {
 }
 
 internal spec fn Kernel.own_rank(self, task: Int) -> Int {
-  if 0 <= task < @heirs.size { @heirs[task].own_rank } else { 0 }
+  if 0 <= task < @belongings.size { @belongings[task].own_rank } else { 0 }
 }
 
 internal spec fn Kernel.owner_of(self, lock: Int) -> u32 {

@@ -1,4 +1,4 @@
-// What a task is told when it takes or releases a lock.
+// What a task is told when it locks or unlocks.
 part of punctual
 
 pub fn Setup.add_lock(edit self, take name: Text) -> LockId {
@@ -15,7 +15,7 @@ pub fn Scheduler.owner(self, lock: LockId) -> TaskId? {
   if owner == nobody { none } else { @names.task_id(owner) }
 }
 
-// Returns true if the lock was free.
+// Like `act`, returns true if the task is sure to have the next turn. It is if the lock was free.
 inline fn Scheduler.lock(edit self, task: u32, lock: u32, timeout: Timeout) -> Bool {
   spec owner = (old @kernel).owner_of(lock)
 
@@ -56,7 +56,8 @@ inline fn Scheduler.lock(edit self, task: u32, lock: u32, timeout: Timeout) -> B
   false
 }
 
-// Returns true if no task was waiting for the lock.
+// Like `act`, returns true if the task is sure to have the next turn. It is if the lock had no
+// waiter, since an heir might preempt it.
 inline fn Scheduler.unlock(edit self, task: u32, lock: u32) -> Bool {
   spec first = (old @kernel).front(:locking, lock)
 
@@ -70,7 +71,7 @@ inline fn Scheduler.unlock(edit self, task: u32, lock: u32) -> Bool {
     and (not result or @kernel.can_act(task))
 
   @contexts[task].outcome = :done
-  heir = @kernel.release(task, lock) else return true
+  heir = @kernel.unlock(task, lock) else return true
   @contexts[heir].outcome = :locked
   false
 }

@@ -25,7 +25,9 @@ pub fn Setup.add_periodic_task(
 
 // A task only has a turn once its job has been released, so `of` never gives none there. Unlike a
 // conversion's guard, it costs nothing if your function doesn't look at the release.
-inline fn Scheduler.release(self, task: u32) -> Ticks? { Ticks.of(try @job_logs[task]?.release) }
+inline fn Scheduler.current_release(self, task: u32) -> Ticks? {
+  Ticks.of(try @job_logs[task]?.release)
+}
 
 // A job ends when it's closed, unless the task has only unlocked since the job's last work. Then it
 // ended when that work did, which is the last tick that the processor booked to the task, or for

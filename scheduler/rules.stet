@@ -96,8 +96,9 @@ spec fn Scheduler.keeps_locks_exclusive(
     }
 }
 
-// A free lock is always granted, and a released one goes to a most urgent waiter. A request is only
-// refused if it would close a cycle. `Scheduler.act` claims this of every action that succeeds.
+// A free lock is always granted, and an unlocked one goes to a most urgent waiter. A request is
+// only refused if it would close a cycle. `Scheduler.act` claims this of every action that
+// succeeds.
 spec fn Scheduler.hands_out_locks(
   self,
   before: Scheduler<Task, Message>,
@@ -348,7 +349,7 @@ spec fn Scheduler.has_reached(self, until: Int) -> Bool {
 }
 
 // If the task waits, its deadline is the one that it asked for, and no other task's is moved.
-// `Scheduler.act` claims this of every action.
+// `Scheduler.act` claims this of every action that succeeds.
 spec fn Scheduler.keeps_deadlines(
   self,
   before: Scheduler<Task, Message>,

@@ -49,11 +49,11 @@ test "every turn of the control system agrees with the plain scheduler" {
   // This is long enough for every period, and for the longest timeout.
   while model.now < 15_000 {
     until = model.now + if model.now < 7000 { 1000 } else { plant.rng.between(1, 8) }
-    _ = scheduler.run(until, (edit job, take turn) => {
+    _ = scheduler.run(until, (edit routine, take turn) => {
       task = Int(turn.task.index)
       expect model.advance(until) == task and turn.now == model.now
       expect plain_outcome(turn.outcome) == model.tasks[task].outcome
-      action = plant.resume(edit job, turn)
+      action = plant.resume(edit routine, turn)
       expect model.perform(task, plain_action(action))
       action
     })

@@ -43,12 +43,12 @@ test "priority passes down a long chain, and a timeout takes it back from all th
   expect tasks.all(task => scheduler.priority(task) == 1)
 }
 
-test "releasing one of two locks, in either order, keeps what the other passes on" {
+test "unlocking one of two locks, in either order, keeps what the other passes on" {
   var setup = new_setup()
   x = setup.add_lock("x")
   y = setup.add_lock("y")
-  (released, priority_left) = each((x, 8), (y, 5))
-  both = script([:lock(x, :forever), :lock(y, :forever), :sleep(2), :unlock(released), :sleep(9)])
+  (unlocked, priority_left) = each((x, 8), (y, 5))
+  both = script([:lock(x, :forever), :lock(y, :forever), :sleep(2), :unlock(unlocked), :sleep(9)])
   owner = setup.add_task("owner", 1, both)
   _ = setup.add_task("a", 5, script([:sleep(1), :lock(x, :forever), :sleep(9)]))
   _ = setup.add_task("b", 8, script([:sleep(1), :lock(y, :forever), :sleep(9)]))

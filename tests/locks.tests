@@ -1,7 +1,7 @@
 import punctual { Misuse }
 import ./scripts { follow, new_setup, script, timeline }
 
-test "a released lock goes to its most urgent waiter, and then to the one that asked first" {
+test "a lock is handed to its most urgent waiter, and then to the one that asked first" {
   var setup = new_setup()
   lock = setup.add_lock("lock")
   _ = setup.add_task("o", 9, script([:lock(lock, :forever), :sleep(4), :unlock(lock)]))
@@ -15,7 +15,7 @@ test "a released lock goes to its most urgent waiter, and then to the one that a
   expect scheduler.owner(lock) is none
 }
 
-test "a wait for a lock ends at its timeout, even if the lock is released at that tick" {
+test "a wait for a lock ends at its timeout, even if the lock is unlocked at that tick" {
   timeout = each(0, 1, 5, 6)
   var setup = new_setup()
   lock = setup.add_lock("lock")

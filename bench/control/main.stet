@@ -1,10 +1,13 @@
 // Times a control system of 300 tasks, for 100 million turns or the number that's given. Half are
 // taken in long runs, and half in runs of a few ticks with a message posted between some of them.
 import punctual { Scheduler, Ticks }
-import ./plant { Job, Plant, Reading, new_plant }
+import ./plant { Routine, Plant, Reading, new_plant }
 
-fn run_for(edit plant: Plant, edit scheduler: Scheduler<Job, Reading>, ticks: Ticks) {
-  _ = scheduler.run(scheduler.now + ticks, (edit job, take turn) => plant.resume(edit job, turn))
+fn run_for(edit plant: Plant, edit scheduler: Scheduler<Routine, Reading>, ticks: Ticks) {
+  _ = scheduler.run(
+    scheduler.now + ticks,
+    (edit routine, take turn) => plant.resume(edit routine, turn),
+  )
 }
 
 fn main() {

@@ -29,7 +29,7 @@ type Stage =
   | chore_busy
   | chore_unlocking
 
-pub type Job {
+pub type Routine {
   stage: Stage,
   mailbox: MailboxId,
   period: Int = 0,
@@ -53,14 +53,14 @@ pub data Plant {
   tally: Tally = Tally {},
 }
 
-pub fn new_plant(seed: Int) -> (Plant, Scheduler<Job, Reading>) {
-  var setup = Setup<Job, Reading>.new(), rng = random.new(seed)
+pub fn new_plant(seed: Int) -> (Plant, Scheduler<Routine, Reading>) {
+  var setup = Setup<Routine, Reading>.new(), rng = random.new(seed)
   locks = List.filled_by(lock_count, n => setup.add_lock("lock {n}"))
   capacities = List.filled_by(mailbox_count, _ => rng.between(1, 16))
   mailboxes = List.filled_by(mailbox_count, n => setup.add_mailbox("mailbox {n}", capacities[n]))
   var tasks = List<TaskId>(), priorities = List<Int>()
   for n in 0..sensor_count + handler_count + chore_count {
-    var job = Job {
+    var routine = Routine {
       stage: :chore_resting,
       mailbox: mailboxes[n % mailbox_count],
       locks: [locks[rng.below(lock_count)]; 3],
@@ -68,92 +68,92 @@ pub fn new_plant(seed: Int) -> (Plant, Scheduler<Job, Reading>) {
 
     var priority = rng.below(10)
     if n < sensor_count {
-      job.stage = :sensor_sending
-      job.period = rng.between(100, 10_000)
-      job.due = rng.below(job.period)
-      priority = 59 - job.period * 30 / 10_001
+      routine.stage = :sensor_sending
+      routine.period = rng.between(100, 10_000)
+      routine.due = rng.below(routine.period)
+      priority = 59 - routine.period * 30 / 10_001
     } else if n < sensor_count + handler_count {
-      job.stage = :handler_working
+      routine.stage = :handler_working
       priority = rng.between(10, 44)
     }
 
-    job.depth = u8(Int(rng.below(3) == 0))
+    routine.depth = u8(Int(rng.below(3) == 0))
     priorities.push(priority)
-    tasks.push(setup.add_task("task {n}", priority, job))
+    tasks.push(setup.add_task("task {n}", priority, routine))
   }
 
   (Plant { tasks, priorities, locks, mailboxes, capacities, rng }, setup.start())
 }
 
-pub fn Plant.resume(edit self, edit job: Job, turn: Turn<Reading>) -> Action<Reading> {
+pub fn Plant.resume(edit self, edit routine: Routine, turn: Turn<Reading>) -> Action<Reading> {
   @tally.turns += 1
   @tally.digest = @tally.digest *% 31 +% u64(turn.now) +% u64(turn.task.index)
-  match job.stage {
-    :sensor_asleep => if job.depth > 0 {
-      job.next(:sensor_locking, :lock(job.locks[0], :after(400)))
+  match routine.stage {
+    :sensor_asleep => if routine.depth > 0 {
+      routine.next(:sensor_locking, :lock(routine.locks[0], :after(400)))
     } else {
-      job.next(:sensor_working, :work(1 + @rng.below(6)))
+      routine.next(:sensor_working, :work(1 + @rng.below(6)))
     }
     :sensor_locking => if @got_lock(turn.outcome) {
-      job.next(:sensor_working_locked, :work(1 + @rng.below(6)))
+      routine.next(:sensor_working_locked, :work(1 + @rng.below(6)))
     } else {
-      job.next(:sensor_working, :work(1))
+      routine.next(:sensor_working, :work(1))
     }
-    :sensor_working_locked => job.next(:sensor_working, :unlock(job.locks[0]))
+    :sensor_working_locked => routine.next(:sensor_working, :unlock(routine.locks[0]))
     :sensor_working => {
       reading = Reading { source: turn.task.index, value: u32.wrap(turn.now) }
-      job.next(:sensor_sending, :send(job.mailbox, reading, :after(50)))
+      routine.next(:sensor_sending, :send(routine.mailbox, reading, :after(50)))
     }
     :sensor_sending => {
       if turn.outcome is :unsent(_) { @tally.timeouts += 1 }
-      job.due += job.period
-      job.next(:sensor_asleep, :sleep_until(job.due))
+      routine.due += routine.period
+      routine.next(:sensor_asleep, :sleep_until(routine.due))
     }
 
     :handler_receiving => if turn.outcome is :received(reading) {
       @tally.readings += 1
       @tally.digest +%= u64(reading.source) +% u64(reading.value)
-      if job.depth > 0 {
-        job.next(:handler_locking, :lock(job.locks[0], :after(400)))
+      if routine.depth > 0 {
+        routine.next(:handler_locking, :lock(routine.locks[0], :after(400)))
       } else {
-        job.next(:handler_working, :work(1 + @rng.below(5)))
+        routine.next(:handler_working, :work(1 + @rng.below(5)))
       }
     } else {
       @tally.timeouts += 1
-      :receive(job.mailbox, :after(12_000))
+      :receive(routine.mailbox, :after(12_000))
     }
     :handler_locking => if @got_lock(turn.outcome) {
-      job.next(:handler_working_locked, :work(1 + @rng.below(5)))
+      routine.next(:handler_working_locked, :work(1 + @rng.below(5)))
     } else {
-      job.next(:handler_working, :work(1))
+      routine.next(:handler_working, :work(1))
     }
-    :handler_working_locked => job.next(:handler_working, :unlock(job.locks[0]))
-    :handler_working => job.next(:handler_receiving, :receive(job.mailbox, :after(12_000)))
+    :handler_working_locked => routine.next(:handler_working, :unlock(routine.locks[0]))
+    :handler_working => routine.next(:handler_receiving, :receive(routine.mailbox, :after(12_000)))
 
     :chore_resting => {
       // Locks are taken in rising order, from a group of eight, so that chains form.
       first = 8 * @rng.below(chore_lock_groups) + @rng.below(6)
-      job.locks = [@locks[first], @locks[first + 1], @locks[first + 2]]
-      job.depth = u8(min(1 + @rng.below(4), 3))
-      job.next(:chore_locking, :lock(job.locks[0], :after(1500)))
+      routine.locks = [@locks[first], @locks[first + 1], @locks[first + 2]]
+      routine.depth = u8(min(1 + @rng.below(4), 3))
+      routine.next(:chore_locking, :lock(routine.locks[0], :after(1500)))
     }
     :chore_locking => if @got_lock(turn.outcome) {
-      job.held += 1
-      job.next(
+      routine.held += 1
+      routine.next(
         :chore_busy,
         if @rng.below(2) == 0 { :work(5 + @rng.below(20)) } else { :sleep(20 + @rng.below(160)) },
       )
     } else {
-      @back_out(edit job)
+      @back_out(edit routine)
     }
-    :chore_busy if job.held < job.depth =>
-      job.next(:chore_locking, :lock(job.locks[job.held], :after(1500)))
-    :chore_busy | :chore_unlocking => @back_out(edit job)
+    :chore_busy if routine.held < routine.depth =>
+      routine.next(:chore_locking, :lock(routine.locks[routine.held], :after(1500)))
+    :chore_busy | :chore_unlocking => @back_out(edit routine)
   }
 }
 
 // Posts a reading from outside, which is dropped if the mailbox is full.
-pub fn Plant.interrupt(edit self, edit scheduler: Scheduler<Job, Reading>) {
+pub fn Plant.interrupt(edit self, edit scheduler: Scheduler<Routine, Reading>) {
   mailbox = @mailboxes[@rng.below(mailbox_count)]
   scheduler.post(mailbox, Reading { source: 0, value: 0 }) catch _ {}
 }
@@ -164,16 +164,16 @@ fn Plant.got_lock(edit self, outcome: Outcome<Reading>) -> Bool {
   false
 }
 
-fn Plant.back_out(edit self, edit job: Job) -> Action<Reading> {
-  if job.held == 0 {
-    return job.next(:chore_resting, :sleep(500 + @rng.below(2000)))
+fn Plant.back_out(edit self, edit routine: Routine) -> Action<Reading> {
+  if routine.held == 0 {
+    return routine.next(:chore_resting, :sleep(500 + @rng.below(2000)))
   }
 
-  job.held -= 1
-  job.next(:chore_unlocking, :unlock(job.locks[job.held]))
+  routine.held -= 1
+  routine.next(:chore_unlocking, :unlock(routine.locks[routine.held]))
 }
 
-fn Job.next(edit self, stage: Stage, take action: Action<Reading>) -> Action<Reading> {
+fn Routine.next(edit self, stage: Stage, take action: Action<Reading>) -> Action<Reading> {
   @stage = stage
   action
 }

@@ -1,5 +1,5 @@
 // How many owners stand between a task and the processor.
-fn chain_length(scheduler: Scheduler<Job, Reading>, task: TaskId) -> Int {
+fn chain_length(scheduler: Scheduler<Routine, Reading>, task: TaskId) -> Int {
   :locking(lock) = scheduler.status(task) else return 0
   1 + chain_length(scheduler, scheduler.owner(lock) else panic("a task waits for a free lock"))
 }
@@ -10,9 +10,9 @@ test "the plant is as busy and as contended as it's meant to be" {
   ticks = 100_000
   for until in 1..=ticks {
     var last: TaskId? = none
-    while scheduler.step(until, (edit job, take turn) => {
+    while scheduler.step(until, (edit routine, take turn) => {
       last = turn.task
-      plant.resume(edit job, turn)
+      plant.resume(edit routine, turn)
     }) {
       task = last else panic("a turn was taken")
       waits += Int(scheduler.status(task) is :locking(_) | :sending(_) | :receiving(_))
