@@ -113,7 +113,7 @@ internal fn Kernel.hold_back(edit self, task: u32, ticks: Ticks) {
   claim @changes_only(old self, task, nobody) and @activity(task) == :sleeping
   claim @processor.deadline(task) == @processor.now + ticks
 
-  @processor.hold_back(task, ticks)
+  @processor.suspend(task, :sleeping, nobody, :after(ticks), from_outside: true)
 }
 
 internal fn Kernel.finish(edit self, task: u32) {

@@ -191,21 +191,33 @@ internal inline fn Processor.give_way(edit self, task: u32) {
   proof recount(old @blocks, @blocks, task)
 }
 
+// This is the only way that a task stops being ready. Finishing is a wait that never ends.
+//
+// Unless it's done `from_outside`, the task has the turn. `remove` would serve for both, but its
+// extra code in the run loop can keep a user's `resume` from being inlined, which costs 10%.
 internal inline fn Processor.suspend(
   edit self,
   task: u32,
   activity: Activity,
   awaited: u32,
   timeout: Timeout,
+  from_outside: Bool = false,
 ) {
-  proved require @has_turn(task) and activity != :ready and timeout != :after(0)
+  proved require task < @task_count() and @blocks[task].activity == :ready and @work_left(task) == 0
+  proved require @is_settled() and (from_outside or @has_turn(task))
+  proved require activity != :ready and timeout != :after(0)
   proved require activity != :finished or timeout == :forever
   claim @is_settled() and @now == old @now and @keeps_all_but(old self, task)
   claim @blocks[task].activity == activity and @blocks[task].awaited == awaited
   claim @blocks[task].rank == (old @blocks)[task].rank
     and @deadline(task) == deadline_for(timeout, @now)
 
-  @ready.pop(edit @blocks)
+  if from_outside {
+    @ready.remove(edit @blocks, task, @blocks[task].rank)
+  } else {
+    @ready.pop(edit @blocks)
+  }
+
   @blocks[task].activity = activity
   @blocks[task].awaited = awaited
   @accounts[task].waiting_since = @now
@@ -219,34 +231,21 @@ internal inline fn Processor.suspend(
   proof recount(old @blocks, @blocks, task)
 }
 
-// Puts a ready task to sleep, whether or not it's the running one.
-internal fn Processor.hold_back(edit self, task: u32, ticks: Ticks) {
-  proved require task < @task_count() and @blocks[task].activity == :ready and @work_left(task) == 0
-  proved require @is_settled() and ticks > 0
-  claim @is_settled() and @keeps_all_but(old self, task) and @deadline(task) == @now + ticks
-  claim @blocks[task].has_role_of(Block { ..(old @blocks)[task], activity: :sleeping })
-
-  @ready.remove(edit @blocks, task, @blocks[task].rank)
-  @blocks[task].activity = :sleeping
-  @accounts[task].waiting_since = @now
-  @timers.start(edit @blocks, task, u64(@now) + u64(ticks))
-  proof recount(old @blocks, @blocks, task)
-}
-
-// Finishes a ready task, whether or not it's the running one, and drops the rest of its work.
+// Drops the rest of a ready task's work, and finishes it.
 internal fn Processor.stop(edit self, task: u32) {
-  proved require task < @task_count() and @blocks[task].activity == :ready
-  claim @is_settled() == (old self).is_settled() and @keeps_all_but(old self, task)
-  claim @blocks[task].has_role_of(Block { ..(old @blocks)[task], activity: :finished })
+  proved require task < @task_count() and @blocks[task].activity == :ready and @is_settled()
+  claim @is_settled() and @keeps_all_but(old self, task)
+  claim @blocks[task].has_role_of(Block {
+    ..(old @blocks)[task],
+    activity: :finished,
+    awaited: nobody,
+  })
+
   claim @has_dropped_work(old self, task) and @deadline(task) == no_deadline
 
-  @ready.remove(edit @blocks, task, @blocks[task].rank)
-  @blocks[task].activity = :finished
   @blocks[task].ticks = 0
-  @accounts[task].waiting_since = @now
-  @unfinished -= 1
-  @movable -= 1
   proof recount(old @blocks, @blocks, task)
+  @suspend(task, :finished, nobody, :forever, from_outside: true)
 }
 
 internal inline fn Processor.wake(edit self, task: u32) {
