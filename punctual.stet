@@ -6,7 +6,9 @@
 pub module
 
 part scheduler/ids, scheduler/locks, scheduler/deadlocks, scheduler/mailboxes, scheduler/misuse
-part scheduler/periodic, scheduler/stopping, scheduler/figures, scheduler/rules
+part scheduler/periodic, scheduler/stopping, scheduler/figures
+part scheduler/rules, scheduler/rules/turns, scheduler/rules/locks, scheduler/rules/messages
+part scheduler/rules/waits, scheduler/rules/jobs, scheduler/rules/stopping, scheduler/rules/setup
 
 import unicode { Align, format_table }
 import ./accounts
