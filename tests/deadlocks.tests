@@ -1,5 +1,5 @@
-import punctual { Schedule, Wait }
-import ./scripts { cycle, follow, new_setup, script }
+import punctual { Wait }
+import ./scripts { cycle, each_period, follow, new_setup, script }
 
 test "a cycle through every task and lock is still on record after it has cleared" {
   size = each(1, 2, 300)
@@ -72,7 +72,7 @@ test "one healthy task keeps a hang on mailboxes from being stuck, but the hang 
   for_b = setup.add_mailbox("b's inbox", 1)
   a = setup.add_task("a", 1, script([:receive(for_a, :forever), :send(for_b, "go", :forever)]))
   b = setup.add_task("b", 1, script([:receive(for_b, :forever), :send(for_a, "go", :forever)]))
-  _ = setup.add_periodic_task("p", 2, cycle([:close_job]), Schedule { period: 10, deadline: 10 })
+  _ = setup.add_periodic_task("p", 2, cycle([:close_job]), each_period(10))
   var scheduler = setup.start(), last_turns = [0, 0, 0]
   progress = scheduler.run(100_000, (edit task, take turn) => {
     last_turns[turn.task.index] = turn.now

@@ -1,22 +1,8 @@
 import punctual { Action, Jobs, Misuse, Responses, Schedule, Scheduler, TaskId, Times }
-import ./scripts { Script, cycle, follow, new_setup, script }
-
-fn each_period(period: Int) -> Schedule { Schedule { period, deadline: period } }
+import ./scripts { Abort, Script, cycle, each_period, follow, new_setup, one_job, script }
 
 fn jobs_of(scheduler: Scheduler<Script, Text>, task: TaskId) -> Jobs {
   scheduler.jobs(task) else panic("it's periodic")
-}
-
-// The figures of a task that has closed just its first job, and has none overdue.
-fn one_job(response: Int, is_late: Bool, release: Int = 0) -> Jobs {
-  responses = Responses {
-    best: response,
-    worst: response,
-    mean: F64(response),
-    worst_release: release,
-  }
-
-  Jobs { closed: 1, late: Int(is_late), responses }
 }
 
 test "six tasks that fill the processor all meet their deadlines" {
@@ -136,8 +122,6 @@ test "neither a misuse nor a turn that fails moves a job's end" {
   _ = scheduler.run(9, follow)
   expect scheduler.jobs(a) == one_job(5, false)
 }
-
-data Abort {}
 
 test "a job with no work of its own ends when it's closed" {
   var setup = new_setup()

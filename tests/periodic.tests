@@ -1,5 +1,5 @@
 import punctual { Jobs, Misuse, Outcome, Schedule }
-import ./scripts { Script, cycle, follow, new_setup, script, timeline }
+import ./scripts { Script, cycle, each_period, follow, new_setup, script, timeline }
 
 test "a periodic task sleeps until each release, and each turn tells it when that was" {
   var setup = new_setup(), turns = List<(Int, Outcome<Text>, Int?)>()
@@ -35,7 +35,7 @@ test "a task that's behind goes straight on, and doesn't give way" {
   (first_work, expected) = each((3, "ppppe.p"), (4, "pppppep"))
   var setup = new_setup()
   slow_start = Script { actions: [:work(first_work), :close_job], repeated: [:work(1), :close_job] }
-  _ = setup.add_periodic_task("p", 1, slow_start, Schedule { period: 3, deadline: 3 })
+  _ = setup.add_periodic_task("p", 1, slow_start, each_period(3))
   _ = setup.add_task("e", 1, script([:work(1)]))
   var scheduler = setup.start()
   expect timeline(edit scheduler, 7) == expected
@@ -45,7 +45,7 @@ test "a release ends no other sleep or wait" {
   var setup = new_setup()
   box = setup.add_mailbox("box", 1)
   actions = script([:sleep(7), :receive(box, :after(7))])
-  task = setup.add_periodic_task("p", 1, actions, Schedule { period: 2, deadline: 2 })
+  task = setup.add_periodic_task("p", 1, actions, each_period(2))
   var scheduler = setup.start()
   expect scheduler.run(20, follow) == :finished
   expect scheduler.state(task).told == [(7, :done), (14, :timed_out)]
@@ -79,7 +79,7 @@ test "a task can't close a job while it owns a lock" {
   var setup = new_setup()
   lock = setup.add_lock("lock")
   actions = cycle([:lock(lock, :forever), :work(3), :close_job, :unlock(lock), :close_job])
-  task = setup.add_periodic_task("p", 1, actions, Schedule { period: 10, deadline: 10 })
+  task = setup.add_periodic_task("p", 1, actions, each_period(10))
   var scheduler = setup.start()
   expect scheduler.run(9, follow) fails Misuse.closed_while_owning(task, lock)
   expect scheduler.jobs(task) == Jobs {}

@@ -1,5 +1,5 @@
 import punctual { Outcome, Setup }
-import ./scripts { follow, new_setup, script, timeline }
+import ./scripts { Abort, follow, new_setup, script, timeline }
 
 test "a more urgent task preempts work at the tick that it wakes" {
   var setup = new_setup()
@@ -67,8 +67,6 @@ test "the clock can run to its last tick, and a sleep that goes past it never en
   expect scheduler.run(last, follow) == :ongoing
   expect scheduler.status(sleeper) == :sleeping and scheduler.state(worker).told == [(last, :done)]
 }
-
-data Abort {}
 
 test "a run that a task made fail can be taken up again" {
   var setup = Setup<List<Outcome<Int>>, Int>.new()

@@ -1,5 +1,5 @@
 // Helpers for tests whose tasks follow a fixed list of actions, and then finish or repeat some.
-import punctual { Action, Outcome, Scheduler, Setup, Ticks, Turn }
+import punctual { Action, Jobs, Outcome, Responses, Schedule, Scheduler, Setup, Ticks, Turn }
 
 // `told` has the time and the outcome of each action that the task has taken.
 pub data Script {
@@ -32,4 +32,22 @@ pub fn timeline(edit scheduler: Scheduler<Script, Text>, ticks: Ticks) -> Text {
   }
 
   line
+}
+
+// What a test's own function fails with.
+pub data Abort {}
+
+// Each job is due as the next is released.
+pub fn each_period(period: Int) -> Schedule { Schedule { period, deadline: period } }
+
+// The figures of a task that has closed just its first job.
+pub fn one_job(response: Int, is_late: Bool, release: Int = 0, overdue: Int = 0) -> Jobs {
+  responses = Responses {
+    best: response,
+    worst: response,
+    mean: F64(response),
+    worst_release: release,
+  }
+
+  Jobs { closed: 1, late: Int(is_late), overdue, responses }
 }

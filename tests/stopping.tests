@@ -1,7 +1,5 @@
 import punctual { Action, Jobs, Responses, Schedule, StopRefused, Times }
-import ./scripts { cycle, follow, new_setup, script, timeline }
-
-const every_ten = Schedule { period: 10, deadline: 10 }
+import ./scripts { cycle, each_period, follow, new_setup, one_job, script, timeline }
 
 test "a task that's stopped in the middle of its work gives up the processor at once" {
   var setup = new_setup()
@@ -40,7 +38,7 @@ test "a task can be stopped before its first turn or in its sleep, and again to 
 
 test "a stopped task's jobs go on falling overdue" {
   var setup = new_setup()
-  task = setup.add_periodic_task("task", 1, cycle([:work(3), :close_job]), every_ten)
+  task = setup.add_periodic_task("task", 1, cycle([:work(3), :close_job]), each_period(10))
   var scheduler = setup.start()
   _ = scheduler.run(21, follow)
   scheduler.stop(task)
@@ -126,13 +124,12 @@ test "a sender that has timed out can be stopped before it gets its message back
 
 test "stopping a periodic task that has finished makes no job overdue" {
   var setup = new_setup()
-  task = setup.add_periodic_task("task", 1, script([:work(3)]), every_ten)
+  task = setup.add_periodic_task("task", 1, script([:work(3)]), each_period(10))
   var scheduler = setup.start()
   _ = scheduler.run(5, follow)
   scheduler.stop(task)
   _ = scheduler.run(55, follow)
-  responses = Responses { best: 3, worst: 3, mean: 3.0, worst_release: 0 }
-  expect scheduler.jobs(task) == Jobs { closed: 1, responses }
+  expect scheduler.jobs(task) == one_job(3, false)
 }
 
 test "a task that has taken a message can't be stopped until it has been told" {

@@ -1,5 +1,5 @@
 import punctual { Schedule }
-import ./scripts { Script, cycle, follow, new_setup, script }
+import ./scripts { Script, cycle, each_period, follow, new_setup, script }
 
 test "the table has every figure, in a row for each task" {
   var setup = new_setup()
@@ -18,10 +18,7 @@ test "the table has every figure, in a row for each task" {
     deadline: 4,
   })
 
-  _ = setup.add_periodic_task("starved", 0, cycle([:sleep(99)]), Schedule {
-    period: 7,
-    deadline: 7,
-  })
+  _ = setup.add_periodic_task("starved", 0, cycle([:sleep(99)]), each_period(7))
 
   var scheduler = setup.start()
   _ = scheduler.run(36, follow)
