@@ -1,17 +1,11 @@
 import punctual { Action, Misuse, StopRefused, Timeout, Turn }
 import random { Rng }
-import ./model { Model, PlainMailbox, PlainTask }
-import ./workload { Menu, Workload, new_workload, scales_of_any_size, stretched }
+import ./model { Model }
+import ./workload { Menu, Workload, new_workload, scales_of_any_size }
 
 fn model_of(workload: Workload, inheritance: Bool) -> Model {
-  var model = Model {
-    inheritance,
-    tasks: workload.priorities.map(priority => PlainTask { own_priority: priority, priority }),
-    line: List.filled_by(workload.tasks.size, task => task),
-    owners: List.filled(workload.locks.size, none),
-    mailboxes: List.filled_by(workload.mailboxes.size, capacity => PlainMailbox { capacity }),
-  }
-
+  capacities = List.filled_by(workload.mailboxes.size, mailbox => mailbox)
+  var model = Model.new(workload.priorities, workload.locks.size, capacities, inheritance)
   for task, schedule in workload.schedules {
     if schedule is some(periodic) { model.make_periodic(task, periodic) }
   }
@@ -44,14 +38,10 @@ data Referee {
   model: Model,
   menu: Menu,
   rng: Rng,
-  // Each length of time is multiplied by one of these.
-  scales: List<Int>,
   turns: Int = 0,
   // What the last turn should make the run fail with.
   misuse: Misuse? = none,
 }
-
-fn Referee.scale(edit self) -> Int { @scales[@rng.below(@scales.size)] }
 
 fn Referee.resume(edit self, until: Int, turn: Turn<Int>) -> Action<Int> {
   task = Int(turn.task.index)
@@ -65,7 +55,7 @@ fn Referee.resume(edit self, until: Int, turn: Turn<Int>) -> Action<Int> {
     0 => :unlock(@menu.locks[@rng.below(@menu.locks.size)])
     1..=3 if not held.is_empty() => :finish
     4 | 5 => :close_job
-    else => stretched(@menu.random_action(edit @rng, held, turn, @turns), turn.now, @scale())
+    else => @menu.random_action(edit @rng, held, turn, @turns)
   }
 
   if not @model.perform(task, action) {
@@ -88,7 +78,7 @@ fn Referee.resume(edit self, until: Int, turn: Turn<Int>) -> Action<Int> {
 
 // Takes a step, makes a whole run or posts a message.
 fn Referee.compare_call(edit self, edit workload: Workload) {
-  until = @model.now + @rng.below(8) * @scale()
+  until = @model.now + @menu.random_run_length(edit @rng)
   {
     match @rng.below(16) {
       0 => {
@@ -129,12 +119,12 @@ fn Referee.compare_stop(edit self, edit workload: Workload) {
   expect_same_state(workload, @model)
 }
 
-fn compare(edit rng: Rng, task_count: Int, take scales: List<Int>, has_stops: Bool = false) {
+fn compare(edit rng: Rng, task_count: Int, scales: [Int], has_stops: Bool = false) {
   inheritance = rng.below(5) > 0
   lock_count = rng.between(1, 8)
   var workload = new_workload(edit rng, task_count, lock_count, inheritance, scales)
-  menu = Menu { locks: workload.locks, mailboxes: workload.mailboxes, patience: 16 }
-  var referee = Referee { model: model_of(workload, inheritance), menu, rng, scales }
+  menu = workload.menu(16, scales)
+  var referee = Referee { model: model_of(workload, inheritance), menu, rng }
   for _ in 0..500 {
     if has_stops and rng.below(300) < task_count { referee.compare_stop(edit workload) }
     referee.compare_call(edit workload)

@@ -1,7 +1,7 @@
 // Compares the benchmark's control system with the plain scheduler.
 import punctual { Action, Outcome }
 import /bench/control/plant { Reading, new_plant }
-import ./model { Model, PlainMailbox, PlainTask }
+import ./model { Model }
 
 // The model's messages are Ints.
 fn number(reading: Reading) -> Int { Int(reading.value) * 1000 + reading.source }
@@ -38,13 +38,7 @@ fn plain_outcome(outcome: Outcome<Reading>) -> Outcome<Int> {
 test "every turn of the control system agrees with the plain scheduler" {
   set_time_limit(120s)
   var (plant, scheduler) = new_plant(1)
-  var model = Model {
-    inheritance: true,
-    tasks: plant.priorities.map(priority => PlainTask { own_priority: priority, priority }),
-    line: List.filled_by(plant.tasks.size, task => task),
-    owners: List.filled(plant.locks.size, none),
-    mailboxes: plant.capacities.map(capacity => PlainMailbox { capacity }),
-  }
+  var model = Model.new(plant.priorities, plant.locks.size, plant.capacities, inheritance: true)
 
   // This is long enough for every period, and for the longest timeout.
   while model.now < 15_000 {

@@ -34,7 +34,7 @@ fn new_system(edit rng: Rng) -> (Workload, Crew) {
   inheritance = rng.below(4) > 0
   task_count = rng.between(1, 10)
   workload = new_workload(edit rng, task_count, 3, inheritance, [1])
-  menu = Menu { locks: workload.locks, mailboxes: workload.mailboxes, patience: 16 }
+  menu = workload.menu(16, [1])
   (workload, Crew { menu, rng })
 }
 

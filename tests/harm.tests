@@ -2,7 +2,7 @@
 // model, this knows nothing of how ties are settled or how anything is handed over.
 import punctual { Action, LockId, Outcome, Schedule, Scheduler, TaskId, Timeout, Turn, Wait }
 import random { Rng }
-import ./workload { Menu, new_workload, scales_of_any_size, stretched }
+import ./workload { Menu, new_workload, scales_of_any_size }
 
 type System = Scheduler<List<LockId>, Int>
 
@@ -83,8 +83,6 @@ data Watcher {
   inheritance: Bool,
   menu: Menu,
   rng: Rng,
-  // Each length of time is multiplied by one of these.
-  scales: List<Int>,
   turns_left: Int,
   next_message: Int = 0,
   stopped: Set<Int> = Set(),
@@ -94,8 +92,6 @@ data Watcher {
   deadlocks_counted: Int = 0,
   last_deadlock: (Int, List<Wait>)? = none,
 }
-
-fn Watcher.scale(edit self) -> Int { @scales[@rng.below(@scales.size)] }
 
 // In the end the tasks let go of their locks and finish, so each hears how its last action went.
 fn Watcher.resume(edit self, edit held: List<LockId>, turn: Turn<Int>) -> Action<Int> {
@@ -111,7 +107,7 @@ fn Watcher.resume(edit self, edit held: List<LockId>, turn: Turn<Int>) -> Action
   @turns_left -= 1
   @next_message += 1
   action: Action<Int> = if @turns_left > 0 {
-    stretched(@menu.random_action(edit @rng, held, turn, @next_message), turn.now, @scale())
+    @menu.random_action(edit @rng, held, turn, @next_message)
   } else if held.first() is some(lock) {
     :unlock(lock)
   } else {
@@ -291,12 +287,12 @@ fn watch(
   task_count: Int,
   lock_count: Int,
   turns: Int,
-  take scales: List<Int>,
+  scales: [Int],
   has_stops: Bool = false,
 ) -> Int {
   inheritance = rng.below(4) > 0
   workload = new_workload(edit rng, task_count, lock_count, inheritance, scales)
-  menu = Menu { locks: workload.locks, mailboxes: workload.mailboxes, patience: task_count * 2 }
+  menu = workload.menu(task_count * 2, scales)
   longest_wait = task_count * 8 * (scales.max() else 1)
   var scheduler = copy workload.scheduler
   var watcher = Watcher {
@@ -306,7 +302,6 @@ fn watch(
     inheritance,
     menu,
     rng,
-    scales,
     turns_left: turns,
   }
 
@@ -314,7 +309,7 @@ fn watch(
   for _ in 0..turns {
     if watcher.turns_left <= 0 { break }
     if has_stops and watcher.rng.below(20) == 0 { watcher.watch_stop(edit scheduler) }
-    until = scheduler.now + watcher.rng.below(8) * watcher.scale()
+    until = scheduler.now + watcher.menu.random_run_length(edit watcher.rng)
     match watcher.rng.below(8) {
       0 => watcher.watch_post(edit scheduler)
       1 | 2 => watcher.watch_run(edit scheduler, until)

@@ -66,12 +66,28 @@ pub data Model {
   inheritance: Bool,
   now: Int = 0,
   idle_ticks: Int = 0,
-  tasks: List<PlainTask> = [],
-  line: List<Int> = [],
-  owners: List<Int?> = [],
+  tasks: List<PlainTask>,
+  line: List<Int>,
+  owners: List<Int?>,
   // The locks that have owners, in the order that they got them.
   taken: List<Int> = [],
-  mailboxes: List<PlainMailbox> = [],
+  mailboxes: List<PlainMailbox>,
+}
+
+// It has a task for each priority, and a mailbox for each capacity.
+pub fn Model.new(
+  priorities: [Int],
+  lock_count: Int,
+  capacities: [Int],
+  inheritance: Bool,
+) -> Model {
+  Model {
+    inheritance,
+    tasks: priorities.map(priority => PlainTask { own_priority: priority, priority }),
+    line: List.filled_by(priorities.size, task => task),
+    owners: List.filled(lock_count, none),
+    mailboxes: capacities.map(capacity => PlainMailbox { capacity }),
+  }
 }
 
 // Call this before any turn, for each periodic task in order.

@@ -2,7 +2,7 @@
 // order have to behave alike. This needs no model, and so can't share a mistake with one.
 import punctual { Action, Misuse, Turn }
 import random
-import ./workload { Menu, Workload, workload_of }
+import ./workload { Workload, workload_of }
 
 // Returns the turn, if there was one, and what it failed with.
 fn take_step(
@@ -28,9 +28,9 @@ test "only the order of the priorities matters" (seed: u32) {
   inheritance = rng.below(4) > 0
   var low = workload_of(levels, List.filled(8, none), 5, inheritance)
   var high = workload_of(levels.map(level => numbers[level]), low.schedules, 5, inheritance)
-  menu = Menu { locks: low.locks, mailboxes: low.mailboxes, patience: 16 }
+  menu = low.menu(16, [1])
   for message in 0..500 {
-    until = low.scheduler.now + rng.below(8)
+    until = low.scheduler.now + menu.random_run_length(edit rng)
     var action = Action<Int>.finish
     told = take_step(edit low, until, turn => {
       held = menu.locks.filter(lock => high.scheduler.owner(lock) == turn.task)

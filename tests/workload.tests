@@ -1,4 +1,5 @@
-// Random systems of tasks, for tests.
+// Random systems of tasks, for tests. It only chooses what's asked of a scheduler, and knows none
+// of the answers, so the tests that use no model can share it with those that do.
 import punctual { Action, LockId, MailboxId, Schedule, Scheduler, Setup, TaskId, Timeout, Turn }
 import random { Rng }
 
@@ -32,7 +33,7 @@ pub fn new_workload(
 }
 
 fn random_schedule(edit rng: Rng, scales: [Int]) -> Schedule {
-  scale = scales[rng.below(scales.size)]
+  scale = random_scale(edit rng, scales)
   Schedule {
     period: rng.between(1, 40) * scale,
     first_release: rng.below(4) * scale,
@@ -58,11 +59,32 @@ pub fn workload_of(
   Workload { scheduler: setup.start(inheritance), tasks, priorities, schedules, locks, mailboxes }
 }
 
-// What random actions are made from. A wait is shorter than `patience`, or else endless.
-pub data Menu { locks: List<LockId>, mailboxes: List<MailboxId>, patience: Int }
+// What random actions are made from. A wait is shorter than `patience`, or else endless, and then
+// each length of time is multiplied by one of the scales.
+pub data Menu { locks: List<LockId>, mailboxes: List<MailboxId>, patience: Int, scales: List<Int> }
+
+pub fn Workload.menu(self, patience: Int, scales: [Int]) -> Menu {
+  Menu { locks: @locks, mailboxes: @mailboxes, patience, scales }
+}
+
+// Returns how many ticks a run or a step may take.
+pub fn Menu.random_run_length(self, edit rng: Rng) -> Int {
+  rng.below(8) * random_scale(edit rng, @scales)
+}
 
 // Returns an action that isn't a misuse.
 pub fn Menu.random_action(
+  self,
+  edit rng: Rng,
+  held: [LockId],
+  turn: Turn<Int>,
+  message: Int,
+) -> Action<Int> {
+  action = @unstretched_action(edit rng, held, turn, message)
+  stretched(action, turn.now, random_scale(edit rng, @scales))
+}
+
+fn Menu.unstretched_action(
   self,
   edit rng: Rng,
   held: [LockId],
@@ -89,7 +111,7 @@ pub fn Menu.random_action(
 }
 
 // Multiplies the action's ticks, so that timers lie far ahead and often still tie.
-pub fn stretched(action: Action<Int>, now: Int, scale: Int) -> Action<Int> {
+fn stretched(action: Action<Int>, now: Int, scale: Int) -> Action<Int> {
   match action {
     :work(ticks) => :work(ticks * scale)
     :sleep(ticks) => :sleep(ticks * scale)
@@ -100,6 +122,8 @@ pub fn stretched(action: Action<Int>, now: Int, scale: Int) -> Action<Int> {
     else => action
   }
 }
+
+fn random_scale(edit rng: Rng, scales: [Int]) -> Int { scales[rng.below(scales.size)] }
 
 // Returns a few numbers to stretch actions by, of up to 44 bits.
 pub fn scales_of_any_size(edit rng: Rng) -> List<Int> {
