@@ -1,3 +1,5 @@
+// When a job ends, and what the figures say of it. finishing.tests and stopping.tests have what
+// becomes of a task's jobs once it has no more turns.
 import punctual { Action, Jobs, Misuse, Responses, Schedule, Scheduler, TaskId, Times }
 import ./scripts { Abort, Script, cycle, each_period, follow, new_setup, one_job, script }
 
@@ -141,29 +143,6 @@ test "a starved task doesn't look healthy" {
   var scheduler = setup.start()
   expect scheduler.run(until, follow) == :stuck and scheduler.jobs(task) == Jobs { overdue }
   expect scheduler.times(task) == Times { at_mailbox: until } and scheduler.idle_ticks() == until
-}
-
-test "finishing closes the current job, and no later one falls overdue afterward" {
-  var setup = new_setup()
-  schedule = Schedule { period: 10, first_release: 5, deadline: 20 }
-  a = setup.add_periodic_task("a", 1, script([:work(12), :close_job, :work(1)]), schedule)
-  b = setup.add_periodic_task("b", 1, cycle([:work(2), :close_job]), schedule)
-  var scheduler = setup.start()
-  _ = scheduler.run(24, follow)
-  of_a = Jobs {
-    closed: 2,
-    responses: Responses { best: 3, worst: 12, mean: 7.5, worst_release: 5 },
-  }
-
-  of_b = Jobs {
-    closed: 2,
-    responses: Responses { best: 7, worst: 15, mean: 11.0, worst_release: 5 },
-  }
-
-  expect scheduler.jobs(a) == of_a and scheduler.jobs(b) == of_b
-  expect scheduler.times(a) == Times { sleeping: 5, running: 13, finished: 6 }
-  _ = scheduler.run(100, follow)
-  expect scheduler.jobs(a) == of_a
 }
 
 test "the mean is right when the responses add up to more than the clock can count" {

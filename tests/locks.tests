@@ -65,25 +65,3 @@ test "a task can't unlock another's lock" {
   expect "{Misuse.unlocked_without_owning(thief, lock)}"
     == "task 1 tried to unlock lock 0, which it doesn't own"
 }
-
-test "a task can't finish while it owns a lock" {
-  var setup = new_setup()
-  lock = setup.add_lock("lock")
-  task = setup.add_task("a", 1, script([:lock(lock, :forever), :finish, :unlock(lock)]))
-  var scheduler = setup.start()
-  expect scheduler.run(0, follow) fails Misuse.finished_while_owning(task, lock)
-  expect scheduler.owner(lock) == task and scheduler.run(0, follow) == :finished
-  expect "{Misuse.finished_while_owning(task, lock)}"
-    == "task 0 tried to finish while it owned lock 0"
-}
-
-test "a task that finishes with two locks is blamed for the one that another is waiting for" {
-  var setup = new_setup()
-  older = setup.add_lock("older")
-  wanted = setup.add_lock("wanted")
-  both = script([:lock(older, :forever), :lock(wanted, :forever), :sleep(1)])
-  owner = setup.add_task("owner", 5, both)
-  _ = setup.add_task("waiter", each(1, 0), script([:lock(wanted, :forever)]))
-  var scheduler = setup.start()
-  expect scheduler.run(1, follow) fails Misuse.finished_while_owning(owner, wanted)
-}

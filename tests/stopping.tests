@@ -1,3 +1,4 @@
+// A task that's stopped from outside: its work, then its jobs, its locks and its messages.
 import punctual { Action, Jobs, Responses, Schedule, StopRefused, Times }
 import ./scripts { cycle, each_period, follow, new_setup, one_job, script, timeline }
 
@@ -51,6 +52,46 @@ test "a stopped task's jobs go on falling overdue" {
   expect scheduler.times(task) == Times { running: 7, sleeping: 14, finished: 34 }
 }
 
+test "a task that's stopped just before it would finish goes on falling behind" {
+  var setup = new_setup()
+  task = setup.add_periodic_task("task", 1, script([:work(100)]), each_period(10))
+  var scheduler = setup.start()
+  _ = scheduler.run(99, follow)
+  scheduler.stop(task)
+  expect scheduler.run(1000, follow) == :finished and scheduler.jobs(task) == Jobs { overdue: 99 }
+}
+
+test "a task that's stopped before its first release falls behind, up to the clock's last tick" {
+  last = Int.max_value()
+  var setup = new_setup()
+  box = setup.add_mailbox("box", 0)
+  schedule = Schedule { period: 1, first_release: 5, deadline: 1 }
+  task = setup.add_periodic_task("task", 1, cycle([:close_job]), schedule)
+  _ = setup.add_task("hung", 1, script([:receive(box, :forever)]))
+  var scheduler = setup.start()
+  scheduler.stop(task)
+  expect scheduler.run(0, follow) == :stuck and scheduler.run(last, follow) == :stuck
+  expect scheduler.jobs(task) == Jobs { overdue: last - 6 }
+  expect scheduler.times(task) == Times { finished: last }
+}
+
+test "stopping a periodic task that has finished makes no more jobs overdue, and no fewer" {
+  (work, stopped_at, until, figures, columns) = each(
+    (3, 5, 55, one_job(3, false), "1 0 0"),
+    (100, 500, 1000, one_job(100, true, overdue: 8), "1 1 8"),
+  )
+
+  var setup = new_setup()
+  task = setup.add_periodic_task("task", 1, script([:work(work)]), each_period(10))
+  var scheduler = setup.start()
+  _ = scheduler.run(stopped_at, follow)
+  scheduler.stop(task)
+  expect scheduler.run(until, follow) == :finished and scheduler.jobs(task) == figures
+
+  // These are the columns for closed, late and overdue jobs.
+  expect scheduler.timing_table().lines()[1].words().list()[8..11].join(" ") == columns
+}
+
 test "a lock's owner can't be stopped, but its waiter can" {
   var setup = new_setup()
   lock = setup.add_lock("lock")
@@ -76,6 +117,33 @@ test "a refusal names the lock that has a waiter, or without inheritance the old
   _ = scheduler.run(1, follow)
   named = if inheritance { x } else { y }
   expect scheduler.stop(a) fails StopRefused.owns_lock(a, named)
+}
+
+test "a task that was handed a lock is refused before it has run" {
+  var setup = new_setup()
+  lock = setup.add_lock("lock")
+  _ = setup.add_task("a", 2, script([:lock(lock, :forever), :sleep(1), :unlock(lock), :work(9)]))
+  heir = setup.add_task("heir", 1, script([:lock(lock, :forever), :unlock(lock)]))
+  var scheduler = setup.start()
+  _ = scheduler.run(2, follow)
+  expect scheduler.state(heir).told.is_empty()
+  expect scheduler.stop(heir) fails StopRefused.owns_lock(heir, lock)
+}
+
+test "stopping a waiter takes its priority back from the whole chain" {
+  var setup = new_setup()
+  x = setup.add_lock("x")
+  y = setup.add_lock("y")
+  low = setup.add_task("l", 1, script([:lock(x, :forever), :work(6), :unlock(x)]))
+  both = script([:sleep(1), :lock(y, :forever), :lock(x, :forever), :unlock(x), :unlock(y)])
+  link = setup.add_task("k", 2, both)
+  _ = setup.add_task("m", 3, script([:sleep(3), :work(2)]))
+  high = setup.add_task("h", 4, script([:sleep(2), :lock(y, each(:forever, :after(3)))]))
+  var scheduler = setup.start()
+  expect timeline(edit scheduler, 4) == "llll" and scheduler.priority(low) == 4
+  scheduler.stop(high)
+  expect scheduler.priority(low) == 2 and scheduler.priority(link) == 2
+  expect timeline(edit scheduler, 5) == "mmll." and scheduler.run(9, follow) == :finished
 }
 
 test "a message goes past a stopped receiver to the next" {
@@ -122,16 +190,6 @@ test "a sender that has timed out can be stopped before it gets its message back
   expect scheduler.times(a) == Times { at_mailbox: 3, ready: 2, finished: 15 }
 }
 
-test "stopping a periodic task that has finished makes no job overdue" {
-  var setup = new_setup()
-  task = setup.add_periodic_task("task", 1, script([:work(3)]), each_period(10))
-  var scheduler = setup.start()
-  _ = scheduler.run(5, follow)
-  scheduler.stop(task)
-  _ = scheduler.run(55, follow)
-  expect scheduler.jobs(task) == one_job(3, false)
-}
-
 test "a task that has taken a message can't be stopped until it has been told" {
   var setup = new_setup()
   box = setup.add_mailbox("box", each(0, 1))
@@ -164,45 +222,4 @@ test "a task with a message is refused between steps too, and any lock is named 
   } else {
     expect scheduler.stop(task) fails StopRefused.holds_message(task)
   }
-}
-
-test "a task that was handed a lock is refused before it has run" {
-  var setup = new_setup()
-  lock = setup.add_lock("lock")
-  _ = setup.add_task("a", 2, script([:lock(lock, :forever), :sleep(1), :unlock(lock), :work(9)]))
-  heir = setup.add_task("heir", 1, script([:lock(lock, :forever), :unlock(lock)]))
-  var scheduler = setup.start()
-  _ = scheduler.run(2, follow)
-  expect scheduler.state(heir).told.is_empty()
-  expect scheduler.stop(heir) fails StopRefused.owns_lock(heir, lock)
-}
-
-test "stopping a waiter takes its priority back from the whole chain" {
-  var setup = new_setup()
-  x = setup.add_lock("x")
-  y = setup.add_lock("y")
-  low = setup.add_task("l", 1, script([:lock(x, :forever), :work(6), :unlock(x)]))
-  both = script([:sleep(1), :lock(y, :forever), :lock(x, :forever), :unlock(x), :unlock(y)])
-  link = setup.add_task("k", 2, both)
-  _ = setup.add_task("m", 3, script([:sleep(3), :work(2)]))
-  high = setup.add_task("h", 4, script([:sleep(2), :lock(y, each(:forever, :after(3)))]))
-  var scheduler = setup.start()
-  expect timeline(edit scheduler, 4) == "llll" and scheduler.priority(low) == 4
-  scheduler.stop(high)
-  expect scheduler.priority(low) == 2 and scheduler.priority(link) == 2
-  expect timeline(edit scheduler, 5) == "mmll." and scheduler.run(9, follow) == :finished
-}
-
-test "a task that's stopped before its first release falls behind, up to the clock's last tick" {
-  last = Int.max_value()
-  var setup = new_setup()
-  box = setup.add_mailbox("box", 0)
-  schedule = Schedule { period: 1, first_release: 5, deadline: 1 }
-  task = setup.add_periodic_task("task", 1, cycle([:close_job]), schedule)
-  _ = setup.add_task("hung", 1, script([:receive(box, :forever)]))
-  var scheduler = setup.start()
-  scheduler.stop(task)
-  expect scheduler.run(0, follow) == :stuck and scheduler.run(last, follow) == :stuck
-  expect scheduler.jobs(task) == Jobs { overdue: last - 6 }
-  expect scheduler.times(task) == Times { finished: last }
 }
