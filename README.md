@@ -1,8 +1,80 @@
 # punctual
-A fixed-priority preemptive scheduler on a virtual clock, for trying out control software. Tasks sleep, pass messages through bounded mailboxes and take locks with timeouts. A lock's owner inherits the priority of its most urgent waiter, through whole chains of locks. It tells you whether periodic tasks meet their deadlines, and where the time went, and you can stop a task to see how the others cope. The same tasks always give the same run.
+This package tells you whether the tasks of a control system meet their deadlines, and where their time goes. You describe what each task does, and it runs them on a virtual clock, which counts in ticks. The same tasks always give the same run.
 
-## Using it
-Add it to a Stet project with `stet add PATH-TO-THIS-FOLDER local/punctual`.
+It's a fixed-priority preemptive scheduler, so the most urgent task that's ready always has the processor. Tasks can sleep, pass messages through bounded mailboxes and take locks with timeouts. A lock's owner inherits the priority of its most urgent waiter, through whole chains of locks. You can also stop a task to see how the others cope.
+
+## Do tasks that share a lock meet their deadlines?
+Here ballast control shares a lock with a slow chart display, and the radio's priority is between theirs. Each task is periodic, so it has one *job* to do in every period. A job is *released* when its period begins, and its *response* is how long after that it ends.
+
+To try it, make a project and add this package to it:
+
+    stet new flight tool empty
+    cd flight
+    stet add PATH-TO-THIS-FOLDER local/punctual
+
+Save this program as src/main.stet, and run it with `stet run src/main.stet`. Or run the copy in this folder, with `stet run examples/deadlines.stet`.
+
+```stet
+import local/punctual { Action, Schedule, Setup }
+
+// A task's state is the actions that make up each of its jobs, and which of them comes next.
+type Routine { actions: List<Action<Int>>, position: Int = 0 }
+
+fn Routine.next_action(edit self) -> Action<Int> {
+  action = @actions[@position]
+  @position = (@position + 1) % @actions.size
+  action
+}
+
+fn main() {
+  var setup = Setup<Routine, Int>.new()
+  air = setup.add_lock("air data")
+  trim = Routine { actions: [:lock(air, :forever), :work(2), :unlock(air), :close_job] }
+  decode = Routine { actions: [:work(12), :close_job] }
+  draw = Routine { actions: [:lock(air, :forever), :work(6), :unlock(air), :close_job] }
+
+  often = Schedule { period: 20, first_release: 1, deadline: 10 }
+  sometimes = Schedule { period: 50, first_release: 2, deadline: 25 }
+  seldom = Schedule { period: 100, deadline: 100 }
+
+  // A larger priority is more urgent.
+  tasks = [
+    setup.add_periodic_task("ballast", 3, trim, often),
+    setup.add_periodic_task("radio", 2, decode, sometimes),
+    setup.add_periodic_task("chart", 1, draw, seldom),
+  ]
+
+  for inheritance in [false, true] {
+    var scheduler = setup.start(inheritance)
+    _ = scheduler.run(1000, (edit routine, take _) => routine.next_action())
+
+    Console.print(if inheritance { "With inheritance:" } else { "Without inheritance:" })
+    for task in tasks {
+      jobs = scheduler.jobs(task) else panic("every task here is periodic")
+      counts = "{jobs.late} of {jobs.closed} jobs late, {jobs.overdue} overdue"
+      worst = jobs.responses.map(responses => "{responses.worst} ticks") else "unknown"
+      Console.print("  {scheduler.name(task)}: {counts}, worst response {worst}")
+    }
+  }
+}
+```
+```text
+Without inheritance:
+  ballast: 10 of 50 jobs late, 0 overdue, worst response 19 ticks
+  radio: 0 of 20 jobs late, 0 overdue, worst response 14 ticks
+  chart: 0 of 10 jobs late, 0 overdue, worst response 18 ticks
+With inheritance:
+  ballast: 0 of 50 jobs late, 0 overdue, worst response 7 ticks
+  radio: 0 of 20 jobs late, 0 overdue, worst response 18 ticks
+  chart: 0 of 10 jobs late, 0 overdue, worst response 6 ticks
+```
+
+Without inheritance, the radio preempts the chart display while that holds the lock, so ballast control waits for them both and is late. With inheritance, the chart display runs at ballast control's priority until it unlocks, and every deadline is met.
+
+A task has met its deadlines if none of its jobs is late and none is overdue. Look at both, since a task that never closes a job has no late ones. The answer only covers the ticks that you ran, with the first releases and the work that you gave.
+
+## Writing tasks
+A task can also choose each action by how its last one went. In this program (examples/basic.stet), a sensor sends its readings to a display.
 
 ```stet
 import local/punctual { Setup }
@@ -65,12 +137,7 @@ Its first turn says `:started`. A timeout is `:forever` or `:after(ticks)`, and 
 `run` fails if your function does, or with a `Misuse` if a task unlocks what it doesn't own, finishes or closes a job while it owns a lock, or closes a job though it isn't periodic. You can run it again, and that task is told `:failed`.
 
 ## Periodic tasks
-```stet
-schedule = Schedule { period: 25, first_release: 0, deadline: 13 }
-ballast = setup.add_periodic_task("ballast", 5, state, schedule)
-```
-
-The period and the deadline are at least 1. The deadline is counted from each release, and may be longer than the period. Job k, counting from 0, is released at `first_release + k * period`, and none is skipped or shifted. The task sleeps until its first release, and on each turn `turn.release` is when its current job was released. For other tasks, that's none.
+Add one with `add_periodic_task` and a `Schedule`, as the first example does. The period and the deadline are at least 1, and the first release is 0 unless you give one. The deadline is counted from each release, and may be longer than the period. Job k, counting from 0, is released at `first_release + k * period`, and none is skipped or shifted. The task sleeps until its first release, and on each turn `turn.release` is when its current job was released. For other tasks, that's none.
 
 `:close_job` closes the current job, and then acts as sleeping until the next release does, so a task that's behind goes straight on. A release ends no other sleep or wait. `:finish` closes the current job too, and no other. So end the last job with `:finish` alone, or one more will be counted.
 
@@ -91,15 +158,47 @@ A job is overdue if it isn't closed and its release plus the deadline is before 
 Finishing doesn't wipe out missed deadlines. Each later job whose release plus the deadline is before the tick when the task finishes stays overdue for good, and no other ever becomes overdue. That's the tick of the turn in which it returns `:finish`, even if its job ended earlier. So a task with a period and a deadline of 10 that works 100 and finishes has 1 job late and 8 overdue.
 
 ## Stopping a task
-Does ballast control stay on time if the radio goes silent? Stop it between runs or steps, and see.
+Does ballast control stay on time if the radio goes silent? Stop the radio between runs or steps, and see. This program (examples/stopping.stet) does so at tick 45.
 
 ```stet
-_ = scheduler.run(600, resume)
-scheduler.stop(radio)
-_ = scheduler.run(36_000, resume)
+import local/punctual { Action, MailboxId, Schedule, Setup, Turn }
+
+type Role = radio | ballast
+
+// In each job the radio passes on an order, and ballast control waits up to 8 ticks for it.
+fn resume(role: Role, turn: Turn<Int>, orders: MailboxId) -> Action<Int> {
+  match (role, turn.outcome) {
+    (:radio, :started | :done) => :send(orders, 900, :forever)
+    (:ballast, :started | :done) => :receive(orders, :after(8))
+    else => :close_job
+  }
+}
+
+fn main() {
+  var setup = Setup<Role, Int>.new()
+  orders = setup.add_mailbox("orders", 1)
+  schedule = Schedule { period: 10, deadline: 5 }
+  radio = setup.add_periodic_task("radio", 1, :radio, schedule)
+  ballast = setup.add_periodic_task("ballast", 2, :ballast, schedule)
+  var scheduler = setup.start()
+
+  _ = scheduler.run(45, (edit role, take turn) => resume(role, turn, orders))
+  scheduler.stop(radio)
+  _ = scheduler.run(99, (edit role, take turn) => resume(role, turn, orders))
+
+  for task in [radio, ballast] {
+    jobs = scheduler.jobs(task) else panic("both tasks are periodic")
+    counts = "{jobs.late} of {jobs.closed} jobs late, {jobs.overdue} overdue"
+    Console.print("{scheduler.name(task)}: {counts}")
+  }
+}
+```
+```text
+radio: 0 of 5 jobs late, 5 overdue
+ballast: 5 of 10 jobs late, 0 overdue
 ```
 
-The task is `:finished` from that tick on, and never has another turn. The rest of its work is dropped, any sleep or wait ends there, and a message that it was still trying to send is dropped. It keeps its state and its times so far. Stopping a task that has finished or been stopped does nothing.
+A task that's stopped is `:finished` from that tick on, and never has another turn. The rest of its work is dropped, any sleep or wait ends there, and a message that it was still trying to send is dropped. It keeps its state and its times so far. Stopping a task that has finished or been stopped does nothing.
 
 Stopping closes no job, so a periodic task's jobs go on falling overdue, as a hung task's do. They don't keep a run from being `:finished` or `:stuck`.
 
