@@ -110,7 +110,7 @@ tick 22: 920 m
 tick 34: 930 m
 ```
 
-Add every task, lock and mailbox to a `Setup`, and `start` it. A task is a name, a priority from 0 to 4095 (larger is more urgent) and a value of your own type, which it can change on each turn to remember where it was. A turn takes no time. Only `:work` does, and it can be preempted at any tick.
+Add every task, lock and mailbox to a `Setup`, and `start` it. A task is a name, a priority from 0 to 4095 (larger is more urgent) and a value of your own type, which it can change on each turn to remember where it was. A *turn* is one call of the function that you give to `run`, which returns that task's next action. A turn takes no time. Only `:work` does, and it can be preempted at any tick.
 
 | A task returns | On its next turn it's told |
 |-|-|
@@ -126,13 +126,13 @@ Its first turn says `:started`. A timeout is `:forever` or `:after(ticks)`, and 
 
 | Call | What it does |
 |-|-|
-| `run(until, resume)` | Runs to that tick, even if the tasks finish or get stuck earlier, and returns `:ongoing`, `:stuck` or `:finished`. It never returns if tasks take turns endlessly without working or waiting. |
-| `step(until, resume)` | Takes at most one turn. |
-| `post(mailbox, message)` | Sends from outside, as an interrupt would. If there's no room, it fails and drops the message. To try again you need a copy, so one of a `unique` type is gone. |
-| `stop(task)` | Finishes a task from outside, whatever it's doing. It can be refused. |
-| `now`, `running()`, `status(task)`, `priority(task)`, `state(task)`, `owner(lock)`, `message_count(mailbox)` | Say how things stand. |
-| `deadlock_count()`, `last_deadlock()`, `report()` | Say what went wrong. |
-| `jobs(task)`, `times(task)`, `idle_ticks()`, `timing_table()` | Give the timing figures. |
+| `run(until, resume)` | It runs to that tick, even if the tasks finish or get stuck earlier, and returns `:ongoing`, `:stuck` or `:finished`. It never returns if tasks take turns endlessly without working or waiting. |
+| `step(until, resume)` | It takes at most one turn. |
+| `post(mailbox, message)` | It sends from outside, as an interrupt would. If there's no room, it fails and drops the message. To try again you need a copy, so one of a `unique` type is gone. |
+| `stop(task)` | It finishes a task from outside, whatever that task is doing. It can be refused. |
+| `now`, `running()`, `status(task)`, `priority(task)`, `state(task)`, `owner(lock)`, `message_count(mailbox)` | These say how things stand. |
+| `deadlock_count()`, `last_deadlock()`, `report()` | These say what went wrong. |
+| `jobs(task)`, `times(task)`, `idle_ticks()`, `timing_table()` | These give the timing figures. |
 
 `run` fails if your function does, or with a `Misuse` if a task unlocks what it doesn't own, finishes or closes a job while it owns a lock, or closes a job though it isn't periodic. You can run it again, and that task is told `:failed`.
 
@@ -259,45 +259,64 @@ Picking the next task takes constant time, and so does a timer (amortized, since
     stet build bench/control/main.stet -o tmp/control && tmp/control
     stet build bench/main.stet -o tmp/bench && tmp/bench
 
-The first is a control system of 300 tasks, 64 locks and 40 mailboxes. Its 100 million turns took 2.6 to 4 s on a shared machine, counting the tasks' own code, in about 0.4 MB.
+The first is a control system of 300 tasks, 64 locks and 40 mailboxes. Its 100 million turns take 3.7 to 4.4 s on a shared machine, in about 0.4 MB. That counts the tasks' own code, and keeping the timing figures, which takes constant time for each turn.
 
-Keeping the timing figures takes constant time for each turn, and has made that system about 10% slower since those times were measured.
-
-The second has harsher loads, where ten million turns among 300 tasks took 0.2 to 1.2 s. The worst case is one chain through all 300 tasks, where a turn that raises and lowers every one of them takes 6 to 12 µs.
+The second has harsher loads, where ten million turns among 300 tasks take 0.3 to 1 s. The worst case is one chain through all 300 tasks, where a turn that raises and lowers every one of them takes 6 to 9 µs.
 
 `run` is compiled once for each place that calls it, so calling it from one place makes a program smaller, and usually a little faster.
 
 ## What's proved, and what's tested
-These are proved for any number of tasks, locks and mailboxes, whatever the tasks ask for, within the limits under "Where the proofs stop". scheduler/rules.stet states most of them.
+A rule that's proved holds for any number of tasks, locks and mailboxes, whatever the tasks ask for, within the limits under "Where the proofs stop". A rule that's only tested has held in the cases that were tried. To check them all, run `stet prove` and then `stet test --scripts`.
+
+### The main rules that are proved
+The first two of these are proved through whole runs, and those on locks and messages for one event at a time.
 - A turn only goes to the running task, and that's always a most urgent ready one.
-- Each tick that passes comes off the running task's work, and off no other's. The running task has its turn just when that work is done, and the clock can't move on until it has. So unless the task is stopped, `:work` takes exactly as many ticks as it asked for, and no turn is skipped or late.
-- On each turn, your function is called once, with that task's state and id, the time and how its last action went. The action that it returns is the one that's taken.
 - A task's priority is the highest of its own and those of all the tasks that wait on it, through any chain of locks. With inheritance off, it's always its own.
-- No lock has two owners. A task is only told `:locked` if it owns the lock that it asked for, and it stays the owner until it unlocks. A free lock is always granted, and a released one goes to a most urgent waiter.
+- No lock has two owners.
 - No action, post or stop loses, duplicates or reorders an accepted message, and nor does time passing.
-- A message is accepted just if a receiver is waiting or the mailbox is below its capacity. A task whose message isn't accepted gets it back, unless it's stopped first.
-- Tasks never wait in a cycle of locks. A request is only told `:deadlock` if it would close one, and `last_deadlock()` then shows that cycle until the next one.
+- Once it has started, a scheduler allocates nothing, apart from what your own function does and the text of `report()` and `timing_table()`. That's checked for `run` and `step` with Int and Text messages, and for the other calls with Texts (proved.stet).
+
+Picking the next task is designed to take constant time, but that and the other times under "Speed" aren't proved.
+
+### The other rules that are proved
+Most of the rules are stated in scheduler/rules/, which has a file for each subject. scheduler/rules.stet is their index.
+
+**Turns, work and waits**
+- On each turn, your function is called once, with that task's state and id, the time and how its last action went. The action that it returns is the one that's taken.
+- Each tick that passes comes off the running task's work, and off no other's. The running task has its turn just when that work is done, and the clock can't move on until it has. So unless the task is stopped, `:work` takes exactly as many ticks as it asked for, and no turn is skipped or late.
 - A sleep or a wait never lasts longer than the task asked for. It only ends sooner if the lock, the room or the message comes, or the task is stopped.
 - Unless it fails, `run` ends at `until` with no turn left to take, and says truly whether the tasks are `:finished`, `:stuck` or `:ongoing`.
-- Every tick is counted once for each task, under what it was doing in that tick, and nothing else changes its times or its longest wait for a lock. Each task's six times add up to the clock, and so do all the running times and the idle ticks.
+
+**Locks and mailboxes**
+- A task is only told `:locked` if it owns the lock that it asked for, and it stays the owner until it unlocks. A free lock is always granted, and one that's unlocked goes to a most urgent waiter.
+- Tasks never wait in a cycle of locks. A request is only told `:deadlock` if it would close one, and `last_deadlock()` then shows that cycle until the next one.
+- A message is accepted just if a receiver is waiting or the mailbox is below its capacity. A task whose message isn't accepted gets it back, unless it's stopped first.
+
+**Jobs and timing figures**
 - A periodic task starts out asleep until its first release, and closing a job puts it to sleep until the next, unless that has come. Each turn tells it when its current job was released, which is on schedule and never in the future.
 - Closing or finishing counts just that task's current job, once. No other action counts one, nor does time passing, a post or a stop. A misuse changes no figure.
 - A job ends when it's closed, or with its last work if the task has only unlocked since. It never ends before its release.
 - `jobs` gives the right numbers of closed, late and overdue jobs, the best, worst and mean response (in floating point), and the release of the first job to have the worst. After `:finish`, the overdue jobs are just those that aren't closed and were due before the tick of that turn.
 - An overdue job only stops being counted as overdue by being closed.
+- Every tick is counted once for each task, under what it was doing in that tick, and nothing else changes its times or its longest wait for a lock. Each task's six times add up to the clock, and so do all the running times and the idle ticks.
+
+**Stopping a task**
 - A stop is refused just if the task hasn't finished, and owns a lock or holds a message that it hasn't been told of. A refused stop changes nothing, and nor does stopping a finished task.
 - Any other stop leaves the task finished, with no work or timer left, and with its state, times and jobs as they were. Every other task keeps its work, its wait, its state and what it's about to be told, and no lock changes hands.
 - A task that has finished or been stopped stays finished, so it never has another turn.
-- A scheduler accepts every id that its Setup returned before `start`.
-- Nothing panics, apart from the checks listed below, and `step`, `post` and `stop` always return if your function does (proved.stet).
-- Once it has started, a scheduler allocates nothing, apart from what your own function does and the text of `report()` and `timing_table()`. That's checked for `run` and `step` with Int and Text messages, and for the other calls with Texts (proved.stet).
 
-Where the proofs stop:
+**Ids and panics**
+- A scheduler accepts every id that its Setup returned before `start`.
+- Nothing panics, apart from the checks under "What's checked at run time", and `step`, `post` and `stop` always return if your function does (proved.stet).
+
+### Where the proofs stop
 - The rules for locks, messages, waits, work and jobs are proved for one event at a time: an action, a move of the clock, a post or a stop. That `run` and `step` change nothing between those events is only tested. So it's only tested that a message which a task has taken is still there on its next turn. Who runs, the priorities, the lack of cycles, the sums of the times and that a job stays overdue until it's closed are proved through whole runs.
 - The kernel, which settles who runs, waits and owns, has no type parameters, so its proofs hold for every user. The layer that holds your states and messages is only proved for the types and functions that this project gives it. Its messages are Ints and Texts, among others, and the lack of panics is only proved for Ints.
-- `stet add` reports 4 calls of `panic`, about 140 unproved guards and 9 loops that may not terminate, since it doesn't count claims. proved.stet covers them, apart from `run`'s own two loops and the checks listed below. The guards stay in your program as tests at run time. `must only panic explicitly` isn't used, since users' releases then fail on guards that rest on claims.
+- `stet add` reports 5 calls of `panic`, about 135 unproved guards and 9 loops that may not terminate, since it doesn't count claims. proved.stet covers them, apart from `run`'s own two loops and the checks listed below. The guards stay in your program as tests at run time. `must only panic explicitly` isn't used, since users' releases then fail on guards that rest on claims.
+- The proofs assume that memory doesn't run out. `add_mailbox` sets aside the whole capacity at once, so a huge one stops the program there.
 
-Only tested:
+### What's only tested
+These have tests, but no proof:
 - How ties are settled: among ready tasks, among waiters, and among timers that end at the same tick, including first releases. That goes for after a stop too.
 - That `:give_way` goes behind its equals, and that a task that's behind with its jobs doesn't.
 - That the figures are the same after one run, many runs or steps. The proofs say how each tick is counted, but don't compare two runs.
@@ -310,13 +329,18 @@ Only tested:
 - That the demo's pictures are drawn from a true record of each tick, which adds up to its timing table.
 - The times under Speed, including that picking a task takes constant time.
 
-Random systems of tasks are compared, turn by turn, with a plain scheduler (tests/agreement.tests), and so is the start of the control system's run (tests/control.tests). Others, of up to 300 tasks, are watched for the rules directly, through steps, runs and posts, with and without inheritance, and with waits of up to 2^47 ticks (tests/harm.tests). Pairs of them are compared to see that only the order of the priorities matters (tests/priorities.tests). Half of the systems that are compared with the plain scheduler or watched have periodic tasks, and the comparison covers every figure. tests/figures.tests takes one system to the same tick in three ways. The comparison with the plain scheduler, the watch and that test are each also run with tasks stopped at random.
+Besides the tests of single cases, these try whole systems of tasks:
+- tests/agreement.tests compares random systems with a plain scheduler, turn by turn and in every figure. tests/control.tests compares the start of the control system's run with it too.
+- tests/harm.tests watches random systems of up to 300 tasks for the rules directly, through steps, runs and posts, with and without inheritance, and with waits of up to 2^47 ticks.
+- tests/priorities.tests compares pairs of systems, to see that only the order of the priorities matters.
+- tests/figures.tests takes one system to the same tick in three ways.
 
-Checked at run time, with a panic:
-- A priority or a number of ticks that's out of range, and an `until` that has already passed. That includes a period, a first release and a deadline (test/schedules.sh).
+Half of the random systems in agreement.tests and harm.tests have periodic tasks. Those two files and figures.tests are each also run with tasks stopped at random.
+
+### What's checked at run time
+The scheduler panics if it meets one of these:
+- A priority or a number of ticks that's out of range, or an `until` that has already passed. The numbers of ticks include a period, a first release and a deadline (test/schedules.sh).
 - An id from another scheduler (test/strangers.sh). An id carries a 32-bit hash of the names of its kind up to its own, so it does still work in a scheduler that was given the same names in the same order, or names whose hash is the same.
 - More than about 4 billion tasks, locks or mailboxes, or more than 2^56 waits, grants, deadlocks or jobs of one task.
-
-The proofs assume that memory doesn't run out. `add_mailbox` sets aside the whole capacity at once, so a huge one stops the program there.
 
 NOTES.md has the finer rules, such as how ties are settled.
