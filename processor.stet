@@ -244,7 +244,6 @@ internal fn Processor.stop(edit self, task: u32) {
   claim @has_dropped_work(old self, task) and @deadline(task) == no_deadline
 
   @blocks[task].ticks = 0
-  proof recount(old @blocks, @blocks, task)
   @suspend(task, :finished, nobody, :forever, from_outside: true)
 }
 
