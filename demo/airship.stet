@@ -3,7 +3,6 @@
 // Ballast control is the most urgent task, and needs the air data. The slow chart display holds
 // that while it draws, and also needs the map store, which the logbook holds while it writes. The
 // engines and the radio need neither, but are more urgent than both.
-import arrays
 import punctual {
   Action, Jobs, LockId, MailboxId, Priority, Schedule, Scheduler, Setup, TaskId, Ticks, Turn,
 }
@@ -28,8 +27,6 @@ pub table Role | title: Str | priority: Priority {
   logbook      | "logbook"  | 1
 }
 
-const task_count = Role.all.size
-
 // `stage` is where in its cycle the task resumes.
 type Task { role: Role, stage: Int = 0 }
 
@@ -37,7 +34,7 @@ type Task { role: Role, stage: Int = 0 }
 pub type Activity = running | running_boosted | preempted | blocked | idle
 
 // What each task was doing during one tick, in the order of `Role.all`.
-pub type Activities = [Activity; task_count]
+pub type Activities = [Activity; Role.all.size]
 
 pub data Flight {
   // Each trim is one of ballast control's jobs, and its delay is that job's response.
@@ -119,7 +116,7 @@ fn Ship.write_log(self, stage: Int) -> Action<Telegram> {
 }
 
 // The flight computer, which runs the ship's tasks. They're in the order of `Role.all`.
-type Computer { ship: Ship, scheduler: Scheduler<Task, Telegram>, tasks: [TaskId; task_count] }
+type Computer { ship: Ship, scheduler: Scheduler<Task, Telegram>, tasks: List<TaskId> }
 
 fn Computer.new(inheritance: Bool) -> Computer {
   var setup = Setup<Task, Telegram>.new()
@@ -131,7 +128,7 @@ fn Computer.new(inheritance: Bool) -> Computer {
   }
 
   schedule = Schedule { period: ballast_period, deadline: ballast_deadline }
-  tasks = arrays.map(Role.all, role => match role {
+  tasks = Role.all.map(role => match role {
     :ballast => setup.add_periodic_task(role.title, role.priority, Task { role }, schedule)
     else => setup.add_task(role.title, role.priority, Task { role })
   })
@@ -152,12 +149,17 @@ fn Computer.receive(edit self, burst: [Telegram]) {
 
 fn Computer.activities(self) -> Activities {
   running = @scheduler.running()
-  arrays.map(@tasks, task => match @scheduler.status(task) {
-    :ready if running == task => if @is_boosted(task) { :running_boosted } else { :running }
-    :ready => :preempted
-    :locking(_) => :blocked
-    else => :idle
-  })
+  var activities: Activities = [:idle; Role.all.size]
+  for index, task in @tasks {
+    activities[index] = match @scheduler.status(task) {
+      :ready if running == task => if @is_boosted(task) { :running_boosted } else { :running }
+      :ready => :preempted
+      :locking(_) => :blocked
+      else => :idle
+    }
+  }
+
+  activities
 }
 
 fn Computer.is_boosted(self, task: TaskId) -> Bool {
